@@ -1,0 +1,85 @@
+// The liquid in the pot. It's counted in whole microliters and micrograms, so that what boiling and
+// skimming do to it is exact.
+
+pub type Microliters = Int where it >= 0
+pub type Micrograms = Int where it >= 0
+
+pub type Broth {
+  pub readonly water: Microliters,
+  pub readonly dissolved: Microliters,  // The room that salt, sugar and the like take up.
+  pub readonly salt: Micrograms,
+  // For each ingredient, how much of it has given up all of its flavor to this broth.
+  pub readonly flavors: List<Micrograms>,
+}
+
+pub fn Broth.empty(ingredient_count: Size) -> Broth {
+  Broth { water: 0, dissolved: 0, salt: 0, flavors: List.filled(ingredient_count, 0) }
+}
+
+pub fn Broth.volume(self) -> Microliters { @water + @dissolved }
+
+pub fn Broth.pour(edit self, water: Microliters) { @water += water }
+
+pub fn Broth.dissolve(edit self, volume: Microliters, salt: Micrograms) {
+  @dissolved += volume
+  @salt += salt
+}
+
+pub fn Broth.infuse(edit self, ingredient: Size, flavor: Micrograms) {
+  @flavors[ingredient] += flavor
+}
+
+pub fn Broth.evaporate(edit self, steam: Microliters) {
+  require steam <= @water
+
+  // Boiling takes away water, and nothing else.
+  claim @water == old @water - steam
+  claim @salt == old @salt and @dissolved == old @dissolved and @flavors == old @flavors
+
+  @water -= steam
+}
+
+// Whether `part` is `kept / whole` of `amount`, to the unit below.
+spec fn is_share(part: Int, amount: Int, kept: Int, whole: Int) -> Bool {
+  part * whole <= amount * kept < (part + 1) * whole
+}
+
+fn share(amount: Size, kept: Size, whole: Size) -> Size {
+  require kept <= whole and whole > 0
+  claim is_share(result, amount, kept, whole)
+
+  amount.mul_div(kept, whole, :floor) else never
+}
+
+pub fn Broth.skim(edit self, taken: Microliters) {
+  require 0 < taken <= @volume()
+
+  // Skimming takes the same share of the salt and of each flavor as it does of the broth.
+  claim @volume() == (old self).volume() - taken
+  claim is_share(@salt, old @salt, @volume(), (old self).volume())
+  claim @flavors.size == (old @flavors).size
+  claim every at in 0..@flavors.size {
+    is_share(@flavors[at], (old @flavors)[at], @volume(), (old self).volume())
+  }
+
+  // What's left is never saltier than it was.
+  claim @salt * (old self).volume() <= (old @salt) * @volume()
+
+  whole = @volume()
+  kept = whole - taken
+  @dissolved = share(@dissolved, kept, whole)
+  @water = kept - @dissolved
+  @salt = share(@salt, kept, whole)
+  for edit flavor in @flavors { flavor = share(flavor, kept, whole) }
+}
+
+// What a spoonful is like, in grams per liter.
+pub data Taste { salt: F64, flavors: List<F64> }
+
+pub fn Broth.taste(self) -> Taste {
+  require @volume() > 0
+
+  Taste { salt: @per_liter(@salt), flavors: @flavors.map(flavor => @per_liter(flavor)) }
+}
+
+fn Broth.per_liter(self, amount: Micrograms) -> F64 { F64(amount) / F64(@volume()) }
