@@ -1,0 +1,60 @@
+// Where a recipe is cooked: the pot, the stove, and the rough rates that the cook can adjust.
+import math { pi }
+import ./heat { BoilTest, Burner, Stove }
+
+pub data Rates {
+  room_celsius: Int = 20,
+  simmer_per_mille: Int = 250,   // A simmer's steam, out of a full boil's.
+  halving_celsius: Int = 15,     // Flavor comes out half as fast for each such drop below the boil.
+  packing_per_mille: Int = 550,  // How much of a heap of bones is bone, and not gaps.
+  bone_mm: Size = 50,            // However few the bones are, the heap is as high as one of them.
+  headroom_mm: Size = 20,        // How far a plan stays below the rim.
+  cover_mm: Size = 10,           // How far a plan stays above the bones.
+  drift_per_mille: Int = 150,    // How far the broth may boil down before it's topped up.
+}
+
+// A pot with straight sides, and how water boiled in it.
+pub data Pot { diameter_mm: Int, height_mm: Int, test: BoilTest }
+
+// In square millimeters, so that a depth in millimeters times this is microliters.
+pub fn Pot.area(self) -> Int { @diameter_mm * @diameter_mm * 785_398 / 1_000_000 }
+
+pub fn Pot.capacity(self) -> Int { @area() * @height_mm }
+
+// The wall and the open top, which lose heat.
+fn Pot.surface_square_meters(self) -> F64 {
+  (pi * F64(@diameter_mm * @height_mm) + F64(@area())) / 1_000_000.0
+}
+
+pub data Kitchen { pot: Pot, stove: Stove, rates: Rates }
+
+pub fn Kitchen.new(pot: Pot, rates: Rates) -> Kitchen {
+  stove = Stove {
+    burner: Burner.from_test(pot.test, pot.surface_square_meters()),
+    room_celsius: F64(rates.room_celsius),
+    simmer_share: F64(rates.simmer_per_mille) / 1_000.0,
+  }
+
+  Kitchen { pot, stove, rates }
+}
+
+// The most that may be in the pot, in microliters.
+pub fn Kitchen.fill_limit(self) -> Int {
+  claim result <= @pot.capacity()
+
+  @pot.area() * (@pot.height_mm - @rates.headroom_mm)
+}
+
+// The broth that it takes to cover this volume of bones. Other solids float or lie on top of the
+// bones, so they aren't counted on to raise the level.
+pub fn Kitchen.broth_to_cover(self, bones: Int) -> Int {
+  // Broth and bones together reach above a single bone, and above the whole heap.
+  claim if bones > 0 {
+    result + bones >= @pot.area() * (@rates.bone_mm + @rates.cover_mm)
+      and result + bones >= bones * 1_000 / @rates.packing_per_mille + @pot.area() * @rates.cover_mm
+  }
+
+  if bones == 0 { return 0 }
+  heap = max(bones * 1_000 / @rates.packing_per_mille, @pot.area() * @rates.bone_mm)
+  heap + @pot.area() * @rates.cover_mm - bones
+}

@@ -1,0 +1,45 @@
+// What a recipe is made of: ingredients, and steps at given minutes.
+import ./heat { Flame }
+import ./units { Dimension }
+
+// Ten tonnes, or ten thousand liters. The limit keeps a pot's totals in micrograms within an Int.
+pub const max_amount = 10_000_000_000
+
+// Milligrams or microliters. No step can be for none of something.
+pub type Amount = Int where 1 <= it <= max_amount
+
+// How an ingredient gets into the broth.
+pub type Release =
+  | steeps(half_life: Int)  // The seconds of boiling that draw out half of its flavor.
+  | dissolves(salt_per_mille: Int)
+
+// Bulk and water are the milliliters that a kilogram of it (or a liter of sauce) adds to the pot.
+pub table Kind | measured_by: Dimension | bulk: Size | water: Size | usual_release: Release {
+  bones        | :mass                  | 770        | 0           | :steeps(180 * 60)
+  meat         | :mass                  | 950        | 0           | :steeps(60 * 60)
+  vegetable    | :mass                  | 1_000      | 0           | :steeps(40 * 60)
+  spice        | :mass                  | 1_000      | 0           | :steeps(25 * 60)
+  salt         | :mass                  | 350        | 0           | :dissolves(1_000)
+  seasoning    | :mass                  | 620        | 0           | :dissolves(0)
+  sauce        | :volume                | 150        | 850         | :dissolves(280)
+}
+
+pub data Ingredient { name: Text, kind: Kind, release: Release }
+
+pub type Water = cold | boiling
+
+// An ingredient is named by its position in the recipe's list of them.
+pub type Action =
+  | add(ingredient: Size, amount: Amount)
+  | pour(water: Water, amount: Amount)
+  | top_up(amount: Amount)  // Boiling water that the original recipe didn't call for.
+  | heat(Flame)
+  | skim(amount: Amount)
+  | remove(ingredient: Size)
+  | drain  // Pours away all the liquid and rinses what's left, as after parboiling.
+  | strain
+
+pub data Step { minute: Size, action: Action }
+
+// The steps are in order of time, and the last one strains the broth.
+pub data Recipe { ingredients: List<Ingredient>, steps: List<Step> }

@@ -1,0 +1,45 @@
+// Pots and ingredients that several modules' tests cook with.
+import ./heat { BoilTest }
+import ./kitchen { Kitchen, Pot, Rates }
+import ./recipe { Ingredient, Kind }
+
+pub const liter = 1_000_000
+pub const milliliter = 1_000
+pub const kilogram = 1_000_000
+pub const gram = 1_000
+
+// Positions in `pantry()`.
+pub const bones = 0
+pub const anise = 1
+pub const salt = 2
+pub const fish_sauce = 3
+
+fn usual(name: Str, kind: Kind) -> Ingredient {
+  Ingredient { name, kind, release: kind.usual_release }
+}
+
+pub fn pantry() -> List<Ingredient> {
+  [
+    usual("bones", :bones),
+    usual("anise", :spice),
+    usual("salt", :salt),
+    usual("fish sauce", :sauce),
+  ]
+}
+
+// It holds 6.28 l, and boils away 32 ml a minute.
+pub fn small_pot() -> Pot {
+  Pot {
+    diameter_mm: 200,
+    height_mm: 200,
+    test: BoilTest {
+      water: 2 * liter,
+      start_celsius: 20,
+      seconds_to_boil: 480,
+      seconds_boiling: 600,
+      water_left: 1_680 * milliliter,
+    },
+  }
+}
+
+pub fn small_kitchen() -> Kitchen { Kitchen(small_pot(), Rates {}) }
