@@ -1,0 +1,151 @@
+// A pot as it cooks: what a step does to it, and what a minute on the stove does.
+import ./broth { Broth, Micrograms }
+import ./heat { Flame, boiling_point, water_joules_per_gram_degree }
+import ./kitchen { Kitchen }
+import ./recipe { Action, Amount, Ingredient }
+
+// Why cooking can't go on. The amounts are in microliters.
+pub type Danger =
+  | overflows(fill: Int, limit: Int)
+  | uncovers_bones(broth: Int, needed: Int)
+  | runs_dry
+
+pub data Hazard { minute: Size, danger: Danger }
+
+// What's lying in the pot of an ingredient that steeps.
+data Solid { bulk: Size = 0, unspent: Micrograms = 0 }
+
+pub type Stockpot {
+  pub readonly kitchen: Kitchen,
+  pub readonly minute: Size = 0,
+  pub readonly flame: Flame = :off,
+  pub readonly celsius: F64,
+  pub readonly broth: Broth,
+  ingredients: List<Ingredient>,
+  solids: List<Solid>,  // One for each ingredient.
+}
+
+pub fn Stockpot.new(kitchen: Kitchen, ingredients: [Ingredient]) -> Stockpot {
+  Stockpot {
+    kitchen,
+    celsius: kitchen.stove.room_celsius,
+    broth: Broth.empty(ingredients.size),
+    ingredients,
+    solids: List.filled(ingredients.size, Solid {}),
+  }
+}
+
+// The microliters that the broth and all the solids take up.
+pub fn Stockpot.fill(self) -> Int { @broth.volume() + @solids.sum(solid => solid.bulk) }
+
+pub fn Stockpot.broth_to_cover_bones(self) -> Int {
+  var bones = 0
+  for at, solid in @solids {
+    if @ingredients[at].kind is :bones { bones += solid.bulk }
+  }
+
+  @kitchen.broth_to_cover(bones)
+}
+
+// Whether the pot is standing dry with the flame off, as it does while the bones are rinsed.
+pub fn Stockpot.is_idle(self) -> Bool { @flame is :off and @broth.water == 0 }
+
+fn Stockpot.hazard(self, danger: Danger) -> Hazard { Hazard { minute: @minute, danger } }
+
+pub fn Stockpot.apply(edit self, action: Action) {
+  claim if succeeds { @fill() <= @kitchen.fill_limit() }
+
+  room_celsius = @kitchen.stove.room_celsius
+  match action {
+    :add(ingredient, amount) => @add(ingredient, amount)
+    :pour(:cold, amount) => @pour(amount, room_celsius)
+    :pour(:boiling, amount) | :top_up(amount) => @pour(amount, boiling_point)
+    :heat(flame) => @flame = flame
+    :skim(amount) => {
+      if amount >= @broth.volume() { fail @hazard(:runs_dry) }
+      @broth.skim(amount)
+    }
+    :remove(ingredient) => @solids[ingredient] = Solid {}
+    :drain => {
+      @broth = Broth.empty(@ingredients.size)
+      @celsius = room_celsius
+    }
+    :strain => if @broth.water == 0 { fail @hazard(:runs_dry) }
+  }
+
+  limit = @kitchen.fill_limit()
+  if @fill() > limit { fail @hazard(:overflows(@fill(), limit)) }
+}
+
+fn Stockpot.pour(edit self, amount: Amount, celsius: F64) {
+  @share_heat(amount, celsius)
+  @broth.pour(amount)
+}
+
+fn Stockpot.add(edit self, ingredient: Size, amount: Amount) {
+  kind = @ingredients[ingredient].kind
+  bulk = (amount * kind.bulk).ceil_div(1_000)
+  water = amount * kind.water / 1_000
+  @share_heat(bulk + water, @kitchen.stove.room_celsius)
+  @broth.pour(water)
+  match @ingredients[ingredient].release {
+    :steeps(_) => {
+      @solids[ingredient].bulk += bulk
+      @solids[ingredient].unspent += amount * 1_000
+    }
+    :dissolves(salt_per_mille) => {
+      @broth.dissolve(bulk, salt: amount * salt_per_mille)
+      @broth.infuse(ingredient, amount * 1_000)
+    }
+  }
+}
+
+// Everything in the pot is taken to hold as much heat as the same volume of water.
+fn joules_per_degree(microliters: Int) -> F64 {
+  F64(microliters) / 1_000.0 * water_joules_per_gram_degree
+}
+
+// Evens out the temperature with something that's about to go in.
+fn Stockpot.share_heat(edit self, microliters: Int, celsius: F64) {
+  added = joules_per_degree(microliters)
+  present = joules_per_degree(@fill()) + @kitchen.stove.burner.pot_joules_per_degree
+  @celsius += (celsius - @celsius) * added / (present + added)
+}
+
+pub fn Stockpot.pass_minute(edit self) {
+  // Bones that cook are covered from the start of the minute to its end.
+  claim if succeeds and not (old self).is_idle() {
+    (old @broth).volume() >= @broth.volume() >= @broth_to_cover_bones()
+  }
+
+  // Time on the stove takes away no salt and no flavor.
+  claim @broth.salt == (old @broth).salt
+  claim @broth.flavors.size == (old @broth).flavors.size
+  claim every at in 0..@broth.flavors.size { @broth.flavors[at] >= (old @broth).flavors[at] }
+
+  if not @is_idle() {
+    heated = @kitchen.stove.heat_for_a_minute(@flame, @celsius, joules_per_degree(@fill()))
+    if heated.steam >= @broth.water { fail @hazard(:runs_dry) }
+    @broth.evaporate(heated.steam)
+    @steep((@celsius + heated.celsius) / 2.0)
+    @celsius = heated.celsius
+
+    needed = @broth_to_cover_bones()
+    if @broth.volume() < needed { fail @hazard(:uncovers_bones(@broth.volume(), needed)) }
+  }
+
+  @minute += 1
+}
+
+// Moves a minute's worth of flavor from each solid into the broth.
+fn Stockpot.steep(edit self, celsius: F64) {
+  pace = ((celsius - boiling_point) / F64(@kitchen.rates.halving_celsius)).exp2()
+  for at in 0..@solids.size {
+    :steeps(half_life) = @ingredients[at].release else continue
+    share = 1.0 - (-60.0 * pace / F64(half_life)).exp2()
+    unspent = @solids[at].unspent
+    drawn = (F64(unspent) * share).to_int(0, unspent) else panic("a share is less than the whole")
+    @solids[at].unspent -= drawn
+    @broth.infuse(at, drawn)
+  }
+}

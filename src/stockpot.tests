@@ -1,0 +1,63 @@
+import ./samples { anise, bones, fish_sauce, gram, kilogram, liter, milliliter, salt }
+
+fn pot_after(actions: [Action]) -> Stockpot {
+  var pot = Stockpot(samples.small_kitchen(), samples.pantry())
+  for action in actions { pot.apply(action) }
+  pot
+}
+
+fn Stockpot.wait(edit self, minutes: Int) {
+  for _ in 0..minutes { @pass_minute() }
+}
+
+test "equal parts of boiling and cold water meet in the middle" {
+  expect (pot_after([:pour(:boiling, liter), :pour(:cold, liter)]).celsius - 60.0).abs() < 0.001
+}
+
+test "a simmering spice gives up half its flavor in a half-life, and no more once it's out" {
+  var pot = pot_after([:pour(:boiling, 4 * liter), :heat(:simmer), :add(anise, 10 * gram)])
+  pot.wait(25)
+  drawn = pot.broth.flavors[anise]
+  expect 4_990_000 < drawn <= 5_000_000
+
+  pot.apply(:remove(anise))
+  pot.wait(25)
+  expect pot.broth.flavors[anise] == drawn and pot.fill() == pot.broth.volume()
+}
+
+test "cold water draws flavor about forty times as slowly" {
+  var pot = pot_after([:pour(:cold, 4 * liter), :add(anise, 10 * gram)])
+  pot.wait(25 * 40)
+  expect 4_950_000 < pot.broth.flavors[anise] < 5_000_000
+}
+
+test "salt and fish sauce season the broth at once" {
+  pot = pot_after([:pour(:cold, liter), :add(salt, 10 * gram), :add(fish_sauce, 100 * milliliter)])
+  expect pot.broth.salt == 38_000_000 and pot.broth.volume() == 1_103_500
+}
+
+test "draining loses what the parboil drew out, and keeps the bones" {
+  var pot = pot_after([:add(bones, kilogram), :pour(:boiling, 3 * liter), :heat(:high)])
+  pot.wait(10)
+  pot.apply(:heat(:off))
+  pot.apply(:drain)
+  pot.wait(5)
+  expect pot.broth.flavors[bones] == 0 and pot.fill() == 770 * milliliter and pot.celsius == 20.0
+}
+
+test "the pot can be filled to its line, counting solids, but not past it" {
+  var pot = pot_after([:add(bones, kilogram), :pour(:cold, 5_654_700 - 770 * milliliter)])
+  expect pot.apply(:top_up(1)) fails Hazard { minute: 0, danger: :overflows(5_654_701, 5_654_700) }
+}
+
+test "cooking stops in the minute that the bones come uncovered" {
+  var pot = pot_after([:add(bones, gram), :pour(:boiling, 2 * liter), :heat(:high)])
+  expect pot.wait(60) fails Hazard { minute: 3, danger: :uncovers_bones(_, 1_884_130) }
+}
+
+test "a pot can't be boiled dry, skimmed dry or strained empty" {
+  var pot = pot_after([:pour(:boiling, 100 * milliliter), :heat(:high)])
+  expect pot.wait(60) fails Hazard { minute: 3, danger: :runs_dry }
+  expect pot_after([:pour(:cold, liter), :skim(liter)]) fails Hazard { danger: :runs_dry, .. }
+  expect pot_after([:add(salt, gram), :strain]) fails Hazard { danger: :runs_dry, .. }
+}
