@@ -1,7 +1,7 @@
 // Pots and ingredients that several modules' tests cook with.
 import ./heat { BoilTest }
 import ./kitchen { Kitchen, Pot, Rates }
-import ./recipe { Ingredient, Kind }
+import ./recipe { Action, Ingredient, Kind, Recipe, Step }
 
 pub const liter = 1_000_000
 pub const milliliter = 1_000
@@ -43,3 +43,7 @@ pub fn small_pot() -> Pot {
 }
 
 pub fn small_kitchen() -> Kitchen { Kitchen(small_pot(), Rates {}) }
+
+pub fn recipe_of(steps: [(Size, Action)]) -> Recipe {
+  Recipe { ingredients: pantry(), steps: steps.map(((minute, action)) => Step { minute, action }) }
+}
