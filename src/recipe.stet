@@ -36,10 +36,11 @@ pub type Action =
   | heat(Flame)
   | skim(amount: Amount)
   | remove(ingredient: Size)
-  | drain  // Pours away all the liquid and rinses what's left, as after parboiling.
-  | strain
+  | drain   // Pours away all the liquid and rinses what's left, as after parboiling.
+  | strain  // Takes out all the solids.
+  | serve
 
 pub data Step { minute: Size, action: Action }
 
-// The steps are in order of time, and the last one strains the broth.
+// The steps are in order of time, and the last one serves the broth.
 pub data Recipe { ingredients: List<Ingredient>, steps: List<Step> }

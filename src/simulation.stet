@@ -31,7 +31,7 @@ fn reading_of(pot: Stockpot) -> Reading {
 pub data Run {
   after_steps: List<Reading>,
   after_minutes: List<Reading>,
-  strained: Int,  // The microliters of finished broth.
+  served: Int,  // The microliters of finished broth.
   taste: Taste,
 }
 
@@ -62,5 +62,5 @@ pub fn cook(kitchen: Kitchen, recipe: Recipe) -> Run {
     after_steps.push(reading_of(pot))
   }
 
-  Run { after_steps, after_minutes, strained: pot.broth.volume(), taste: pot.broth.taste() }
+  Run { after_steps, after_minutes, served: pot.broth.volume(), taste: pot.broth.taste() }
 }

@@ -70,7 +70,8 @@ pub fn Stockpot.apply(edit self, action: Action) {
       @broth = Broth.empty(@ingredients.size)
       @celsius = room_celsius
     }
-    :strain => if @broth.water == 0 { fail @hazard(:runs_dry) }
+    :strain => @solids = List.filled(@ingredients.size, Solid {})
+    :serve => if @broth.water == 0 { fail @hazard(:runs_dry) }
   }
 
   limit = @kitchen.fill_limit()

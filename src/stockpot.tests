@@ -45,6 +45,11 @@ test "draining loses what the parboil drew out, and keeps the bones" {
   expect pot.broth.flavors[bones] == 0 and pot.fill() == 770 * milliliter and pot.celsius == 20.0
 }
 
+test "straining leaves just the broth" {
+  expect pot_after([:add(bones, kilogram), :add(anise, gram), :pour(:cold, liter), :strain]).fill()
+    == liter
+}
+
 test "the pot can be filled to its line, counting solids, but not past it" {
   var pot = pot_after([:add(bones, kilogram), :pour(:cold, 5_654_700 - 770 * milliliter)])
   expect pot.apply(:top_up(1)) fails Hazard { minute: 0, danger: :overflows(5_654_701, 5_654_700) }
@@ -55,9 +60,9 @@ test "cooking stops in the minute that the bones come uncovered" {
   expect pot.wait(60) fails Hazard { minute: 3, danger: :uncovers_bones(_, 1_884_130) }
 }
 
-test "a pot can't be boiled dry, skimmed dry or strained empty" {
+test "a pot can't be boiled dry, skimmed dry or served empty" {
   var pot = pot_after([:pour(:boiling, 100 * milliliter), :heat(:high)])
   expect pot.wait(60) fails Hazard { minute: 3, danger: :runs_dry }
   expect pot_after([:pour(:cold, liter), :skim(liter)]) fails Hazard { danger: :runs_dry, .. }
-  expect pot_after([:add(salt, gram), :strain]) fails Hazard { danger: :runs_dry, .. }
+  expect pot_after([:add(salt, gram), :serve]) fails Hazard { danger: :runs_dry, .. }
 }
