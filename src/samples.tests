@@ -47,3 +47,7 @@ pub fn small_kitchen() -> Kitchen { Kitchen(small_pot(), Rates {}) }
 pub fn recipe_of(steps: [(Size, Action)]) -> Recipe {
   Recipe { ingredients: pantry(), steps: steps.map(((minute, action)) => Step { minute, action }) }
 }
+
+const pho_file: [u8] = embed "../examples/pho.txt"
+
+pub fn pho() -> Text { pho_file.utf8_lossy() }
