@@ -44,3 +44,17 @@ pub data Step { minute: Size, action: Action }
 
 // The steps are in order of time, and the last one serves the broth.
 pub data Recipe { ingredients: List<Ingredient>, steps: List<Step> }
+
+// What a step does, whatever its amount. A top-up isn't one of the recipe's own steps.
+pub spec fn Action.gist(self) -> Action? {
+  match self {
+    :add(ingredient, _) => :add(ingredient, 1)
+    :pour(water, _) => :pour(water, 1)
+    :skim(_) => :skim(1)
+    :top_up(_) => none
+    :heat(_) | :remove(_) | :drain | :strain | :serve => self
+  }
+}
+
+// The steps in their order, without times, amounts or top-ups.
+pub spec fn outline(steps: [Step]) -> [Action] { steps.filter_map(step => step.action.gist()) }

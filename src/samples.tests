@@ -2,6 +2,8 @@
 import ./heat { BoilTest }
 import ./kitchen { Kitchen, Pot, Rates }
 import ./recipe { Action, Ingredient, Kind, Recipe, Step }
+import ./simulation
+import ./timeline { Goal }
 
 pub const liter = 1_000_000
 pub const milliliter = 1_000
@@ -51,3 +53,17 @@ pub fn recipe_of(steps: [(Size, Action)]) -> Recipe {
 const pho_file: [u8] = embed "../examples/pho.txt"
 
 pub fn pho() -> Text { pho_file.utf8_lossy() }
+
+// It holds 25.1 l, and boils away 32 ml a minute too, which is far less for its size.
+pub fn big_kitchen() -> Kitchen { Kitchen(Pot { ..small_pot(), diameter_mm: 400 }, Rates {}) }
+
+// To make this recipe of the big pot in the small one.
+pub fn goal_for(steps: [(Size, Action)], batch: recipe.Amount) -> Goal {
+  original = recipe_of(steps)
+  Goal {
+    original,
+    mothers: simulation.cook(big_kitchen(), original),
+    kitchen: small_kitchen(),
+    batch,
+  }
+}

@@ -1,0 +1,191 @@
+// Drafts a timeline by cooking Mother's steps in the new pot, and adding water where it's needed.
+import ./heat { boiling_point }
+import ./kitchen { Kitchen }
+import ./measure
+import ./recipe { Action, Amount, Recipe, Step, outline }
+import ./simulation { Run }
+import ./stockpot { Stockpot }
+
+// The cook looks at the level this often, unless the bones are about to show.
+const minutes_between_looks = 5
+
+// A top-up that's there to keep the bones covered lasts this long, if the pot has room.
+const minutes_of_cover = 30
+
+// Mother's recipe and how it went in her pot, and where and how much of it to make now.
+pub data Goal { original: Recipe, mothers: Run, kitchen: Kitchen, batch: Amount }
+
+// What to multiply Mother's water by, and her amount of each ingredient.
+pub data Scales { water: F64, ingredients: List<F64> }
+
+type Draft {
+  goal: read Goal,
+  scales: read Scales,
+  room_to_keep: List<Int>,  // Before each of Mother's steps.
+  pot: Stockpot,
+  steps: List<Step> = [],
+}
+
+// Fails with a hazard if water alone can't avoid it.
+pub fn draft(goal: Goal, scales: Scales) -> List<Step> {
+  // Apart from top-ups, the timeline has exactly Mother's steps, in her order.
+  claim if succeeds { outline(result) == outline(goal.original.steps) }
+
+  var drafted = Draft {
+    goal,
+    scales,
+    room_to_keep: room_to_keep(goal.original, scales),
+    pot: Stockpot(goal.kitchen, goal.original.ingredients),
+  }
+
+  for at, step in goal.original.steps {
+    invariant outline(drafted.steps) == outline(goal.original.steps[..at])
+
+    drafted.wait_for(at)
+    if step.action is :serve { drafted.make_up_batch() }
+    drafted.perform(drafted.adapted(step.action, at))
+  }
+
+  take drafted.steps
+}
+
+// Mother's later water is still poured in a full pot, but most of it can wait for a top-up.
+fn least_pour(amount: Amount, scales: Scales) -> Amount {
+  measure.nearest(F64(amount) * scales.water / 10.0)
+}
+
+// For each step, the room that it and those after it need, until the pot is next drained or
+// strained.
+fn room_to_keep(original: Recipe, scales: Scales) -> List<Int> {
+  var rooms = List.filled(original.steps.size + 1, 0)
+  for at, step in reverse original.steps {
+    rooms[at] = match step.action {
+      :add(ingredient, amount) => {
+        kind = original.ingredients[ingredient].kind
+        scaled = measure.nearest(F64(amount) * scales.ingredients[ingredient])
+        rooms[at + 1] + (scaled * (kind.bulk + kind.water)).ceil_div(1_000)
+      }
+      :pour(_, amount) | :top_up(amount) => rooms[at + 1] + least_pour(amount, scales)
+      :drain | :strain => 0
+      :heat(_) | :skim(_) | :remove(_) | :serve => rooms[at + 1]
+    }
+  }
+
+  rooms
+}
+
+fn Draft.perform(edit self, action: Action) {
+  claim if succeeds and action.gist() is some(gist) {
+    outline(@steps) == outline(old @steps) + [gist]
+  } else {
+    outline(@steps) == outline(old @steps)
+  }
+
+  @pot.apply(action)
+  @steps.push(Step { minute: @pot.minute, action })
+}
+
+fn Draft.room(self) -> Int { @goal.kitchen.fill_limit() - @pot.fill() }
+
+// Mother's step at this position, with the amount for this pot.
+fn Draft.adapted(self, action: Action, at: Size) -> Action {
+  claim result.gist() == action.gist()
+
+  match action {
+    :add(ingredient, amount) =>
+      :add(ingredient, measure.nearest(F64(amount) * @scales.ingredients[ingredient]))
+    :pour(water, amount) => :pour(water, @pour_for(amount, at))
+    :top_up(amount) => :top_up(@pour_for(amount, at))
+    :skim(amount) => {
+      // Taking the same share of the broth as she did takes the same share of the salt.
+      share = F64(amount) / F64(amount + @goal.mothers.after_steps[at].broth)
+      exact = F64(@pot.broth.volume()) * share
+      :skim(measure.down(exact.round().to_int_clamped(1, recipe.max_amount)))
+    }
+    :heat(_) | :remove(_) | :drain | :strain | :serve => action
+  }
+}
+
+// Mother's water to scale, but less if the pot is too small, or more if the bones need it.
+fn Draft.pour_for(self, amount: Amount, at: Size) -> Amount {
+  scaled = measure.nearest(F64(amount) * @scales.water)
+  fitted = water_within(scaled, @room() - @room_to_keep[at + 1])
+  first_steam = @goal.kitchen.stove.steam(:high, 60.0)
+  covering = water_within(@shortfall() + first_steam, @room())
+  max(max(fitted, covering), least_pour(amount, @scales))
+}
+
+// A measurable amount of water that's at least what's wanted, or else as much as there's room for.
+fn water_within(wanted: Int, room: Int) -> Int {
+  if wanted <= 0 or room <= 0 { return 0 }
+  min(measure.up(min(wanted, room)), measure.down(room))
+}
+
+// The water it would take to cover the bones and keep the pot wet. It's negative if there's some to
+// spare.
+fn Draft.shortfall(self) -> Int {
+  max(@pot.broth_to_cover_bones() - @pot.broth.volume(), 1 - @pot.broth.water)
+}
+
+// Cooks until it's time for Mother's step at this position. On a high flame, warming up takes as
+// long as this pot needs, and then it boils for as long as hers did. Other waits are the same as
+// hers.
+fn Draft.wait_for(edit self, at: Size) {
+  claim outline(@steps) == outline(old @steps)
+
+  end = @goal.original.steps[at].minute
+  var start = if at == 0 { 0 } else { @goal.original.steps[at - 1].minute }
+  if @pot.flame is :high and start < end {
+    warmed = last_minute_of_warming(@goal.mothers, start, end)
+    loop {
+      @cook_minute(at, warmed)
+      if @pot.celsius >= @goal.mothers.after_minutes[warmed].celsius { break }
+    }
+
+    start = warmed + 1
+  }
+
+  for her_minute in start..end { @cook_minute(at, her_minute) }
+}
+
+fn last_minute_of_warming(run: Run, start: Size, end: Size) -> Size {
+  boiling = run.after_minutes[start..end].find_where(reading => reading.celsius >= boiling_point)
+  if boiling is some(offset) { start + offset } else { end - 1 }
+}
+
+// Cooks for a minute that stands for this one of Mother's, on the way to her step at `next`.
+fn Draft.cook_minute(edit self, next: Size, her_minute: Size) {
+  claim outline(@steps) == outline(old @steps)
+
+  water = @top_up_for(next, her_minute)
+  if water > 0 { @perform(:top_up(water)) }
+  @pot.pass_minute()
+}
+
+fn Draft.top_up_for(self, next: Size, her_minute: Size) -> Int {
+  if @pot.is_idle() { return 0 }
+
+  steam = @goal.kitchen.stove.steam(@pot.flame, 60.0)
+  level = measure.nearest(F64(@goal.mothers.after_minutes[her_minute].broth) * @scales.water)
+  missing = level - @pot.broth.volume()
+  is_urgent = @shortfall() + steam > 0
+  has_drifted = her_minute % minutes_between_looks == 0
+    and min(missing, @room() - @room_to_keep[next]) * 1_000
+      >= level * @goal.kitchen.rates.drift_per_mille
+  if not is_urgent and not has_drifted { return 0 }
+
+  minutes = min(@goal.original.steps[next].minute - her_minute, minutes_of_cover)
+  max(
+    water_within(missing, @room() - @room_to_keep[next]),
+    water_within(@shortfall() + steam * minutes, @room()),
+  )
+}
+
+// Tops up to the batch, unless it's within 1% already. A batch that the pot can't hold overflows
+// here.
+fn Draft.make_up_batch(edit self) {
+  claim outline(@steps) == outline(old @steps)
+
+  missing = @goal.batch - @pot.broth.volume()
+  if missing * 100 > @goal.batch { @perform(:top_up(measure.down(missing))) }
+}

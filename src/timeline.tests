@@ -1,0 +1,78 @@
+import ./samples { anise, bones, goal_for, gram, kilogram, liter, milliliter }
+import ./stockpot { Hazard }
+
+fn at_a_quarter(steps: [(Size, Action)], batch: Amount) -> List<Step> {
+  draft(goal_for(steps, batch), Scales { water: 0.25, ingredients: List.filled(4, 0.25) })
+}
+
+test "water that boils away is put back, and the batch is made up at the end" {
+  // At a quarter of the size, her simmer loses 2 ml a minute, and this pot's loses 8 ml.
+  steps = at_a_quarter(
+    [(0, :pour(:boiling, 8 * liter)), (0, :heat(:simmer)), (60, :serve)],
+    1_880 * milliliter,
+  )
+  expect steps
+    == samples.recipe_of([
+      (0, :pour(:boiling, 2 * liter)),
+      (0, :heat(:simmer)),
+      (50, :top_up(300 * milliliter)),
+      (60, :top_up(60 * milliliter)),
+      (60, :serve),
+    ]).steps
+}
+
+test "a quicker boil brings the later steps forward, and keeps the simmer's length" {
+  // Her 8 l boil in the 32nd minute, and these 2 l in the 8th, or just after.
+  steps = at_a_quarter(
+    [(0, :pour(:cold, 8 * liter)), (0, :heat(:high)), (35, :heat(:simmer)), (55, :serve)],
+    1_900 * milliliter,
+  )
+  expect steps[2] == Step { minute: 11, action: :heat(:simmer) }
+  expect steps.last() == Step { minute: 31, action: :serve }
+}
+
+test "water is held back to leave room for what's still to go in" {
+  steps = at_a_quarter(
+    [
+      (0, :pour(:boiling, 22 * liter)),
+      (0, :heat(:high)),
+      (120, :add(anise, 4 * kilogram)),
+      (120, :serve),
+    ],
+    4 * liter,
+  )
+  expect steps[0].action == :pour(:boiling, 4_600 * milliliter)
+}
+
+test "bones get the water that covers them, even if that's more than the scale gives" {
+  steps = at_a_quarter(
+    [(0, :add(bones, 400 * gram)), (0, :pour(:cold, 7_300 * milliliter)), (10, :serve)],
+    1_850 * milliliter,
+  )
+  expect steps[1].action == :pour(:cold, 1_850 * milliliter)
+}
+
+test "a top-up comes early if the bones would show" {
+  // It takes 1.5 l to cover the bones, and the pot is never topped up for drift alone.
+  var goal = goal_for(
+    [
+      (0, :add(bones, 2 * kilogram)),
+      (0, :pour(:boiling, 8 * liter)),
+      (0, :heat(:simmer)),
+      (180, :serve),
+    ],
+    1_700 * milliliter,
+  )
+  goal.kitchen.rates.drift_per_mille = 1_000
+  steps = draft(goal, Scales { water: 0.25, ingredients: List.filled(4, 0.25) })
+  run = simulation.cook(goal.kitchen, Recipe { ..goal.original, steps })
+  expect run.after_minutes.map(reading => reading.broth - reading.broth_to_cover_bones).min()
+    is some(0..=8_000)
+}
+
+test "a batch that the pot can't hold overflows" {
+  expect at_a_quarter([(0, :pour(:cold, 20 * liter)), (5, :serve)], 6 * liter) fails Hazard {
+    minute: 5,
+    danger: :overflows(_, _),
+  }
+}
