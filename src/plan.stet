@@ -1,0 +1,67 @@
+// A plan is a timeline that has been cooked in simulation and found good. Only this module can make
+// one, so its rules hold of whatever is printed.
+import ./recipe { Recipe, Step, outline }
+import ./simulation { Run }
+import ./timeline { Goal }
+
+pub const tolerance_percent = 5
+
+fn is_close(mine: F64, wanted: F64) -> Bool {
+  (mine - wanted).abs() * 100.0 <= F64(tolerance_percent) * wanted
+}
+
+// How a broth falls short of its goal.
+pub type Miss = batch(served: Int) | salt | flavor(ingredient: Size)
+
+pub type Plan { pub readonly goal: Goal, pub readonly recipe: Recipe, pub readonly run: Run }
+  // It has Mother's ingredients, and all her steps in her order.
+  claim @recipe.ingredients == @goal.original.ingredients
+  claim outline(@recipe.steps) == outline(@goal.original.steps)
+  // It neither overflows the pot nor uncovers the bones.
+  claim simulation.is_safe(@run, @goal.kitchen, @recipe)
+  claim meets(@goal, @run)
+
+spec fn meets(goal: Goal, run: Run) -> Bool {
+  95 * goal.batch <= 100 * run.served <= 105 * goal.batch
+    and is_close(run.taste.salt, goal.mothers.taste.salt)
+    and run.taste.flavors.size == goal.mothers.taste.flavors.size
+    and every at, flavor in run.taste.flavors { is_close(flavor, goal.mothers.taste.flavors[at]) }
+}
+
+fn miss(goal: Goal, run: Run) -> Miss? {
+  require run.taste.flavors.size == goal.mothers.taste.flavors.size
+  claim (result is none) == meets(goal, run)
+
+  if (run.served - goal.batch).abs() * 100 > tolerance_percent * goal.batch {
+    return :batch(run.served)
+  }
+
+  if not is_close(run.taste.salt, goal.mothers.taste.salt) { return :salt }
+  for at, flavor in run.taste.flavors {
+    if not is_close(flavor, goal.mothers.taste.flavors[at]) { return :flavor(at) }
+  }
+
+  none
+}
+
+// Cooks the steps exactly as they'll be printed, and fails with a hazard or a miss if there is one.
+pub fn approve(goal: Goal, steps: [Step]) -> Plan {
+  proved require outline(steps) == outline(goal.original.steps)
+
+  adapted = Recipe { ingredients: goal.original.ingredients, steps }
+  run = simulation.cook(goal.kitchen, adapted)
+  if miss(goal, run) is some(found) { fail found }
+  Plan { goal, recipe: adapted, run }
+}
+
+spec fn adds(step: Step, ingredient: Size) -> Bool {
+  step.action is :add(added, amount) and added == ingredient and amount > 0
+}
+
+// Whatever Mother put in her pot, some of it goes in mine.
+pub proof fn nothing_is_left_out(plan: Plan, at: Size, ingredient: Size) {
+  require at < plan.goal.original.steps.size and adds(plan.goal.original.steps[at], ingredient)
+  claim any step in plan.recipe.steps { adds(step, ingredient) }
+
+  prove outline(plan.goal.original.steps).has(:add(ingredient, 1))
+}
