@@ -58,3 +58,11 @@ pub spec fn Action.gist(self) -> Action? {
 
 // The steps in their order, without times, amounts or top-ups.
 pub spec fn outline(steps: [Step]) -> [Action] { steps.filter_map(step => step.action.gist()) }
+
+pub fn total_added(steps: [Step], ingredient: Size) -> Int {
+  steps.sum(step => if step.action is :add(added, amount) and added == ingredient {
+    amount
+  } else {
+    0
+  })
+}

@@ -1,0 +1,48 @@
+import ./kitchen { Kitchen }
+import ./notes/notes
+import ./plan { Miss }
+import ./samples { liter, milliliter }
+import ./stockpot { Hazard }
+
+fn pho_goal(batch: Amount) -> Goal {
+  given = notes.read(samples.pho())
+  Goal {
+    original: given.recipe,
+    mothers: simulation.cook(given.mothers, given.recipe),
+    kitchen: given.mine,
+    batch,
+  }
+}
+
+test "every batch that suits the small pot gets a plan" {
+  batch = each(24..=54) * 100 * milliliter
+  expect (adapt(pho_goal(batch)).run.served - batch).abs() * 50 <= batch
+}
+
+test "in Mother's own pot, her own batch is her own recipe" {
+  goal = pho_goal(liter)
+  found =
+    adapt(Goal { ..goal, kitchen: notes.read(samples.pho()).mothers, batch: goal.mothers.served })
+  expect found.recipe == goal.original
+}
+
+test "a pot that loses less water than hers starts with less" {
+  // Her 8 l boil down to 4.16 l, and this pot loses only 0.6 l in that time.
+  var goal = samples.goal_for(
+    [(0, :pour(:boiling, 8 * liter)), (0, :heat(:high)), (120, :serve)],
+    4_160 * milliliter,
+  )
+  var pot = samples.small_pot()
+  pot.test.water_left = 1_950 * milliliter
+  goal.kitchen = Kitchen(pot, goal.kitchen.rates)
+  found = adapt(goal)
+  expect found.recipe.steps[0].action is :pour(_, 4_000_000..=4_800_000)
+  expect (found.run.served - goal.batch).abs() * 100 <= goal.batch
+}
+
+test "too large or too small a batch is refused, and the nearest that works is found" {
+  expect adapt(pho_goal(6 * liter)) fails Hazard { .. }
+  expect adapt(pho_goal(liter)) fails Miss.batch(_)
+  expect nearest_batch(pho_goal(6 * liter)) == 5_400 * milliliter
+  expect nearest_batch(pho_goal(liter)) is some(1_800_000..=2_400_000)
+}
