@@ -1,16 +1,37 @@
-// broth NOTES
+// broth NOTES [--batch VOLUME]
 import cli
 import io
 import ./notes/notes
+import ./plan { Miss, Plan }
+import ./planner
+import ./recipe { Amount }
 import ./report
 import ./simulation
+import ./stockpot { Hazard }
+import ./timeline { Goal }
+import ./units
 
 // Adapts Mother's broth recipe to your pot, your burner and your batch size.
 data Options {
   notes: cli.FileOrDash,  // the pots, the boiling test and the recipe
+  batch: Batch?,  // the broth to end up with, such as 3l (default: Mother's, scaled to your pot)
 }
 
-Options is cli.Cli { notes as "NOTES" }
+Options is cli.Cli { notes as "NOTES", batch as "-b --batch VOLUME" }
+
+data Batch { volume: Amount }
+
+Batch is Shown {
+  fn text(self) -> Text { units.show(@volume, :volume) }
+}
+
+Batch is FromText {
+  misfit = "must be a volume such as 3l or 2.5qt, above 0 and up to 10000 l"
+
+  fn read(text: Str) -> Batch? {
+    Batch { volume: try Amount.of(try units.read(text, :volume)) }
+  }
+}
 
 table Trouble | exit_code: u8 {
   refused     | 1
@@ -22,17 +43,38 @@ data Failure { trouble: Trouble, message: Text }
 
 fn Failure.new(trouble: Trouble, message: Str) -> Failure { Failure { trouble, message } }
 
-fn answer(text: Str) -> Text {
+fn plan_or_refuse(goal: Goal) -> Plan {
+  planner.adapt(goal) catch refusal {
+    reason = match refusal {
+      Hazard(hazard) => report.hazard(hazard)
+      Miss(miss) => report.miss(miss, goal.original.ingredients)
+    }
+
+    advice = match planner.nearest_batch(goal) {
+      some(batch) => "A batch of {units.show(batch, :volume)} would work."
+      none => "No batch was found that works in this pot."
+    }
+
+    fail Failure(
+      :refused,
+      "a batch of {units.show(goal.batch, :volume)} is refused: {reason}. {advice}",
+    )
+  }
+}
+
+fn answer(text: Str, asked: Batch?) -> Text {
   given = notes.read(text) catch mistake {
     place = if mistake.line is some(number) { "line {number}: " } else { "" }
     fail Failure(:bad_input, "{place}{mistake.message}")
   }
 
-  _ = simulation.cook(given.mothers, given.recipe) catch hazard {
+  mothers = simulation.cook(given.mothers, given.recipe) catch hazard {
     fail Failure(:refused, "the notes don't work in Mother's own pot: {report.hazard(hazard)}")
   }
 
-  report.pots(given)
+  batch = asked?.volume else planner.usual_batch(mothers.served, given.mothers.pot, given.mine.pot)
+  goal = Goal { original: given.recipe, mothers, kitchen: given.mine, batch }
+  report.of_plan(given, plan_or_refuse(goal))
 }
 
 fn run(options: Options) {
@@ -40,7 +82,8 @@ fn run(options: Options) {
     fail Failure(:bad_input, "{e}")
   }
 
-  output = answer(bytes.utf8() else fail Failure(:bad_input, "the notes aren't UTF-8 text"))
+  text = bytes.utf8() else fail Failure(:bad_input, "the notes aren't UTF-8 text")
+  output = answer(text, options.batch)
   io.with_stdout(add => add(output)) catch e {
     fail Failure(:lost_output, "the output is incomplete: {e}")
   }

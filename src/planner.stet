@@ -1,4 +1,5 @@
 // Finds the amounts, as a cook would: make the broth, taste it, adjust, and make it again.
+import ./kitchen { Pot }
 import ./measure
 import ./plan { Plan }
 import ./recipe { Amount, Recipe, Step, outline, total_added }
@@ -8,6 +9,11 @@ import ./timeline { Goal, Scales }
 // The amounts usually settle in a few rounds, but rounding can leave one swinging between two
 // marks.
 const max_rounds = 30
+
+// Mother's batch, scaled by the sizes of the two pots.
+pub fn usual_batch(mothers_batch: Int, mothers_pot: Pot, my_pot: Pot) -> Amount {
+  measure.nearest(F64(mothers_batch) * F64(my_pot.capacity()) / F64(mothers_pot.capacity()))
+}
 
 // Fails with a hazard or a miss if it finds no plan.
 pub fn adapt(goal: Goal) -> Plan {

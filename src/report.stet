@@ -2,12 +2,18 @@
 import unicode
 import ./kitchen { Kitchen }
 import ./notes/notes { Notes }
+import ./plan { Miss, Plan, tolerance_percent }
+import ./recipe { Action, Ingredient, total_added }
 import ./stockpot { Hazard }
 import ./units
 
 fn volume(microliters: Int) -> Text { units.show_roughly(microliters, :volume) }
 
-pub fn pots(notes: Notes) -> Text {
+pub fn of_plan(notes: Notes, adapted: Plan) -> Text {
+  [pots(notes), timeline(adapted), comparison(adapted)].join("\n")
+}
+
+fn pots(notes: Notes) -> Text {
   rows: List<List<Text>> = [
     ["Pot", "Holds", "Boils away", "Simmers away"],
     pot_row("Mother's", notes.mothers),
@@ -29,6 +35,75 @@ fn pot_row(owner: Str, kitchen: Kitchen) -> List<Text> {
     "{volume(kitchen.stove.steam(:high, hour))}/h",
     "{volume(kitchen.stove.steam(:simmer, hour))}/h",
   ]
+}
+
+fn timeline(adapted: Plan) -> Text {
+  var rows: List<List<Text>> = [["Time", "Step", "Broth", "Temp"]]
+  for at, step in adapted.recipe.steps {
+    reading = adapted.run.after_steps[at]
+    rows.push([
+      units.show_clock(step.minute),
+      instruction(step.action, adapted.recipe.ingredients),
+      volume(reading.broth),
+      "{reading.celsius.to_fixed(0)} C",
+    ])
+  }
+
+  unicode.format_table(rows, [:right, :left, :right, :right])
+}
+
+// The amounts are written in full, so that what's printed is exactly what was approved.
+fn instruction(action: Action, ingredients: [Ingredient]) -> Text {
+  match action {
+    :add(at, amount) =>
+      "add {units.show(amount, ingredients[at].kind.measured_by)} {ingredients[at].name}"
+    :pour(:cold, amount) => "add {units.show(amount, :volume)} water"
+    :pour(:boiling, amount) => "add {units.show(amount, :volume)} boiling water"
+    :top_up(amount) => "+ top up with {units.show(amount, :volume)} boiling water"
+    :heat(flame) => "heat {flame.name}"
+    :skim(amount) => "skim {units.show(amount, :volume)}"
+    :remove(at) => "remove {ingredients[at].name}"
+    :drain => "drain"
+    :strain => "strain"
+    :serve => "serve"
+  }
+}
+
+fn comparison(adapted: Plan) -> Text {
+  hers = adapted.goal.mothers
+  mine = adapted.run
+  var rows: List<List<Text>> = [["Ingredient", "Mother's", "Yours", "Strength"]]
+  for at, ingredient in adapted.recipe.ingredients {
+    rows.push([
+      ingredient.name,
+      units.show(total_added(adapted.goal.original.steps, at), ingredient.kind.measured_by),
+      units.show(total_added(adapted.recipe.steps, at), ingredient.kind.measured_by),
+      percent_of(mine.taste.flavors[at], hers.taste.flavors[at]),
+    ])
+  }
+
+  rows.push([])
+  rows.push([
+    "Saltiness",
+    "{hers.taste.salt.to_fixed(1)} g/l",
+    "{mine.taste.salt.to_fixed(1)} g/l",
+    percent_of(mine.taste.salt, hers.taste.salt),
+  ])
+  rows.push(["Makes", volume(hers.served), volume(mine.served)])
+  unicode.format_table(rows, [:left, :right, :right, :right])
+}
+
+fn percent_of(mine: F64, hers: F64) -> Text {
+  if hers == 0.0 { "none" } else { "{(100.0 * mine / hers).to_fixed(0)}%" }
+}
+
+pub fn miss(found: Miss, ingredients: [Ingredient]) -> Text {
+  too_far = "would be more than {tolerance_percent}% from Mother's"
+  match found {
+    :batch(served) => "keeping the bones covered and the pot wet would leave {volume(served)}"
+    :salt => "the saltiness {too_far}"
+    :flavor(at) => "the strength of the {ingredients[at].name} {too_far}"
+  }
 }
 
 pub fn hazard(found: Hazard) -> Text {

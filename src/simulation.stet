@@ -1,30 +1,19 @@
 // Cooks a whole recipe, and keeps a record of the pot along the way.
 import ./broth { Taste }
-import ./heat { Flame }
 import ./kitchen { Kitchen }
 import ./recipe { Recipe }
 import ./stockpot { Stockpot }
 
-// The pot at one moment. Volumes are in microliters, and salt is in micrograms.
-pub data Reading {
-  flame: Flame,
-  celsius: F64,
-  broth: Int,
-  fill: Int,
-  broth_to_cover_bones: Int,
-  is_idle: Bool,
-  salt: Int,
-}
+// The pot at one moment. Volumes are in microliters.
+pub data Reading { celsius: F64, broth: Int, fill: Int, broth_to_cover_bones: Int, is_idle: Bool }
 
 fn reading_of(pot: Stockpot) -> Reading {
   Reading {
-    flame: pot.flame,
     celsius: pot.celsius,
     broth: pot.broth.volume(),
     fill: pot.fill(),
     broth_to_cover_bones: pot.broth_to_cover_bones(),
     is_idle: pot.is_idle(),
-    salt: pot.broth.salt,
   }
 }
 

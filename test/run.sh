@@ -18,9 +18,13 @@ expect_text() {
   grep -qF -- "$2" "$1" || { echo "expected '$2' in $1, but got: $(cat "$1")"; exit 1; }
 }
 
-cp "$(dirname "$0")/../examples/pho.txt" .
-expect_exit 0 "$PROGRAM" pho.txt
-expect_text out 'Simmers away'
+here=$(dirname "$0")
+cp "$here/../examples/pho.txt" .
+expect_exit 0 "$PROGRAM" pho.txt --batch 3l
+diff "$here/pho-3l.out" out
+
+expect_exit 1 "$PROGRAM" pho.txt --batch 6l
+expect_text err 'the pot would overflow'
 
 expect_exit 2 "$PROGRAM" missing
 expect_text err 'no such file or folder'
