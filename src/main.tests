@@ -1,5 +1,6 @@
 // These tests run the real main on a simulated machine.
 import server/scenarios { CommandResult, run_command, start_command }
+import ./model
 import ./samples { pho }
 
 fn with_tool(scene: fn()) {
@@ -96,4 +97,129 @@ test "a reader that goes away ends the tool with 141" with scenarios {
     process.close_output()
     expect process.wait_for_exit(1m) == 141
   })
+}
+
+type Diameter = Int where 16 <= it <= 28
+type Height = Int where 12 <= it <= 40
+type SteamWatts = Int where 300 <= it <= 2_500
+type SurfaceLoss = Int where 12 <= it <= 50
+type Deciliters = Int where 15 <= it <= 60
+type Wait = Int where 0 <= it <= 15
+type Extras = List<(Wait, Extra)> where it.size <= 6
+
+table Extra  | steps: Str {
+  skim       | "skim 200 ml"
+  salt       | "add 30 g salt"
+  sauce      | "add 80 ml sauce"
+  spice      | "add 12 g spice"
+  cold_water | "add 1 l water"
+  hot_water  | "add 500 ml boiling water"
+  new_meat   | "remove meat,add 600 g meat"
+  high       | "heat high"
+  simmer     | "heat simmer"
+  off        | "heat off"
+  parboil    | "drain,add 9 l water"
+}
+
+fn recipe_with(extras: Extras) -> Text {
+  var text = "0:00 add 3 kg bones\n0:00 add 10 l water\n0:00 add 1 kg meat\n0:00 heat high\n"
+  text.add("0:55 heat simmer\n0:55 add 40 g salt\n0:55 add 10 g spice\n")
+  var minute = 70
+  for (wait, extra) in extras {
+    minute += wait
+    for step in extra.steps.split(',') { text.add("{units.show_clock(minute)} {step}\n") }
+  }
+
+  text + "2:45 strain\n2:45 add 100 ml sauce\n2:50 serve\n"
+}
+
+// The steps on the timed lines, without top-ups, amounts or readings.
+fn bare_steps(text: Str) -> List<Text> {
+  text.lines().filter(line => line.contains(":") and not line.contains("top up")).map(line => {
+    line.words()
+      .filter(word => not word[0].is_digit() and word is not "l" | "ml" | "g" | "kg" | "C")
+      .join(" ")
+  })
+}
+
+fn check_with_cook(
+  diameter: Diameter,
+  height: Height,
+  steam_watts: SteamWatts,
+  loss: SurfaceLoss,
+  deciliters: Deciliters,
+  extras: Extras,
+) {
+  her_pot = model.Pot {
+    diameter_cm: 32.0,
+    height_cm: 30.0,
+    steam_watts: 1_000.0,
+    loss_per_square_meter: 20.0,
+  }
+
+  my_pot = model.Pot {
+    diameter_cm: F64(diameter),
+    height_cm: F64(height),
+    steam_watts: F64(steam_watts),
+    loss_per_square_meter: F64(loss),
+  }
+
+  steps = recipe_with(extras)
+  written = "[mother's pot]\n{model.describe(her_pot)}\n[my pot]\n{model.describe(my_pot)}\n"
+    + "[ingredients]\nbones: bones\nmeat: meat\nspice: spice\nsalt: salt\nsauce: sauce\n"
+    + "[recipe]\n{steps}"
+
+  // Each of these pots has some batch that works, so after a refusal she takes the advice.
+  var batch = Batch { volume: deciliters * 100_000 }
+  printed = answer(written, batch) catch refusal {
+    expect not refusal.message.contains("from Mother's")
+    advised = refusal.message.cut_text("A batch of ").1 else panic("there's no advice")
+    batch = Batch.read(advised.trim_suffix(" would work.")) else panic("the advice is a volume")
+    answer(written, batch)
+  }
+
+  expect bare_steps(printed) == bare_steps(steps)
+
+  // Her stopwatch only counts seconds, which is worth up to a millimeter and half a percent.
+  hers = model.follow(her_pot, steps)
+  mine = model.follow(my_pot, printed)
+  expect mine.least_cm_below_rim > 1.9 and mine.least_cm_over_bones > 0.9
+  expect 0.945 < mine.liquid * 1_000_000.0 / F64(batch.volume) < 1.055
+  dilution = mine.liquid / hers.liquid
+  expect 0.945 < mine.salt / hers.salt / dilution < 1.055
+  for at, flavor in hers.flavors {
+    expect 0.945 * flavor <= mine.flavors[at] / dilution <= 1.055 * flavor
+  }
+}
+
+test "a cook who follows the printed plan gets Mother's broth, safely" (
+  diameter: Diameter,
+  height: Height,
+  steam_watts: SteamWatts,
+  loss: SurfaceLoss,
+  deciliters: Deciliters,
+  extras: Extras,
+) {
+  check_with_cook(diameter, height, steam_watts, loss, deciliters, extras)
+}
+
+test "the amount of meat settles even when it changes the time that a weak burner takes" {
+  check_with_cook(20, 39, 301, 20, 26, [
+    (11, :salt),
+    (12, :off),
+    (1, :salt),
+    (7, :cold_water),
+    (7, :high),
+    (1, :parboil),
+  ])
+}
+
+test "the amounts settle even when a minute on the flame sets how warm the next hour is" {
+  check_with_cook(24, 35, 764, 16, 50, [
+    (13, :new_meat),
+    (6, :parboil),
+    (14, :sauce),
+    (8, :high),
+    (4, :off),
+  ])
 }

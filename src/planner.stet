@@ -6,9 +6,14 @@ import ./recipe { Amount, Recipe, Step, outline, total_added }
 import ./simulation { Run }
 import ./timeline { Goal, Scales }
 
-// The amounts usually settle in a few rounds, but rounding can leave one swinging between two
-// marks.
+const tolerance = F64(plan.tolerance_percent) / 100.0
+
+// The amounts usually settle in a few rounds. If they never do, the best round is used.
 const max_rounds = 30
+
+// A few grams can move a step by a minute, which can change the taste by more than those grams did.
+// So if the amounts haven't settled by this round, the times stop moving.
+const round_that_fixes_times = 8
 
 // Mother's batch, scaled by the sizes of the two pots.
 pub fn usual_batch(mothers_batch: Int, mothers_pot: Pot, my_pot: Pot) -> Amount {
@@ -25,24 +30,48 @@ pub fn adapt(goal: Goal) -> Plan {
     ingredients: List.filled(goal.original.ingredients.size, scale),
   }
 
-  var steps = timeline.draft(goal, scales)
-  for _ in 0..max_rounds {
+  var steps = timeline.draft(goal, scales), best = steps, least_error = F64.infinity()
+  var fixed_times = List<Size>()
+  for round in 0..max_rounds {
     invariant outline(steps) == outline(goal.original.steps)
+    invariant outline(best) == outline(goal.original.steps)
 
-    run = simulation.cook(goal.kitchen, Recipe {
-      ingredients: copy goal.original.ingredients,
-      steps: copy steps,
-    })
+    trial = Recipe { ingredients: copy goal.original.ingredients, steps: copy steps }
+    run = simulation.cook(goal.kitchen, trial)
+    error = worst_error(goal, run)
+    if error < least_error {
+      best = copy steps
+      least_error = error
+    }
+
+    if round == round_that_fixes_times {
+      fixed_times = steps.filter(step => step.action is not :top_up(_)).map(step => step.minute)
+    }
 
     scales = adjusted(goal, scales, steps, run)
-    next = timeline.draft(goal, scales)
+    next = timeline.draft(goal, scales, fixed_times) catch hazard {
+      if least_error <= tolerance { break }
+      fail hazard
+    }
 
     // While the pot's size is what limits the water, a round can cut its scale and change nothing.
-    if next == steps and not has_surplus(goal, run) { break }
+    if next == steps and error <= tolerance / 2.0 and not has_surplus(goal, run) { break }
     steps = next
   }
 
-  plan.approve(goal, steps)
+  plan.approve(goal, best)
+}
+
+// The largest share by which the batch or an ingredient's strength is off.
+fn worst_error(goal: Goal, run: Run) -> F64 {
+  var worst = (F64(run.served) / F64(goal.batch) - 1.0).abs()
+  for at, wanted in goal.mothers.taste.flavors {
+    if wanted > 0.0 {
+      worst = max(worst, (run.taste.flavors[at] / wanted - 1.0).abs())
+    }
+  }
+
+  worst
 }
 
 fn has_surplus(goal: Goal, run: Run) -> Bool { run.served * 100 > goal.batch * 101 }
@@ -53,7 +82,7 @@ fn adjusted(goal: Goal, take scales: Scales, steps: [Step], run: Run) -> Scales 
   if has_surplus(goal, run) { scales.water /= surplus }
 
   // A surplus that's too large to be approved has to go anyway, so it isn't seasoned for.
-  dilution = max(surplus / (1.0 + F64(plan.tolerance_percent) / 100.0), 1.0)
+  dilution = max(surplus / (1.0 + tolerance), 1.0)
   for at, flavor in run.taste.flavors {
     wanted = goal.mothers.taste.flavors[at]
     if flavor == 0.0 or wanted == 0.0 { continue }  // It was drained away, or never steeped.

@@ -26,8 +26,9 @@ type Draft {
   steps: List<Step> = [],
 }
 
-// Fails with a hazard if water alone can't avoid it.
-pub fn draft(goal: Goal, scales: Scales) -> List<Step> {
+// Fails with a hazard if water alone can't avoid it. `fixed_times` is empty, or has the minute of
+// each of Mother's steps in an earlier draft.
+pub fn draft(goal: Goal, scales: Scales, fixed_times: [Size] = []) -> List<Step> {
   // Apart from top-ups, the timeline has exactly Mother's steps, in her order.
   claim if succeeds { outline(result) == outline(goal.original.steps) }
 
@@ -41,7 +42,7 @@ pub fn draft(goal: Goal, scales: Scales) -> List<Step> {
   for at, step in goal.original.steps {
     invariant outline(drafted.steps) == outline(goal.original.steps[..at])
 
-    drafted.wait_for(at)
+    drafted.wait_for(at, fixed_times.get(at))
     if step.action is :serve { drafted.make_up_batch() }
     drafted.perform(drafted.adapted(step.action, at))
   }
@@ -130,19 +131,23 @@ fn Draft.shortfall(self) -> Int {
 // Cooks until it's time for Mother's step at this position. On a high flame, warming up takes as
 // long as this pot needs, and then it boils for as long as hers did. Other waits are the same as
 // hers.
-fn Draft.wait_for(edit self, at: Size) {
+fn Draft.wait_for(edit self, at: Size, fixed_time: Size?) {
   claim outline(@steps) == outline(old @steps)
 
   end = @goal.original.steps[at].minute
   var start = if at == 0 { 0 } else { @goal.original.steps[at - 1].minute }
   if @pot.flame is :high and start < end {
     warmed = last_minute_of_warming(@goal.mothers, start, end)
+    start = warmed + 1
     loop {
       @cook_minute(at, warmed)
-      if @pot.celsius >= @goal.mothers.after_minutes[warmed].celsius { break }
-    }
+      is_warm = match fixed_time {
+        some(minute) => @pot.minute + (end - start) >= minute
+        none => @pot.celsius >= @goal.mothers.after_minutes[warmed].celsius
+      }
 
-    start = warmed + 1
+      if is_warm { break }
+    }
   }
 
   for her_minute in start..end { @cook_minute(at, her_minute) }
