@@ -223,3 +223,13 @@ test "the amounts settle even when a minute on the flame sets how warm the next 
     (4, :off),
   ])
 }
+
+test "a quick pot still gives the bones their time, when Mother's steeped only as it warmed" {
+  check_with_cook(16, 13, 821, 48, 45, [
+    (14, :high),
+    (14, :parboil),
+    (3, :sauce),
+    (1, :spice),
+    (14, :parboil),
+  ])
+}

@@ -5,11 +5,19 @@ import ./recipe { Recipe }
 import ./stockpot { Stockpot }
 
 // The pot at one moment. Volumes are in microliters.
-pub data Reading { celsius: F64, broth: Int, fill: Int, broth_to_cover_bones: Int, is_idle: Bool }
+pub data Reading {
+  celsius: F64,
+  steeped: F64,
+  broth: Int,
+  fill: Int,
+  broth_to_cover_bones: Int,
+  is_idle: Bool,
+}
 
 fn reading_of(pot: Stockpot) -> Reading {
   Reading {
     celsius: pot.celsius,
+    steeped: pot.steeped,
     broth: pot.broth.volume(),
     fill: pot.fill(),
     broth_to_cover_bones: pot.broth_to_cover_bones(),

@@ -20,6 +20,7 @@ pub type Stockpot {
   pub readonly minute: Size = 0,
   pub readonly flame: Flame = :off,
   pub readonly celsius: F64,
+  pub readonly steeped: F64 = 0.0,  // The minutes at a boil that would have drawn as much flavor.
   pub readonly broth: Broth,
   ingredients: List<Ingredient>,
   solids: List<Solid>,  // One for each ingredient.
@@ -141,6 +142,7 @@ pub fn Stockpot.pass_minute(edit self) {
 // Moves a minute's worth of flavor from each solid into the broth.
 fn Stockpot.steep(edit self, celsius: F64) {
   pace = ((celsius - boiling_point) / F64(@kitchen.rates.halving_celsius)).exp2()
+  @steeped += pace
   for at in 0..@solids.size {
     :steeps(half_life) = @ingredients[at].release else continue
     share = 1.0 - (-60.0 * pace / F64(half_life)).exp2()

@@ -12,6 +12,9 @@ const minutes_between_looks = 5
 // A top-up that's there to keep the bones covered lasts this long, if the pot has room.
 const minutes_of_cover = 30
 
+// A quicker warm-up may lose this share of the steeping, which larger amounts then make up.
+const steeping_to_spare = 0.1
+
 // Mother's recipe and how it went in her pot, and where and how much of it to make now.
 pub data Goal { original: Recipe, mothers: Run, kitchen: Kitchen, batch: Amount }
 
@@ -139,11 +142,13 @@ fn Draft.wait_for(edit self, at: Size, fixed_time: Size?) {
   if @pot.flame is :high and start < end {
     warmed = last_minute_of_warming(@goal.mothers, start, end)
     start = warmed + 1
+    steeped = @pot.steeped + least_steeping(@goal, at, warmed)
     loop {
       @cook_minute(at, warmed)
       is_warm = match fixed_time {
         some(minute) => @pot.minute + (end - start) >= minute
-        none => @pot.celsius >= @goal.mothers.after_minutes[warmed].celsius
+        none =>
+          @pot.celsius >= @goal.mothers.after_minutes[warmed].celsius and @pot.steeped >= steeped
       }
 
       if is_warm { break }
@@ -151,6 +156,19 @@ fn Draft.wait_for(edit self, at: Size, fixed_time: Size?) {
   }
 
   for her_minute in start..end { @cook_minute(at, her_minute) }
+}
+
+// How much the warm-up before the step at `next` has to steep. That only matters in a short recipe,
+// where much of the flavor comes out on the way to the boil.
+fn least_steeping(goal: Goal, next: Size, warmed: Size) -> F64 {
+  ahead = goal.original.steps[next..].find_where(step => step.action is :drain | :strain | :serve)
+  last = next + (ahead else panic("a recipe ends by serving"))
+  if goal.original.steps[last].action is :drain { return 0.0 }
+
+  before = goal.mothers.after_steps[next - 1].steeped
+  while_warming = goal.mothers.after_minutes[warmed].steeped - before
+  in_all = goal.mothers.after_steps[last].steeped - before
+  while_warming - steeping_to_spare * in_all
 }
 
 fn last_minute_of_warming(run: Run, start: Size, end: Size) -> Size {

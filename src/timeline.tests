@@ -22,13 +22,20 @@ test "water that boils away is put back, and the batch is made up at the end" {
 }
 
 test "a quicker boil brings the later steps forward, and keeps the simmer's length" {
-  // Her 8 l boil in the 32nd minute, and these 2 l in the 8th, or just after.
+  // Her 8 l boil in the 32nd minute, and these 2 l in the 8th. Before a short simmer, that would
+  // lose too much of the steeping, so it boils a little longer.
+  (simmering, turned_down) = each((120, 11), (20, 15))
   steps = at_a_quarter(
-    [(0, :pour(:cold, 8 * liter)), (0, :heat(:high)), (35, :heat(:simmer)), (55, :serve)],
+    [
+      (0, :pour(:cold, 8 * liter)),
+      (0, :heat(:high)),
+      (35, :heat(:simmer)),
+      (35 + simmering, :serve),
+    ],
     1_900 * milliliter,
   )
-  expect steps[2] == Step { minute: 11, action: :heat(:simmer) }
-  expect steps.last() == Step { minute: 31, action: :serve }
+  expect steps[2] == Step { minute: turned_down, action: :heat(:simmer) }
+  expect steps.last() == Step { minute: turned_down + simmering, action: :serve }
 }
 
 test "water is held back to leave room for what's still to go in" {
