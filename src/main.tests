@@ -233,3 +233,7 @@ test "a quick pot still gives the bones their time, when Mother's steeped only a
     (14, :parboil),
   ])
 }
+
+test "the amounts settle when a spice steeps off the flame" {
+  check_with_cook(17, 22, 1_885, 38, 37, [(4, :off), (12, :off), (15, :off), (9, :spice)])
+}

@@ -192,7 +192,10 @@ fn Draft.top_up_for(self, next: Size, her_minute: Size) -> Int {
   level = measure.nearest(F64(@goal.mothers.after_minutes[her_minute].broth) * @scales.water)
   missing = level - @pot.broth.volume()
   is_urgent = @shortfall() + steam > 0
-  has_drifted = her_minute % minutes_between_looks == 0
+
+  // Boiling water would reheat a pot that's meant to be cooling.
+  has_drifted = @pot.flame is not :off
+    and her_minute % minutes_between_looks == 0
     and min(missing, @room() - @room_to_keep[next]) * 1_000
       >= level * @goal.kitchen.rates.drift_per_mille
   if not is_urgent and not has_drifted { return 0 }
