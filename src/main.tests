@@ -237,3 +237,12 @@ test "a quick pot still gives the bones their time, when Mother's steeped only a
 test "the amounts settle when a spice steeps off the flame" {
   check_with_cook(17, 22, 1_885, 38, 37, [(4, :off), (12, :off), (15, :off), (9, :spice)])
 }
+
+test "the amounts settle when the pot warms slowly on a low flame" {
+  check_with_cook(26, 14, 558, 20, 30, [
+    (6, :new_meat),
+    (14, :parboil),
+    (7, :new_meat),
+    (13, :sauce),
+  ])
+}

@@ -11,9 +11,10 @@ const tolerance = F64(plan.tolerance_percent) / 100.0
 // The amounts usually settle in a few rounds. If they never do, the best round is used.
 const max_rounds = 30
 
-// A few grams can move a step by a minute, which can change the taste by more than those grams did.
-// So if the amounts haven't settled by this round, the times stop moving.
-const round_that_fixes_times = 8
+// A few grams can move a step by a minute, or the water by a mark, and that can change the taste by
+// more than those grams did. So if the amounts haven't settled by this round, the times stop
+// moving, and each round makes only part of its correction.
+const first_careful_round = 8
 
 // Mother's batch, scaled by the sizes of the two pots.
 pub fn usual_batch(mothers_batch: Int, mothers_pot: Pot, my_pot: Pot) -> Amount {
@@ -44,11 +45,12 @@ pub fn adapt(goal: Goal) -> Plan {
       least_error = error
     }
 
-    if round == round_that_fixes_times {
+    if round == first_careful_round {
       fixed_times = steps.filter(step => step.action is not :top_up(_)).map(step => step.minute)
     }
 
-    scales = adjusted(goal, scales, steps, run)
+    weight = if round < first_careful_round { 1.0 } else { 0.3 }
+    scales = adjusted(goal, scales, steps, run, weight)
     next = timeline.draft(goal, scales, fixed_times) catch hazard {
       if least_error <= tolerance { break }
       fail hazard
@@ -76,7 +78,7 @@ fn worst_error(goal: Goal, run: Run) -> F64 {
 
 fn has_surplus(goal: Goal, run: Run) -> Bool { run.served * 100 > goal.batch * 101 }
 
-fn adjusted(goal: Goal, take scales: Scales, steps: [Step], run: Run) -> Scales {
+fn adjusted(goal: Goal, take scales: Scales, steps: [Step], run: Run, weight: F64) -> Scales {
   // A short batch is made up by the last top-up, but a surplus has to be left out from the start.
   surplus = F64(run.served) / F64(goal.batch)
   if has_surplus(goal, run) { scales.water /= surplus }
@@ -89,7 +91,8 @@ fn adjusted(goal: Goal, take scales: Scales, steps: [Step], run: Run) -> Scales 
 
     // Starting from the rounded amounts keeps their errors from building up.
     used = F64(total_added(steps, at)) / F64(total_added(goal.original.steps, at))
-    scales.ingredients[at] = used * wanted / (flavor * dilution)
+    needed = used * wanted / (flavor * dilution)
+    scales.ingredients[at] += weight * (needed - scales.ingredients[at])
   }
 
   scales
