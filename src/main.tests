@@ -49,6 +49,12 @@ test "a pan that's shallower than a bone has no batch" with scenarios {
   })
 }
 
+test "a pot that would take months to warm is refused" {
+  slow = pho().replace("time to boil: 7 min", "starting at: 99 C\ntime to boil: 24 h")
+  said = answer(slow, none) catch failure { failure.message }
+  expect said.contains("refused: at 100:00 the pot would still be warming up")
+}
+
 test "a gentler simmer takes fewer top-ups" {
   expect answer(pho() + "[rates]\nsimmer: 10%", none).count("top up")
     < answer(pho(), none).count("top up")

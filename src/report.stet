@@ -112,6 +112,7 @@ pub fn hazard(found: Hazard) -> Text {
     :uncovers_bones(broth, needed) =>
       "the bones would be uncovered, with {volume(needed - broth)} too little broth"
     :runs_dry => "the pot would run dry"
+    :never_warms => "the pot would still be warming up, so check the boiling test"
   }
 
   "at {units.show_clock(found.minute)} {what}"

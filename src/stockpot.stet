@@ -9,6 +9,7 @@ pub type Danger =
   | overflows(fill: Int, limit: Int)
   | uncovers_bones(broth: Int, needed: Int)
   | runs_dry
+  | never_warms
 
 pub data Hazard { minute: Size, danger: Danger }
 

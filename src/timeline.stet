@@ -4,7 +4,7 @@ import ./kitchen { Kitchen }
 import ./measure
 import ./recipe { Action, Amount, Recipe, Step, outline }
 import ./simulation { Run }
-import ./stockpot { Stockpot }
+import ./stockpot { Hazard, Stockpot }
 
 // The cook looks at the level this often, unless the bones are about to show.
 const minutes_between_looks = 5
@@ -14,6 +14,10 @@ const minutes_of_cover = 30
 
 // A quicker warm-up may lose this share of the steeping, which larger amounts then make up.
 const steeping_to_spare = 0.1
+
+// A mistyped boiling test can describe a pot that takes years to warm. No recipe is as long as
+// this.
+const max_warming_minutes = 100 * 60
 
 // Mother's recipe and how it went in her pot, and where and how much of it to make now.
 pub data Goal { original: Recipe, mothers: Run, kitchen: Kitchen, batch: Amount }
@@ -143,6 +147,7 @@ fn Draft.wait_for(edit self, at: Size, fixed_time: Size?) {
     warmed = last_minute_of_warming(@goal.mothers, start, end)
     start = warmed + 1
     steeped = @pot.steeped + least_steeping(@goal, at, warmed)
+    give_up_at = @pot.minute + max_warming_minutes
     loop {
       @cook_minute(at, warmed)
       is_warm = match fixed_time {
@@ -152,6 +157,7 @@ fn Draft.wait_for(edit self, at: Size, fixed_time: Size?) {
       }
 
       if is_warm { break }
+      if @pot.minute >= give_up_at { fail Hazard { minute: @pot.minute, danger: :never_warms } }
     }
   }
 
