@@ -186,7 +186,8 @@ fn check_with_cook(
 
   expect bare_steps(printed) == bare_steps(steps)
 
-  // Her stopwatch only counts seconds, which is worth up to a millimeter and half a percent.
+  // She steps by seconds and the program by minutes, which is allowed a millimeter and half a
+  // percent.
   hers = model.follow(her_pot, steps)
   mine = model.follow(my_pot, printed)
   expect mine.least_cm_below_rim > 1.9 and mine.least_cm_over_bones > 0.9
@@ -251,4 +252,8 @@ test "the amounts settle when the pot warms slowly on a low flame" {
     (7, :new_meat),
     (13, :sauce),
   ])
+}
+
+test "a pot on a fierce burner cools as the cook finds that it does" {
+  check_with_cook(18, 16, 2_480, 14, 16, [(0, :off), (9, :salt), (7, :skim)])
 }

@@ -133,20 +133,25 @@ pub fn follow(pot: Pot, text: Str) -> Cook {
   panic("the broth was never served")
 }
 
-// Measures the pot, boils two liters in it, and writes down what happened.
+// Measures the pot, boils about two liters in it, and writes down what happened.
 pub fn describe(pot: Pot) -> Text {
   var cook = Cook { pot, liquid: 2.0 }
   cook.light(1.0)
   while cook.celsius < 100.0 { cook.pass_second() }
   seconds_to_boil = cook.second
+
+  // The notes count whole seconds, so she picks the amount of water that boils exactly on one.
+  seconds_over = (2.0 - cook.liquid) * 2_257_000.0 / pot.steam_watts
+  water = 2.0 * F64(seconds_to_boil) / (F64(seconds_to_boil) - seconds_over)
+  cook.liquid = water
   for _ in 0..600 { cook.pass_second() }
 
   """
     diameter: {pot.diameter_cm} cm
     height: {pot.height_cm} cm
-    test water: 2 l
+    test water: {water.to_fixed(6)} l
     time to boil: {seconds_to_boil} s
     then boiled for: 10 min
-    water left: {cook.liquid.to_fixed(4)} l
+    water left: {cook.liquid.to_fixed(6)} l
     """
 }
