@@ -12,3 +12,20 @@
 4. I'm never given a plan that overflows my pot.
 5. I'm never given a plan that leaves the bones uncovered while they cook.
 6. A plan makes the batch that I asked for, about as strong and as salty as Mother's.
+
+## Other rules
+- Pots have straight sides and no lid, water boils at 100 C, and only a boiling pot loses water.
+- On a high flame, warming up takes as long as the new pot needs, and the boil then lasts as long as
+  Mother's did. It lasts longer if a tenth of the steeping would be lost. Other waits are hers.
+- Top-ups are boiling water. With the flame off, they're only for the bones or the final batch.
+- A tight pot gets less water at first and the rest later, even after straining.
+- A skim takes the same share of the broth as Mother's did. Solids take no broth out with them.
+- Amounts are rounded to marks that are at most 4% apart, and are printed in metric units.
+- Only broth and bones count toward covering the bones. They may stand dry while the flame is off.
+- A batch that's too small to cover the bones is refused, and isn't quietly made larger.
+- A refusal names the nearest batch that was found to work, trying sizes about 5% apart. The search
+  is a heuristic, so a batch at the very edge of what fits may be refused though a plan exists.
+- Notes that overflow Mother's own pot, uncover her bones or run her pot dry are refused. The headroom
+  and the cover don't apply to her pot.
+- A pot that would take over 100 hours to warm up is refused.
+- Pots are 1 to 200 cm each way, and an amount is at most 10,000 kg or l.
