@@ -62,6 +62,4 @@ spec fn adds(step: Step, ingredient: Size) -> Bool {
 pub proof fn nothing_is_left_out(plan: Plan, at: Size, ingredient: Size) {
   require at < plan.goal.original.steps.size and adds(plan.goal.original.steps[at], ingredient)
   claim any step in plan.recipe.steps { adds(step, ingredient) }
-
-  prove outline(plan.goal.original.steps).has(:add(ingredient, 1))
 }

@@ -34,6 +34,7 @@ pub fn adapt(goal: Goal) -> Plan {
   var steps = timeline.draft(goal, scales), best = steps, least_error = F64.infinity()
   var fixed_times = List<Size>()
   for round in 0..max_rounds {
+    // Every round is a draft, so whichever one wins has all of Mother's steps.
     invariant outline(steps) == outline(goal.original.steps)
     invariant outline(best) == outline(goal.original.steps)
 

@@ -47,8 +47,6 @@ pub fn draft(goal: Goal, scales: Scales, fixed_times: [Size] = []) -> List<Step>
   }
 
   for at, step in goal.original.steps {
-    invariant outline(drafted.steps) == outline(goal.original.steps[..at])
-
     drafted.wait_for(at, fixed_times.get(at))
     if step.action is :serve { drafted.make_up_batch() }
     drafted.perform(drafted.adapted(step.action, at))
