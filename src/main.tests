@@ -257,3 +257,7 @@ test "the amounts settle when the pot warms slowly on a low flame" {
 test "a pot on a fierce burner cools as the cook finds that it does" {
   check_with_cook(18, 16, 2_480, 14, 16, [(0, :off), (9, :salt), (7, :skim)])
 }
+
+test "the amounts settle when room opens up in a lukewarm pot" {
+  check_with_cook(17, 37, 692, 12, 57, [(8, :parboil), (2, :new_meat)])
+}

@@ -197,8 +197,9 @@ fn Draft.top_up_for(self, next: Size, her_minute: Size) -> Int {
   missing = level - @pot.broth.volume()
   is_urgent = @shortfall() + steam > 0
 
-  // Boiling water would reheat a pot that's meant to be cooling.
+  // Boiling water would heat a pot that's still warming up, or is meant to be cooling.
   has_drifted = @pot.flame is not :off
+    and @pot.celsius >= boiling_point
     and her_minute % minutes_between_looks == 0
     and min(missing, @room() - @room_to_keep[next]) * 1_000
       >= level * @goal.kitchen.rates.drift_per_mille
