@@ -35,7 +35,7 @@ test "a refusal prints no plan, and says why and what would work" with scenarios
     )
     expect run_command("pho.txt -b 1l") == stopped(
       1,
-      "a batch of 1 l is refused: keeping the bones covered and the pot wet would leave 2.16 l. "
+      "a batch of 1 l is refused: keeping the bones covered and the pot wet would leave 1.85 l. "
         + "A batch of 1.85 l would work.",
     )
   })
@@ -260,4 +260,16 @@ test "a pot on a fierce burner cools as the cook finds that it does" {
 
 test "the amounts settle when room opens up in a lukewarm pot" {
   check_with_cook(17, 37, 692, 12, 57, [(8, :parboil), (2, :new_meat)])
+}
+
+test "a batch that barely covers the bones isn't refused for its taste" {
+  check_with_cook(27, 24, 1_284, 32, 26, [(7, :hot_water)])
+  check_with_cook(28, 36, 472, 14, 28, [
+    (12, :salt),
+    (11, :high),
+    (15, :spice),
+    (9, :parboil),
+    (1, :salt),
+    (12, :salt),
+  ])
 }

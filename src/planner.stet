@@ -41,7 +41,15 @@ pub fn adapt(goal: Goal) -> Plan {
     trial = Recipe { ingredients: copy goal.original.ingredients, steps: copy steps }
     run = simulation.cook(goal.kitchen, trial)
     error = worst_error(goal, run)
-    if error < least_error {
+
+    // Until a round passes, keep the latest that made too much, since that's the reason to give.
+    is_better = if min(error, least_error) <= tolerance {
+      error < least_error
+    } else {
+      batch_error(goal, run) > tolerance
+    }
+
+    if is_better {
       best = copy steps
       least_error = error
     }
@@ -65,9 +73,11 @@ pub fn adapt(goal: Goal) -> Plan {
   plan.approve(goal, best)
 }
 
+fn batch_error(goal: Goal, run: Run) -> F64 { (F64(run.served) / F64(goal.batch) - 1.0).abs() }
+
 // The largest share by which the batch or an ingredient's strength is off.
 fn worst_error(goal: Goal, run: Run) -> F64 {
-  var worst = (F64(run.served) / F64(goal.batch) - 1.0).abs()
+  var worst = batch_error(goal, run)
   for at, wanted in goal.mothers.taste.flavors {
     if wanted > 0.0 {
       worst = max(worst, (run.taste.flavors[at] / wanted - 1.0).abs())
@@ -81,18 +91,15 @@ fn has_surplus(goal: Goal, run: Run) -> Bool { run.served * 100 > goal.batch * 1
 
 fn adjusted(goal: Goal, take scales: Scales, steps: [Step], run: Run, weight: F64) -> Scales {
   // A short batch is made up by the last top-up, but a surplus has to be left out from the start.
-  surplus = F64(run.served) / F64(goal.batch)
-  if has_surplus(goal, run) { scales.water /= surplus }
+  if has_surplus(goal, run) { scales.water *= F64(goal.batch) / F64(run.served) }
 
-  // A surplus that's too large to be approved has to go anyway, so it isn't seasoned for.
-  dilution = max(surplus / (1.0 + tolerance), 1.0)
   for at, flavor in run.taste.flavors {
     wanted = goal.mothers.taste.flavors[at]
     if flavor == 0.0 or wanted == 0.0 { continue }  // It was drained away, or never steeped.
 
     // Starting from the rounded amounts keeps their errors from building up.
     used = F64(total_added(steps, at)) / F64(total_added(goal.original.steps, at))
-    needed = used * wanted / (flavor * dilution)
+    needed = used * wanted / flavor
     scales.ingredients[at] += weight * (needed - scales.ingredients[at])
   }
 
