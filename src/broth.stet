@@ -51,16 +51,21 @@ fn share(amount: Size, kept: Size, whole: Size) -> Size {
   amount.mul_div(kept, whole, :floor) else never
 }
 
+// Whether `taken` has gone from the broth, along with the same share of the salt and of each
+// flavor.
+pub spec fn Broth.is_skimmed_from(self, before: Broth, taken: Int) -> Bool {
+  whole = before.water + before.dissolved
+  kept = @water + @dissolved
+  kept == whole - taken
+    and is_share(@salt, before.salt, kept, whole)
+    and is_share(@dissolved, before.dissolved, kept, whole)
+    and @flavors.size == before.flavors.size
+    and every at in 0..@flavors.size { is_share(@flavors[at], before.flavors[at], kept, whole) }
+}
+
 pub fn Broth.skim(edit self, taken: Microliters) {
   require 0 < taken <= @volume()
-
-  // Skimming takes the same share of the salt and of each flavor as it does of the broth.
-  claim @volume() == (old self).volume() - taken
-  claim is_share(@salt, old @salt, @volume(), (old self).volume())
-  claim @flavors.size == (old @flavors).size
-  claim every at in 0..@flavors.size {
-    is_share(@flavors[at], (old @flavors)[at], @volume(), (old self).volume())
-  }
+  claim @is_skimmed_from(old self, taken)
 
   // What's left is never saltier than it was.
   claim @salt * (old self).volume() <= (old @salt) * @volume()

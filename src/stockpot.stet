@@ -2,7 +2,7 @@
 import ./broth { Broth, Micrograms }
 import ./heat { Flame, boiling_point, water_joules_per_gram_degree }
 import ./kitchen { Kitchen }
-import ./recipe { Action, Amount, Ingredient }
+import ./recipe { Action, Amount, Ingredient, Kind }
 
 // Why cooking can't go on. The amounts are in microliters.
 pub type Danger =
@@ -24,8 +24,9 @@ pub type Stockpot {
   pub readonly steeped: F64 = 0.0,  // The minutes at a boil that would have drawn as much flavor.
   pub readonly broth: Broth,
   ingredients: List<Ingredient>,
-  solids: List<Solid>,  // One for each ingredient.
+  solids: List<Solid>,
 }
+  claim @solids.size == @ingredients.size and @broth.flavors.size == @ingredients.size
 
 pub fn Stockpot.new(kitchen: Kitchen, ingredients: [Ingredient]) -> Stockpot {
   Stockpot {
@@ -54,8 +55,76 @@ pub fn Stockpot.is_idle(self) -> Bool { @flame is :off and @broth.water == 0 }
 
 fn Stockpot.hazard(self, danger: Danger) -> Hazard { Hazard { minute: @minute, danger } }
 
+// What each step does to the broth.
+spec fn Stockpot.has_broth_after(self, before: Stockpot, action: Action) -> Bool {
+  was = before.broth
+  match action {
+    :add(at, amount) => at < @ingredients.size and @has_broth_after_adding(was, at, amount)
+    :pour(_, amount) | :top_up(amount) => @broth.water == was.water + amount
+      and @broth.dissolved == was.dissolved
+      and @broth.salt == was.salt
+      and @broth.flavors == was.flavors
+    :skim(amount) => @broth.is_skimmed_from(was, amount)
+    :drain => @broth.water == 0
+      and @broth.dissolved == 0
+      and @broth.salt == 0
+      and every flavor in @broth.flavors { flavor == 0 }
+    :heat(_) | :remove(_) | :strain | :serve => @broth == was
+  }
+}
+
+spec fn Stockpot.has_broth_after_adding(self, was: Broth, added: Size, amount: Amount) -> Bool {
+  require added < @ingredients.size
+
+  kind = @ingredients[added].kind
+  (bulk, salt, flavor) = match @ingredients[added].release {
+    :steeps(_) => (0, 0, 0)
+    :dissolves(salt_per_mille) => (bulk_of(kind, amount), amount * salt_per_mille, amount * 1_000)
+  }
+
+  @broth.water == was.water + amount * kind.water / 1_000
+    and @broth.dissolved == was.dissolved + bulk
+    and @broth.salt == was.salt + salt
+    and @broth.flavors.size == was.flavors.size
+    and every at, had in was.flavors {
+      @broth.flavors[at] == if at == added { had + flavor } else { had }
+    }
+}
+
+spec fn bulk_of(kind: Kind, amount: Int) -> Int { (amount * kind.bulk + 999) / 1_000 }
+
+// What each step does to the solids.
+spec fn Stockpot.has_solids_after(self, before: Stockpot, action: Action) -> Bool {
+  @solids.size == before.solids.size and every at, solid in @solids {
+    was = before.solids[at]
+    match action {
+      :add(added, amount) if added == at and @ingredients[at].release is :steeps(_) => solid.bulk
+          == was.bulk + bulk_of(@ingredients[at].kind, amount)
+        and solid.unspent == was.unspent + amount * 1_000
+      :remove(removed) if removed == at => solid == Solid {}
+      :strain => solid == Solid {}
+      else => solid == was
+    }
+  }
+}
+
 pub fn Stockpot.apply(edit self, action: Action) {
   claim if succeeds { @fill() <= @kitchen.fill_limit() }
+  claim if succeeds { @has_broth_after(old self, action) }
+  claim if succeeds { @has_solids_after(old self, action) }
+
+  // Salt comes only from an ingredient, and leaves only by the ladle or down the drain.
+  claim if action is not :add(_, _) { @broth.salt <= (old @broth).salt }
+  claim if action is not :skim(_) | :drain { @broth.salt >= (old @broth).salt }
+
+  // Nothing but an ingredient makes the broth saltier.
+  claim if action is not :add(_, _) {
+    @broth.salt * (old @broth).volume() <= (old @broth).salt * @broth.volume()
+  }
+
+  // A step takes no time, and only `heat` touches the flame.
+  claim @minute == old @minute
+  claim @flame == if action is :heat(flame) { flame } else { old @flame }
 
   room_celsius = @kitchen.stove.room_celsius
   match action {
