@@ -190,10 +190,21 @@ pub fn Stockpot.pass_minute(edit self) {
     (old @broth).volume() >= @broth.volume() >= @broth_to_cover_bones()
   }
 
-  // Time on the stove takes away no salt and no flavor.
-  claim @broth.salt == (old @broth).salt
+  // All that the broth can lose is water, and only by boiling over a flame.
+  claim @broth.salt == (old @broth).salt and @broth.dissolved == (old @broth).dissolved
+  claim @broth.water <= (old @broth).water
+  claim if @broth.water < (old @broth).water { @flame is not :off and @celsius == 100.0 }
   claim @broth.flavors.size == (old @broth).flavors.size
   claim every at in 0..@broth.flavors.size { @broth.flavors[at] >= (old @broth).flavors[at] }
+
+  // The broth gains just the flavor that each solid loses, and the solids keep their size.
+  claim every at, solid in old @solids {
+    @broth.flavors[at] - (old @broth).flavors[at] == solid.unspent - @solids[at].unspent
+      and @solids[at].bulk == solid.bulk
+  }
+
+  claim @flame == old @flame
+  claim if succeeds { @minute == old @minute + 1 }
 
   if not @is_idle() {
     heated = @kitchen.stove.heat_for_a_minute(@flame, @celsius, joules_per_degree(@fill()))
