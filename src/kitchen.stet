@@ -38,9 +38,29 @@ pub fn Kitchen.new(pot: Pot, rates: Rates) -> Kitchen {
   Kitchen { pot, stove, rates }
 }
 
+// The microliters that fill the pot to this depth. Its floor is counted in whole square
+// millimeters.
+spec fn Pot.volume_up_to(self, depth_mm: Int) -> Int {
+  3_141_592 * @diameter_mm * @diameter_mm / 4_000_000 * depth_mm
+}
+
+// Whether this many microliters stay the headroom below the rim.
+pub spec fn Kitchen.has_room_for(self, fill: Int) -> Bool {
+  fill <= @pot.volume_up_to(@pot.height_mm - @rates.headroom_mm)
+}
+
+// Whether broth and bones together reach the cover above a single bone, and above the whole heap.
+pub spec fn Kitchen.is_covering(self, broth: Int, bones: Int) -> Bool {
+  below_cover = broth + bones - @pot.volume_up_to(@rates.cover_mm)
+  below_cover >= @pot.volume_up_to(@rates.bone_mm)
+    and @rates.packing_per_mille != 0
+    and below_cover >= bones * 1_000 / @rates.packing_per_mille
+}
+
 // The most that may be in the pot, in microliters.
 pub fn Kitchen.fill_limit(self) -> Int {
-  claim result <= @pot.capacity()
+  claim @has_room_for(result) and not @has_room_for(result + 1)
+  claim result <= @pot.volume_up_to(@pot.height_mm)
 
   @pot.area() * (@pot.height_mm - @rates.headroom_mm)
 }
@@ -48,10 +68,8 @@ pub fn Kitchen.fill_limit(self) -> Int {
 // The broth that it takes to cover this volume of bones. Other solids float or lie on top of the
 // bones, so they aren't counted on to raise the level.
 pub fn Kitchen.broth_to_cover(self, bones: Int) -> Int {
-  // Broth and bones together reach above a single bone, and above the whole heap.
   claim if bones > 0 {
-    result + bones >= @pot.area() * (@rates.bone_mm + @rates.cover_mm)
-      and result + bones >= bones * 1_000 / @rates.packing_per_mille + @pot.area() * @rates.cover_mm
+    @is_covering(result, bones) and not @is_covering(result - 1, bones)
   }
 
   if bones == 0 { return 0 }

@@ -38,10 +38,35 @@ pub fn Stockpot.new(kitchen: Kitchen, ingredients: [Ingredient]) -> Stockpot {
   }
 }
 
+// The claims work out the levels for themselves, so that they'd catch a slip in the code's sums.
+pub spec fn Stockpot.liquid(self) -> Int { @broth.water + @broth.dissolved }
+
+pub spec fn Stockpot.contents(self) -> Int { @liquid() + @solids.sum(solid => solid.bulk) }
+
+spec fn Stockpot.bones(self) -> Int {
+  range_list(0, @solids.size).sum(at => {
+    if @ingredients[at].kind is :bones { @solids[at].bulk } else { 0 }
+  })
+}
+
+pub spec fn Stockpot.is_below_line(self) -> Bool { @kitchen.has_room_for(@contents()) }
+
+pub spec fn Stockpot.would_be_covered_by(self, liquid: Int) -> Bool {
+  @bones() == 0 or @kitchen.is_covering(liquid, @bones())
+}
+
+// Bones may stand dry while the flame is off.
+pub spec fn Stockpot.keeps_bones_covered(self) -> Bool {
+  (@flame is :off and @broth.water == 0) or @would_be_covered_by(@liquid())
+}
+
 // The microliters that the broth and all the solids take up.
 pub fn Stockpot.fill(self) -> Int { @broth.volume() + @solids.sum(solid => solid.bulk) }
 
 pub fn Stockpot.broth_to_cover_bones(self) -> Int {
+  claim @would_be_covered_by(result)
+  claim result == 0 or not @would_be_covered_by(result - 1)
+
   var bones = 0
   for at, solid in @solids {
     if @ingredients[at].kind is :bones { bones += solid.bulk }
@@ -109,7 +134,8 @@ spec fn Stockpot.has_solids_after(self, before: Stockpot, action: Action) -> Boo
 }
 
 pub fn Stockpot.apply(edit self, action: Action) {
-  claim if succeeds { @fill() <= @kitchen.fill_limit() }
+  claim if succeeds { @fill() <= @kitchen.fill_limit() and @is_below_line() }
+  claim if fails Hazard { danger: :overflows(_, _), .. } { not @is_below_line() }
   claim if succeeds { @has_broth_after(old self, action) }
   claim if succeeds { @has_solids_after(old self, action) }
 
@@ -189,6 +215,12 @@ pub fn Stockpot.pass_minute(edit self) {
   claim if succeeds and not (old self).is_idle() {
     (old @broth).volume() >= @broth.volume() >= @broth_to_cover_bones()
   }
+
+  claim if succeeds { (old self).keeps_bones_covered() and @keeps_bones_covered() }
+  claim if fails Hazard { danger: :uncovers_bones(_, _), .. } { not @keeps_bones_covered() }
+
+  // The level never rises by itself.
+  claim @contents() <= (old self).contents()
 
   // All that the broth can lose is water, and only by boiling over a flame.
   claim @broth.salt == (old @broth).salt and @broth.dissolved == (old @broth).dissolved
