@@ -1,6 +1,6 @@
 // A plan is a timeline that has been cooked in simulation and found good. Only this module can make
 // one, so its rules hold of whatever is printed.
-import ./recipe { Recipe, Step, outline }
+import ./recipe { Recipe, Step, is_in_order, outline }
 import ./simulation { Run }
 import ./timeline { Goal }
 
@@ -17,6 +17,7 @@ pub type Plan { pub readonly goal: Goal, pub readonly recipe: Recipe, pub readon
   // It has Mother's ingredients, and all her steps in her order.
   claim @recipe.ingredients == @goal.original.ingredients
   claim outline(@recipe.steps) == outline(@goal.original.steps)
+  claim is_in_order(@recipe.steps)
   // It neither overflows the pot nor uncovers the bones.
   claim simulation.is_safe(@run, @goal.kitchen, @recipe)
   claim meets(@goal, @run)
@@ -47,6 +48,7 @@ fn miss(goal: Goal, run: Run) -> Miss? {
 // Cooks the steps exactly as they'll be printed, and fails with a hazard or a miss if there is one.
 pub fn approve(goal: Goal, steps: [Step]) -> Plan {
   proved require outline(steps) == outline(goal.original.steps)
+  proved require is_in_order(steps)
 
   adapted = Recipe { ingredients: goal.original.ingredients, steps }
   run = simulation.cook(goal.kitchen, adapted)

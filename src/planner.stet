@@ -2,7 +2,7 @@
 import ./kitchen { Pot }
 import ./measure
 import ./plan { Plan }
-import ./recipe { Amount, Recipe, Step, outline, total_added }
+import ./recipe { Amount, Recipe, Step, is_in_order, outline, total_added }
 import ./simulation { Run }
 import ./timeline { Goal, Scales }
 
@@ -37,6 +37,7 @@ pub fn adapt(goal: Goal) -> Plan {
     // Every round is a draft, so whichever one wins has all of Mother's steps.
     invariant outline(steps) == outline(goal.original.steps)
     invariant outline(best) == outline(goal.original.steps)
+    invariant is_in_order(steps) and is_in_order(best)
 
     trial = Recipe { ingredients: copy goal.original.ingredients, steps: copy steps }
     run = simulation.cook(goal.kitchen, trial)

@@ -45,6 +45,13 @@ pub data Step { minute: Size, action: Action }
 // The steps are in order of time, and the last one serves the broth.
 pub data Recipe { ingredients: List<Ingredient>, steps: List<Step> }
 
+// Whether the times never go backward.
+pub spec fn is_in_order(steps: [Step]) -> Bool {
+  every later in 0..steps.size {
+    every earlier in 0..later { steps[earlier].minute <= steps[later].minute }
+  }
+}
+
 // What a step does, whatever its amount. A top-up isn't one of the recipe's own steps.
 pub spec fn Action.gist(self) -> Action? {
   match self {

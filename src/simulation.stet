@@ -1,7 +1,7 @@
 // Cooks a whole recipe, and keeps a record of the pot along the way.
 import ./broth { Taste }
 import ./kitchen { Kitchen }
-import ./recipe { Recipe }
+import ./recipe { Recipe, is_in_order }
 import ./stockpot { Stockpot }
 
 // The pot at one moment. Volumes are in microliters.
@@ -45,6 +45,7 @@ pub spec fn is_safe(run: Run, kitchen: Kitchen, recipe: Recipe) -> Bool {
 
 // Fails with the first hazard that the recipe meets.
 pub fn cook(kitchen: Kitchen, recipe: Recipe) -> Run {
+  proved require is_in_order(recipe.steps)
   claim if succeeds { is_safe(result, kitchen, recipe) }
 
   var pot = Stockpot(kitchen, recipe.ingredients)

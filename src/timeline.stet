@@ -2,7 +2,7 @@
 import ./heat { boiling_point }
 import ./kitchen { Kitchen }
 import ./measure
-import ./recipe { Action, Amount, Recipe, Step, outline }
+import ./recipe { Action, Amount, Recipe, Step, is_in_order, outline }
 import ./simulation { Run }
 import ./stockpot { Hazard, Stockpot }
 
@@ -32,12 +32,15 @@ type Draft {
   pot: Stockpot,
   steps: List<Step> = [],
 }
+  claim is_in_order(@steps)
+  claim every step in @steps { step.minute <= @pot.minute }
 
 // Fails with a hazard if water alone can't avoid it. `fixed_times` is empty, or has the minute of
 // each of Mother's steps in an earlier draft.
 pub fn draft(goal: Goal, scales: Scales, fixed_times: [Size] = []) -> List<Step> {
   // Apart from top-ups, the timeline has exactly Mother's steps, in her order.
   claim if succeeds { outline(result) == outline(goal.original.steps) }
+  claim if succeeds { is_in_order(result) }
 
   var drafted = Draft {
     goal,

@@ -1,6 +1,6 @@
 // Reads a whole notes file.
 import /src/kitchen { Kitchen, Rates }
-import /src/recipe { Recipe }
+import /src/recipe { Recipe, is_in_order }
 import ./lines { Heading, Mistake, Section }
 import ./pots
 import ./steps
@@ -8,6 +8,8 @@ import ./steps
 pub data Notes { mothers: Kitchen, mine: Kitchen, recipe: Recipe }
 
 pub fn read(text: Str) -> Notes {
+  claim if succeeds { is_in_order(result.recipe.steps) }
+
   sections = lines.sections(text)
   rates = if sections.get(:rates) is some(section) { pots.read_rates(section) } else { Rates {} }
   my_pot = pots.read_pot(required(sections, :my_pot), rates, borrowed: none)

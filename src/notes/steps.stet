@@ -1,7 +1,9 @@
 // Reads the sections on the ingredients and the recipe's steps.
 import unicode
 import /src/heat { Flame }
-import /src/recipe { Action, Amount, Ingredient, Kind, Recipe, Release, Step, max_amount }
+import /src/recipe {
+  Action, Amount, Ingredient, Kind, Recipe, Release, Step, is_in_order, max_amount,
+}
 import /src/units { Dimension }
 import ./lines { Line, Range, Section }
 
@@ -15,6 +17,8 @@ table water_called(name: Str) -> recipe.Water? {
 }
 
 pub fn read_recipe(listed: Section, written: Section) -> Recipe {
+  claim if succeeds { is_in_order(result.steps) }
+
   ingredients = read_ingredients(listed)
   var steps = List<Step>(), solids_in_pot = Set<Int>()
   for line in written.lines {
