@@ -81,8 +81,18 @@ pub fn Broth.skim(edit self, taken: Microliters) {
 // What a spoonful is like, in grams per liter.
 pub data Taste { salt: F64, flavors: List<F64> }
 
+// Micrograms per microliter are grams per liter.
+pub spec fn Taste.is_of(self, broth: Broth) -> Bool {
+  volume = broth.water + broth.dissolved
+  0 < volume <= Int.max_value()
+    and identical(@salt, F64(broth.salt) / F64(volume))
+    and @flavors.size == broth.flavors.size
+    and every at, flavor in broth.flavors { identical(@flavors[at], F64(flavor) / F64(volume)) }
+}
+
 pub fn Broth.taste(self) -> Taste {
   require @volume() > 0
+  claim result.is_of(self)
 
   Taste { salt: @per_liter(@salt), flavors: @flavors.map(flavor => @per_liter(flavor)) }
 }

@@ -18,6 +18,8 @@ pub type Plan { pub readonly goal: Goal, pub readonly recipe: Recipe, pub readon
   claim @recipe.ingredients == @goal.original.ingredients
   claim outline(@recipe.steps) == outline(@goal.original.steps)
   claim is_in_order(@recipe.steps)
+  // Its readings and its taste come from cooking those steps in my pot.
+  claim @run.is_of(@goal.kitchen, @recipe)
   // It neither overflows the pot nor uncovers the bones.
   claim simulation.is_safe(@run, @goal.kitchen, @recipe)
   claim meets(@goal, @run)

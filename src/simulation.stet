@@ -1,7 +1,7 @@
 // Cooks a whole recipe, and keeps a record of the pot along the way.
 import ./broth { Taste }
 import ./kitchen { Kitchen }
-import ./recipe { Recipe, is_in_order }
+import ./recipe { Action, Recipe, is_in_order }
 import ./stockpot { Stockpot }
 
 // The pot at one moment. Volumes are in microliters.
@@ -14,7 +14,18 @@ pub data Reading {
   is_idle: Bool,
 }
 
+pub spec fn Reading.is_of(self, pot: Stockpot) -> Bool {
+  identical(@celsius, pot.celsius)
+    and identical(@steeped, pot.steeped)
+    and @broth == pot.liquid()
+    and @fill == pot.contents()
+    and pot.is_least_cover(@broth_to_cover_bones)
+    and @is_idle == (pot.flame is :off and pot.broth.water == 0)
+}
+
 fn reading_of(pot: Stockpot) -> Reading {
+  claim result.is_of(pot)
+
   Reading {
     celsius: pot.celsius,
     steeped: pot.steeped,
@@ -43,15 +54,92 @@ pub spec fn is_safe(run: Run, kitchen: Kitchen, recipe: Recipe) -> Bool {
     }
 }
 
+// A claim can't edit a pot, so these two give it the pot that comes next, or none for a hazard.
+fn after_step(take pot: Stockpot, action: Action) -> Stockpot? {
+  pot.apply(action) catch _ { return none }
+  pot
+}
+
+fn after_minute(take pot: Stockpot) -> Stockpot? {
+  pot.pass_minute() catch _ { return none }
+  pot
+}
+
+// What it means to cook a recipe: the pot at this minute, once `done` steps have been taken.
+pub spec fn pot_at(kitchen: Kitchen, recipe: Recipe, done: Int, minute: Int) -> Stockpot? {
+  decreases done + minute
+
+  if done < 0 or done > recipe.steps.size or minute < 0 { return none }
+  if done > 0 and recipe.steps[done - 1].minute == minute {
+    return after_step(try pot_at(kitchen, recipe, done - 1, minute), recipe.steps[done - 1].action)
+  }
+
+  if minute > 0 {
+    return after_minute(try pot_at(kitchen, recipe, done, minute - 1))
+  }
+
+  empty_pot(kitchen, recipe)
+}
+
+fn empty_pot(kitchen: Kitchen, recipe: Recipe) -> Stockpot? {
+  Stockpot(kitchen, recipe.ingredients)
+}
+
+spec fn minute_after(recipe: Recipe, done: Int) -> Int {
+  if 0 < done <= recipe.steps.size { recipe.steps[done - 1].minute } else { 0 }
+}
+
+// Whether every reading, and what's served, comes from cooking this recipe in this kitchen.
+pub spec fn Run.is_of(self, kitchen: Kitchen, recipe: Recipe) -> Bool {
+  end = minute_after(recipe, recipe.steps.size)
+  @after_steps.size == recipe.steps.size
+    and @after_minutes.size == end
+    and reads_steps(@after_steps, kitchen, recipe)
+    and reads_minutes(@after_minutes, kitchen, recipe)
+    and pot_at(kitchen, recipe, recipe.steps.size, end) is some(pot)
+    and @served == pot.liquid()
+    and @taste.is_of(pot.broth)
+}
+
+spec fn reads_steps(readings: [Reading], kitchen: Kitchen, recipe: Recipe) -> Bool {
+  every at, reading in readings {
+    pot_at(kitchen, recipe, at + 1, minute_after(recipe, at + 1)) is some(pot)
+      and reading.is_of(pot)
+  }
+}
+
+// A minute is read as it ends, before the steps that are due then.
+spec fn reads_minutes(readings: [Reading], kitchen: Kitchen, recipe: Recipe) -> Bool {
+  every minute, reading in readings {
+    every done, next in recipe.steps {
+      if minute_after(recipe, done) <= minute < next.minute {
+        pot_at(kitchen, recipe, done, minute + 1) is some(pot) and reading.is_of(pot)
+      }
+    }
+  }
+}
+
 // Fails with the first hazard that the recipe meets.
 pub fn cook(kitchen: Kitchen, recipe: Recipe) -> Run {
   proved require is_in_order(recipe.steps)
+  claim if succeeds { result.is_of(kitchen, recipe) }
   claim if succeeds { is_safe(result, kitchen, recipe) }
 
   var pot = Stockpot(kitchen, recipe.ingredients)
   var after_steps = List<Reading>(), after_minutes = List<Reading>()
-  for step in recipe.steps {
+  for done, step in recipe.steps {
+    invariant pot.minute == minute_after(recipe, done)
+    invariant identical(pot_at(kitchen, recipe, done, pot.minute), some(pot))
+    invariant after_steps.size == done and after_minutes.size == pot.minute
+    invariant reads_steps(after_steps, kitchen, recipe)
+    invariant reads_minutes(after_minutes, kitchen, recipe)
+
     while pot.minute < step.minute {
+      invariant minute_after(recipe, done) <= pot.minute <= step.minute
+      invariant identical(pot_at(kitchen, recipe, done, pot.minute), some(pot))
+      invariant after_minutes.size == pot.minute
+      invariant reads_minutes(after_minutes, kitchen, recipe)
+
       pot.pass_minute()
       after_minutes.push(reading_of(pot))
     }

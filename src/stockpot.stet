@@ -51,21 +51,24 @@ spec fn Stockpot.bones(self) -> Int {
 
 pub spec fn Stockpot.is_below_line(self) -> Bool { @kitchen.has_room_for(@contents()) }
 
-pub spec fn Stockpot.would_be_covered_by(self, liquid: Int) -> Bool {
-  @bones() == 0 or @kitchen.is_covering(liquid, @bones())
+// Whether this much broth would only just cover the bones.
+pub spec fn Stockpot.is_least_cover(self, liquid: Int) -> Bool {
+  if @bones() == 0 { return liquid == 0 }
+  @kitchen.is_covering(liquid, @bones()) and not @kitchen.is_covering(liquid - 1, @bones())
 }
 
 // Bones may stand dry while the flame is off.
 pub spec fn Stockpot.keeps_bones_covered(self) -> Bool {
-  (@flame is :off and @broth.water == 0) or @would_be_covered_by(@liquid())
+  @bones() == 0
+    or (@flame is :off and @broth.water == 0)
+    or @kitchen.is_covering(@liquid(), @bones())
 }
 
 // The microliters that the broth and all the solids take up.
 pub fn Stockpot.fill(self) -> Int { @broth.volume() + @solids.sum(solid => solid.bulk) }
 
 pub fn Stockpot.broth_to_cover_bones(self) -> Int {
-  claim @would_be_covered_by(result)
-  claim result == 0 or not @would_be_covered_by(result - 1)
+  claim @is_least_cover(result)
 
   var bones = 0
   for at, solid in @solids {
