@@ -22,6 +22,7 @@ pub type Plan { pub readonly goal: Goal, pub readonly recipe: Recipe, pub readon
   claim @run.is_of(@goal.kitchen, @recipe)
   // It neither overflows the pot nor uncovers the bones.
   claim simulation.is_safe(@run, @goal.kitchen, @recipe)
+  claim simulation.is_safe_throughout(@goal.kitchen, @recipe)
   claim meets(@goal, @run)
 
 spec fn meets(goal: Goal, run: Run) -> Bool {

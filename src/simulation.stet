@@ -119,11 +119,32 @@ spec fn reads_minutes(readings: [Reading], kitchen: Kitchen, recipe: Recipe) -> 
   }
 }
 
+// Whether the pot itself is safe after `done` steps and up to the minute `until`. Bones may go in
+// before their water, so they count only if time passes.
+spec fn is_safe_until(kitchen: Kitchen, recipe: Recipe, done: Int, until: Int) -> Bool {
+  since = minute_after(recipe, done)
+  every minute in since..=until {
+    pot_at(kitchen, recipe, done, minute) is some(pot)
+      and identical(pot.kitchen, kitchen)
+      and pot.ingredients == recipe.ingredients
+      and (pot.contents() == 0 or pot.is_below_line())
+      and (since == until or pot.keeps_bones_covered())
+  }
+}
+
+// Whether the pot neither overflows nor uncovers the bones at any moment, whatever was read.
+pub spec fn is_safe_throughout(kitchen: Kitchen, recipe: Recipe) -> Bool {
+  all = recipe.steps.size
+  is_safe_until(kitchen, recipe, all, minute_after(recipe, all))
+    and every done, next in recipe.steps { is_safe_until(kitchen, recipe, done, next.minute) }
+}
+
 // Fails with the first hazard that the recipe meets.
 pub fn cook(kitchen: Kitchen, recipe: Recipe) -> Run {
   proved require is_in_order(recipe.steps)
   claim if succeeds { result.is_of(kitchen, recipe) }
   claim if succeeds { is_safe(result, kitchen, recipe) }
+  claim if succeeds { is_safe_throughout(kitchen, recipe) }
 
   var pot = Stockpot(kitchen, recipe.ingredients)
   var after_steps = List<Reading>(), after_minutes = List<Reading>()
@@ -133,12 +154,16 @@ pub fn cook(kitchen: Kitchen, recipe: Recipe) -> Run {
     invariant after_steps.size == done and after_minutes.size == pot.minute
     invariant reads_steps(after_steps, kitchen, recipe)
     invariant reads_minutes(after_minutes, kitchen, recipe)
+    invariant pot.contents() == 0 or pot.is_below_line()
+    invariant every at in 0..done { is_safe_until(kitchen, recipe, at, recipe.steps[at].minute) }
 
     while pot.minute < step.minute {
       invariant minute_after(recipe, done) <= pot.minute <= step.minute
       invariant identical(pot_at(kitchen, recipe, done, pot.minute), some(pot))
       invariant after_minutes.size == pot.minute
       invariant reads_minutes(after_minutes, kitchen, recipe)
+      invariant pot.contents() == 0 or pot.is_below_line()
+      invariant is_safe_until(kitchen, recipe, done, pot.minute)
 
       pot.pass_minute()
       after_minutes.push(reading_of(pot))

@@ -23,7 +23,7 @@ pub type Stockpot {
   pub readonly celsius: F64,
   pub readonly steeped: F64 = 0.0,  // The minutes at a boil that would have drawn as much flavor.
   pub readonly broth: Broth,
-  ingredients: List<Ingredient>,
+  pub readonly ingredients: List<Ingredient>,
   solids: List<Solid>,
 }
   claim @solids.size == @ingredients.size and @broth.flavors.size == @ingredients.size
