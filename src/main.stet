@@ -63,6 +63,19 @@ fn plan_or_refuse(goal: Goal) -> Plan {
 }
 
 fn answer(text: Str, asked: Batch?) -> Text {
+  // The only answer is the report of a plan, and that plan is for these notes and this batch.
+  claim if succeeds {
+    any report.of_plan(_, _) returned written { result == written }
+  }
+
+  claim before report.of_plan(shown, adapted) {
+    identical(shown, notes.read(text))
+      and identical(adapted.goal.kitchen, shown.mine)
+      and adapted.goal.original == shown.recipe
+      and adapted.goal.mothers.is_of(shown.mothers, shown.recipe)
+      and if asked is some(wanted) { adapted.goal.batch == wanted.volume }
+  }
+
   given = notes.read(text) catch mistake {
     place = if mistake.line is some(number) { "line {number}: " } else { "" }
     fail Failure(:bad_input, "{place}{mistake.message}")
@@ -78,6 +91,13 @@ fn answer(text: Str, asked: Batch?) -> Text {
 }
 
 fn run(options: Options) {
+  // The answer is printed as it is, and a refusal prints no part of a plan.
+  claim if succeeds {
+    any answer(_, asked) returned written { asked == options.batch and io.printed() == written }
+  }
+
+  claim before io.with_stdout(_) { answer returned _ }
+
   bytes = io.reader_or_stdin(options.notes.path()).read_all() catch e {
     fail Failure(:bad_input, "{e}")
   }

@@ -25,11 +25,14 @@ pub type Plan { pub readonly goal: Goal, pub readonly recipe: Recipe, pub readon
   claim simulation.is_safe_throughout(@goal.kitchen, @recipe)
   claim meets(@goal, @run)
 
+// This repeats `is_close` on purpose, so that a slip there or in its limit breaks the claim.
+spec fn is_near(mine: F64, hers: F64) -> Bool { (mine - hers).abs() * 100.0 <= 5.0 * hers }
+
 spec fn meets(goal: Goal, run: Run) -> Bool {
   95 * goal.batch <= 100 * run.served <= 105 * goal.batch
-    and is_close(run.taste.salt, goal.mothers.taste.salt)
+    and is_near(run.taste.salt, goal.mothers.taste.salt)
     and run.taste.flavors.size == goal.mothers.taste.flavors.size
-    and every at, flavor in run.taste.flavors { is_close(flavor, goal.mothers.taste.flavors[at]) }
+    and every at, flavor in run.taste.flavors { is_near(flavor, goal.mothers.taste.flavors[at]) }
 }
 
 fn miss(goal: Goal, run: Run) -> Miss? {
@@ -52,6 +55,7 @@ fn miss(goal: Goal, run: Run) -> Miss? {
 pub fn approve(goal: Goal, steps: [Step]) -> Plan {
   proved require outline(steps) == outline(goal.original.steps)
   proved require is_in_order(steps)
+  claim if succeeds { result.recipe.steps == steps }
 
   adapted = Recipe { ingredients: goal.original.ingredients, steps }
   run = simulation.cook(goal.kitchen, adapted)

@@ -109,6 +109,8 @@ fn adjusted(goal: Goal, take scales: Scales, steps: [Step], run: Run, weight: F6
 
 // Tries batches from a full pot down to a hundredth of it, for the nearest one that has a plan.
 pub fn nearest_batch(goal: Goal) -> Amount? {
+  claim if result is some(batch) { adapt(Goal { ..goal, batch }) succeeds }
+
   full = F64(goal.kitchen.fill_limit())
   batches = List.filled_by(90, count => measure.nearest(full * F64(0.95).powi(count)))
   for batch in batches.sorted_by(each => (each - goal.batch).abs()) {
