@@ -2,6 +2,7 @@
 import server/scenarios { CommandResult, run_command, start_command }
 import ./model
 import ./samples { pho }
+import ./trials { OwnRates, Trial }
 
 fn with_tool(scene: fn()) {
   scenarios.run(main, autostart: false, files: [("pho.txt", pho())], scene)
@@ -105,40 +106,6 @@ test "a reader that goes away ends the tool with 141" with scenarios {
   })
 }
 
-type Diameter = Int where 16 <= it <= 28
-type Height = Int where 12 <= it <= 40
-type SteamWatts = Int where 300 <= it <= 2_500
-type SurfaceLoss = Int where 12 <= it <= 50
-type Deciliters = Int where 15 <= it <= 60
-type Wait = Int where 0 <= it <= 15
-type Extras = List<(Wait, Extra)> where it.size <= 6
-
-table Extra  | steps: Str {
-  skim       | "skim 200 ml"
-  salt       | "add 30 g salt"
-  sauce      | "add 80 ml sauce"
-  spice      | "add 12 g spice"
-  cold_water | "add 1 l water"
-  hot_water  | "add 500 ml boiling water"
-  new_meat   | "remove meat,add 600 g meat"
-  high       | "heat high"
-  simmer     | "heat simmer"
-  off        | "heat off"
-  parboil    | "drain,add 9 l water"
-}
-
-fn recipe_with(extras: Extras) -> Text {
-  var text = "0:00 add 3 kg bones\n0:00 add 10 l water\n0:00 add 1 kg meat\n0:00 heat high\n"
-  text.add("0:55 heat simmer\n0:55 add 40 g salt\n0:55 add 10 g spice\n")
-  var minute = 70
-  for (wait, extra) in extras {
-    minute += wait
-    for step in extra.steps.split(',') { text.add("{units.show_clock(minute)} {step}\n") }
-  }
-
-  text + "2:45 strain\n2:45 add 100 ml sauce\n2:50 serve\n"
-}
-
 // The steps on the timed lines, without top-ups, amounts or readings.
 fn bare_steps(text: Str) -> List<Text> {
   text.lines().filter(line => line.contains(":") and not line.contains("top up")).map(line => {
@@ -148,35 +115,12 @@ fn bare_steps(text: Str) -> List<Text> {
   })
 }
 
-fn check_with_cook(
-  diameter: Diameter,
-  height: Height,
-  steam_watts: SteamWatts,
-  loss: SurfaceLoss,
-  deciliters: Deciliters,
-  extras: Extras,
-) {
-  her_pot = model.Pot {
-    diameter_cm: 32.0,
-    height_cm: 30.0,
-    steam_watts: 1_000.0,
-    loss_per_square_meter: 20.0,
-  }
-
-  my_pot = model.Pot {
-    diameter_cm: F64(diameter),
-    height_cm: F64(height),
-    steam_watts: F64(steam_watts),
-    loss_per_square_meter: F64(loss),
-  }
-
-  steps = recipe_with(extras)
-  written = "[mother's pot]\n{model.describe(her_pot)}\n[my pot]\n{model.describe(my_pot)}\n"
-    + "[ingredients]\nbones: bones\nmeat: meat\nspice: spice\nsalt: salt\nsauce: sauce\n"
-    + "[recipe]\n{steps}"
+fn check_with_cook(trial: Trial) {
+  steps = trial.steps()
+  written = trial.notes()
 
   // Each of these pots has some batch that works, so after a refusal she takes the advice.
-  var batch = Batch { volume: deciliters * 100_000 }
+  var batch = Batch { volume: trial.deciliters * 100_000 }
   printed = answer(written, batch) catch refusal {
     expect not refusal.message.contains("from Mother's")
     advised = refusal.message.cut_text("A batch of ").1 else panic("there's no advice")
@@ -188,88 +132,101 @@ fn check_with_cook(
 
   // She steps by seconds and the program by minutes, which is allowed a millimeter and half a
   // percent.
-  hers = model.follow(her_pot, steps)
-  mine = model.follow(my_pot, printed)
+  hers = model.follow(trial.her_pot(), trial.pantry(), steps)
+  mine = model.follow(trial.my_pot(), trial.pantry(), printed)
   expect mine.least_cm_below_rim > 1.9 and mine.least_cm_over_bones > 0.9
   expect 0.945 < mine.liquid * 1_000_000.0 / F64(batch.volume) < 1.055
   dilution = mine.liquid / hers.liquid
-  expect 0.945 < mine.salt / hers.salt / dilution < 1.055
-  for at, flavor in hers.flavors {
-    expect 0.945 * flavor <= mine.flavors[at] / dilution <= 1.055 * flavor
+  expect 0.945 * hers.salt <= mine.salt / dilution <= 1.055 * hers.salt
+  for at, portion in hers.portions {
+    expect 0.945 * portion.flavor <= mine.portions[at].flavor / dilution <= 1.055 * portion.flavor
   }
 }
 
-test "a cook who follows the printed plan gets Mother's broth, safely" (
-  diameter: Diameter,
-  height: Height,
-  steam_watts: SteamWatts,
-  loss: SurfaceLoss,
-  deciliters: Deciliters,
-  extras: Extras,
-) {
-  check_with_cook(diameter, height, steam_watts, loss, deciliters, extras)
+test "a cook who follows the printed plan gets Mother's broth, safely" (trial: Trial) {
+  check_with_cook(trial)
+}
+
+test "the cook makes a broth with every kind of ingredient, at usual rates or their own" {
+  var trial =
+    Trial(22, 25, 1_500, 20, 30, [(5, :onion), (5, :sugar), (5, :oxtail), (9, :more_bones)])
+  trial.is_unstrained = each(false, true)
+  trial.own_rates = each(
+    OwnRates {},
+    OwnRates {
+      bones: 30,
+      oxtail: 600,
+      meat: 10,
+      onion: 200,
+      spice: 5,
+      salt: 90,
+      sugar: 40,
+      sauce: 0,
+    },
+  )
+  check_with_cook(trial)
 }
 
 test "the amount of meat settles even when it changes the time that a weak burner takes" {
-  check_with_cook(20, 39, 301, 20, 26, [
+  check_with_cook(Trial(20, 39, 301, 20, 26, [
     (11, :salt),
     (12, :off),
     (1, :salt),
     (7, :cold_water),
     (7, :high),
     (1, :parboil),
-  ])
+  ]))
 }
 
 test "the amounts settle even when a minute on the flame sets how warm the next hour is" {
-  check_with_cook(24, 35, 764, 16, 50, [
+  check_with_cook(Trial(24, 35, 764, 16, 50, [
     (13, :new_meat),
     (6, :parboil),
     (14, :sauce),
     (8, :high),
     (4, :off),
-  ])
+  ]))
 }
 
 test "a quick pot still gives the bones their time, when Mother's steeped only as it warmed" {
-  check_with_cook(16, 13, 821, 48, 45, [
+  check_with_cook(Trial(16, 13, 821, 48, 45, [
     (14, :high),
     (14, :parboil),
     (3, :sauce),
     (1, :spice),
     (14, :parboil),
-  ])
+  ]))
 }
 
 test "the amounts settle when a spice steeps off the flame" {
-  check_with_cook(17, 22, 1_885, 38, 37, [(4, :off), (12, :off), (15, :off), (9, :spice)])
+  check_with_cook(Trial(17, 22, 1_885, 38, 37, [(4, :off), (12, :off), (15, :off), (9, :spice)]))
 }
 
 test "the amounts settle when the pot warms slowly on a low flame" {
-  check_with_cook(26, 14, 558, 20, 30, [
+  check_with_cook(Trial(26, 14, 558, 20, 30, [
     (6, :new_meat),
     (14, :parboil),
     (7, :new_meat),
     (13, :sauce),
-  ])
+  ]))
 }
 
 test "a pot on a fierce burner cools as the cook finds that it does" {
-  check_with_cook(18, 16, 2_480, 14, 16, [(0, :off), (9, :salt), (7, :skim)])
+  check_with_cook(Trial(18, 16, 2_480, 14, 16, [(0, :off), (9, :salt), (7, :skim)]))
 }
 
 test "the amounts settle when room opens up in a lukewarm pot" {
-  check_with_cook(17, 37, 692, 12, 57, [(8, :parboil), (2, :new_meat)])
+  check_with_cook(Trial(17, 37, 692, 12, 57, [(8, :parboil), (2, :new_meat)]))
 }
 
 test "a batch that barely covers the bones isn't refused for its taste" {
-  check_with_cook(27, 24, 1_284, 32, 26, [(7, :hot_water)])
-  check_with_cook(28, 36, 472, 14, 28, [
+  check_with_cook(Trial(27, 24, 1_284, 32, 26, [(7, :hot_water)]))
+  check_with_cook(Trial(28, 36, 472, 14, 28, [
     (12, :salt),
     (11, :high),
     (15, :spice),
     (9, :parboil),
     (1, :salt),
     (12, :salt),
-  ])
+  ]))
 }

@@ -11,27 +11,55 @@ fn Pot.loss_watts(self, celsius: F64) -> F64 {
   @loss_per_square_meter * square_meters * (celsius - 20.0)
 }
 
-pub table Solid | liters_per_gram: F64 | half_life_minutes: F64 {
-  bones         | 0.00077              | 180.0
-  meat          | 0.00095              | 60.0
-  spice         | 0.001                | 25.0
+// A rate is a solid's half-life in minutes, or the percentage of salt in what dissolves. Sauce is
+// counted in milliliters where the others are in grams.
+pub table Kind | is_solid: Bool | liters_per_gram: F64 | usual_rate: Int {
+  bones        | true           | 0.00077              | 180
+  meat         | true           | 0.00095              | 60
+  vegetable    | true           | 0.001                | 40
+  spice        | true           | 0.001                | 25
+  salt         | false          | 0.00035              | 100
+  seasoning    | false          | 0.00062              | 0
+  sauce        | false          | 0.001                | 28
 }
+
+pub data Ingredient { name: Text, kind: Kind, own_rate: Int? }
+
+fn Ingredient.rate(self) -> F64 { F64(@own_rate else @kind.usual_rate) }
+
+pub fn Ingredient.describe(self) -> Text {
+  line = "{@name}: {@kind.name}"
+  rate = @own_rate else return line
+  if @kind.is_solid { "{line}, half-life {rate} min" } else { "{line}, salt {rate}%" }
+}
+
+// How much of an ingredient is lying in the pot, and how much of its flavor is in the broth.
+pub data Portion { of: Ingredient, bulk: F64 = 0.0, unspent: F64 = 0.0, flavor: F64 = 0.0 }
 
 pub data Cook {
   pot: Pot,
+  portions: List<Portion> = [],
   second: Int = 0,
   watts: F64 = 0.0,
   celsius: F64 = 20.0,
   liquid: F64 = 0.0,
   salt: F64 = 0.0,
-  bulks: [F64; 3] = [0.0; 3],
-  unspent: [F64; 3] = [0.0; 3],
-  flavors: [F64; 3] = [0.0; 3],
+  solids: F64 = 0.0,
+  bones: F64 = 0.0,
   least_cm_below_rim: F64 = 1_000.0,
   least_cm_over_bones: F64 = 1_000.0,
 }
 
-fn Cook.fill(self) -> F64 { @liquid + @bulks[0] + @bulks[1] + @bulks[2] }
+fn Cook.fill(self) -> F64 { @liquid + @solids }
+
+fn Cook.measure_solids(edit self) {
+  @solids = 0.0
+  @bones = 0.0
+  for portion in @portions {
+    @solids += portion.bulk
+    if portion.of.kind is :bones { @bones += portion.bulk }
+  }
+}
 
 fn Cook.light(edit self, share: F64) { @watts = @pot.loss_watts(100.0) + share * @pot.steam_watts }
 
@@ -46,16 +74,16 @@ fn Cook.pass_second(edit self) {
   }
 
   pace = F64(0.5).pow((100.0 - @celsius) / 15.0) * 0.693147 / 60.0
-  for at, solid in Solid.all {
-    drawn = @unspent[at] * pace / solid.half_life_minutes
-    @unspent[at] -= drawn
-    @flavors[at] += drawn
+  for edit portion in @portions {
+    if portion.unspent == 0.0 { continue }
+    drawn = portion.unspent * pace / portion.of.rate()
+    portion.unspent -= drawn
+    portion.flavor += drawn
   }
 
-  bones = @bulks[Int(Solid.bones)]
-  if bones > 0.0 {
-    heap_cm = max(bones / 0.55 / @pot.liters_per_cm(), 5.0)
-    level_cm = (@liquid + bones) / @pot.liters_per_cm()
+  if @bones > 0.0 {
+    heap_cm = max(@bones / 0.55 / @pot.liters_per_cm(), 5.0)
+    level_cm = (@liquid + @bones) / @pot.liters_per_cm()
     @least_cm_over_bones = min(@least_cm_over_bones, level_cm - heap_cm)
   }
 }
@@ -64,45 +92,59 @@ fn Cook.mix(edit self, liters: F64, celsius: F64) {
   @celsius = (@celsius * @fill() + celsius * liters) / (@fill() + liters)
 }
 
-fn Cook.add(edit self, amount: F64, name: Str) {
-  if Solid.from_name(name) is some(solid) {
-    @mix(amount * solid.liters_per_gram, 20.0)
-    @bulks[Int(solid)] += amount * solid.liters_per_gram
-    @unspent[Int(solid)] += amount
+fn Cook.portion(self, name: Str) -> edit Portion {
+  @portions.first_where(each => each.of.name == name) else panic("that isn't in the pantry")
+}
+
+fn Cook.pour(edit self, liters: F64, celsius: F64) {
+  @mix(liters, celsius)
+  @liquid += liters
+}
+
+fn Cook.add(edit self, grams: F64, name: Str) {
+  if name is "water" | "boiling" {
+    @pour(grams / 1_000.0, if name == "boiling" { 100.0 } else { 20.0 })
     return
   }
 
-  liters = if name == "salt" { amount * 0.00035 } else { amount }
-  @mix(liters, if name == "boiling" { 100.0 } else { 20.0 })
-  @liquid += liters
-  if name == "salt" { @salt += amount }
-  if name == "sauce" { @salt += amount * 280.0 }
+  added = @portion(name).of
+  liters = grams * added.kind.liters_per_gram
+  if added.kind.is_solid {
+    @mix(liters, 20.0)
+    @portion(name).bulk += liters
+    @portion(name).unspent += grams
+  } else {
+    @pour(liters, 20.0)
+    @portion(name).flavor += grams
+    @salt += grams * added.rate() / 100.0
+  }
 }
 
 fn Cook.keep(edit self, share: F64) {
   @liquid *= share
   @salt *= share
-  for edit flavor in @flavors { flavor *= share }
+  for edit portion in @portions { portion.flavor *= share }
 }
 
-fn Cook.lift_out(edit self, solid: Solid) {
-  @bulks[Int(solid)] = 0.0
-  @unspent[Int(solid)] = 0.0
+fn Portion.lift_out(edit self) {
+  @bulk = 0.0
+  @unspent = 0.0
 }
 
 fn number(text: Str) -> F64 { text.to_float() else panic("that isn't a number") }
 
+// In grams or milliliters.
 fn measured(digits: Str, unit: Str) -> F64 {
   number(digits) * match unit {
-    "kg" => 1_000.0
-    "ml" => 0.001
-    else => 1.0
+    "kg" | "l" => 1_000.0
+    "g" | "ml" => 1.0
+    else => panic("the cook doesn't know that unit")
   }
 }
 
 // Follows each line that starts with a time.
-pub fn follow(pot: Pot, text: Str) -> Cook {
-  var cook = Cook { pot }
+pub fn follow(pot: Pot, pantry: [Ingredient], text: Str) -> Cook {
+  var cook = Cook { pot, portions: pantry.map(each => Portion { of: each }) }
   for line in text.replace("+ top up with", "add").lines() {
     words = line.words().list()
     (hours, some(minutes)) = (words.first() else "").cut(':') else continue
@@ -115,9 +157,9 @@ pub fn follow(pot: Pot, text: Str) -> Cook {
       ["heat", "high", ..] => cook.light(1.0)
       ["heat", "simmer", ..] => cook.light(0.25)
       ["heat", "off", ..] => cook.watts = 0.0
-      ["skim", digits, unit, ..] => cook.keep(1.0 - measured(digits, unit) / cook.liquid)
-      ["remove", name, ..] => cook.lift_out(Solid.from_name(name) else panic("that isn't a solid"))
-      ["strain", ..] => for solid in Solid.all { cook.lift_out(solid) }
+      ["skim", digits, unit, ..] => cook.keep(1.0 - measured(digits, unit) / 1_000.0 / cook.liquid)
+      ["remove", name, ..] => cook.portion(name).lift_out()
+      ["strain", ..] => for edit portion in cook.portions { portion.lift_out() }
       ["drain", ..] => {
         cook.keep(0.0)
         cook.celsius = 20.0
@@ -126,6 +168,7 @@ pub fn follow(pot: Pot, text: Str) -> Cook {
       else => panic("the cook doesn't know that step")
     }
 
+    cook.measure_solids()
     below_rim = pot.height_cm - cook.fill() / pot.liters_per_cm()
     cook.least_cm_below_rim = min(cook.least_cm_below_rim, below_rim)
   }
