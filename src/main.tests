@@ -230,3 +230,8 @@ test "a batch that barely covers the bones isn't refused for its taste" {
     (12, :salt),
   ]))
 }
+
+test "a spice that's nearly spent is as strong as the cook finds it" {
+  trial = Trial(20, 30, 300, 23, 15, [(7, :onion), (1, :sauce), (11, :off), (11, :parboil)])
+  check_with_cook(Trial { ..trial, own_rates: OwnRates { spice: 5 } })
+}

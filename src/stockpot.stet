@@ -14,7 +14,11 @@ pub type Danger =
 pub data Hazard { minute: Size, danger: Danger }
 
 // What's lying in the pot of an ingredient that steeps.
-data Solid { bulk: Size = 0, unspent: Micrograms = 0 }
+data Solid {
+  bulk: Size = 0,
+  unspent: Micrograms = 0,
+  owed: F64 = 0.0,  // The part of a microgram that has steeped, but is too small to move yet.
+}
 
 pub type Stockpot {
   pub readonly kitchen: Kitchen,
@@ -131,7 +135,7 @@ spec fn Stockpot.has_solids_after(self, before: Stockpot, action: Action) -> Boo
         and solid.unspent == was.unspent + amount * 1_000
       :remove(removed) if removed == at => solid == Solid {}
       :strain => solid == Solid {}
-      else => solid == was
+      else => identical(solid, was)
     }
   }
 }
@@ -263,7 +267,9 @@ fn Stockpot.steep(edit self, celsius: F64) {
     :steeps(half_life) = @ingredients[at].release else continue
     share = 1.0 - (-60.0 * pace / F64(half_life)).exp2()
     unspent = @solids[at].unspent
-    drawn = (F64(unspent) * share).to_int(0, unspent) else panic("a share is less than the whole")
+    due = @solids[at].owed + (F64(unspent) - @solids[at].owed) * share
+    drawn = due.to_int(0, unspent) else panic("a share is less than the whole")
+    @solids[at].owed = due - F64(drawn)
     @solids[at].unspent -= drawn
     @broth.infuse(at, drawn)
   }

@@ -31,6 +31,12 @@ test "cold water draws flavor about forty times as slowly" {
   expect 4_950_000 < pot.broth.flavors[anise] < 5_000_000
 }
 
+test "a pinch steeps at the same pace, though a minute draws less than a microgram" {
+  var pot = pot_after([:pour(:cold, 4 * liter), :add(anise, 1)])
+  pot.wait(25 * 40)
+  expect 495 <= pot.broth.flavors[anise] < 500
+}
+
 test "salt and fish sauce season the broth at once" {
   pot = pot_after([:pour(:cold, liter), :add(salt, 10 * gram), :add(fish_sauce, 100 * milliliter)])
   expect pot.broth.salt == 38_000_000 and pot.broth.volume() == 1_103_500
