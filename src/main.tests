@@ -1,6 +1,6 @@
 // These tests run the real main on a simulated machine.
 import server/scenarios { CommandResult, run_command, start_command }
-import ./model
+import ./model { Rates }
 import ./samples { pho }
 import ./trials { OwnRates, Trial }
 
@@ -119,10 +119,23 @@ fn check_with_cook(trial: Trial) {
   steps = trial.steps()
   written = trial.notes()
 
-  // Each of these pots has some batch that works, so after a refusal she takes the advice.
+  hers = model.follow(trial.her_pot(), trial.rates, trial.pantry(), steps)
+
+  // After a refusal she takes the advice. At the usual rates, each of these pots has some.
   var batch = Batch { volume: trial.deciliters * 100_000 }
   printed = answer(written, batch) catch refusal {
+    expect refusal.trouble is :refused
+    if refusal.message.contains("Mother's own pot") {
+      expect refusal.message.contains("uncovered") and hers.least_cm_over_bones < 0.1
+      return
+    }
+
     expect not refusal.message.contains("from Mother's")
+    if refusal.message.contains("No batch") {
+      expect trial.rates != Rates {} and not hers.would_fit_in(trial.my_pot())
+      return
+    }
+
     advised = refusal.message.cut_text("A batch of ").1 else panic("there's no advice")
     batch = Batch.read(advised.trim_suffix(" would work.")) else panic("the advice is a volume")
     answer(written, batch)
@@ -132,9 +145,10 @@ fn check_with_cook(trial: Trial) {
 
   // She steps by seconds and the program by minutes, which is allowed a millimeter and half a
   // percent.
-  hers = model.follow(trial.her_pot(), trial.pantry(), steps)
-  mine = model.follow(trial.my_pot(), trial.pantry(), printed)
-  expect mine.least_cm_below_rim > 1.9 and mine.least_cm_over_bones > 0.9
+  expect hers.least_cm_over_bones > -0.1
+  mine = model.follow(trial.my_pot(), trial.rates, trial.pantry(), printed)
+  expect mine.least_cm_below_rim > F64(trial.rates.headroom) - 0.1
+  expect mine.least_cm_over_bones > F64(trial.rates.cover) - 0.1
   expect 0.945 < mine.liquid * 1_000_000.0 / F64(batch.volume) < 1.055
   dilution = mine.liquid / hers.liquid
   expect 0.945 * hers.salt <= mine.salt / dilution <= 1.055 * hers.salt
@@ -145,6 +159,7 @@ fn check_with_cook(trial: Trial) {
 
 test "a cook who follows the printed plan gets Mother's broth, safely" (trial: Trial) {
   check_with_cook(trial)
+  check_with_cook(Trial { ..trial, rates: Rates {}, own_rates: OwnRates {} })
 }
 
 test "the cook makes a broth with every kind of ingredient, at usual rates or their own" {
@@ -164,6 +179,31 @@ test "the cook makes a broth with every kind of ingredient, at usual rates or th
       sauce: 0,
     },
   )
+  check_with_cook(trial)
+}
+
+test "the cook follows a plan with every rate changed" {
+  trial = Trial(22, 25, 1_500, 20, 30, [(5, :onion), (15, :off), (15, :spice), (15, :high)])
+  rates = Rates {
+    room: 5,
+    simmer: 60,
+    halving: 25,
+    packing: 45,
+    bone: 7,
+    headroom: 4,
+    cover: 2,
+    drift: 30,
+  }
+
+  check_with_cook(Trial { ..trial, rates, deciliters: each(15, 40, 60) })
+}
+
+test "the cook agrees when the rates leave no room, in her pot or in Mother's" {
+  rates = Rates { simmer: 100, packing: 40, headroom: 4, cover: 4 }
+  shallow = Trial { ..Trial(16, 12, 300, 12, 15, []), rates }
+  crowded = Trial { ..shallow, extras: List.filled(6, (0, :oxtail)) }
+  (trial, reason) = each((shallow, "No batch"), (crowded, "Mother's own pot"))
+  expect (answer(trial.notes(), none) catch refusal { refusal.message }).contains(reason)
   check_with_cook(trial)
 }
 

@@ -6,9 +6,43 @@ pub data Pot { diameter_cm: F64, height_cm: F64, steam_watts: F64, loss_per_squa
 
 fn Pot.liters_per_cm(self) -> F64 { pi * @diameter_cm * @diameter_cm / 4_000.0 }
 
-fn Pot.loss_watts(self, celsius: F64) -> F64 {
+fn Pot.loss_per_degree(self) -> F64 {
   square_meters = pi * @diameter_cm * (@height_cm + @diameter_cm / 4.0) / 10_000.0
-  @loss_per_square_meter * square_meters * (celsius - 20.0)
+  @loss_per_square_meter * square_meters
+}
+
+pub type RoomCelsius = Int where 0 <= it <= 40
+pub type SimmerPercent = Int where 5 <= it <= 100
+pub type HalvingCelsius = Int where 8 <= it <= 40
+pub type PackingPercent = Int where 40 <= it <= 100
+pub type BoneCm = Int where 0 <= it <= 8
+pub type MarginCm = Int where 0 <= it <= 4
+pub type DriftPercent = Int where 1 <= it <= 100
+
+pub data Rates {
+  room: RoomCelsius = 20,
+  simmer: SimmerPercent = 25,
+  halving: HalvingCelsius = 15,
+  packing: PackingPercent = 55,
+  bone: BoneCm = 5,
+  headroom: MarginCm = 2,
+  cover: MarginCm = 1,
+  drift: DriftPercent = 15,
+}
+
+pub fn Rates.describe(self) -> Text {
+  if self == Rates {} { return "" }
+  """
+    [rates]
+    room: {@room} C
+    simmer: {@simmer}%
+    half speed every: {@halving} C
+    bone packing: {@packing}%
+    bone size: {@bone} cm
+    headroom: {@headroom} cm
+    cover: {@cover} cm
+    top up after losing: {@drift}%
+    """
 }
 
 // A rate is a solid's half-life in minutes, or the percentage of salt in what dissolves. Sauce is
@@ -38,17 +72,24 @@ pub data Portion { of: Ingredient, bulk: F64 = 0.0, unspent: F64 = 0.0, flavor: 
 
 pub data Cook {
   pot: Pot,
+  rates: Rates,
   portions: List<Portion> = [],
   second: Int = 0,
   watts: F64 = 0.0,
-  celsius: F64 = 20.0,
+  celsius: F64,
   liquid: F64 = 0.0,
   salt: F64 = 0.0,
   solids: F64 = 0.0,
   bones: F64 = 0.0,
+  most_solids: F64 = 0.0,
+  most_bones: F64 = 0.0,
   least_cm_below_rim: F64 = 1_000.0,
   least_cm_over_bones: F64 = 1_000.0,
 }
+
+fn Cook.room(self) -> F64 { F64(@rates.room) }
+
+fn Cook.loss_watts(self, celsius: F64) -> F64 { @pot.loss_per_degree() * (celsius - @room()) }
 
 fn Cook.fill(self) -> F64 { @liquid + @solids }
 
@@ -59,21 +100,24 @@ fn Cook.measure_solids(edit self) {
     @solids += portion.bulk
     if portion.of.kind is :bones { @bones += portion.bulk }
   }
+
+  @most_solids = max(@most_solids, @solids)
+  @most_bones = max(@most_bones, @bones)
 }
 
-fn Cook.light(edit self, share: F64) { @watts = @pot.loss_watts(100.0) + share * @pot.steam_watts }
+fn Cook.light(edit self, share: F64) { @watts = @loss_watts(100.0) + share * @pot.steam_watts }
 
 fn Cook.pass_second(edit self) {
   @second += 1
   if @liquid == 0.0 { return }
 
-  @celsius += (@watts - @pot.loss_watts(@celsius)) / (4_186.0 * @fill())
+  @celsius += (@watts - @loss_watts(@celsius)) / (4_186.0 * @fill())
   if @celsius > 100.0 {
     @liquid -= (@celsius - 100.0) * 4_186.0 * @fill() / 2_257_000.0
     @celsius = 100.0
   }
 
-  pace = F64(0.5).pow((100.0 - @celsius) / 15.0) * 0.693147 / 60.0
+  pace = F64(0.5).pow((100.0 - @celsius) / F64(@rates.halving)) * 0.693147 / 60.0
   for edit portion in @portions {
     if portion.unspent == 0.0 { continue }
     drawn = portion.unspent * pace / portion.of.rate()
@@ -82,10 +126,21 @@ fn Cook.pass_second(edit self) {
   }
 
   if @bones > 0.0 {
-    heap_cm = max(@bones / 0.55 / @pot.liters_per_cm(), 5.0)
-    level_cm = (@liquid + @bones) / @pot.liters_per_cm()
-    @least_cm_over_bones = min(@least_cm_over_bones, level_cm - heap_cm)
+    @least_cm_over_bones = min(@least_cm_over_bones, @pot.cm_over_bones(@rates, @liquid, @bones))
   }
+}
+
+fn Pot.cm_over_bones(self, rates: Rates, liquid: F64, bones: F64) -> F64 {
+  heap_cm = max(bones * 100.0 / F64(rates.packing) / @liters_per_cm(), F64(rates.bone))
+  (liquid + bones) / @liters_per_cm() - heap_cm
+}
+
+// Whether her broth, scaled to fill another pot, would cover its bones with a centimeter to spare,
+// even with a fifth more of each solid.
+pub fn Cook.would_fit_in(self, pot: Pot) -> Bool {
+  usable = (pot.height_cm - F64(@rates.headroom)) * pot.liters_per_cm()
+  scale = usable / (@liquid + 1.2 * @most_solids)
+  pot.cm_over_bones(@rates, scale * @liquid, scale * 1.2 * @most_bones) >= F64(@rates.cover + 1)
 }
 
 fn Cook.mix(edit self, liters: F64, celsius: F64) {
@@ -103,18 +158,18 @@ fn Cook.pour(edit self, liters: F64, celsius: F64) {
 
 fn Cook.add(edit self, grams: F64, name: Str) {
   if name is "water" | "boiling" {
-    @pour(grams / 1_000.0, if name == "boiling" { 100.0 } else { 20.0 })
+    @pour(grams / 1_000.0, if name == "boiling" { 100.0 } else { @room() })
     return
   }
 
   added = @portion(name).of
   liters = grams * added.kind.liters_per_gram
   if added.kind.is_solid {
-    @mix(liters, 20.0)
+    @mix(liters, @room())
     @portion(name).bulk += liters
     @portion(name).unspent += grams
   } else {
-    @pour(liters, 20.0)
+    @pour(liters, @room())
     @portion(name).flavor += grams
     @salt += grams * added.rate() / 100.0
   }
@@ -143,8 +198,14 @@ fn measured(digits: Str, unit: Str) -> F64 {
 }
 
 // Follows each line that starts with a time.
-pub fn follow(pot: Pot, pantry: [Ingredient], text: Str) -> Cook {
-  var cook = Cook { pot, portions: pantry.map(each => Portion { of: each }) }
+pub fn follow(pot: Pot, rates: Rates, pantry: [Ingredient], text: Str) -> Cook {
+  var cook = Cook {
+    pot,
+    rates,
+    celsius: F64(rates.room),
+    portions: pantry.map(each => Portion { of: each }),
+  }
+
   for line in text.replace("+ top up with", "add").lines() {
     words = line.words().list()
     (hours, some(minutes)) = (words.first() else "").cut(':') else continue
@@ -155,14 +216,14 @@ pub fn follow(pot: Pot, pantry: [Ingredient], text: Str) -> Cook {
     match words[1..] {
       ["add", digits, unit, name, ..] => cook.add(measured(digits, unit), name)
       ["heat", "high", ..] => cook.light(1.0)
-      ["heat", "simmer", ..] => cook.light(0.25)
+      ["heat", "simmer", ..] => cook.light(F64(rates.simmer) / 100.0)
       ["heat", "off", ..] => cook.watts = 0.0
       ["skim", digits, unit, ..] => cook.keep(1.0 - measured(digits, unit) / 1_000.0 / cook.liquid)
       ["remove", name, ..] => cook.portion(name).lift_out()
       ["strain", ..] => for edit portion in cook.portions { portion.lift_out() }
       ["drain", ..] => {
         cook.keep(0.0)
-        cook.celsius = 20.0
+        cook.celsius = cook.room()
       }
       ["serve", ..] => return cook
       else => panic("the cook doesn't know that step")
@@ -177,8 +238,8 @@ pub fn follow(pot: Pot, pantry: [Ingredient], text: Str) -> Cook {
 }
 
 // Measures the pot, boils about two liters in it, and writes down what happened.
-pub fn describe(pot: Pot) -> Text {
-  var cook = Cook { pot, liquid: 2.0 }
+pub fn describe(pot: Pot, rates: Rates) -> Text {
+  var cook = Cook { pot, rates, celsius: F64(rates.room), liquid: 2.0 }
   cook.light(1.0)
   while cook.celsius < 100.0 { cook.pass_second() }
   seconds_to_boil = cook.second

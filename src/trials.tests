@@ -1,5 +1,5 @@
 // The pots, recipes and batches that the cook in model.tests is given to try.
-import ./model { Ingredient }
+import ./model { Ingredient, Rates }
 
 pub type Diameter = Int where 16 <= it <= 28
 pub type Height = Int where 12 <= it <= 40
@@ -48,6 +48,7 @@ pub data Trial {
   loss: SurfaceLoss,
   deciliters: Deciliters,
   extras: Extras,
+  rates: Rates = Rates {},
   own_rates: OwnRates = OwnRates {},
   is_unstrained: Bool = false,
 }
@@ -112,6 +113,15 @@ pub fn Trial.pantry(self) -> List<Ingredient> {
 }
 
 pub fn Trial.notes(self) -> Text {
-  "[mother's pot]\n{model.describe(@her_pot())}\n[my pot]\n{model.describe(@my_pot())}\n"
-    + "[ingredients]\n{@pantry().map(each => each.describe()).join("\n")}\n[recipe]\n{@steps()}"
+  """
+    [mother's pot]
+    {model.describe(@her_pot(), @rates)}
+    [my pot]
+    {model.describe(@my_pot(), @rates)}
+    {@rates.describe()}
+    [ingredients]
+    {@pantry().map(each => each.describe()).join("\n")}
+    [recipe]
+    {@steps()}
+    """
 }
