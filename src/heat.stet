@@ -86,7 +86,7 @@ pub fn Stove.steam(self, flame: Flame, seconds: F64) -> Size {
   microliters.round().to_int(0, 1 << 56) else panic("the boiling test lost a finite amount")
 }
 
-pub data Heated { celsius: F64, steam: Size }
+pub data Heated { celsius: F64, steam: Size, seconds_boiling: F64 = 0.0 }
 
 // Works out a minute on the stove. It solves the heat balance exactly, so even a tiny pot on a huge
 // burner can't overshoot.
@@ -101,5 +101,6 @@ pub fn Stove.heat_for_a_minute(self, flame: Flame, celsius: F64, joules_per_degr
   seconds_to_boil = time_constant * ((boiling_point - celsius) / excess).log1p()
 
   // Rounding can put a boil that starts as the minute ends just after it.
-  Heated { celsius: boiling_point, steam: @steam(flame, max(60.0 - seconds_to_boil, 0.0)) }
+  seconds_boiling = max(60.0 - seconds_to_boil, 0.0)
+  Heated { celsius: boiling_point, steam: @steam(flame, seconds_boiling), seconds_boiling }
 }

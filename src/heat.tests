@@ -52,9 +52,9 @@ test "the stove repeats the test that it was fitted to" (
 
 test "a simmer loses its share of a full boil's steam" {
   expect small_stove().heat_for_a_minute(:high, 100.0, two_liters_capacity)
-    == Heated { celsius: 100.0, steam: 32_000 }
+    == Heated { celsius: 100.0, steam: 32_000, seconds_boiling: 60.0 }
   expect small_stove().heat_for_a_minute(:simmer, 100.0, two_liters_capacity)
-    == Heated { celsius: 100.0, steam: 8_000 }
+    == Heated { celsius: 100.0, steam: 8_000, seconds_boiling: 60.0 }
 }
 
 test "with the flame off, the pot cools to the room and loses no water" {

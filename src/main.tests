@@ -275,3 +275,21 @@ test "a spice that's nearly spent is as strong as the cook finds it" {
   trial = Trial(20, 30, 300, 23, 15, [(7, :onion), (1, :sauce), (11, :off), (11, :parboil)])
   check_with_cook(Trial { ..trial, own_rates: OwnRates { spice: 5 } })
 }
+
+test "a pot that warms by twenty degrees a minute steeps as the cook finds that it does" {
+  check_with_cook(Trial {
+    ..Trial(16, 12, 1_978, 30, 15, [(15, :new_meat), (2, :parboil), (2, :oxtail), (3, :off)]),
+    rates: Rates {
+      room: 6,
+      simmer: 6,
+      halving: 8,
+      packing: 40,
+      bone: 0,
+      headroom: 4,
+      cover: 0,
+      drift: 3,
+    },
+    own_rates: OwnRates { bones: 10 },
+    is_unstrained: true,
+  })
+}

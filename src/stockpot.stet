@@ -1,6 +1,6 @@
 // A pot as it cooks: what a step does to it, and what a minute on the stove does.
 import ./broth { Broth, Micrograms }
-import ./heat { Flame, boiling_point, water_joules_per_gram_degree }
+import ./heat { Flame, Heated, boiling_point, water_joules_per_gram_degree }
 import ./kitchen { Kitchen }
 import ./recipe { Action, Amount, Ingredient, Kind }
 
@@ -249,7 +249,7 @@ pub fn Stockpot.pass_minute(edit self) {
     heated = @kitchen.stove.heat_for_a_minute(@flame, @celsius, joules_per_degree(@fill()))
     if heated.steam >= @broth.water { fail @hazard(:runs_dry) }
     @broth.evaporate(heated.steam)
-    @steep((@celsius + heated.celsius) / 2.0)
+    @steep(average_pace(@celsius, heated, F64(@kitchen.rates.halving_celsius)))
     @celsius = heated.celsius
 
     needed = @broth_to_cover_bones()
@@ -259,9 +259,20 @@ pub fn Stockpot.pass_minute(edit self) {
   @minute += 1
 }
 
+// How fast flavor comes out over a minute, as a share of its speed at a boil. A small pot can warm
+// by tens of degrees in that time, so the pace at its middle temperature would be too slow.
+fn average_pace(start_celsius: F64, heated: Heated, halving_celsius: F64) -> F64 {
+  middle = (((start_celsius + heated.celsius) / 2.0 - boiling_point) / halving_celsius).exp2()
+  spread = (heated.celsius - start_celsius) / 2.0 / halving_celsius * F64(2.0).ln()
+  if spread == 0.0 { return middle }
+
+  // The average of e^x from -spread to spread is sinh(spread) / spread.
+  boiling = heated.seconds_boiling / 60.0
+  boiling + (1.0 - boiling) * middle * (spread.sinh() / spread)
+}
+
 // Moves a minute's worth of flavor from each solid into the broth.
-fn Stockpot.steep(edit self, celsius: F64) {
-  pace = ((celsius - boiling_point) / F64(@kitchen.rates.halving_celsius)).exp2()
+fn Stockpot.steep(edit self, pace: F64) {
   @steeped += pace
   for at in 0..@solids.size {
     :steeps(half_life) = @ingredients[at].release else continue

@@ -31,6 +31,18 @@ test "cold water draws flavor about forty times as slowly" {
   expect 4_950_000 < pot.broth.flavors[anise] < 5_000_000
 }
 
+test "a minute's pace is the average of its seconds', however fast the pot warms" {
+  (start, seconds_warming) = each((20.0, 60.0), (70.0, 60.0), (90.0, 15.0), (100.0, 60.0))
+  var total = 0.0
+  for tenth in 0..600 {
+    warmed = min((F64(tenth) + 0.5) / 10.0 / seconds_warming, 1.0)
+    total += F64(0.5).pow((100.0 - start) * (1.0 - warmed) / 8.0)
+  }
+
+  heated = Heated { celsius: 100.0, steam: 0, seconds_boiling: 60.0 - seconds_warming }
+  expect (average_pace(start, heated, 8.0) - total / 600.0).abs() < 0.000_01
+}
+
 test "a pinch steeps at the same pace, though a minute draws less than a microgram" {
   var pot = pot_after([:pour(:cold, 4 * liter), :add(anise, 1)])
   pot.wait(25 * 40)
