@@ -115,25 +115,32 @@ fn bare_steps(text: Str) -> List<Text> {
   })
 }
 
-fn check_with_cook(trial: Trial) {
+fn check_with_cook(trial: Trial) { expect follow_any_plan(trial) }
+
+// Checks the plan, or else the refusal. Returns whether there was a plan.
+fn follow_any_plan(trial: Trial) -> Bool {
   steps = trial.steps()
   written = trial.notes()
 
   hers = model.follow(trial.her_pot(), trial.rates, trial.pantry(), steps)
 
-  // After a refusal she takes the advice. At the usual rates, each of these pots has some.
+  // After a refusal she takes the advice.
   var batch = Batch { volume: trial.deciliters * 100_000 }
   printed = answer(written, batch) catch refusal {
     expect refusal.trouble is :refused
     if refusal.message.contains("Mother's own pot") {
       expect refusal.message.contains("uncovered") and hers.least_cm_over_bones < 0.1
-      return
+      return false
     }
 
-    expect not refusal.message.contains("from Mother's")
+    if trial == trial.plain() or trial.stays_hot() {
+      expect not refusal.message.contains("from Mother's")
+    }
+
     if refusal.message.contains("No batch") {
-      expect trial.rates != Rates {} and not hers.would_fit_in(trial.my_pot())
-      return
+      expect trial != trial.plain()
+      expect not (trial.stays_hot() and hers.would_fit_in(trial.my_pot()))
+      return false
     }
 
     advised = refusal.message.cut_text("A batch of ").1 else panic("there's no advice")
@@ -155,11 +162,13 @@ fn check_with_cook(trial: Trial) {
   for at, portion in hers.portions {
     expect 0.945 * portion.flavor <= mine.portions[at].flavor / dilution <= 1.055 * portion.flavor
   }
+
+  true
 }
 
 test "a cook who follows the printed plan gets Mother's broth, safely" (trial: Trial) {
-  check_with_cook(trial)
-  check_with_cook(Trial { ..trial, rates: Rates {}, own_rates: OwnRates {} })
+  _ = follow_any_plan(trial)
+  check_with_cook(trial.plain())
 }
 
 test "the cook makes a broth with every kind of ingredient, at usual rates or their own" {
@@ -204,7 +213,7 @@ test "the cook agrees when the rates leave no room, in her pot or in Mother's" {
   crowded = Trial { ..shallow, extras: List.filled(6, (0, :oxtail)) }
   (trial, reason) = each((shallow, "No batch"), (crowded, "Mother's own pot"))
   expect (answer(trial.notes(), none) catch refusal { refusal.message }).contains(reason)
-  check_with_cook(trial)
+  expect not follow_any_plan(trial)
 }
 
 test "the amount of meat settles even when it changes the time that a weak burner takes" {
@@ -292,4 +301,23 @@ test "a pot that warms by twenty degrees a minute steeps as the cook finds that 
     own_rates: OwnRates { bones: 10 },
     is_unstrained: true,
   })
+}
+
+test "a pot that suits just one batch gets a plan when that's asked for" {
+  check_with_cook(Trial {
+    ..Trial(16, 12, 300, 17, 16, [(0, :parboil)]),
+    rates: Rates { room: 0, simmer: 8, halving: 8, packing: 40, headroom: 1, cover: 3, drift: 1 },
+    is_unstrained: true,
+  })
+}
+
+test "a pot that cools too fast for any amount of oxtail has no plan" {
+  trial = Trial {
+    ..Trial(21, 18, 480, 50, 60, [(15, :spice), (5, :off), (8, :oxtail)]),
+    rates: Rates { room: 6, simmer: 5, halving: 8, packing: 100, bone: 0, headroom: 4, cover: 3 },
+    is_unstrained: true,
+  }
+
+  expect not follow_any_plan(trial)
+  check_with_cook(Trial { ..trial, loss: 12 })
 }

@@ -136,11 +136,13 @@ fn Pot.cm_over_bones(self, rates: Rates, liquid: F64, bones: F64) -> F64 {
 }
 
 // Whether her broth, scaled to fill another pot, would cover its bones with a centimeter to spare,
-// even with a fifth more of each solid.
+// even with a fifth more of each solid, or with hardly any bones to raise the level.
 pub fn Cook.would_fit_in(self, pot: Pot) -> Bool {
   usable = (pot.height_cm - F64(@rates.headroom)) * pot.liters_per_cm()
   scale = usable / (@liquid + 1.2 * @most_solids)
-  pot.cm_over_bones(@rates, scale * @liquid, scale * 1.2 * @most_bones) >= F64(@rates.cover + 1)
+  [0.0, scale * 1.2 * @most_bones].all(bones => {
+    pot.cm_over_bones(@rates, scale * @liquid, bones) >= F64(@rates.cover + 1)
+  })
 }
 
 fn Cook.mix(edit self, liters: F64, celsius: F64) {

@@ -64,6 +64,16 @@ pub fn Trial.new(
   Trial { diameter, height, steam_watts, loss, deciliters, extras }
 }
 
+// The trial with the usual rates, a strained broth and no bulky extras. That always has a plan.
+pub fn Trial.plain(self) -> Trial {
+  extras = @extras.filter(((_, extra)) => extra is not :onion | :more_bones | :new_bones | :oxtail)
+  Trial(@diameter, @height, @steam_watts, @loss, @deciliters, extras)
+}
+
+// Off the boil, or after a parboil, a pot may need many times Mother's share of a solid, or so
+// little that it can't be weighed. So the size of the pot doesn't say whether there's a plan.
+pub fn Trial.stays_hot(self) -> Bool { @extras.all(((_, extra)) => extra is not :off | :parboil) }
+
 pub fn Trial.her_pot(self) -> model.Pot {
   model.Pot {
     diameter_cm: 32.0,
