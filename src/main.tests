@@ -321,3 +321,30 @@ test "a pot that cools too fast for any amount of oxtail has no plan" {
   expect not follow_any_plan(trial)
   check_with_cook(Trial { ..trial, loss: 12 })
 }
+
+test "a refusal for taste names the ingredient that couldn't be matched" {
+  // This pot gets so much hotter than hers that it needs between 4 and 5 mg of the spice.
+  trial = Trial {
+    ..Trial(16, 30, 1_158, 12, 15, [
+      (15, :more_bones),
+      (8, :sauce),
+      (15, :new_meat),
+      (3, :more_bones),
+      (15, :new_meat),
+      (9, :parboil),
+    ]),
+    rates: Rates {
+      room: 0,
+      simmer: 60,
+      halving: 8,
+      packing: 40,
+      headroom: 4,
+      cover: 2,
+      drift: 100,
+    },
+    own_rates: OwnRates { bones: 584, spice: 204 },
+  }
+
+  said = answer(trial.notes(), Batch { volume: 1_500_000 }) catch refusal { refusal.message }
+  expect said.contains("refused: the strength of the spice would be more than 5% from Mother's")
+}

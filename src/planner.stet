@@ -32,7 +32,7 @@ pub fn adapt(goal: Goal) -> Plan {
   }
 
   var steps = timeline.draft(goal, scales), best = steps, least_error = F64.infinity()
-  var fixed_times = List<Size>()
+  var fixed_times = List<Size>(), has_made_too_much = false
   for round in 0..max_rounds {
     // Every round is a draft, so whichever one wins has all of Mother's steps.
     invariant outline(steps) == outline(goal.original.steps)
@@ -44,10 +44,12 @@ pub fn adapt(goal: Goal) -> Plan {
     error = worst_error(goal, run)
 
     // Until a round passes, keep the latest that made too much, since that's the reason to give.
-    is_better = if min(error, least_error) <= tolerance {
-      error < least_error
+    is_too_much = batch_error(goal, run) > tolerance
+    has_made_too_much = has_made_too_much or is_too_much
+    is_better = if has_made_too_much and min(error, least_error) > tolerance {
+      is_too_much
     } else {
-      batch_error(goal, run) > tolerance
+      error < least_error
     }
 
     if is_better {
