@@ -348,3 +348,52 @@ test "a refusal for taste names the ingredient that couldn't be matched" {
   said = answer(trial.notes(), Batch { volume: 1_500_000 }) catch refusal { refusal.message }
   expect said.contains("refused: the strength of the spice would be more than 5% from Mother's")
 }
+
+test "the amounts settle when a top-up for the bones comes and goes with them" {
+  trial = Trial {
+    ..Trial(28, 12, 2_500, 33, 34, [(8, :off), (15, :oxtail)]),
+    rates: Rates {
+      room: 0,
+      simmer: 58,
+      halving: 16,
+      packing: 40,
+      bone: 0,
+      headroom: 0,
+      cover: 0,
+      drift: 93,
+    },
+    own_rates: OwnRates { bones: 391, oxtail: 64, meat: 257 },
+    is_unstrained: true,
+  }
+
+  expect answer(trial.notes(), Batch { volume: 3_400_000 }).contains("serve")
+  check_with_cook(trial)
+}
+
+test "the amounts settle when only an early round came near" {
+  trial = Trial {
+    ..Trial(24, 22, 1_474, 27, 60, [
+      (15, :new_bones),
+      (10, :off),
+      (0, :simmer),
+      (12, :more_bones),
+      (10, :salt),
+      (7, :new_bones),
+    ]),
+    rates: Rates {
+      room: 3,
+      simmer: 5,
+      halving: 8,
+      packing: 45,
+      bone: 8,
+      headroom: 1,
+      cover: 3,
+      drift: 92,
+    },
+    own_rates: OwnRates { bones: 217, spice: 204 },
+    is_unstrained: true,
+  }
+
+  expect answer(trial.notes(), Batch { volume: 6_000_000 }).contains("serve")
+  check_with_cook(trial)
+}

@@ -16,6 +16,11 @@ const max_rounds = 30
 // moving, and each round makes only part of its correction.
 const first_careful_round = 8
 
+// A top-up that comes and goes from one round to the next can still keep the amounts from settling.
+// So if nothing has passed by this round, the latest and the best are also reweighed.
+const first_stuck_round = 26
+const max_reweighings = 5
+
 // Mother's batch, scaled by the sizes of the two pots.
 pub fn usual_batch(mothers_batch: Int, mothers_pot: Pot, my_pot: Pot) -> Amount {
   measure.nearest(F64(mothers_batch) * F64(my_pot.capacity()) / F64(mothers_pot.capacity()))
@@ -57,6 +62,11 @@ pub fn adapt(goal: Goal) -> Plan {
       least_error = error
     }
 
+    is_stuck = round >= first_stuck_round and least_error > tolerance and not is_too_much
+    if is_stuck and (reweighed(goal, steps) else reweighed(goal, best)) is some(found) {
+      return plan.approve(goal, found)
+    }
+
     if round == first_careful_round {
       fixed_times = steps.filter(step => step.action is not :top_up(_)).map(step => step.minute)
     }
@@ -74,6 +84,35 @@ pub fn adapt(goal: Goal) -> Plan {
   }
 
   plan.approve(goal, best)
+}
+
+// Corrects only the ingredients of these steps, if that makes them pass.
+fn reweighed(goal: Goal, steps: [Step]) -> List<Step>? {
+  proved require is_in_order(steps)
+  claim if result is some(found) { outline(found) == outline(steps) and is_in_order(found) }
+
+  var trial = Recipe { ingredients: copy goal.original.ingredients, steps: copy steps }
+  for _ in 0..max_reweighings {
+    invariant outline(trial.steps) == outline(steps) and is_in_order(trial.steps)
+
+    run = simulation.cook(goal.kitchen, trial) catch _ { return none }
+    if worst_error(goal, run) <= tolerance { return take trial.steps }
+    next = trial.steps.map(step => corrected(step, goal, run))
+    proof recipe.same_outline(next, trial.steps)
+    trial.steps = next
+  }
+
+  none
+}
+
+fn corrected(step: Step, goal: Goal, run: Run) -> Step {
+  claim result.minute == step.minute and result.action.gist() == step.action.gist()
+
+  :add(at, amount) = step.action else return step
+  flavor = run.taste.flavors[at]
+  wanted = goal.mothers.taste.flavors[at]
+  if flavor == 0.0 or wanted == 0.0 { return step }
+  Step { ..step, action: :add(at, measure.nearest(F64(amount) * wanted / flavor)) }
 }
 
 fn batch_error(goal: Goal, run: Run) -> F64 { (F64(run.served) / F64(goal.batch) - 1.0).abs() }

@@ -66,6 +66,13 @@ pub spec fn Action.gist(self) -> Action? {
 // The steps in their order, without times, amounts or top-ups.
 pub spec fn outline(steps: [Step]) -> [Action] { steps.filter_map(step => step.action.gist()) }
 
+pub proof fn same_outline(a: [Step], b: [Step]) {
+  require a.size == b.size and every at, step in a { step.action.gist() == b[at].action.gist() }
+  claim outline(a) == outline(b)
+
+  if a.size > 0 { same_outline(a[..a.size - 1], b[..b.size - 1]) }
+}
+
 pub fn total_added(steps: [Step], ingredient: Size) -> Int {
   steps.sum(step => if step.action is :add(added, amount) and added == ingredient {
     amount
