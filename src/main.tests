@@ -2,7 +2,7 @@
 import server/scenarios { CommandResult, run_command, start_command }
 import ./model { Rates }
 import ./samples { pho }
-import ./trials { OwnRates, Trial }
+import ./trials { HerPot, OwnRates, Trial }
 
 fn with_tool(scene: fn()) {
   scenarios.run(main, autostart: false, files: [("pho.txt", pho())], scene)
@@ -129,7 +129,9 @@ fn follow_any_plan(trial: Trial) -> Bool {
   printed = answer(written, batch) catch refusal {
     expect refusal.trouble is :refused
     if refusal.message.contains("Mother's own pot") {
-      expect refusal.message.contains("uncovered") and hers.least_cm_over_bones < 0.1
+      expect (refusal.message.contains("uncovered") and hers.least_cm_over_bones < 0.1)
+        or (refusal.message.contains("overflow") and hers.least_cm_below_rim < 0.1)
+        or (refusal.message.contains("run dry") and hers.least_boiling_water < 0.05)
       return false
     }
 
@@ -152,7 +154,7 @@ fn follow_any_plan(trial: Trial) -> Bool {
 
   // She steps by seconds and the program by minutes, which is allowed a millimeter and half a
   // percent.
-  expect hers.least_cm_over_bones > -0.1
+  expect hers.least_cm_over_bones > -0.1 and hers.least_cm_below_rim > -0.1
   mine = model.follow(trial.my_pot(), trial.rates, trial.pantry(), printed)
   expect mine.least_cm_below_rim > F64(trial.rates.headroom) - 0.1
   expect mine.least_cm_over_bones > F64(trial.rates.cover) - 0.1
@@ -214,6 +216,15 @@ test "the cook agrees when the rates leave no room, in her pot or in Mother's" {
   (trial, reason) = each((shallow, "No batch"), (crowded, "Mother's own pot"))
   expect (answer(trial.notes(), none) catch refusal { refusal.message }).contains(reason)
   expect not follow_any_plan(trial)
+}
+
+test "the cook follows a plan for heavy pots, whether or not Mother's was tested" {
+  check_with_cook(Trial {
+    ..Trial(22, 25, 1_200, 45, 30, [(5, :cold_water), (9, :parboil), (0, :high), (15, :off)]),
+    metal: each(none, 500),
+    tap: each(none, 55),
+    hers: each(HerPot { diameter: 36, metal: 800 }, HerPot { is_tested: false }),
+  })
 }
 
 test "the amount of meat settles even when it changes the time that a weak burner takes" {

@@ -2,14 +2,23 @@
 // writes notes, and then follows the printed plan second by second, in liters and grams.
 import math { pi }
 
-pub data Pot { diameter_cm: F64, height_cm: F64, steam_watts: F64, loss_per_square_meter: F64 }
+pub const still_air_loss = 10.0
+
+pub data Pot {
+  diameter_cm: F64,
+  height_cm: F64,
+  steam_watts: F64,
+  loss_per_square_meter: F64,
+  metal: F64 = 0.0,  // The liters of water that take as much heat to warm as the empty pot does.
+}
 
 fn Pot.liters_per_cm(self) -> F64 { pi * @diameter_cm * @diameter_cm / 4_000.0 }
 
-fn Pot.loss_per_degree(self) -> F64 {
-  square_meters = pi * @diameter_cm * (@height_cm + @diameter_cm / 4.0) / 10_000.0
-  @loss_per_square_meter * square_meters
+fn Pot.square_meters(self) -> F64 {
+  pi * @diameter_cm * (@height_cm + @diameter_cm / 4.0) / 10_000.0
 }
+
+fn Pot.loss_per_degree(self) -> F64 { @loss_per_square_meter * @square_meters() }
 
 pub type RoomCelsius = Int where 0 <= it <= 40
 pub type SimmerPercent = Int where 5 <= it <= 100
@@ -78,11 +87,13 @@ pub data Cook {
   watts: F64 = 0.0,
   celsius: F64,
   liquid: F64 = 0.0,
+  dissolved: F64 = 0.0,
   salt: F64 = 0.0,
   solids: F64 = 0.0,
   bones: F64 = 0.0,
   most_solids: F64 = 0.0,
   most_bones: F64 = 0.0,
+  least_boiling_water: F64 = 1_000.0,
   least_cm_below_rim: F64 = 1_000.0,
   least_cm_over_bones: F64 = 1_000.0,
 }
@@ -92,6 +103,8 @@ fn Cook.room(self) -> F64 { F64(@rates.room) }
 fn Cook.loss_watts(self, celsius: F64) -> F64 { @pot.loss_per_degree() * (celsius - @room()) }
 
 fn Cook.fill(self) -> F64 { @liquid + @solids }
+
+fn Cook.liters_to_warm(self) -> F64 { @fill() + @pot.metal }
 
 fn Cook.measure_solids(edit self) {
   @solids = 0.0
@@ -109,11 +122,12 @@ fn Cook.light(edit self, share: F64) { @watts = @loss_watts(100.0) + share * @po
 
 fn Cook.pass_second(edit self) {
   @second += 1
-  if @liquid == 0.0 { return }
+  if @liquid <= 0.0 { return }
 
-  @celsius += (@watts - @loss_watts(@celsius)) / (4_186.0 * @fill())
+  @celsius += (@watts - @loss_watts(@celsius)) / (4_186.0 * @liters_to_warm())
   if @celsius > 100.0 {
-    @liquid -= (@celsius - 100.0) * 4_186.0 * @fill() / 2_257_000.0
+    @liquid -= (@celsius - 100.0) * 4_186.0 * @liters_to_warm() / 2_257_000.0
+    @least_boiling_water = min(@least_boiling_water, @liquid - @dissolved)
     @celsius = 100.0
   }
 
@@ -146,7 +160,7 @@ pub fn Cook.would_fit_in(self, pot: Pot) -> Bool {
 }
 
 fn Cook.mix(edit self, liters: F64, celsius: F64) {
-  @celsius = (@celsius * @fill() + celsius * liters) / (@fill() + liters)
+  @celsius = (@celsius * @liters_to_warm() + celsius * liters) / (@liters_to_warm() + liters)
 }
 
 fn Cook.portion(self, name: Str) -> edit Portion {
@@ -172,6 +186,7 @@ fn Cook.add(edit self, grams: F64, name: Str) {
     @portion(name).unspent += grams
   } else {
     @pour(liters, @room())
+    @dissolved += if added.kind is :sauce { 0.15 * liters } else { liters }
     @portion(name).flavor += grams
     @salt += grams * added.rate() / 100.0
   }
@@ -179,6 +194,7 @@ fn Cook.add(edit self, grams: F64, name: Str) {
 
 fn Cook.keep(edit self, share: F64) {
   @liquid *= share
+  @dissolved *= share
   @salt *= share
   for edit portion in @portions { portion.flavor *= share }
 }
@@ -239,23 +255,55 @@ pub fn follow(pot: Pot, rates: Rates, pantry: [Ingredient], text: Str) -> Cook {
   panic("the broth was never served")
 }
 
-// Measures the pot, boils about two liters in it, and writes down what happened.
-pub fn describe(pot: Pot, rates: Rates) -> Text {
-  var cook = Cook { pot, rates, celsius: F64(rates.room), liquid: 2.0 }
+// Brings two liters to the boil, and says how long that took, to a fraction of a second.
+fn boil_two_liters(pot: Pot, rates: Rates, tap_celsius: Int?) -> (Cook, F64) {
+  var cook = Cook { pot, rates, celsius: F64(tap_celsius else rates.room), liquid: 2.0 }
   cook.light(1.0)
   while cook.celsius < 100.0 { cook.pass_second() }
-  seconds_to_boil = cook.second
+  seconds = F64(cook.second) - (2.0 - cook.liquid) * 2_257_000.0 / pot.steam_watts
+  (cook, seconds)
+}
+
+// A pot of another size whose boiling test would give the same result. It's heavy if that's what it
+// takes in still air, and otherwise she tries one loss after another.
+pub fn Pot.resized(self, diameter_cm: F64, height_cm: F64, rates: Rates, tap_celsius: Int?) -> Pot {
+  wanted = boil_two_liters(self, rates, tap_celsius).1
+  var other = Pot {
+    diameter_cm,
+    height_cm,
+    steam_watts: @steam_watts,
+    loss_per_square_meter: still_air_loss,
+  }
+
+  slowness = wanted / boil_two_liters(other, rates, tap_celsius).1
+  if slowness >= 1.0 { return Pot { ..other, metal: 2.0 * (slowness - 1.0) } }
+
+  var change = 64.0
+  for _ in 0..20 {
+    is_slow = boil_two_liters(other, rates, tap_celsius).1 > wanted
+    other.loss_per_square_meter += if is_slow { change } else { -change }
+    change /= 2.0
+  }
+
+  other
+}
+
+// Measures the pot, boils about two liters in it, and writes down what happened.
+pub fn describe(pot: Pot, rates: Rates, tap_celsius: Int?) -> Text {
+  (boiled, seconds) = boil_two_liters(pot, rates, tap_celsius)
+  seconds_to_boil = boiled.second
 
   // The notes count whole seconds, so she picks the amount of water that boils exactly on one.
-  seconds_over = (2.0 - cook.liquid) * 2_257_000.0 / pot.steam_watts
-  water = 2.0 * F64(seconds_to_boil) / (F64(seconds_to_boil) - seconds_over)
-  cook.liquid = water
+  water = (2.0 + pot.metal) * F64(seconds_to_boil) / seconds - pot.metal
+  var cook = Cook { ..boiled, liquid: water }
   for _ in 0..600 { cook.pass_second() }
 
+  start = if tap_celsius is some(celsius) { "starting at: {celsius} C" } else { "" }
   """
     diameter: {pot.diameter_cm} cm
     height: {pot.height_cm} cm
     test water: {water.to_fixed(6)} l
+    {start}
     time to boil: {seconds_to_boil} s
     then boiled for: 10 min
     water left: {cook.liquid.to_fixed(6)} l

@@ -9,6 +9,9 @@ pub type Deciliters = Int where 15 <= it <= 60
 pub type Wait = Int where 0 <= it <= 15
 pub type Extras = List<(Wait, Extra)> where it.size <= 6
 pub type HalfLife = Int where 5 <= it <= 600
+pub type Grams = Int where 20 <= it <= 800
+pub type TapCelsius = Int where 0 <= it <= 60
+pub type HerSize = Int where 28 <= it <= 40
 pub type Percent = Int where 0 <= it <= 100
 
 pub table Extra | steps: Str {
@@ -41,6 +44,15 @@ pub data OwnRates {
   sauce: Percent? = none,
 }
 
+pub data HerPot {
+  diameter: HerSize = 32,
+  height: HerSize = 30,
+  steam_watts: SteamWatts = 1_000,
+  loss: SurfaceLoss = 20,
+  metal: Grams? = none,
+  is_tested: Bool = true,
+}
+
 pub data Trial {
   diameter: Diameter,
   height: Height,
@@ -48,6 +60,9 @@ pub data Trial {
   loss: SurfaceLoss,
   deciliters: Deciliters,
   extras: Extras,
+  metal: Grams? = none,  // The water that takes as much heat to warm as the pot does.
+  tap: TapCelsius? = none,
+  hers: HerPot = HerPot {},
   rates: Rates = Rates {},
   own_rates: OwnRates = OwnRates {},
   is_unstrained: Bool = false,
@@ -64,33 +79,41 @@ pub fn Trial.new(
   Trial { diameter, height, steam_watts, loss, deciliters, extras }
 }
 
-// The trial with the usual rates, a strained broth and no bulky extras. That always has a plan.
+// The trial with the usual pots and rates, a strained broth and no bulky extras. That always has a
+// plan.
 pub fn Trial.plain(self) -> Trial {
   extras = @extras.filter(((_, extra)) => extra is not :onion | :more_bones | :new_bones | :oxtail)
   Trial(@diameter, @height, @steam_watts, @loss, @deciliters, extras)
 }
 
-// Off the boil, or after a parboil, a pot may need many times Mother's share of a solid, or so
-// little that it can't be weighed. So the size of the pot doesn't say whether there's a plan.
-pub fn Trial.stays_hot(self) -> Bool { @extras.all(((_, extra)) => extra is not :off | :parboil) }
+// Off the boil, after a parboil or on a far weaker burner, a pot may need many times Mother's share
+// of a solid, or too little to weigh. So the size of the pot doesn't say whether there's a plan.
+pub fn Trial.stays_hot(self) -> Bool {
+  @extras.all(((_, extra)) => extra is not :off | :parboil)
+    and @her_pot().steam_watts <= 3.5 * F64(@steam_watts)
+}
+
+// A boiling test can't tell a heavy pot that loses much heat from a lighter one that loses less.
+// The heavy pots that it does describe exactly are those in still air.
+fn pot_of(diameter: Int, height: Int, steam_watts: Int, loss: Int, metal: Int?) -> model.Pot {
+  model.Pot {
+    diameter_cm: F64(diameter),
+    height_cm: F64(height),
+    steam_watts: F64(steam_watts),
+    loss_per_square_meter: if metal is none { F64(loss) } else { model.still_air_loss },
+    metal: F64(metal else 0) / 1_000.0,
+  }
+}
 
 pub fn Trial.her_pot(self) -> model.Pot {
-  model.Pot {
-    diameter_cm: 32.0,
-    height_cm: 30.0,
-    steam_watts: 1_000.0,
-    loss_per_square_meter: 20.0,
+  if @hers.is_tested {
+    pot_of(@hers.diameter, @hers.height, @hers.steam_watts, @hers.loss, @hers.metal)
+  } else {
+    @my_pot().resized(F64(@hers.diameter), F64(@hers.height), @rates, @tap)
   }
 }
 
-pub fn Trial.my_pot(self) -> model.Pot {
-  model.Pot {
-    diameter_cm: F64(@diameter),
-    height_cm: F64(@height),
-    steam_watts: F64(@steam_watts),
-    loss_per_square_meter: F64(@loss),
-  }
-}
+pub fn Trial.my_pot(self) -> model.Pot { pot_of(@diameter, @height, @steam_watts, @loss, @metal) }
 
 pub fn Trial.steps(self) -> Text {
   var text = "0:00 add 3 kg bones\n0:00 add 10 l water\n0:00 add 1 kg meat\n0:00 heat high\n"
@@ -123,11 +146,17 @@ pub fn Trial.pantry(self) -> List<Ingredient> {
 }
 
 pub fn Trial.notes(self) -> Text {
+  hers = if @hers.is_tested {
+    model.describe(@her_pot(), @rates, @tap)
+  } else {
+    "diameter: {@hers.diameter} cm\nheight: {@hers.height} cm"
+  }
+
   """
     [mother's pot]
-    {model.describe(@her_pot(), @rates)}
+    {hers}
     [my pot]
-    {model.describe(@my_pot(), @rates)}
+    {model.describe(@my_pot(), @rates, @tap)}
     {@rates.describe()}
     [ingredients]
     {@pantry().map(each => each.describe()).join("\n")}
