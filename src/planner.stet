@@ -72,10 +72,15 @@ pub fn adapt(goal: Goal) -> Plan {
     }
 
     weight = if round < first_careful_round { 1.0 } else { 0.3 }
+    tried = copy scales.ingredients
     scales = adjusted(goal, scales, steps, run, weight)
     next = timeline.draft(goal, scales, fixed_times) catch hazard {
       if least_error <= tolerance { break }
-      fail hazard
+      if not is_too_much { fail hazard }
+
+      // Those amounts were to flavor a surplus, so leave out the water and taste it again first.
+      scales.ingredients = tried
+      timeline.draft(goal, scales, fixed_times)
     }
 
     // While the pot's size is what limits the water, a round can cut its scale and change nothing.

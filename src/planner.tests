@@ -46,3 +46,21 @@ test "too large or too small a batch is refused, and the nearest that works is f
   expect nearest_batch(pho_goal(6 * liter)) == 5_400 * milliliter
   expect nearest_batch(pho_goal(liter)) is some(1_800_000..=2_400_000)
 }
+
+test "a broth that Mother boiled far down has a plan in a pot that loses little" {
+  // Her 12 l boil down to about 1.8 l, so the first try is far too much, and far too thin.
+  var goal = samples.goal_for(
+    [
+      (0, :pour(:boiling, 12 * liter)),
+      (0, :add(samples.anise, 3 * samples.kilogram)),
+      (0, :heat(:high)),
+      (330, :strain),
+      (330, :serve),
+    ],
+    each(500, 1_000) * milliliter,
+  )
+  var pot = samples.small_pot()
+  pot.test.water_left = 1_995 * milliliter
+  goal.kitchen = Kitchen(pot, goal.kitchen.rates)
+  expect (adapt(goal).run.served - goal.batch).abs() * 50 <= goal.batch
+}
