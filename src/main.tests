@@ -1,6 +1,6 @@
 // These tests run the real main on a simulated machine.
 import server/scenarios { CommandResult, run_command, start_command }
-import ./model { Rates }
+import ./model { Look, Rates }
 import ./samples { pho }
 import ./trials { HerPot, OwnRates, Trial }
 
@@ -165,7 +165,29 @@ fn follow_any_plan(trial: Trial) -> Bool {
     expect 0.945 * portion.flavor <= mine.portions[at].flavor / dilution <= 1.055 * portion.flavor
   }
 
+  check_readings(mine.looks)
+  check_waits(mine.looks.filter(look => not look.line.contains("top up")), hers.looks)
   true
+}
+
+// The readings are printed to three figures and to a degree.
+fn check_readings(looks: [Look]) {
+  for look in looks {
+    (liters, celsius) = look.printed()
+    expect (liters - look.liquid).abs() <= 0.006 * look.liquid + 0.002
+    expect (celsius - look.celsius).abs() < 0.6
+  }
+}
+
+// Only a wait on a high flame may differ from Mother's.
+fn check_waits(mine: [Look], hers: [Look]) {
+  var is_high = false
+  for at in 1..hers.size {
+    if hers[at - 1].line.contains("heat") { is_high = hers[at - 1].line.contains("high") }
+    her_wait = hers[at].minute - hers[at - 1].minute
+    my_wait = mine[at].minute - mine[at - 1].minute
+    expect if is_high and her_wait > 0 { my_wait > 0 } else { my_wait == her_wait }
+  }
 }
 
 test "a cook who follows the printed plan gets Mother's broth, safely" (trial: Trial) {

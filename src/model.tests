@@ -79,10 +79,20 @@ pub fn Ingredient.describe(self) -> Text {
 // How much of an ingredient is lying in the pot, and how much of its flavor is in the broth.
 pub data Portion { of: Ingredient, bulk: F64 = 0.0, unspent: F64 = 0.0, flavor: F64 = 0.0 }
 
+// How she found the pot just after a line's step.
+pub data Look { line: Text, minute: Int, liquid: F64, celsius: F64 }
+
+// The liters and degrees that a printed line says she should find.
+pub fn Look.printed(self) -> (F64, F64) {
+  [.., digits, unit, celsius, "C"] = @line.words().list() else panic("that line has no readings")
+  (measured(digits, unit) / 1_000.0, number(celsius))
+}
+
 pub data Cook {
   pot: Pot,
   rates: Rates,
   portions: List<Portion> = [],
+  looks: List<Look> = [],
   second: Int = 0,
   watts: F64 = 0.0,
   celsius: F64,
@@ -124,9 +134,12 @@ fn Cook.pass_second(edit self) {
   @second += 1
   if @liquid <= 0.0 { return }
 
-  @celsius += (@watts - @loss_watts(@celsius)) / (4_186.0 * @liters_to_warm())
+  // She counts the loss halfway through the second, since a fit magnifies any error in her test.
+  joules_per_degree = 4_186.0 * @liters_to_warm()
+  halfway = min(@celsius + (@watts - @loss_watts(@celsius)) / joules_per_degree / 2.0, 100.0)
+  @celsius += (@watts - @loss_watts(halfway)) / joules_per_degree
   if @celsius > 100.0 {
-    @liquid -= (@celsius - 100.0) * 4_186.0 * @liters_to_warm() / 2_257_000.0
+    @liquid -= (@celsius - 100.0) * joules_per_degree / 2_257_000.0
     @least_boiling_water = min(@least_boiling_water, @liquid - @dissolved)
     @celsius = 100.0
   }
@@ -224,8 +237,9 @@ pub fn follow(pot: Pot, rates: Rates, pantry: [Ingredient], text: Str) -> Cook {
     portions: pantry.map(each => Portion { of: each }),
   }
 
-  for line in text.replace("+ top up with", "add").lines() {
-    words = line.words().list()
+  for line in text.lines() {
+    step = line.replace("+ top up with", "add")
+    words = step.words().list()
     (hours, some(minutes)) = (words.first() else "").cut(':') else continue
     due = number(hours) * 3_600.0 + number(minutes) * 60.0
     if F64(cook.second) > due { panic("the times go backward") }
@@ -243,13 +257,21 @@ pub fn follow(pot: Pot, rates: Rates, pantry: [Ingredient], text: Str) -> Cook {
         cook.keep(0.0)
         cook.celsius = cook.room()
       }
-      ["serve", ..] => return cook
+      ["serve", ..] => {}
       else => panic("the cook doesn't know that step")
     }
 
     cook.measure_solids()
     below_rim = pot.height_cm - cook.fill() / pot.liters_per_cm()
     cook.least_cm_below_rim = min(cook.least_cm_below_rim, below_rim)
+    cook.looks.push(Look {
+      line,
+      minute: cook.second / 60,
+      liquid: cook.liquid,
+      celsius: cook.celsius,
+    })
+
+    if words[1] == "serve" { return cook }
   }
 
   panic("the broth was never served")
