@@ -115,6 +115,11 @@ fn bare_steps(text: Str) -> List<Text> {
   })
 }
 
+fn advised_batch(refusal: Failure) -> Batch {
+  advised = refusal.message.cut_text("A batch of ").1 else panic("there's no advice")
+  Batch.read(advised.trim_suffix(" would work.")) else panic("the advice is a volume")
+}
+
 fn check_with_cook(trial: Trial) { expect follow_any_plan(trial) }
 
 // Checks the plan, or else the refusal. Returns whether there was a plan.
@@ -145,8 +150,7 @@ fn follow_any_plan(trial: Trial) -> Bool {
       return false
     }
 
-    advised = refusal.message.cut_text("A batch of ").1 else panic("there's no advice")
-    batch = Batch.read(advised.trim_suffix(" would work.")) else panic("the advice is a volume")
+    batch = advised_batch(refusal)
     answer(written, batch)
   }
 
@@ -247,6 +251,24 @@ test "the cook follows a plan for heavy pots, whether or not Mother's was tested
     tap: each(none, 55),
     hers: each(HerPot { diameter: 36, metal: 800 }, HerPot { is_tested: false }),
   })
+}
+
+// The program takes such a pot for a lighter one in still air, whose notes would be the same. So
+// the strength can be off, and the usual headroom and cover have to take up the difference in
+// level.
+test "a heavy pot in a draft neither spills nor shows its bones" (
+  drawn: Trial,
+  metal: trials.Grams,
+) {
+  trial = drawn.plain()
+  pot = model.Pot { ..trial.my_pot(), metal: F64(metal) / 1_000.0 }
+  written = trial.notes_for(pot)
+  printed = answer(written, Batch { volume: trial.deciliters * 100_000 }) catch refusal {
+    answer(written, advised_batch(refusal))
+  }
+
+  mine = model.follow(pot, trial.rates, trial.pantry(), printed)
+  expect mine.least_cm_below_rim > 0.0 and mine.least_cm_over_bones > 0.0
 }
 
 test "the amount of meat settles even when it changes the time that a weak burner takes" {

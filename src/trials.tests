@@ -145,7 +145,9 @@ pub fn Trial.pantry(self) -> List<Ingredient> {
   ].filter(each => steps.contains(each.name))
 }
 
-pub fn Trial.notes(self) -> Text {
+pub fn Trial.notes(self) -> Text { @notes_for(@my_pot()) }
+
+pub fn Trial.notes_for(self, my_pot: model.Pot) -> Text {
   hers = if @hers.is_tested {
     model.describe(@her_pot(), @rates, @tap)
   } else {
@@ -156,7 +158,7 @@ pub fn Trial.notes(self) -> Text {
     [mother's pot]
     {hers}
     [my pot]
-    {model.describe(@my_pot(), @rates, @tap)}
+    {model.describe(my_pot, @rates, @tap)}
     {@rates.describe()}
     [ingredients]
     {@pantry().map(each => each.describe()).join("\n")}
