@@ -452,3 +452,21 @@ test "the amounts settle when only an early round came near" {
   expect answer(trial.notes(), Batch { volume: 6_000_000 }).contains("serve")
   check_with_cook(trial)
 }
+
+test "a pot in a freezing room isn't said to be at -0 C" {
+  check_with_cook(Trial {
+    ..Trial(23, 13, 300, 12, 15, [(0, :off), (0, :parboil)]),
+    metal: 20,
+    hers: HerPot { diameter: 28, height: 28, is_tested: false },
+    rates: Rates {
+      room: 0,
+      simmer: 5,
+      halving: 8,
+      packing: 40,
+      bone: 0,
+      headroom: 0,
+      cover: 0,
+      drift: 1,
+    },
+  })
+}

@@ -9,6 +9,12 @@ import ./units
 
 fn volume(microliters: Int) -> Text { units.show_roughly(microliters, :volume) }
 
+// A float would be printed as -0 in a room at 0 C.
+fn temperature(celsius: F64) -> Text {
+  degrees = celsius.round().to_int() else panic("a pot is between freezing and boiling")
+  "{degrees} C"
+}
+
 pub fn of_plan(notes: Notes, adapted: Plan) -> Text {
   [pots(notes), timeline(adapted), comparison(adapted)].join("\n")
 }
@@ -45,7 +51,7 @@ fn timeline(adapted: Plan) -> Text {
       units.show_clock(step.minute),
       instruction(step.action, adapted.recipe.ingredients),
       volume(reading.broth),
-      "{reading.celsius.to_fixed(0)} C",
+      temperature(reading.celsius),
     ])
   }
 
