@@ -140,13 +140,13 @@ fn follow_any_plan(trial: Trial) -> Bool {
       return false
     }
 
-    if trial == trial.plain() or trial.stays_hot() {
+    if trial == trial.plain() or trial.stays_hot(hers) {
       expect not refusal.message.contains("from Mother's")
     }
 
     if refusal.message.contains("No batch") {
       expect trial != trial.plain()
-      expect not (trial.stays_hot() and hers.would_fit_in(trial.my_pot()))
+      expect not (trial.stays_hot(hers) and hers.would_fit_in(trial.my_pot()))
       return false
     }
 
@@ -469,4 +469,16 @@ test "a pot in a freezing room isn't said to be at -0 C" {
       drift: 1,
     },
   })
+}
+
+test "a broth that never boiled can need more bones than a shallow pot covers" {
+  trial = Trial {
+    ..Trial(21, 12, 303, 12, 30, []),
+    metal: 20,
+    hers: HerPot { diameter: 28, height: 28, steam_watts: 300, loss: 24 },
+    rates: Rates { room: 0, simmer: 5, halving: 8, packing: 40, bone: 0, headroom: 0, cover: 4 },
+  }
+
+  expect not follow_any_plan(trial)
+  check_with_cook(Trial { ..trial, height: 16 })
 }

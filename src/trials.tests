@@ -88,9 +88,10 @@ pub fn Trial.plain(self) -> Trial {
 
 // Off the boil, after a parboil or on a far weaker burner, a pot may need many times Mother's share
 // of a solid, or too little to weigh. So the size of the pot doesn't say whether there's a plan.
-pub fn Trial.stays_hot(self) -> Bool {
+pub fn Trial.stays_hot(self, hers: model.Cook) -> Bool {
   @extras.all(((_, extra)) => extra is not :off | :parboil)
-    and @her_pot().steam_watts <= 3.5 * F64(@steam_watts)
+    and hers.looks.any(look => look.line == "0:55 heat simmer" and look.celsius >= 90.0)
+    and hers.pot.steam_watts <= 3.5 * F64(@steam_watts)
 }
 
 // A boiling test can't tell a heavy pot that loses much heat from a lighter one that loses less.
