@@ -276,8 +276,10 @@ fn Stockpot.steep(edit self, pace: F64) {
   @steeped += pace
   for at in 0..@solids.size {
     :steeps(half_life) = @ingredients[at].release else continue
-    share = 1.0 - (-60.0 * pace / F64(half_life)).exp2()
     unspent = @solids[at].unspent
+    if unspent == 0 { continue }
+
+    share = 1.0 - (-60.0 * pace / F64(half_life)).exp2()
     due = @solids[at].owed + (F64(unspent) - @solids[at].owed) * share
     drawn = due.to_int(0, unspent) else panic("a share is less than the whole")
     @solids[at].owed = due - F64(drawn)
