@@ -1,5 +1,6 @@
 // These tests run the real main on a simulated machine.
 import server/scenarios { CommandResult, run_command, start_command }
+import ./kitchen
 import ./model { Look, Rates }
 import ./samples { pho }
 import ./trials { HerPot, OwnRates, Trial }
@@ -59,6 +60,21 @@ test "a pot that would take months to warm is refused" {
 test "a gentler simmer takes fewer top-ups" {
   expect answer(pho() + "[rates]\nsimmer: 10%", none).count("top up")
     < answer(pho(), none).count("top up")
+}
+
+test "a cook who lets the level drop further tops up less often" {
+  top_ups = ["5%", "15%", "40%"].map(drop => {
+    answer(pho() + "[rates]\ntop up after losing: {drop}", Batch { volume: 3_000_000 })
+      .count("top up")
+  })
+
+  expect top_ups[0] > top_ups[1] > top_ups[2]
+}
+
+test "the headroom and the cover are for my pot alone" {
+  given = notes.read(pho() + "[rates]\nheadroom: 3 cm\ncover: 2 cm\nbone size: 4 cm")
+  expect given.mine.rates == kitchen.Rates { headroom_mm: 30, cover_mm: 20, bone_mm: 40 }
+  expect given.mothers.rates == kitchen.Rates { headroom_mm: 0, cover_mm: 0, bone_mm: 40 }
 }
 
 test "one boiling test is enough" with scenarios {
