@@ -4,6 +4,12 @@
 - SPEC.md speaks of two pots and one boiling test. The daughter's pot must have a test. The mother's
   may have its own, and without one it's taken to give the same result, which the report says.
 - SPEC.md doesn't say how close is "close". It's taken as 5%, and a plan that misses is refused.
+  That holds even for a trace that nobody could taste, such as what a spent spice gives after a
+  parboil. Amounts are whole milligrams and flavors whole micrograms, so a trace can get a batch
+  refused. Should one be ignored?
+- One boiling test can't give both a pot's heat loss and the heat that it takes to warm. A pot is taken
+  to be either weightless or in still air, so for a heavy one in a draft the real strength can be more
+  than 5% off (README.md has figures). Should the test also have a reading as the pot cools?
 
 ## Rules that must always hold
 1. My recipe has every one of Mother's ingredients, and all her steps in her order.
@@ -12,6 +18,7 @@
 4. I'm never given a plan that overflows my pot.
 5. I'm never given a plan that leaves the bones uncovered while they cook.
 6. A plan makes the batch that I asked for, about as strong and as salty as Mother's.
+7. A plan's times never go backward, and its readings are what its own steps would give.
 
 ## Other rules
 - Pots have straight sides and no lid, water boils at 100 C, and only a boiling pot loses water.
@@ -24,7 +31,8 @@
 - Only broth and bones count toward covering the bones. They may stand dry while the flame is off.
 - A batch that's too small to cover the bones is refused, and isn't quietly made larger.
 - A refusal names the nearest batch that was found to work, trying sizes about 5% apart. The search
-  is a heuristic, so a batch at the very edge of what fits may be refused though a plan exists.
+  is a heuristic, so a batch at the very edge of what fits may be refused though a plan exists. So,
+  rarely, may one whose solids steep off the boil or after a parboil, if its amounts never settle.
 - Notes that overflow Mother's own pot, uncover her bones or run her pot dry are refused. The headroom
   and the cover don't apply to her pot.
 - A pot that would take over 100 hours to warm up is refused.

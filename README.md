@@ -70,26 +70,45 @@ be `water` or `boiling water`), `heat high`, `heat simmer`, `heat off`, `skim AM
     cover: 1 cm               # How far your plan stays above the bones.
     top up after losing: 15%
 
-The rates are rough, so taste before you serve. Cooling with the flame off is the roughest part: it's
-worked out from the time to boil, where a few seconds matter, and it counts no steam.
+The rates are rough, so taste before you serve. Time off the boil is the roughest part. Heat loss is
+worked out from the time to boil, where a few seconds matter, and it counts no steam. One boiling test
+also can't tell a heavy pot in a draft from a lighter one in still air. In simulated trials of such
+pots, the strength was up to 14% off when the flame stayed on, and up to 83% off when it was turned
+off or the pot was refilled cold. With the usual margins, none spilled or showed its bones.
 
 ## How far to trust it
 
-All of this is about the simulated pot.
+All of this is about the simulated pot, and about runs that finish. It isn't proved that the program
+never crashes.
 
 **Proved**
 - Apart from top-ups, a plan has exactly Mother's steps in her order, and adds some of every
-  ingredient that she did.
-- Evaporation takes only water. A minute on the stove never changes the salt or lessens a flavor.
-- Skimming takes the same share of the salt and of each flavor as of the broth, to the microgram, and
-  never leaves the broth saltier.
+  ingredient that she did. Its times never go backward.
+- In a minute on the stove, the broth loses only water, and only by boiling over a flame. It keeps its
+  salt and flavor, and gains exactly the flavor that each solid loses. How much steam and flavor that
+  is, is only tested.
+- A `skim` step takes the same share of the salt and of each flavor as of the broth, to the microgram,
+  and never leaves the broth saltier.
+- `remove`, `strain`, `heat` and `serve` leave the broth as it was, and water adds only water. `drain`
+  leaves no broth, and keeps the solids. An ingredient adds just its own salt.
+- A plan's readings and taste come from cooking its own steps in your pot, and each level is that
+  pot's. What it's compared with comes from cooking the notes' recipe in Mother's.
+- A run that succeeds prints just the report of such a plan, for the notes as they were read and the
+  batch that you asked for. Putting it into words is only tested.
+- The batch that a refusal suggests has a plan.
 
-**Checked on every run.** The finished timeline is cooked again with its rounded amounts, and it's
-proved that no plan can be made without passing these checks:
-- After each step, the pot is no fuller than its headroom allows.
-- After each minute of cooking, the bones are covered.
+**Checked on every run.** The finished timeline is cooked again with its rounded amounts, and refused
+if it breaks one of these. It's proved that no plan gets past those checks:
+- From start to finish, the pot is no fuller than its headroom allows.
+- The bones are covered as each minute starts and ends, unless the pot is dry with the flame off.
 - The batch, the saltiness and each ingredient's strength are within 5% of what's wanted.
 
-**Only tested:** reading the notes, printing the plan, the heat, the extraction, the sums behind the
-levels and the tastes, and that a plan is found when there is one. A separate model follows printed
-plans second by second, for generated pots and recipes.
+**Only tested:** reading the notes, wording the plan or the refusal, the heat, the pace of extraction,
+the length of each wait, the usual batch, and that a plan is found when there is one.
+
+A separate model of a cook follows printed plans second by second, and checks the levels, the taste,
+the printed readings and the waits. Her generated trials have every kind of ingredient, rates of their
+own, several lots of bones, unstrained broth, heavy pots in still air, and different pots for Mother,
+tested or not. She insists on a plan for plain recipes at the usual rates, and for those that stay
+near the boil in a pot with room to spare. For a heavy pot in a draft, she checks only that it neither
+spills nor shows its bones.

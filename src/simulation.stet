@@ -81,10 +81,12 @@ pub spec fn pot_at(kitchen: Kitchen, recipe: Recipe, done: Int, minute: Int) -> 
   empty_pot(kitchen, recipe)
 }
 
+// Being optional lets the recursion above call this without proving that it returns.
 fn empty_pot(kitchen: Kitchen, recipe: Recipe) -> Stockpot? {
   Stockpot(kitchen, recipe.ingredients)
 }
 
+// When the last of the first `done` steps is taken.
 spec fn minute_after(recipe: Recipe, done: Int) -> Int {
   if 0 < done <= recipe.steps.size { recipe.steps[done - 1].minute } else { 0 }
 }
