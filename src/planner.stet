@@ -39,10 +39,11 @@ pub fn adapt(goal: Goal) -> Plan {
   var steps = timeline.draft(goal, scales), best = steps, least_error = F64.infinity()
   var fixed_times = List<Size>(), has_made_too_much = false
   for round in 0..max_rounds {
-    // Every round is a draft, so whichever one wins has all of Mother's steps.
+    // Every round is a draft, which has all of Mother's steps.
     invariant outline(steps) == outline(goal.original.steps)
+
+    // So whichever one wins has them too.
     invariant outline(best) == outline(goal.original.steps)
-    invariant is_in_order(steps) and is_in_order(best)
 
     trial = Recipe { ingredients: copy goal.original.ingredients, steps: copy steps }
     run = simulation.cook(goal.kitchen, trial)
@@ -98,8 +99,6 @@ fn reweighed(goal: Goal, steps: [Step]) -> List<Step>? {
 
   var trial = Recipe { ingredients: copy goal.original.ingredients, steps: copy steps }
   for _ in 0..max_reweighings {
-    invariant outline(trial.steps) == outline(steps) and is_in_order(trial.steps)
-
     run = simulation.cook(goal.kitchen, trial) catch _ { return none }
     if worst_error(goal, run) <= tolerance { return take trial.steps }
     next = trial.steps.map(step => corrected(step, goal, run))

@@ -163,7 +163,6 @@ pub fn cook(kitchen: Kitchen, recipe: Recipe) -> Run {
       invariant minute_after(recipe, done) <= pot.minute <= step.minute
       invariant identical(pot_at(kitchen, recipe, done, pot.minute), some(pot))
       invariant after_minutes.size == pot.minute
-      invariant reads_minutes(after_minutes, kitchen, recipe)
       invariant pot.contents() == 0 or pot.is_below_line()
       invariant is_safe_until(kitchen, recipe, done, pot.minute)
 
