@@ -93,9 +93,9 @@ never crashes.
   leaves no broth, and keeps the solids. An ingredient adds just its own salt.
 - A plan's readings and taste come from cooking its own steps in your pot, and each level is that
   pot's. What it's compared with comes from cooking the notes' recipe in Mother's.
-- A run that succeeds prints just the report of such a plan, for the notes as they were read and the
-  batch that you asked for. Putting it into words is only tested.
-- The batch that a refusal suggests has a plan.
+- The answer that's printed is the report of such a plan, for the notes as they were read and the
+  batch that you asked for. After a refusal, any batch that the search finds has a plan. Putting either
+  into words is only tested.
 
 **Checked on every run.** The finished timeline is cooked again with its rounded amounts, and refused
 if it breaks one of these. It's proved that no plan gets past those checks:
