@@ -33,6 +33,11 @@ pub type Stockpot {
   claim @solids.size == @ingredients.size and @broth.flavors.size == @ingredients.size
 
 pub fn Stockpot.new(kitchen: Kitchen, ingredients: [Ingredient]) -> Stockpot {
+  // Cooking starts with an empty pot and no flame.
+  claim result.liquid() == 0 and result.broth.salt == 0 and result.flame is :off
+  claim every flavor in result.broth.flavors { flavor == 0 }
+  claim every solid in result.solids { solid.bulk == 0 and solid.unspent == 0 }
+
   Stockpot {
     kitchen,
     celsius: kitchen.stove.room_celsius,
