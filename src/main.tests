@@ -498,3 +498,20 @@ test "a broth that never boiled can need more bones than a shallow pot covers" {
   expect not follow_any_plan(trial)
   check_with_cook(Trial { ..trial, height: 16 })
 }
+
+test "a cold soak stays cold when the water goes in before the bones" {
+  soak = """
+    [ingredients]
+    bones: bones
+    [recipe]
+    0:00 add 5 l water
+    0:00 add 3 kg bones
+    8:00 drain
+    8:00 add 10 l water
+    8:00 heat high
+    9:00 heat simmer
+    12:00 serve
+    """
+  printed = answer(pho().cut_text("[ingredients]").0 + soak, Batch { volume: 2_000_000 })
+  expect not printed.cut_text("drain").0.contains("boiling water")
+}
