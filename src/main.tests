@@ -186,6 +186,7 @@ fn follow_any_plan(trial: Trial) -> Bool {
   }
 
   check_readings(mine.looks)
+  check_soak(mine.looks, trial.rates)
   check_waits(mine.looks.filter(look => not look.line.contains("top up")), hers.looks)
   true
 }
@@ -196,6 +197,14 @@ fn check_readings(looks: [Look]) {
     (liters, celsius) = look.printed()
     expect (liters - look.liquid).abs() <= 0.006 * look.liquid + 0.002
     expect (celsius - look.celsius).abs() < 0.6
+  }
+}
+
+// Mother's pot is cold until she lights the flame, so mine has to be.
+fn check_soak(looks: [Look], rates: Rates) {
+  for look in looks {
+    if look.line.contains("heat") { break }
+    expect (look.celsius - F64(rates.room)).abs() < 0.001
   }
 }
 

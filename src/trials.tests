@@ -66,6 +66,8 @@ pub data Trial {
   rates: Rates = Rates {},
   own_rates: OwnRates = OwnRates {},
   is_unstrained: Bool = false,
+  is_water_first: Bool = false,
+  soak: Extras = [],  // What she does before she lights the flame. Any that would heat it are skipped.
 }
 
 pub fn Trial.new(
@@ -90,7 +92,8 @@ pub fn Trial.plain(self) -> Trial {
 // of a solid, or too little to weigh. So the size of the pot doesn't say whether there's a plan.
 pub fn Trial.stays_hot(self, hers: model.Cook) -> Bool {
   @extras.all(((_, extra)) => extra is not :off | :parboil)
-    and hers.looks.any(look => look.line == "0:55 heat simmer" and look.celsius >= 90.0)
+    and hers.looks.first_where(look => look.line.ends_with("heat simmer")) is some(turned_down)
+    and turned_down.celsius >= 90.0
     and hers.pot.steam_watts <= 3.5 * F64(@steam_watts)
 }
 
@@ -116,19 +119,36 @@ pub fn Trial.her_pot(self) -> model.Pot {
 
 pub fn Trial.my_pot(self) -> model.Pot { pot_of(@diameter, @height, @steam_watts, @loss, @metal) }
 
-pub fn Trial.steps(self) -> Text {
-  var text = "0:00 add 3 kg bones\n0:00 add 10 l water\n0:00 add 1 kg meat\n0:00 heat high\n"
-  text.add("0:55 heat simmer\n0:55 add 40 g salt\n0:55 add 10 g spice\n")
-  var minute = 70
-  for (wait, extra) in @extras {
+// The lines for steps that are separated by commas.
+fn lines_at(minute: Int, steps: Str) -> Text {
+  steps.split(',').map(step => "{minute / 60}:{(minute % 60).zero_pad(2)} {step}\n").join("")
+}
+
+fn lines_from(start: Int, extras: [(Wait, Extra)]) -> Text {
+  var text = "", minute = start
+  for (wait, extra) in extras {
     minute += wait
-    for step in extra.steps.split(',') {
-      text.add("{minute / 60}:{(minute % 60).zero_pad(2)} {step}\n")
-    }
+    text.add(lines_at(minute, extra.steps))
   }
 
-  if not @is_unstrained { text.add("2:45 strain\n") }
-  text + "2:45 add 100 ml sauce\n2:50 serve\n"
+  text
+}
+
+pub fn Trial.steps(self) -> Text {
+  soak = @soak.filter(((_, extra)) => extra is not :high | :simmer | :off | :hot_water)
+  lit = soak.sum(((wait, _)) => wait)
+  opening = if @is_water_first {
+    "add 10 l water,add 3 kg bones"
+  } else {
+    "add 3 kg bones,add 10 l water"
+  }
+
+  var text = lines_at(0, "{opening},add 1 kg meat") + lines_from(0, soak)
+  text.add(lines_at(lit, "heat high"))
+  text.add(lines_at(lit + 55, "heat simmer,add 40 g salt,add 10 g spice"))
+  text.add(lines_from(lit + 70, @extras))
+  if not @is_unstrained { text.add(lines_at(lit + 165, "strain")) }
+  text + lines_at(lit + 165, "add 100 ml sauce") + lines_at(lit + 170, "serve")
 }
 
 // The ingredients that the steps use.
