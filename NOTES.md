@@ -24,7 +24,8 @@
 - Pots have straight sides and no lid, water boils at 100 C, and only a boiling pot loses water.
 - On a high flame, warming up takes as long as the new pot needs, and the boil then lasts as long as
   Mother's did. It lasts longer if a tenth of the steeping would be lost. Other waits are hers.
-- Top-ups are boiling water. Off the boil, they're only for the bones or the final batch.
+- Top-ups are boiling water, or cold if the flame is off and Mother's pot is nearer the room's
+  temperature than the boil. Off the boil, they're only for the bones or the final batch.
 - A tight pot gets less water at first and the rest later, even after straining.
 - A skim takes the same share of the broth as Mother's did. Solids take no broth out with them.
 - Amounts are rounded to marks that are at most 4% apart, and are printed in metric units.

@@ -521,6 +521,6 @@ test "a cold soak stays cold when the water goes in before the bones" {
     9:00 heat simmer
     12:00 serve
     """
-  printed = answer(pho().cut_text("[ingredients]").0 + soak, Batch { volume: 2_000_000 })
+  printed = answer(pho().cut_text("[ingredients]").0 + soak, Batch { volume: 2_500_000 })
   expect not printed.cut_text("drain").0.contains("boiling water")
 }

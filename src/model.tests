@@ -186,7 +186,7 @@ fn Cook.pour(edit self, liters: F64, celsius: F64) {
 }
 
 fn Cook.add(edit self, grams: F64, name: Str) {
-  if name is "water" | "boiling" {
+  if name is "water" | "cold" | "boiling" {
     @pour(grams / 1_000.0, if name == "boiling" { 100.0 } else { @room() })
     return
   }

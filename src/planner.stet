@@ -69,7 +69,7 @@ pub fn adapt(goal: Goal) -> Plan {
     }
 
     if round == first_careful_round {
-      fixed_times = steps.filter(step => step.action is not :top_up(_)).map(step => step.minute)
+      fixed_times = steps.filter(step => step.action is not :top_up(_, _)).map(step => step.minute)
     }
 
     weight = if round < first_careful_round { 1.0 } else { 0.3 }

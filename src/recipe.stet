@@ -32,7 +32,7 @@ pub type Water = cold | boiling
 pub type Action =
   | add(ingredient: Size, amount: Amount)
   | pour(water: Water, amount: Amount)
-  | top_up(amount: Amount)  // Boiling water that the original recipe didn't call for.
+  | top_up(water: Water, amount: Amount)  // Water that the original recipe didn't call for.
   | heat(Flame)
   | skim(amount: Amount)
   | remove(ingredient: Size)
@@ -58,7 +58,7 @@ pub spec fn Action.gist(self) -> Action? {
     :add(ingredient, _) => :add(ingredient, 1)
     :pour(water, _) => :pour(water, 1)
     :skim(_) => :skim(1)
-    :top_up(_) => none
+    :top_up(_, _) => none
     :heat(_) | :remove(_) | :drain | :strain | :serve => self
   }
 }

@@ -65,7 +65,7 @@ fn instruction(action: Action, ingredients: [Ingredient]) -> Text {
       "add {units.show(amount, ingredients[at].kind.measured_by)} {ingredients[at].name}"
     :pour(:cold, amount) => "add {units.show(amount, :volume)} water"
     :pour(:boiling, amount) => "add {units.show(amount, :volume)} boiling water"
-    :top_up(amount) => "+ top up with {units.show(amount, :volume)} boiling water"
+    :top_up(water, amount) => "+ top up with {units.show(amount, :volume)} {water.name} water"
     :heat(flame) => "heat {flame.name}"
     :skim(amount) => "skim {units.show(amount, :volume)}"
     :remove(at) => "remove {ingredients[at].name}"

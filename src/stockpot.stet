@@ -97,7 +97,7 @@ spec fn Stockpot.has_broth_after(self, before: Stockpot, action: Action) -> Bool
   was = before.broth
   match action {
     :add(at, amount) => at < @ingredients.size and @has_broth_after_adding(was, at, amount)
-    :pour(_, amount) | :top_up(amount) => @broth.water == was.water + amount
+    :pour(_, amount) | :top_up(_, amount) => @broth.water == was.water + amount
       and @broth.dissolved == was.dissolved
       and @broth.salt == was.salt
       and @broth.flavors == was.flavors
@@ -167,8 +167,8 @@ pub fn Stockpot.apply(edit self, action: Action) {
   room_celsius = @kitchen.stove.room_celsius
   match action {
     :add(ingredient, amount) => @add(ingredient, amount)
-    :pour(:cold, amount) => @pour(amount, room_celsius)
-    :pour(:boiling, amount) | :top_up(amount) => @pour(amount, boiling_point)
+    :pour(:cold, amount) | :top_up(:cold, amount) => @pour(amount, room_celsius)
+    :pour(:boiling, amount) | :top_up(:boiling, amount) => @pour(amount, boiling_point)
     :heat(flame) => @flame = flame
     :skim(amount) => {
       if amount >= @broth.volume() { fail @hazard(:runs_dry) }

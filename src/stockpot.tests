@@ -70,7 +70,10 @@ test "straining leaves just the broth" {
 
 test "the pot can be filled to its line, counting solids, but not past it" {
   var pot = pot_after([:add(bones, kilogram), :pour(:cold, 5_654_700 - 770 * milliliter)])
-  expect pot.apply(:top_up(1)) fails Hazard { minute: 0, danger: :overflows(5_654_701, 5_654_700) }
+  expect pot.apply(:top_up(:boiling, 1)) fails Hazard {
+    minute: 0,
+    danger: :overflows(5_654_701, 5_654_700),
+  }
 }
 
 test "cooking stops in the minute that the bones come uncovered" {

@@ -2,8 +2,8 @@
 import ./heat { boiling_point }
 import ./kitchen { Kitchen }
 import ./measure
-import ./recipe { Action, Amount, Recipe, Step, is_in_order, outline }
-import ./simulation { Run }
+import ./recipe { Action, Amount, Recipe, Step, Water, is_in_order, outline }
+import ./simulation { Reading, Run }
 import ./stockpot { Hazard, Stockpot }
 
 // The cook looks at the level this often, unless the bones are about to show.
@@ -51,7 +51,7 @@ pub fn draft(goal: Goal, scales: Scales, fixed_times: [Size] = []) -> List<Step>
 
   for at, step in goal.original.steps {
     drafted.wait_for(at, fixed_times.get(at))
-    if step.action is :serve { drafted.make_up_batch() }
+    if step.action is :serve { drafted.make_up_batch(at) }
     drafted.perform(drafted.adapted(step.action, at))
   }
 
@@ -74,7 +74,7 @@ fn room_to_keep(original: Recipe, scales: Scales) -> List<Int> {
         scaled = measure.nearest(F64(amount) * scales.ingredients[ingredient])
         rooms[at + 1] + (scaled * (kind.bulk + kind.water)).ceil_div(1_000)
       }
-      :pour(_, amount) | :top_up(amount) => rooms[at + 1] + least_pour(amount, scales)
+      :pour(_, amount) | :top_up(_, amount) => rooms[at + 1] + least_pour(amount, scales)
       :drain | :strain => 0
       :heat(_) | :skim(_) | :remove(_) | :serve => rooms[at + 1]
     }
@@ -104,7 +104,7 @@ fn Draft.adapted(self, action: Action, at: Size) -> Action {
     :add(ingredient, amount) =>
       :add(ingredient, measure.nearest(F64(amount) * @scales.ingredients[ingredient]))
     :pour(water, amount) => :pour(water, @pour_for(amount, at))
-    :top_up(amount) => :top_up(@pour_for(amount, at))
+    :top_up(water, amount) => :top_up(water, @pour_for(amount, at))
     :skim(amount) => {
       // Taking the same share of the broth as she did takes the same share of the salt.
       share = F64(amount) / F64(amount + @goal.mothers.after_steps[at].broth)
@@ -187,9 +187,19 @@ fn last_minute_of_warming(run: Run, start: Size, end: Size) -> Size {
 fn Draft.cook_minute(edit self, next: Size, her_minute: Size) {
   claim outline(@steps) == outline(old @steps)
 
-  water = @top_up_for(next, her_minute)
-  if water > 0 { @perform(:top_up(water)) }
+  amount = @top_up_for(next, her_minute)
+  if amount > 0 {
+    @perform(:top_up(@water_for(@goal.mothers.after_minutes[her_minute]), amount))
+  }
+
   @pot.pass_minute()
+}
+
+// Boiling water would spoil a cold soak, so a pot off the flame gets whichever is nearer to the
+// temperature of Mother's.
+fn Draft.water_for(self, hers: Reading) -> Water {
+  lukewarm = (@goal.kitchen.stove.room_celsius + boiling_point) / 2.0
+  if @pot.flame is :off and hers.celsius < lukewarm { :cold } else { :boiling }
 }
 
 fn Draft.top_up_for(self, next: Size, her_minute: Size) -> Int {
@@ -217,9 +227,11 @@ fn Draft.top_up_for(self, next: Size, her_minute: Size) -> Int {
 
 // Tops up to the batch, unless it's within 1% already. A batch that the pot can't hold overflows
 // here.
-fn Draft.make_up_batch(edit self) {
+fn Draft.make_up_batch(edit self, serve_at: Size) {
   claim outline(@steps) == outline(old @steps)
 
   missing = @goal.batch - @pot.broth.volume()
-  if missing * 100 > @goal.batch { @perform(:top_up(measure.down(missing))) }
+  if missing * 100 > @goal.batch {
+    @perform(:top_up(@water_for(@goal.mothers.after_steps[serve_at]), measure.down(missing)))
+  }
 }

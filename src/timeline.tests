@@ -15,8 +15,8 @@ test "water that boils away is put back, and the batch is made up at the end" {
     == samples.recipe_of([
       (0, :pour(:boiling, 2 * liter)),
       (0, :heat(:simmer)),
-      (50, :top_up(300 * milliliter)),
-      (60, :top_up(60 * milliliter)),
+      (50, :top_up(:boiling, 300 * milliliter)),
+      (60, :top_up(:boiling, 60 * milliliter)),
       (60, :serve),
     ]).steps
 }
@@ -82,4 +82,21 @@ test "a batch that the pot can't hold overflows" {
     minute: 5,
     danger: :overflows(_, _),
   }
+}
+
+test "a top-up is cold only if the flame is off and Mother's pot is cool" {
+  (hers, flame, mine) = each(
+    (Water.cold, heat.Flame.off, Water.cold),
+    (Water.cold, heat.Flame.simmer, Water.boiling),
+    (Water.boiling, heat.Flame.off, Water.boiling),
+  )
+
+  // A fifth of her water is too little for these bones, and for this batch.
+  goal = goal_for(
+    [(0, :pour(hers, 6 * liter)), (0, :add(bones, 2 * kilogram)), (0, :heat(flame)), (5, :serve)],
+    3 * liter,
+  )
+  steps = draft(goal, Scales { water: 0.2, ingredients: List.filled(4, 0.25) })
+  waters = steps.filter_map(step => if step.action is :top_up(water, _) { water } else { none })
+  expect waters == [mine, mine]
 }

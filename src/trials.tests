@@ -67,7 +67,8 @@ pub data Trial {
   own_rates: OwnRates = OwnRates {},
   is_unstrained: Bool = false,
   is_water_first: Bool = false,
-  soak: Extras = [],  // What she does before she lights the flame. Any that would heat it are skipped.
+  // What she does before she lights the flame. Any that would heat it are skipped.
+  soak: Extras = [],
 }
 
 pub fn Trial.new(
