@@ -524,3 +524,12 @@ test "a cold soak stays cold when the water goes in before the bones" {
   printed = answer(pho().cut_text("[ingredients]").0 + soak, Batch { volume: 2_500_000 })
   expect not printed.cut_text("drain").0.contains("boiling water")
 }
+
+test "a no-break space, as in notes pasted from a document, is a space" {
+  space = each("\u{a0}", "\u{202f}")
+  expect answer(pho().replace(" ", space), none) == answer(pho(), none)
+}
+
+test "a batch can be written with a no-break space" {
+  expect Batch.read("3\u{a0}l") == Batch { volume: 3_000_000 }
+}
