@@ -1,5 +1,6 @@
 // Reads and writes quantities as a cook does. Inside the program, each is a whole number of a small
 // unit: microliters, milligrams, millimeters, seconds, degrees Celsius or parts per thousand.
+import unicode
 
 pub type Dimension = volume | mass | length | time | temperature | share
 
@@ -33,7 +34,7 @@ const number_bytes = ascii_set("0123456789.")
 pub fn read(text: Str, dimension: Dimension) -> Int? {
   number_end = text.skip(0, number_bytes)
   number = try text[..number_end].to_float()
-  symbol = text[number_end..].trim()
+  symbol = unicode.trim(text[number_end..])
   unit = try Unit.all.first_where(each => each.symbol.equals_no_case_ascii(symbol))
   if unit.dimension != dimension { return none }
   (number * unit.size).round().to_int()

@@ -39,7 +39,7 @@ pub data Section { heading: Line, lines: List<Line> }
 pub fn sections(text: Str) -> Map<Heading, Section> {
   var found = Map<Heading, Section>(), current: Heading? = none
   for index, written in text.trim_prefix("\u{feff}").lines() {
-    line = Line { number: index + 1, text: written.cut('#').0.words().list().join(" ") }
+    line = Line { number: index + 1, text: unicode.words(written.cut('#').0).join(" ") }
     if line.text.is_empty() { continue }
 
     if line.text.starts_with("[") {
