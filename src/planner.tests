@@ -64,3 +64,28 @@ test "a broth that Mother boiled far down has a plan in a pot that loses little"
   goal.kitchen = Kitchen(pot, goal.kitchen.rates)
   expect (adapt(goal).run.served - goal.batch).abs() * 50 <= goal.batch
 }
+
+fn boneless_goal(batch: Amount) -> Goal {
+  samples.goal_for(
+    [
+      (0, :pour(:boiling, 8 * liter)),
+      (0, :add(samples.anise, 20 * samples.gram)),
+      (0, :heat(:high)),
+      (90, :serve),
+    ],
+    batch,
+  )
+}
+
+// A centimeter in the small pot is 314 ml.
+test "a broth with no bones isn't boiled down to the bottom of the pot" {
+  (batch, drift) = each((400 * milliliter, 150), (liter, 1_000))
+  var goal = boneless_goal(batch)
+  goal.kitchen.rates.drift_per_mille = drift
+  expect adapt(goal).run.after_minutes.all(reading => reading.broth >= 314 * milliliter)
+}
+
+test "a batch that would barely wet the pot is refused" {
+  expect adapt(boneless_goal(100 * milliliter)) fails Miss.batch(_)
+  expect nearest_batch(boneless_goal(100 * milliliter)) is some(300_000..=350_000)
+}
