@@ -57,6 +57,11 @@ pub spec fn Kitchen.is_covering(self, broth: Int, bones: Int) -> Bool {
     and below_cover >= bones * 1_000 / @rates.packing_per_mille
 }
 
+// Whether this much broth is as deep as the cover.
+pub spec fn Kitchen.is_covering_floor(self, broth: Int) -> Bool {
+  broth >= @pot.volume_up_to(@rates.cover_mm)
+}
+
 // The most that may be in the pot, in microliters.
 pub fn Kitchen.fill_limit(self) -> Int {
   claim @has_room_for(result) and not @has_room_for(result + 1)

@@ -73,6 +73,11 @@ pub spec fn Stockpot.keeps_bones_covered(self) -> Bool {
     or @kitchen.is_covering(@liquid(), @bones())
 }
 
+// Over a flame, the floor of the pot needs its cover even if there are no bones on it.
+pub spec fn Stockpot.keeps_floor_covered(self) -> Bool {
+  @flame is :off or @kitchen.is_covering_floor(@liquid())
+}
+
 // The microliters that the broth and all the solids take up.
 pub fn Stockpot.fill(self) -> Int { @broth.volume() + @solids.sum(solid => solid.bulk) }
 
@@ -230,6 +235,8 @@ pub fn Stockpot.pass_minute(edit self) {
 
   claim if succeeds { (old self).keeps_bones_covered() and @keeps_bones_covered() }
   claim if fails Hazard { danger: :uncovers_bones(_, _), .. } { not @keeps_bones_covered() }
+
+  claim if succeeds { (old self).keeps_floor_covered() and @keeps_floor_covered() }
 
   // The level never rises by itself.
   claim @contents() <= (old self).contents()
