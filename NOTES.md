@@ -16,7 +16,7 @@
 2. Boiling takes away only water. The salt and the flavor stay in the pot.
 3. Skimming takes away broth with its share of the salt, so it never makes the soup saltier.
 4. I'm never given a plan that overflows my pot.
-5. I'm never given a plan that leaves the bones uncovered while they cook.
+5. I'm never given a plan that leaves the bones uncovered while they cook, or boils my pot dry.
 6. A plan makes the batch that I asked for, about as strong and as salty as Mother's.
 7. A plan's times never go backward, and its readings are what its own steps would give.
 
@@ -25,12 +25,14 @@
 - On a high flame, warming up takes as long as the new pot needs, and the boil then lasts as long as
   Mother's did. It lasts longer if a tenth of the steeping would be lost. Other waits are hers.
 - Top-ups are boiling water, or cold if the flame is off and Mother's pot is nearer the room's
-  temperature than the boil. Off the boil, they're only for the bones or the final batch.
+  temperature than the boil. Off the boil, they're only for the cover or the final batch.
 - A tight pot gets less water at first and the rest later, even after straining.
 - A skim takes the same share of the broth as Mother's did. Solids take no broth out with them.
 - Amounts are rounded to marks that are at most 4% apart, and are printed in metric units.
 - Only broth and bones count toward covering the bones. They may stand dry while the flame is off.
-- A batch that's too small to cover the bones is refused, and isn't quietly made larger.
+- With no bones in the pot, a plan still keeps the broth as deep as the cover while the flame is on.
+- A batch that's too small to cover the bones or the pot's floor is refused, and isn't quietly made
+  larger.
 - A refusal names the nearest batch that was found to work, trying sizes about 5% apart. The search
   is a heuristic, so a batch at the very edge of what fits may be refused though a plan exists. So,
   rarely, may one whose solids steep off the boil or after a parboil, if its amounts never settle.

@@ -67,7 +67,7 @@ be `water` or `boiling water`), `heat high`, `heat simmer`, `heat off`, `skim AM
     bone packing: 55%         # How much of a heap of bones is bone.
     bone size: 5 cm           # The lowest that the heap can be.
     headroom: 2 cm            # How far your plan stays below the rim.
-    cover: 1 cm               # How far your plan stays above the bones.
+    cover: 1 cm               # How far your plan stays above the bones, or the pot's floor.
     top up after losing: 15%
 
 The rates are rough, so taste before you serve. Time off the boil is the roughest part. Heat loss is
@@ -101,6 +101,7 @@ never crashes.
 if it breaks one of these. It's proved that no plan gets past those checks:
 - From start to finish, the pot is no fuller than its headroom allows.
 - The bones are covered as each minute starts and ends, unless the pot is dry with the flame off.
+- Over a flame, the broth is at least as deep as the cover, even with no bones in it.
 - The batch, the saltiness and each ingredient's strength are within 5% of what's wanted.
 
 **Only tested:** reading the notes, wording the plan or the refusal, the heat, the pace of extraction,

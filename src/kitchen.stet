@@ -9,7 +9,7 @@ pub data Rates {
   packing_per_mille: Int = 550,  // How much of a heap of bones is bone, and not gaps.
   bone_mm: Size = 50,            // However few the bones are, the heap is as high as one of them.
   headroom_mm: Size = 20,        // How far a plan stays below the rim.
-  cover_mm: Size = 10,           // How far a plan stays above the bones.
+  cover_mm: Size = 10,           // How far a plan stays above the bones, or the pot's floor.
   drift_per_mille: Int = 150,    // How far the broth may boil down before it's topped up.
 }
 
@@ -70,6 +70,8 @@ pub fn Kitchen.fill_limit(self) -> Int {
   @pot.area() * (@pot.height_mm - @rates.headroom_mm)
 }
 
+pub fn Kitchen.broth_to_cover_floor(self) -> Int { @pot.area() * @rates.cover_mm }
+
 // The broth that it takes to cover this volume of bones. Other solids float or lie on top of the
 // bones, so they aren't counted on to raise the level.
 pub fn Kitchen.broth_to_cover(self, bones: Int) -> Int {
@@ -79,5 +81,5 @@ pub fn Kitchen.broth_to_cover(self, bones: Int) -> Int {
 
   if bones == 0 { return 0 }
   heap = max(bones * 1_000 / @rates.packing_per_mille, @pot.area() * @rates.bone_mm)
-  heap + @pot.area() * @rates.cover_mm - bones
+  heap + @broth_to_cover_floor() - bones
 }

@@ -92,6 +92,11 @@ pub fn Stockpot.broth_to_cover_bones(self) -> Int {
   @kitchen.broth_to_cover(bones)
 }
 
+// A pot can scorch only over a flame.
+pub fn Stockpot.broth_to_cover_floor(self) -> Int {
+  if @flame is :off { 0 } else { @kitchen.broth_to_cover_floor() }
+}
+
 // Whether the pot is standing dry with the flame off, as it does while the bones are rinsed.
 pub fn Stockpot.is_idle(self) -> Bool { @flame is :off and @broth.water == 0 }
 
@@ -266,6 +271,7 @@ pub fn Stockpot.pass_minute(edit self) {
 
     needed = @broth_to_cover_bones()
     if @broth.volume() < needed { fail @hazard(:uncovers_bones(@broth.volume(), needed)) }
+    if @broth.volume() < @broth_to_cover_floor() { fail @hazard(:runs_dry) }
   }
 
   @minute += 1

@@ -83,7 +83,16 @@ test "cooking stops in the minute that the bones come uncovered" {
 
 test "a pot can't be boiled dry, skimmed dry or served empty" {
   var pot = pot_after([:pour(:boiling, 100 * milliliter), :heat(:high)])
+  pot.kitchen.rates.cover_mm = 0  // As in Mother's pot.
   expect pot.wait(60) fails Hazard { minute: 3, danger: :runs_dry }
   expect pot_after([:pour(:cold, liter), :skim(liter)]) fails Hazard { danger: :runs_dry, .. }
   expect pot_after([:add(salt, gram), :serve]) fails Hazard { danger: :runs_dry, .. }
+}
+
+test "the floor of the pot needs its cover only over a flame" {
+  var pot = pot_after([:pour(:boiling, 400 * milliliter), :heat(:high)])
+  expect pot.wait(60) fails Hazard { minute: 2, danger: :runs_dry }
+  pot = pot_after([:pour(:boiling, 100 * milliliter)])
+  pot.wait(60)
+  expect pot.broth.volume() == 100 * milliliter
 }

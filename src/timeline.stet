@@ -6,10 +6,10 @@ import ./recipe { Action, Amount, Recipe, Step, Water, is_in_order, outline }
 import ./simulation { Reading, Run }
 import ./stockpot { Hazard, Stockpot }
 
-// The cook looks at the level this often, unless the bones are about to show.
+// The cook looks at the level this often, unless the bones or the pot's floor are about to show.
 const minutes_between_looks = 5
 
-// A top-up that's there to keep the bones covered lasts this long, if the pot has room.
+// A top-up that's there to keep them covered lasts this long, if the pot has room.
 const minutes_of_cover = 30
 
 // A quicker warm-up may lose this share of the steeping, which larger amounts then make up.
@@ -133,7 +133,8 @@ fn water_within(wanted: Int, room: Int) -> Int {
 // The water it would take to cover the bones and keep the pot wet. It's negative if there's some to
 // spare.
 fn Draft.shortfall(self) -> Int {
-  max(@pot.broth_to_cover_bones() - @pot.broth.volume(), 1 - @pot.broth.water)
+  needed = max(@pot.broth_to_cover_bones(), @pot.broth_to_cover_floor())
+  max(needed - @pot.broth.volume(), 1 - @pot.broth.water)
 }
 
 // Cooks until it's time for Mother's step at this position. On a high flame, warming up takes as
