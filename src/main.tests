@@ -103,6 +103,8 @@ test "notes that Mother couldn't have cooked are refused" with scenarios {
       "the notes don't work in Mother's own pot: at 0:55 the pot would overflow, "
         + "with 953 ml more than the 24.1 l it can take",
     )
+    expect run_command("-", input: pho().replace("skim 250 ml", "skim 25 l"))
+      == stopped(1, "the notes don't work in Mother's own pot: at 7:00 the pot would run dry")
   })
 }
 

@@ -89,3 +89,21 @@ test "a batch that would barely wet the pot is refused" {
   expect adapt(boneless_goal(100 * milliliter)) fails Miss.batch(_)
   expect nearest_batch(boneless_goal(100 * milliliter)) is some(300_000..=350_000)
 }
+
+// No claim limits such an amount, since any amount gives the same taste.
+test "what gives Mother's broth no flavor is scaled with the batch" {
+  goal = samples.goal_for(
+    [
+      (0, :pour(:cold, 8 * liter)),
+      (0, :add(samples.salt, 40 * samples.gram)),
+      (10, :drain),
+      (10, :pour(:boiling, 8 * liter)),
+      (20, :add(samples.anise, 20 * samples.gram)),
+      (20, :serve),
+    ],
+    2 * liter,
+  )
+  steps = adapt(goal).recipe.steps
+  expect total_added(steps, samples.salt) == 10 * samples.gram
+  expect total_added(steps, samples.anise) == 5 * samples.gram
+}

@@ -29,5 +29,12 @@ expect_text err 'the pot would overflow'
 expect_exit 2 "$PROGRAM" missing
 expect_text err 'no such file or folder'
 
+printf '\377' > latin.txt
+expect_exit 2 "$PROGRAM" latin.txt
+expect_text err "the notes aren't UTF-8 text"
+
+expect_exit 3 sh -c '"$0" pho.txt > /dev/full' "$PROGRAM"
+expect_text err 'the output is incomplete'
+
 expect_exit 0 "$PROGRAM" --help
 expect_text out usage
