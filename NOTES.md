@@ -2,7 +2,8 @@
 
 ## Open questions
 - SPEC.md speaks of two pots and one boiling test. The daughter's pot must have a test. The mother's
-  may have its own, and without one it's taken to give the same result, which the report says.
+  may have its own, and without one it's taken to give the same result, which the report says. With
+  the example's pots, that makes the broth a third too salty. Should her test be required?
 - SPEC.md doesn't say how close is "close". It's taken as 5%, and a plan that misses is refused.
   That holds even for a trace that nobody could taste, such as what a spent spice gives after a
   parboil. Amounts are whole milligrams and flavors whole micrograms, so a trace can get a batch
@@ -10,6 +11,15 @@
 - One boiling test can't give both a pot's heat loss and the heat that it takes to warm. A pot is taken
   to be either weightless or in still air, so for a heavy one in a draft the real strength can be more
   than 5% off (README.md has figures). Should the test also have a reading as the pot cools?
+- SPEC.md asks only that bones be covered. So a tight pot may cook 5 kg of chicken and onion in 1.3 l of
+  water, add 5 l after straining, and be said to match. Should meat and vegetables be covered too?
+- Any liquid on the bones ends their standing dry, so notes that rub them with wine or sauce and leave
+  them off the flame are refused. Should bones need covering only over a flame?
+- Nothing limits the number of top-ups. The largest batch for a pot can need one every two minutes for
+  hours, and a refusal may advise that batch. Should such a plan be refused?
+- A solid that's removed before the boil gets only the new pot's shorter warm-up, and more of it makes
+  up for that: four times its share, for kombu in the example's pots. Should the plan hold it below the
+  boil for longer? That would be a step that Mother didn't have.
 
 ## Rules that must always hold
 1. My recipe has every one of Mother's ingredients, and all her steps in her order.

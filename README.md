@@ -39,7 +39,8 @@ tbsp, tsp, kg, g, lb, oz, cm, mm, in, h, min, s, C and %.
 **`[my pot]` and `[mother's pot]`** give the inside `diameter` and `height`, and a boiling test. Put
 some `test water` on a high flame with no lid, and note its `time to boil`, how long it
 `then boiled for`, and the `water left`. Add `starting at` if the water wasn't at room temperature.
-If you can't test Mother's pot, give just its size, and your test stands for both.
+If you can't test Mother's pot, give just its size, and your test stands for both. If hers really lost
+less water, your broth will be stronger and saltier than hers: by a third, with the example's pots.
 
 **`[ingredients]`** has lines such as `cinnamon: spice`, or with a rate of your own,
 `cinnamon: spice, half-life 40 min`. A half-life is the boiling time that draws out half the flavor.
@@ -98,18 +99,19 @@ never crashes.
   into words is only tested.
 
 **Checked on every run.** The finished timeline is cooked again with its rounded amounts, and refused
-if it breaks one of these. It's proved that no plan gets past those checks:
+if it breaks one of these. It's proved that every plan meets them all:
 - From start to finish, the pot is no fuller than its headroom allows.
 - The bones are covered as each minute starts and ends, unless the pot is dry with the flame off.
-- Over a flame, the broth is at least as deep as the cover, even with no bones in it.
+- In each minute over a flame, the broth is at least as deep as the cover, even with no bones in it.
 - The batch, the saltiness and each ingredient's strength are within 5% of what's wanted.
 
-**Only tested:** reading the notes, wording the plan or the refusal, the heat, the pace of extraction,
-the length of each wait, the usual batch, and that a plan is found when there is one.
+**Only tested:** reading the notes, wording the plan or the refusal, the exit codes, the heat, the pace
+of extraction, the length of each wait, the size of each skim, whether a top-up is cold or boiling, the
+amount of anything that gives no flavor, the usual batch, and that a plan is found when there is one.
 
 A separate model of a cook follows printed plans second by second, and checks the levels, the taste,
-the printed readings and the waits. Her generated trials have every kind of ingredient, rates of their
-own, several lots of bones, unstrained broth, heavy pots in still air, and different pots for Mother,
-tested or not. She insists on a plan for plain recipes at the usual rates, and for those that stay
-near the boil in a pot with room to spare. For a heavy pot in a draft, she checks only that it neither
-spills nor shows its bones.
+the printed readings, the waits, and that a cold soak stays cold. Her generated trials all have bones.
+They have every kind of ingredient, rates of their own, several lots of bones, cold soaks, unstrained
+broth, heavy pots in still air, and different pots for Mother, tested or not. She insists on a plan for
+plain recipes at the usual rates, and for those that stay near the boil in a pot with room to spare.
+For a heavy pot in a draft, she checks only that it neither spills nor shows its bones.
