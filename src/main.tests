@@ -535,3 +535,62 @@ test "a no-break space, as in notes pasted from a document, is a space" {
 test "a batch can be written with a no-break space" {
   expect Batch.read("3\u{a0}l") == Batch { volume: 3_000_000 }
 }
+
+// What's said of this recipe in the example's pots: the refusal, or the plan from its timeline on.
+fn said_of(written: Str, batch: Str) -> Text {
+  printed = answer(pho().cut_text("[ingredients]").0 + written, Batch.read(batch)) catch refusal {
+    return refusal.message
+  }
+
+  (printed.cut_text("\n\n").1 else panic("the pots come first")).trim_end()
+}
+
+const chicken_broth = """
+  [ingredients]
+  chicken: meat
+  onion: vegetable
+  salt: salt
+  [recipe]
+  0:00 add 4.5 kg chicken
+  0:00 add 700 g onion
+  0:00 add 7 l water
+  0:00 heat high
+  1:00 heat simmer
+  2:30 strain
+  2:30 add 50 g salt
+  2:30 serve
+  """
+
+test "a batch with more chicken than the pot can cover is refused" {
+  said = said_of(chicken_broth, "6l")
+  expect said.contains("the meat would be uncovered") and said.ends_with("would work.")
+}
+
+test "a batch that's too small to cover its chicken is refused" {
+  said = said_of(chicken_broth, "1l")
+  expect said.contains("keeping the meat covered") and said.ends_with("would work.")
+}
+
+test "chicken that's covered anyway gets no more water" {
+  expect said_of(chicken_broth, "3l") == """
+    Time  Step                                 Broth   Temp
+    0:00  add 2.3 kg chicken                    0 ml   20 C
+    0:00  add 350 g onion                       0 ml   20 C
+    0:00  add 3.5 l water                      3.5 l   20 C
+    0:00  heat high                            3.5 l   20 C
+    0:30  heat simmer                         3.08 l  100 C
+    1:05  + top up with 520 ml boiling water  3.22 l  100 C
+    2:00  strain                              2.62 l  100 C
+    2:00  add 24.5 g salt                     2.63 l  100 C
+    2:00  + top up with 360 ml boiling water  2.99 l  100 C
+    2:00  serve                               2.99 l  100 C
+
+    Ingredient  Mother's    Yours  Strength
+    chicken       4.5 kg   2.3 kg      100%
+    onion          700 g    350 g       99%
+    salt            50 g   24.5 g       99%
+
+    Saltiness    8.2 g/l  8.2 g/l       99%
+    Makes         6.07 l   2.99 l
+    """
+}
