@@ -26,7 +26,7 @@ fn Pot.surface_square_meters(self) -> F64 {
   (pi * F64(@diameter_mm * @height_mm) + F64(@area())) / 1_000_000.0
 }
 
-pub data Kitchen { pot: Pot, stove: Stove, rates: Rates }
+pub data Kitchen { pot: Pot, stove: Stove, rates: Rates, must_cover_meat: Bool = true }
 
 pub fn Kitchen.new(pot: Pot, rates: Rates) -> Kitchen {
   stove = Stove {
@@ -49,12 +49,13 @@ pub spec fn Kitchen.has_room_for(self, fill: Int) -> Bool {
   fill <= @pot.volume_up_to(@pot.height_mm - @rates.headroom_mm)
 }
 
-// Whether broth and bones together reach the cover above a single bone, and above the whole heap.
-pub spec fn Kitchen.is_covering(self, broth: Int, bones: Int) -> Bool {
-  below_cover = broth + bones - @pot.volume_up_to(@rates.cover_mm)
+// Whether the broth and what's heaped in it together reach the cover above a single bone, and above
+// the whole heap.
+pub spec fn Kitchen.is_covering(self, broth: Int, heaped: Int) -> Bool {
+  below_cover = broth + heaped - @pot.volume_up_to(@rates.cover_mm)
   below_cover >= @pot.volume_up_to(@rates.bone_mm)
     and @rates.packing_per_mille != 0
-    and below_cover >= bones * 1_000 / @rates.packing_per_mille
+    and below_cover >= heaped * 1_000 / @rates.packing_per_mille
 }
 
 // Whether this much broth is as deep as the cover.

@@ -71,6 +71,7 @@ fn answer(text: Str, asked: Batch?) -> Text {
   claim before report.of_plan(shown, adapted) {
     identical(shown, notes.read(text))
       and identical(adapted.goal.kitchen, shown.mine)
+      and adapted.goal.kitchen.must_cover_meat
       and adapted.goal.original == shown.recipe
       and adapted.goal.mothers.is_of(shown.mothers, shown.recipe)
       and if asked is some(wanted) { adapted.goal.batch == wanted.volume }

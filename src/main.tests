@@ -180,6 +180,7 @@ fn follow_any_plan(trial: Trial) -> Bool {
   mine = model.follow(trial.my_pot(), trial.rates, trial.pantry(), printed)
   expect mine.least_cm_below_rim > F64(trial.rates.headroom) - 0.1
   expect mine.least_cm_over_bones > F64(trial.rates.cover) - 0.1
+  expect mine.least_cm_over_meat > F64(trial.rates.cover) - 0.1
   expect 0.945 < mine.liquid * 1_000_000.0 / F64(batch.volume) < 1.055
   dilution = mine.liquid / hers.liquid
   expect 0.945 * hers.salt <= mine.salt / dilution <= 1.055 * hers.salt

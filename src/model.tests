@@ -101,11 +101,13 @@ pub data Cook {
   salt: F64 = 0.0,
   solids: F64 = 0.0,
   bones: F64 = 0.0,
+  meat: F64 = 0.0,
   most_solids: F64 = 0.0,
   most_bones: F64 = 0.0,
   least_boiling_water: F64 = 1_000.0,
   least_cm_below_rim: F64 = 1_000.0,
   least_cm_over_bones: F64 = 1_000.0,
+  least_cm_over_meat: F64 = 1_000.0,
 }
 
 fn Cook.room(self) -> F64 { F64(@rates.room) }
@@ -119,9 +121,11 @@ fn Cook.liters_to_warm(self) -> F64 { @fill() + @pot.metal }
 fn Cook.measure_solids(edit self) {
   @solids = 0.0
   @bones = 0.0
+  @meat = 0.0
   for portion in @portions {
     @solids += portion.bulk
     if portion.of.kind is :bones { @bones += portion.bulk }
+    if portion.of.kind is :meat { @meat += portion.bulk }
   }
 
   @most_solids = max(@most_solids, @solids)
@@ -153,13 +157,18 @@ fn Cook.pass_second(edit self) {
   }
 
   if @bones > 0.0 {
-    @least_cm_over_bones = min(@least_cm_over_bones, @pot.cm_over_bones(@rates, @liquid, @bones))
+    @least_cm_over_bones = min(@least_cm_over_bones, @pot.cm_over_heap(@rates, @liquid, @bones))
+  }
+
+  if @meat > 0.0 and @watts > 0.0 {
+    over_meat = @pot.cm_over_heap(@rates, @liquid, @meat + @bones)
+    @least_cm_over_meat = min(@least_cm_over_meat, over_meat)
   }
 }
 
-fn Pot.cm_over_bones(self, rates: Rates, liquid: F64, bones: F64) -> F64 {
-  heap_cm = max(bones * 100.0 / F64(rates.packing) / @liters_per_cm(), F64(rates.bone))
-  (liquid + bones) / @liters_per_cm() - heap_cm
+fn Pot.cm_over_heap(self, rates: Rates, liquid: F64, heaped: F64) -> F64 {
+  heap_cm = max(heaped * 100.0 / F64(rates.packing) / @liters_per_cm(), F64(rates.bone))
+  (liquid + heaped) / @liters_per_cm() - heap_cm
 }
 
 // Whether her broth, scaled to fill another pot, would cover its bones with a centimeter to spare,
@@ -168,7 +177,7 @@ pub fn Cook.would_fit_in(self, pot: Pot) -> Bool {
   usable = (pot.height_cm - F64(@rates.headroom)) * pot.liters_per_cm()
   scale = usable / (@liquid + 1.2 * @most_solids)
   [0.0, scale * 1.2 * @most_bones].all(bones => {
-    pot.cm_over_bones(@rates, scale * @liquid, bones) >= F64(@rates.cover + 1)
+    pot.cm_over_heap(@rates, scale * @liquid, bones) >= F64(@rates.cover + 1)
   })
 }
 

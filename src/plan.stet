@@ -20,7 +20,7 @@ pub type Plan { pub readonly goal: Goal, pub readonly recipe: Recipe, pub readon
   claim is_in_order(@recipe.steps)
   // Its readings and its taste come from cooking those steps in my pot.
   claim @run.is_of(@goal.kitchen, @recipe)
-  // It doesn't overflow the pot, uncover the bones or boil too low.
+  // It doesn't overflow the pot, uncover meat or bones, or boil too low.
   claim simulation.is_safe(@run, @goal.kitchen, @recipe)
   claim simulation.is_safe_throughout(@goal.kitchen, @recipe)
   claim meets(@goal, @run)

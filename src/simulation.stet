@@ -130,11 +130,12 @@ spec fn is_safe_until(kitchen: Kitchen, recipe: Recipe, done: Int, until: Int) -
       and identical(pot.kitchen, kitchen)
       and pot.ingredients == recipe.ingredients
       and (pot.contents() == 0 or pot.is_below_line())
-      and (since == until or (pot.keeps_bones_covered() and pot.keeps_floor_covered()))
+      and (since == until
+        or (pot.keeps_bones_covered() and pot.keeps_meat_covered() and pot.keeps_floor_covered()))
   }
 }
 
-// Whether the pot never overflows, uncovers the bones or boils too low, whatever was read.
+// Whether the pot never overflows, uncovers meat or bones, or boils too low, whatever was read.
 pub spec fn is_safe_throughout(kitchen: Kitchen, recipe: Recipe) -> Bool {
   all = recipe.steps.size
   is_safe_until(kitchen, recipe, all, minute_after(recipe, all))

@@ -52,11 +52,15 @@ pub spec fn Stockpot.liquid(self) -> Int { @broth.water + @broth.dissolved }
 
 pub spec fn Stockpot.contents(self) -> Int { @liquid() + @solids.sum(solid => solid.bulk) }
 
-spec fn Stockpot.bones(self) -> Int {
+spec fn Stockpot.total_bulk(self, kind: Kind) -> Int {
   range_list(0, @solids.size).sum(at => {
-    if @ingredients[at].kind is :bones { @solids[at].bulk } else { 0 }
+    if @ingredients[at].kind == kind { @solids[at].bulk } else { 0 }
   })
 }
+
+spec fn Stockpot.bones(self) -> Int { @total_bulk(:bones) }
+
+spec fn Stockpot.meat(self) -> Int { @total_bulk(:meat) }
 
 pub spec fn Stockpot.is_below_line(self) -> Bool { @kitchen.has_room_for(@contents()) }
 
@@ -71,6 +75,14 @@ pub spec fn Stockpot.keeps_bones_covered(self) -> Bool {
   @bones() == 0
     or (@flame is :off and @broth.water == 0)
     or @kitchen.is_covering(@liquid(), @bones())
+}
+
+// Over a flame, meat makes one heap with the bones.
+pub spec fn Stockpot.keeps_meat_covered(self) -> Bool {
+  @meat() == 0
+    or @flame is :off
+    or not @kitchen.must_cover_meat
+    or @kitchen.is_covering(@liquid(), @meat() + @bones())
 }
 
 // Over a flame, the floor of the pot needs its cover even if there are no bones on it.
@@ -240,6 +252,8 @@ pub fn Stockpot.pass_minute(edit self) {
 
   claim if succeeds { (old self).keeps_bones_covered() and @keeps_bones_covered() }
   claim if fails Hazard { danger: :uncovers_bones(_, _), .. } { not @keeps_bones_covered() }
+
+  claim if succeeds { (old self).keeps_meat_covered() and @keeps_meat_covered() }
 
   claim if succeeds { (old self).keeps_floor_covered() and @keeps_floor_covered() }
 

@@ -67,6 +67,7 @@ pub data Trial {
   own_rates: OwnRates = OwnRates {},
   is_unstrained: Bool = false,
   is_water_first: Bool = false,
+  has_chicken_for_bones: Bool = false,
   // What she does before she lights the flame. Any that would heat it are skipped.
   soak: Extras = [],
 }
@@ -149,7 +150,8 @@ pub fn Trial.steps(self) -> Text {
   text.add(lines_at(lit + 55, "heat simmer,add 40 g salt,add 10 g spice"))
   text.add(lines_from(lit + 70, @extras))
   if not @is_unstrained { text.add(lines_at(lit + 165, "strain")) }
-  text + lines_at(lit + 165, "add 100 ml sauce") + lines_at(lit + 170, "serve")
+  text.add(lines_at(lit + 165, "add 100 ml sauce") + lines_at(lit + 170, "serve"))
+  if @has_chicken_for_bones { text.replace("bones", "chicken") } else { text }
 }
 
 // The ingredients that the steps use.
@@ -159,6 +161,7 @@ pub fn Trial.pantry(self) -> List<Ingredient> {
     Ingredient { name: "bones", kind: :bones, own_rate: @own_rates.bones },
     Ingredient { name: "oxtail", kind: :bones, own_rate: @own_rates.oxtail },
     Ingredient { name: "meat", kind: :meat, own_rate: @own_rates.meat },
+    Ingredient { name: "chicken", kind: :meat, own_rate: @own_rates.meat },
     Ingredient { name: "onion", kind: :vegetable, own_rate: @own_rates.onion },
     Ingredient { name: "spice", kind: :spice, own_rate: @own_rates.spice },
     Ingredient { name: "salt", kind: :salt, own_rate: @own_rates.salt },

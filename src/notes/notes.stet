@@ -19,8 +19,12 @@ pub fn read(text: Str) -> Notes {
 
   mothers_pot = pots.read_pot(required(sections, :mothers_pot), rates, borrowed: my_pot.test)
   Notes {
-    // The safety margins are for the new plan. Mother may have filled her pot to the brim.
-    mothers: Kitchen(mothers_pot, Rates { ..rates, headroom_mm: 0, cover_mm: 0 }),
+    // The safety margins are for the new plan. Mother may have filled her pot to the brim, or let
+    // her meat stand out of the broth.
+    mothers: Kitchen {
+      ..Kitchen(mothers_pot, Rates { ..rates, headroom_mm: 0, cover_mm: 0 }),
+      must_cover_meat: false,
+    },
     mine: Kitchen(my_pot, rates),
     recipe: steps.read_recipe(required(sections, :ingredients), required(sections, :recipe)),
   }
