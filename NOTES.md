@@ -11,8 +11,6 @@
 - One boiling test can't give both a pot's heat loss and the heat that it takes to warm. A pot is taken
   to be either weightless or in still air, so for a heavy one in a draft the real strength can be more
   than 5% off (README.md has figures). Should the test also have a reading as the pot cools?
-- SPEC.md asks only that bones be covered. So a tight pot may cook 5 kg of chicken and onion in 1.3 l of
-  water, add 5 l after straining, and be said to match. Should meat and vegetables be covered too?
 - Any liquid on the bones ends their standing dry, so notes that rub them with wine or sauce and leave
   them off the flame are refused. Should bones need covering only over a flame?
 - Nothing limits the number of top-ups. The largest batch for a pot can need one every two minutes for
@@ -26,7 +24,8 @@
 2. Boiling takes away only water. The salt and the flavor stay in the pot.
 3. Skimming takes away broth with its share of the salt, so it never makes the soup saltier.
 4. I'm never given a plan that overflows my pot.
-5. I'm never given a plan that leaves the bones uncovered while they cook, or boils my pot dry.
+5. I'm never given a plan that leaves meat or bones uncovered over a flame, or bones uncovered in a
+   soak, or that boils my pot dry.
 6. A plan makes the batch that I asked for, about as strong and as salty as Mother's.
 7. A plan's times never go backward, and its readings are what its own steps would give.
 
@@ -40,13 +39,14 @@
 - A skim takes the same share of the broth as Mother's did. Solids take no broth out with them.
 - Amounts are rounded to marks that are at most 4% apart, and are printed in metric units.
 - Only broth and bones count toward covering the bones. They may stand dry while the flame is off.
+- Mother's water is made larger to cover meat only if it's her last before that meat is over a flame.
 - With no bones in the pot, a plan still keeps the broth as deep as the cover while the flame is on.
-- A batch that's too small to cover the bones or the pot's floor is refused, and isn't quietly made
-  larger.
+- A batch that's too small to cover the meat, the bones or the pot's floor is refused, and isn't
+  quietly made larger. The reason names the meat if that ever needs more broth than the bones do.
 - A refusal names the nearest batch that was found to work, trying sizes about 5% apart. The search
   is a heuristic, so a batch at the very edge of what fits may be refused though a plan exists. So,
   rarely, may one whose solids steep off the boil or after a parboil, if its amounts never settle.
 - Notes that overflow Mother's own pot, uncover her bones or run her pot dry are refused. The headroom
-  and the cover don't apply to her pot.
+  and the cover don't apply to her pot, and her meat may be uncovered.
 - A pot that would take over 100 hours to warm up is refused.
 - Pots are 1 to 200 cm each way, and an amount is at most 10,000 kg or l.

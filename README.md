@@ -26,7 +26,7 @@ Build it with `stet release -o out/broth`, and try it:
     Makes             7.17 l    2.99 l
 
     $ out/broth examples/pho.txt --batch 6l
-    broth: a batch of 6 l is refused: at 1:02 the pot would overflow, with 35.2 ml more than the 6.33 l it can take. A batch of 5.4 l would work.
+    broth: a batch of 6 l is refused: at 0:37 the meat would be uncovered, with 469 ml too little broth. A batch of 4.9 l would work.
 
 Without `--batch`, Mother's batch is scaled by the sizes of the pots. The file `-` is standard input.
 The exit code is 1 for a refusal, 2 for a mistake in the notes or options, and 3 if output was lost.
@@ -48,7 +48,7 @@ less water, your broth will be stronger and saltier than hers: by a third, with 
 | Kind | Usual rate | |
 |-|-|-|
 | `bones` | `half-life 3 h` | Has to stay covered. |
-| `meat` | `half-life 1 h` | |
+| `meat` | `half-life 1 h` | Has to stay covered over a flame, in your pot. It makes one heap with the bones. |
 | `vegetable` | `half-life 40 min` | |
 | `spice` | `half-life 25 min` | |
 | `salt` | `salt 100%` | Dissolves at once. |
@@ -65,10 +65,10 @@ be `water` or `boiling water`), `heat high`, `heat simmer`, `heat off`, `skim AM
     room: 20 C
     simmer: 25%               # A simmer's steam, out of a full boil's.
     half speed every: 15 C    # How flavor slows down below the boil.
-    bone packing: 55%         # How much of a heap of bones is bone.
+    bone packing: 55%         # How much of a heap of bones and meat is solid.
     bone size: 5 cm           # The lowest that the heap can be.
     headroom: 2 cm            # How far your plan stays below the rim.
-    cover: 1 cm               # How far your plan stays above the bones, or the pot's floor.
+    cover: 1 cm               # How far your plan stays above the heap, or the pot's floor.
     top up after losing: 15%
 
 The rates are rough, so taste before you serve. Time off the boil is the roughest part. Heat loss is
@@ -102,6 +102,7 @@ never crashes.
 if it breaks one of these. It's proved that every plan meets them all:
 - From start to finish, the pot is no fuller than its headroom allows.
 - The bones are covered as each minute starts and ends, unless the pot is dry with the flame off.
+- In each minute over a flame, the heap of meat and bones is covered too.
 - In each minute over a flame, the broth is at least as deep as the cover, even with no bones in it.
 - The batch, the saltiness and each ingredient's strength are within 5% of what's wanted.
 

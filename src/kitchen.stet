@@ -9,7 +9,7 @@ pub data Rates {
   packing_per_mille: Int = 550,  // How much of a heap of bones is bone, and not gaps.
   bone_mm: Size = 50,            // However few the bones are, the heap is as high as one of them.
   headroom_mm: Size = 20,        // How far a plan stays below the rim.
-  cover_mm: Size = 10,           // How far a plan stays above the bones, or the pot's floor.
+  cover_mm: Size = 10,           // How far a plan stays above the heap, or the pot's floor.
   drift_per_mille: Int = 150,    // How far the broth may boil down before it's topped up.
 }
 
@@ -73,14 +73,14 @@ pub fn Kitchen.fill_limit(self) -> Int {
 
 pub fn Kitchen.broth_to_cover_floor(self) -> Int { @pot.area() * @rates.cover_mm }
 
-// The broth that it takes to cover this volume of bones. Other solids float or lie on top of the
-// bones, so they aren't counted on to raise the level.
-pub fn Kitchen.broth_to_cover(self, bones: Int) -> Int {
-  claim if bones > 0 {
-    @is_covering(result, bones) and not @is_covering(result - 1, bones)
+// The broth that it takes to cover a heap of this volume of bones or meat. Other solids float or
+// lie on top of it, so they aren't counted on to raise the level.
+pub fn Kitchen.broth_to_cover(self, heaped: Int) -> Int {
+  claim if heaped > 0 {
+    @is_covering(result, heaped) and not @is_covering(result - 1, heaped)
   }
 
-  if bones == 0 { return 0 }
-  heap = max(bones * 1_000 / @rates.packing_per_mille, @pot.area() * @rates.bone_mm)
-  heap + @broth_to_cover_floor() - bones
+  if heaped == 0 { return 0 }
+  heap = max(heaped * 1_000 / @rates.packing_per_mille, @pot.area() * @rates.bone_mm)
+  heap + @broth_to_cover_floor() - heaped
 }

@@ -27,13 +27,18 @@ test "a refusal prints no plan, and says why and what would work" with scenarios
   with_tool(() => {
     expect run_command("pho.txt -b 6l") == stopped(
       1,
-      "a batch of 6 l is refused: at 1:02 the pot would overflow, with 35.2 ml more than the "
-        + "6.33 l it can take. A batch of 5.4 l would work.",
+      "a batch of 6 l is refused: at 0:37 the meat would be uncovered, with 469 ml too little "
+        + "broth. A batch of 4.9 l would work.",
+    )
+    expect run_command("pho.txt -b 7l") == stopped(
+      1,
+      "a batch of 7 l is refused: at 0:38 the pot would overflow, with 791 ml more than the "
+        + "6.33 l it can take. A batch of 4.9 l would work.",
     )
     expect run_command("pho.txt -b 10l") == stopped(
       1,
       "a batch of 10 l is refused: at 0:00 the bones would be uncovered, with 1.96 l too little "
-        + "broth. A batch of 5.4 l would work.",
+        + "broth. A batch of 4.9 l would work.",
     )
     expect run_command("pho.txt -b 1l") == stopped(
       1,
@@ -508,7 +513,7 @@ test "a broth that never boiled can need more bones than a shallow pot covers" {
   }
 
   expect not follow_any_plan(trial)
-  check_with_cook(Trial { ..trial, height: 16 })
+  check_with_cook(Trial { ..trial, height: 18 })
 }
 
 test "a cold soak stays cold when the water goes in before the bones" {
@@ -594,4 +599,55 @@ test "chicken that's covered anyway gets no more water" {
     Saltiness    8.2 g/l  8.2 g/l       99%
     Makes         6.07 l   2.99 l
     """
+}
+
+test "the batch that's advised for chicken has a plan" {
+  asked = each("1l", "6l")
+  advised = advised_batch(Failure(:refused, said_of(chicken_broth, asked)))
+  expect said_of(chicken_broth, "{advised}").contains("serve")
+}
+
+test "a refusal names both if it takes more water to cover the meat than the bones" {
+  mixed = chicken_broth.replace("onion: vegetable", "onion: bones") + "\n[rates]\nbone size: 0 cm"
+  expect said_of(mixed, "500ml").contains("keeping the meat and bones covered")
+}
+
+// Her 2 l leave the chicken standing out of the water.
+fn shallow_braise(steps: Str) -> Text {
+  """
+    [ingredients]
+    chicken: meat
+    [recipe]
+    0:00 add 4 kg chicken
+    0:00 add 2 l water
+    {steps}
+    1:30 strain
+    1:30 add 6 l boiling water
+    1:30 serve
+    """
+}
+
+// For a batch that's about half of hers.
+fn first_water(written: Str) -> Int {
+  poured = said_of(written, "4l").lines()[2].words().list()[2..4].join(" ")
+  units.read(poured, :volume) else panic("the second step adds water")
+}
+
+test "meat that Mother left uncovered gets its water in my pot, but a vegetable doesn't" {
+  written = shallow_braise(each("0:00 heat simmer", "0:30 heat simmer"))
+  expect first_water(written) is 1_600_000..=2_000_000
+  expect first_water(written.replace(": meat", ": vegetable")) <= 1_100_000
+}
+
+test "meat gets no water for a soak" {
+  written = shallow_braise(
+    each(
+      "",
+      "0:30 add 5 l water\n0:30 heat simmer",
+      "0:30 drain\n0:30 add 5 l water\n0:30 heat simmer",
+      "0:30 remove chicken\n0:30 heat simmer",
+    )
+  )
+
+  expect first_water(written) <= 1_100_000
 }

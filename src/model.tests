@@ -103,7 +103,7 @@ pub data Cook {
   bones: F64 = 0.0,
   meat: F64 = 0.0,
   most_solids: F64 = 0.0,
-  most_bones: F64 = 0.0,
+  most_heaped: F64 = 0.0,
   least_boiling_water: F64 = 1_000.0,
   least_cm_below_rim: F64 = 1_000.0,
   least_cm_over_bones: F64 = 1_000.0,
@@ -129,7 +129,7 @@ fn Cook.measure_solids(edit self) {
   }
 
   @most_solids = max(@most_solids, @solids)
-  @most_bones = max(@most_bones, @bones)
+  @most_heaped = max(@most_heaped, @meat + @bones)
 }
 
 fn Cook.light(edit self, share: F64) { @watts = @loss_watts(100.0) + share * @pot.steam_watts }
@@ -171,12 +171,12 @@ fn Pot.cm_over_heap(self, rates: Rates, liquid: F64, heaped: F64) -> F64 {
   (liquid + heaped) / @liters_per_cm() - heap_cm
 }
 
-// Whether her broth, scaled to fill another pot, would cover its bones with a centimeter to spare,
+// Whether her broth, scaled to fill another pot, would cover its heap with a centimeter to spare,
 // even with a fifth more of each solid, or with hardly any bones to raise the level.
 pub fn Cook.would_fit_in(self, pot: Pot) -> Bool {
   usable = (pot.height_cm - F64(@rates.headroom)) * pot.liters_per_cm()
   scale = usable / (@liquid + 1.2 * @most_solids)
-  [0.0, scale * 1.2 * @most_bones].all(bones => {
+  [0.0, scale * 1.2 * @most_heaped].all(bones => {
     pot.cm_over_heap(@rates, scale * @liquid, bones) >= F64(@rates.cover + 1)
   })
 }

@@ -11,7 +11,7 @@ fn is_close(mine: F64, wanted: F64) -> Bool {
 }
 
 // How a broth falls short of its goal.
-pub type Miss = batch(served: Int) | salt | flavor(ingredient: Size)
+pub type Miss = batch(served: Int, is_for_meat: Bool) | salt | flavor(ingredient: Size)
 
 pub type Plan { pub readonly goal: Goal, pub readonly recipe: Recipe, pub readonly run: Run }
   // It has Mother's ingredients, and all her steps in her order.
@@ -40,7 +40,9 @@ fn miss(goal: Goal, run: Run) -> Miss? {
   claim (result is none) == meets(goal, run)
 
   if (run.served - goal.batch).abs() * 100 > tolerance_percent * goal.batch {
-    return :batch(run.served)
+    is_for_meat =
+      run.after_minutes.any(reading => reading.broth_to_cover_meat > reading.broth_to_cover_bones)
+    return :batch(run.served, is_for_meat)
   }
 
   if not is_close(run.taste.salt, goal.mothers.taste.salt) { return :salt }

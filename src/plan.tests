@@ -26,7 +26,7 @@ test "a timeline that misses by 6% is refused" {
   percent = each(94, 106)
   expect judge(kilogram, 3 * liter, 250 * percent) fails Miss.salt
   expect judge(10 * gram * percent, 3 * liter, 25 * gram) fails Miss.flavor(0)
-  expect judge(kilogram, 30 * milliliter * percent, 25 * gram) fails Miss.batch(_)
+  expect judge(kilogram, 30 * milliliter * percent, 25 * gram) fails Miss.batch(_, false)
 }
 
 test "a timeline that overflows or uncovers the bones is refused" {

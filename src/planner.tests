@@ -15,7 +15,7 @@ fn pho_goal(batch: Amount) -> Goal {
 }
 
 test "every batch that suits the small pot gets a plan" {
-  batch = each(24..=54) * 100 * milliliter
+  batch = each(24..=50) * 100 * milliliter
   expect (adapt(pho_goal(batch)).run.served - batch).abs() * 50 <= batch
 }
 
@@ -42,8 +42,8 @@ test "a pot that loses less water than hers starts with less" {
 
 test "too large or too small a batch is refused, and the nearest that works is found" {
   expect adapt(pho_goal(6 * liter)) fails Hazard { .. }
-  expect adapt(pho_goal(liter)) fails Miss.batch(_)
-  expect nearest_batch(pho_goal(6 * liter)) == 5_400 * milliliter
+  expect adapt(pho_goal(liter)) fails Miss.batch(_, false)
+  expect nearest_batch(pho_goal(6 * liter)) == 4_900 * milliliter
   expect nearest_batch(pho_goal(liter)) is some(1_800_000..=2_400_000)
 }
 
@@ -86,7 +86,7 @@ test "a broth with no bones isn't boiled down to the bottom of the pot" {
 }
 
 test "a batch that would barely wet the pot is refused" {
-  expect adapt(boneless_goal(100 * milliliter)) fails Miss.batch(_)
+  expect adapt(boneless_goal(100 * milliliter)) fails Miss.batch(_, false)
   expect nearest_batch(boneless_goal(100 * milliliter)) is some(300_000..=350_000)
 }
 

@@ -103,10 +103,19 @@ fn percent_of(mine: F64, hers: F64) -> Text {
   if hers == 0.0 { "none" } else { "{(100.0 * mine / hers).to_fixed(0)}%" }
 }
 
+table heap_name(is_for_meat: Bool, has_bones: Bool) -> Str {
+  true  | true  => "meat and bones"
+  true  | false => "meat"
+  false | _     => "bones"
+}
+
 pub fn miss(found: Miss, ingredients: [Ingredient]) -> Text {
   too_far = "would be more than {tolerance_percent}% from Mother's"
   match found {
-    :batch(served) => "keeping the bones covered and the pot wet would leave {volume(served)}"
+    :batch(served, is_for_meat) => {
+      heap = heap_name(is_for_meat, ingredients.any(each => each.kind is :bones))
+      "keeping the {heap} covered and the pot wet would leave {volume(served)}"
+    }
     :salt => "the saltiness {too_far}"
     :flavor(at) => "the strength of the {ingredients[at].name} {too_far}"
   }
@@ -117,6 +126,8 @@ pub fn hazard(found: Hazard) -> Text {
     :overflows(fill, limit) => "the pot would overflow, with {volume(fill - limit)} more than the {volume(limit)} it can take"
     :uncovers_bones(broth, needed) =>
       "the bones would be uncovered, with {volume(needed - broth)} too little broth"
+    :uncovers_meat(broth, needed) =>
+      "the meat would be uncovered, with {volume(needed - broth)} too little broth"
     :runs_dry => "the pot would run dry"
     :never_warms => "the pot would still be warming up, so check the boiling test"
   }

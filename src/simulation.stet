@@ -11,6 +11,7 @@ pub data Reading {
   broth: Int,
   fill: Int,
   broth_to_cover_bones: Int,
+  broth_to_cover_meat: Int,
   is_idle: Bool,
 }
 
@@ -32,6 +33,7 @@ fn reading_of(pot: Stockpot) -> Reading {
     broth: pot.broth.volume(),
     fill: pot.fill(),
     broth_to_cover_bones: pot.broth_to_cover_bones(),
+    broth_to_cover_meat: pot.broth_to_cover_meat(pot.flame),
     is_idle: pot.is_idle(),
   }
 }

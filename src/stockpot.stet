@@ -8,6 +8,7 @@ import ./recipe { Action, Amount, Ingredient, Kind }
 pub type Danger =
   | overflows(fill: Int, limit: Int)
   | uncovers_bones(broth: Int, needed: Int)
+  | uncovers_meat(broth: Int, needed: Int)
   | runs_dry
   | never_warms
 
@@ -93,15 +94,28 @@ pub spec fn Stockpot.keeps_floor_covered(self) -> Bool {
 // The microliters that the broth and all the solids take up.
 pub fn Stockpot.fill(self) -> Int { @broth.volume() + @solids.sum(solid => solid.bulk) }
 
+fn Stockpot.volume_of(self, kind: Kind) -> Int {
+  claim result == @total_bulk(kind) and result >= 0
+
+  var volume = 0
+  for at, solid in @solids {
+    if @ingredients[at].kind == kind { volume += solid.bulk }
+  }
+
+  volume
+}
+
 pub fn Stockpot.broth_to_cover_bones(self) -> Int {
   claim @is_least_cover(result)
 
-  var bones = 0
-  for at, solid in @solids {
-    if @ingredients[at].kind is :bones { bones += solid.bulk }
-  }
+  @kitchen.broth_to_cover(@volume_of(:bones))
+}
 
-  @kitchen.broth_to_cover(bones)
+// What the meat needs on this flame. Meat raises the level, so the bones alone may need more.
+pub fn Stockpot.broth_to_cover_meat(self, flame: Flame) -> Int {
+  if flame is :off or not @kitchen.must_cover_meat { return 0 }
+  meat = @volume_of(:meat)
+  if meat == 0 { 0 } else { @kitchen.broth_to_cover(meat + @volume_of(:bones)) }
 }
 
 // A pot can scorch only over a flame.
@@ -254,6 +268,7 @@ pub fn Stockpot.pass_minute(edit self) {
   claim if fails Hazard { danger: :uncovers_bones(_, _), .. } { not @keeps_bones_covered() }
 
   claim if succeeds { (old self).keeps_meat_covered() and @keeps_meat_covered() }
+  claim if fails Hazard { danger: :uncovers_meat(_, _), .. } { not @keeps_meat_covered() }
 
   claim if succeeds { (old self).keeps_floor_covered() and @keeps_floor_covered() }
 
@@ -283,9 +298,12 @@ pub fn Stockpot.pass_minute(edit self) {
     @steep(average_pace(@celsius, heated, F64(@kitchen.rates.halving_celsius)))
     @celsius = heated.celsius
 
-    needed = @broth_to_cover_bones()
-    if @broth.volume() < needed { fail @hazard(:uncovers_bones(@broth.volume(), needed)) }
-    if @broth.volume() < @broth_to_cover_floor() { fail @hazard(:runs_dry) }
+    left = @broth.volume()
+    for_bones = @broth_to_cover_bones()
+    for_meat = @broth_to_cover_meat(@flame)
+    if left < for_bones { fail @hazard(:uncovers_bones(left, for_bones)) }
+    if left < for_meat { fail @hazard(:uncovers_meat(left, for_meat)) }
+    if left < @broth_to_cover_floor() { fail @hazard(:runs_dry) }
   }
 
   @minute += 1

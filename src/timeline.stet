@@ -1,12 +1,12 @@
 // Drafts a timeline by cooking Mother's steps in the new pot, and adding water where it's needed.
-import ./heat { boiling_point }
+import ./heat { Flame, boiling_point }
 import ./kitchen { Kitchen }
 import ./measure
 import ./recipe { Action, Amount, Recipe, Step, Water, is_in_order, outline }
 import ./simulation { Reading, Run }
 import ./stockpot { Hazard, Stockpot }
 
-// The cook looks at the level this often, unless the bones or the pot's floor are about to show.
+// The cook looks at the level this often, unless meat, bones or the pot's floor are about to show.
 const minutes_between_looks = 5
 
 // A top-up that's there to keep them covered lasts this long, if the pot has room.
@@ -115,13 +115,32 @@ fn Draft.adapted(self, action: Action, at: Size) -> Action {
   }
 }
 
-// Mother's water to scale, but less if the pot is too small, or more if the bones need it.
+// Mother's water to scale, but less if the pot is too small, or more if meat or bones need it.
 fn Draft.pour_for(self, amount: Amount, at: Size) -> Amount {
   scaled = measure.nearest(F64(amount) * @scales.water)
   fitted = water_within(scaled, @room() - @room_to_keep[at + 1])
   first_steam = @goal.kitchen.stove.steam(:high, 60.0)
-  covering = water_within(@shortfall() + first_steam, @room())
+  covering = water_within(@shortfall(@flame_after_pour(at)) + first_steam, @room())
   max(max(fitted, covering), least_pour(amount, @scales))
+}
+
+// The flame that this pour has to cover the meat for. It's off if more water goes in, or meat comes
+// out, before any time passes over a flame.
+fn Draft.flame_after_pour(self, at: Size) -> Flame {
+  original = @goal.original
+  var flame = @pot.flame
+  for next in at + 1..original.steps.size {
+    step = original.steps[next]
+    if flame is not :off and step.minute > original.steps[next - 1].minute { return flame }
+    match step.action {
+      :heat(changed) => flame = changed
+      :pour(_, _) | :top_up(_, _) | :drain | :strain => break
+      :remove(ingredient) => if original.ingredients[ingredient].kind is :meat { break }
+      :add(_, _) | :skim(_) | :serve => {}
+    }
+  }
+
+  :off
 }
 
 // A measurable amount of water that's at least what's wanted, or else as much as there's room for.
@@ -130,10 +149,11 @@ fn water_within(wanted: Int, room: Int) -> Int {
   min(measure.up(min(wanted, room)), measure.down(room))
 }
 
-// The water it would take to cover the bones and keep the pot wet. It's negative if there's some to
-// spare.
-fn Draft.shortfall(self) -> Int {
-  needed = max(@pot.broth_to_cover_bones(), @pot.broth_to_cover_floor())
+// The water it would take to cover the bones, keep the pot wet and cover the meat for this flame.
+// It's negative if there's some to spare.
+fn Draft.shortfall(self, flame: Flame) -> Int {
+  for_heap = max(@pot.broth_to_cover_bones(), @pot.broth_to_cover_meat(flame))
+  needed = max(for_heap, @pot.broth_to_cover_floor())
   max(needed - @pot.broth.volume(), 1 - @pot.broth.water)
 }
 
@@ -209,7 +229,7 @@ fn Draft.top_up_for(self, next: Size, her_minute: Size) -> Int {
   steam = @goal.kitchen.stove.steam(@pot.flame, 60.0)
   level = measure.nearest(F64(@goal.mothers.after_minutes[her_minute].broth) * @scales.water)
   missing = level - @pot.broth.volume()
-  is_urgent = @shortfall() + steam > 0
+  is_urgent = @shortfall(@pot.flame) + steam > 0
 
   // Boiling water would heat a pot that's still warming up, or is meant to be cooling.
   has_drifted = @pot.flame is not :off
@@ -222,7 +242,7 @@ fn Draft.top_up_for(self, next: Size, her_minute: Size) -> Int {
   minutes = min(@goal.original.steps[next].minute - her_minute, minutes_of_cover)
   max(
     water_within(missing, @room() - @room_to_keep[next]),
-    water_within(@shortfall() + steam * minutes, @room()),
+    water_within(@shortfall(@pot.flame) + steam * minutes, @room()),
   )
 }
 

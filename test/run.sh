@@ -23,7 +23,7 @@ cp "$here/../examples/pho.txt" .
 expect_exit 0 "$PROGRAM" pho.txt --batch 3l
 diff "$here/pho-3l.out" out
 
-expect_exit 1 "$PROGRAM" pho.txt --batch 6l
+expect_exit 1 "$PROGRAM" pho.txt --batch 7l
 expect_text err 'the pot would overflow'
 
 expect_exit 2 "$PROGRAM" missing
