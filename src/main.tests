@@ -651,3 +651,22 @@ test "meat gets no water for a soak" {
 
   expect first_water(written) <= 1_100_000
 }
+
+const rolling_boil = """
+  [ingredients]
+  pork bones: bones
+  salt: salt
+  [recipe]
+  0:00 add 5 kg pork bones
+  0:00 add 12 l water
+  0:00 heat high
+  4:00 strain
+  4:00 add 60 g salt
+  4:00 serve
+  """
+
+test "a batch that needs a top-up every three minutes is refused" {
+  said = said_of(rolling_boil, "5.6l")
+  expect said.contains("refused: it would take more than 6 top-ups in an hour.")
+  expect said.ends_with("would work.")
+}
