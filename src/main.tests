@@ -194,6 +194,7 @@ fn follow_any_plan(trial: Trial) -> Bool {
   }
 
   check_readings(mine.looks)
+  check_top_ups(printed)
   check_soak(mine.looks, trial.rates)
   check_waits(mine.looks.filter(look => not look.line.contains("top up")), hers.looks)
   true
@@ -206,6 +207,21 @@ fn check_readings(looks: [Look]) {
     expect (liters - look.liquid).abs() <= 0.006 * look.liquid + 0.002
     expect (celsius - look.celsius).abs() < 0.6
   }
+}
+
+// No hour has more than six top-ups, apart from one at serving.
+fn check_top_ups(printed: Str) {
+  served = minutes_of(printed, "serve")[0]
+  minutes = minutes_of(printed, "top up").filter(minute => minute < served)
+  for start in minutes {
+    expect minutes.count(minute => start <= minute < start + 60) <= 6
+  }
+}
+
+fn minutes_of(printed: Str, step: Str) -> List<Size> {
+  printed.lines().filter(line => line.contains(step)).map(line => {
+    units.read_clock(line.trim().cut(' ').0) else panic("a step starts with its time")
+  })
 }
 
 // Mother's pot is cold until she lights the flame, so mine has to be.
@@ -669,4 +685,8 @@ test "a batch that needs a top-up every three minutes is refused" {
   said = said_of(rolling_boil, "5.6l")
   expect said.contains("refused: it would take more than 6 top-ups in an hour.")
   expect said.ends_with("would work.")
+}
+
+test "the cook keeps up with a broth that's kept at a rolling boil" (drawn: Trial) {
+  _ = follow_any_plan(Trial { ..drawn.plain(), extras: [(0, :high)] })
 }

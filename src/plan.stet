@@ -1,6 +1,6 @@
 // A plan is a timeline that has been cooked in simulation and found good. Only this module can make
 // one, so its rules hold of whatever is printed.
-import ./recipe { Recipe, Step, is_in_order, outline }
+import ./recipe { Recipe, Step, has_few_top_ups, is_in_order, outline }
 import ./simulation { Run }
 import ./timeline { Goal }
 
@@ -24,6 +24,8 @@ pub type Plan { pub readonly goal: Goal, pub readonly recipe: Recipe, pub readon
   claim simulation.is_safe(@run, @goal.kitchen, @recipe)
   claim simulation.is_safe_throughout(@goal.kitchen, @recipe)
   claim meets(@goal, @run)
+  // A cook can keep up with it.
+  claim has_few_top_ups(@recipe.steps)
 
 // This repeats `is_close` on purpose, so that a slip there or in its limit breaks the claim.
 spec fn is_near(mine: F64, hers: F64) -> Bool { (mine - hers).abs() * 100.0 <= 5.0 * hers }

@@ -73,6 +73,24 @@ pub proof fn same_outline(a: [Step], b: [Step]) {
   if a.size > 0 { same_outline(a[..a.size - 1], b[..b.size - 1]) }
 }
 
+// Whether this step is a top-up, other than the one that makes up the batch at serving.
+spec fn is_interruption(steps: [Step], at: Int) -> Bool {
+  steps.get(at) is some(step)
+    and step.action is :top_up(_, _)
+    and not (steps.get(at + 1) is some(next)
+      and next.action is :serve
+      and next.minute == step.minute)
+}
+
+// Whether no hour has more than six of those.
+pub spec fn has_few_top_ups(steps: [Step]) -> Bool {
+  every start: Int {
+    range_list(0, steps.size).count(at => {
+      is_interruption(steps, at) and start <= steps[at].minute < start + 60
+    }) <= 6
+  }
+}
+
 pub fn total_added(steps: [Step], ingredient: Size) -> Int {
   steps.sum(step => if step.action is :add(added, amount) and added == ingredient {
     amount
