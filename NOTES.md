@@ -13,8 +13,6 @@
   than 5% off (README.md has figures). Should the test also have a reading as the pot cools?
 - Any liquid on the bones ends their standing dry, so notes that rub them with wine or sauce and leave
   them off the flame are refused. Should bones need covering only over a flame?
-- Nothing limits the number of top-ups. The largest batch for a pot can need one every two minutes for
-  hours, and a refusal may advise that batch. Should such a plan be refused?
 - A solid that's removed before the boil gets only the new pot's shorter warm-up, and more of it makes
   up for that: four times its share, for kombu in the example's pots. Should the plan hold it below the
   boil for longer? That would be a step that Mother didn't have.
@@ -28,6 +26,8 @@
    soak, or that boils my pot dry.
 6. A plan makes the batch that I asked for, about as strong and as salty as Mother's.
 7. A plan's times never go backward, and its readings are what its own steps would give.
+8. No plan has more than six top-ups in an hour, apart from the one at serving.
+9. A batch that a refusal advises has a plan that keeps these rules too.
 
 ## Other rules
 - Pots have straight sides and no lid, water boils at 100 C, and only a boiling pot loses water.
@@ -35,6 +35,8 @@
   Mother's did. It lasts longer if a tenth of the steeping would be lost. Other waits are hers.
 - Top-ups are boiling water, or cold if the flame is off and Mother's pot is nearer the room's
   temperature than the boil. Off the boil, they're only for the cover or the final batch.
+- If `top up after losing` gives too many top-ups, those for it wait ten minutes after the last one.
+  If that's still too many, the plan tops up only for the cover and the final batch.
 - A tight pot gets less water at first and the rest later, even after straining.
 - A skim takes the same share of the broth as Mother's did. Solids take no broth out with them.
 - Amounts are rounded to marks that are at most 4% apart, and are printed in metric units.

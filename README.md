@@ -31,6 +31,9 @@ Build it with `stet release -o out/broth`, and try it:
 Without `--batch`, Mother's batch is scaled by the sizes of the pots. The file `-` is standard input.
 The exit code is 1 for a refusal, 2 for a mistake in the notes or options, and 3 if output was lost.
 
+A plan has at most six top-ups in an hour, not counting the one at serving or Mother's own water. That
+outranks `top up after losing`, so you may get fewer, larger ones. If they don't fit, it's refused.
+
 ## Writing the notes
 
 Start from [examples/pho.txt](examples/pho.txt). `#` starts a comment. The units are l, ml, qt, cup,
@@ -104,6 +107,7 @@ if it breaks one of these. It's proved that every plan meets them all:
 - The bones are covered as each minute starts and ends, unless the pot is dry with the flame off.
 - In each minute over a flame, the heap of meat and bones is covered too.
 - In each minute over a flame, the broth is at least as deep as the cover, even with no bones in it.
+- No hour has more than six top-ups, apart from the one at serving.
 - The batch, the saltiness and each ingredient's strength are within 5% of what's wanted.
 
 **Only tested:** reading the notes, wording the plan or the refusal, the exit codes, the heat, the pace

@@ -690,3 +690,15 @@ test "a batch that needs a top-up every three minutes is refused" {
 test "the cook keeps up with a broth that's kept at a rolling boil" (drawn: Trial) {
   _ = follow_any_plan(Trial { ..drawn.plain(), extras: [(0, :high)] })
 }
+
+test "the batch that's advised for a rolling boil has few enough top-ups" {
+  advised = advised_batch(Failure(:refused, said_of(rolling_boil, each("5.6l", "9l"))))
+  check_top_ups(said_of(rolling_boil, "{advised}"))
+}
+
+test "a cook who'd top up at every look gets a larger top-up every ten minutes" {
+  minutes =
+    minutes_of(said_of(rolling_boil + "\n[rates]\ntop up after losing: 1%", "2.5l"), "top up")
+  expect minutes.size > 12
+  for at in 1..minutes.size - 1 { expect minutes[at] - minutes[at - 1] == 10 }
+}

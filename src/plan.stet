@@ -1,6 +1,6 @@
 // A plan is a timeline that has been cooked in simulation and found good. Only this module can make
 // one, so its rules hold of whatever is printed.
-import ./recipe { Recipe, Step, has_few_top_ups, is_in_order, outline }
+import ./recipe { Recipe, Step, has_few_top_ups, has_too_many_top_ups, is_in_order, outline }
 import ./simulation { Run }
 import ./timeline { Goal }
 
@@ -10,8 +10,8 @@ fn is_close(mine: F64, wanted: F64) -> Bool {
   (mine - wanted).abs() * 100.0 <= F64(tolerance_percent) * wanted
 }
 
-// How a broth falls short of its goal.
-pub type Miss = batch(served: Int, is_for_meat: Bool) | salt | flavor(ingredient: Size)
+// How a timeline falls short of its goal.
+pub type Miss = batch(served: Int, is_for_meat: Bool) | salt | flavor(ingredient: Size) | top_ups
 
 pub type Plan { pub readonly goal: Goal, pub readonly recipe: Recipe, pub readonly run: Run }
   // It has Mother's ingredients, and all her steps in her order.
@@ -64,6 +64,7 @@ pub fn approve(goal: Goal, steps: [Step]) -> Plan {
   adapted = Recipe { ingredients: goal.original.ingredients, steps }
   run = simulation.cook(goal.kitchen, adapted)
   if miss(goal, run) is some(found) { fail found }
+  if has_too_many_top_ups(steps) { fail Miss.top_ups }
   Plan { goal, recipe: adapted, run }
 }
 

@@ -1,10 +1,10 @@
 // Finds the amounts, as a cook would: make the broth, taste it, adjust, and make it again.
 import ./kitchen { Pot }
 import ./measure
-import ./plan { Plan }
+import ./plan { Miss, Plan }
 import ./recipe { Amount, Recipe, Step, is_in_order, outline, total_added }
 import ./simulation { Run }
-import ./timeline { Goal, Scales }
+import ./timeline { Goal, Pace, Scales }
 
 const tolerance = F64(plan.tolerance_percent) / 100.0
 
@@ -30,13 +30,29 @@ pub fn usual_batch(mothers_batch: Int, mothers_pot: Pot, my_pot: Pot) -> Amount 
 pub fn adapt(goal: Goal) -> Plan {
   claim if succeeds { identical(result.goal, goal) }
 
+  for pace in Pace.all {
+    found = settle(goal, pace) catch refusal {
+      // Only too many top-ups call for a slower pace, so they're the reason if that fails too.
+      if pace is :as_asked and refusal is not Miss(:top_ups) { fail refusal }
+      continue
+    }
+
+    return found
+  }
+
+  fail Miss.top_ups
+}
+
+fn settle(goal: Goal, pace: Pace) -> Plan {
+  claim if succeeds { identical(result.goal, goal) }
+
   scale = F64(goal.batch) / F64(goal.mothers.served)
   var scales = Scales {
     water: scale,
     ingredients: List.filled(goal.original.ingredients.size, scale),
   }
 
-  var steps = timeline.draft(goal, scales), best = steps, least_error = F64.infinity()
+  var steps = timeline.draft(goal, scales, pace), best = steps, least_error = F64.infinity()
   var fixed_times = List<Size>(), has_made_too_much = false
   for round in 0..max_rounds {
     // Every round is a draft, which has all of Mother's steps.
@@ -75,13 +91,13 @@ pub fn adapt(goal: Goal) -> Plan {
     weight = if round < first_careful_round { 1.0 } else { 0.3 }
     tried = copy scales.ingredients
     scales = adjusted(goal, scales, steps, run, weight)
-    next = timeline.draft(goal, scales, fixed_times) catch hazard {
+    next = timeline.draft(goal, scales, pace, fixed_times) catch hazard {
       if least_error <= tolerance { break }
       if not is_too_much { fail hazard }
 
       // Those amounts were to flavor a surplus, so leave out the water and taste it again first.
       scales.ingredients = tried
-      timeline.draft(goal, scales, fixed_times)
+      timeline.draft(goal, scales, pace, fixed_times)
     }
 
     // While the pot's size is what limits the water, a round can cut its scale and change nothing.

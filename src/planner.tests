@@ -15,7 +15,7 @@ fn pho_goal(batch: Amount) -> Goal {
 }
 
 test "every batch that suits the small pot gets a plan" {
-  batch = each(24..=50) * 100 * milliliter
+  batch = each(24..=49) * 100 * milliliter
   expect (adapt(pho_goal(batch)).run.served - batch).abs() * 50 <= batch
 }
 
@@ -42,6 +42,7 @@ test "a pot that loses less water than hers starts with less" {
 
 test "too large or too small a batch is refused, and the nearest that works is found" {
   expect adapt(pho_goal(6 * liter)) fails Hazard { .. }
+  expect adapt(pho_goal(5 * liter)) fails Miss.top_ups
   expect adapt(pho_goal(liter)) fails Miss.batch(_, false)
   expect nearest_batch(pho_goal(6 * liter)) == 4_900 * milliliter
   expect nearest_batch(pho_goal(liter)) is some(1_800_000..=2_400_000)

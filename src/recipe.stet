@@ -82,13 +82,60 @@ spec fn is_interruption(steps: [Step], at: Int) -> Bool {
       and next.minute == step.minute)
 }
 
-// Whether no hour has more than six of those.
+// How many of the first `done` steps are such top-ups in the hour from `start`.
+spec fn top_ups_in_hour(steps: [Step], done: Int, start: Int) -> Int {
+  range_list(0, done).count(at => {
+    is_interruption(steps, at) and start <= steps[at].minute < start + 60
+  })
+}
+
 pub spec fn has_few_top_ups(steps: [Step]) -> Bool {
-  every start: Int {
-    range_list(0, steps.size).count(at => {
-      is_interruption(steps, at) and start <= steps[at].minute < start + 60
-    }) <= 6
+  every start: Int { top_ups_in_hour(steps, steps.size, start) <= 6 }
+}
+
+pub const max_top_ups_per_hour = 6
+
+// Whether a top-up and the sixth after it are less than an hour apart.
+pub fn has_too_many_top_ups(steps: [Step]) -> Bool {
+  proved require is_in_order(steps)
+  claim result or has_few_top_ups(steps)
+
+  var minutes = List<Size>()
+  for at, step in steps {
+    invariant every start: Int {
+      top_ups_in_hour(steps, at, start) == minutes.count(minute => start <= minute < start + 60)
+    }
+
+    invariant every start: Int { top_ups_in_hour(steps, at, start) <= 6 }
+    invariant minutes.is_sorted()
+    invariant every minute in minutes { at > 0 and minute <= steps[at - 1].minute }
+
+    is_at_serving = steps.get(at + 1) == Step { minute: step.minute, action: :serve }
+    if step.action is not :top_up(_, _) or is_at_serving { continue }
+    if minutes.get(minutes.size - max_top_ups_per_hour) is some(earlier)
+        and step.minute - earlier < 60 {
+      return true
+    }
+
+    prove every start: Int {
+      if step.minute < start + 60 { minutes.count(minute => start <= minute < start + 60) <= 5 }
+    } by {
+      only_the_last(minutes, start, 5)
+    }
+
+    minutes.push(step.minute)
   }
+
+  false
+}
+
+// If all but the last few times are before an hour starts, that hour has at most those few.
+proof fn only_the_last(minutes: [Size], start: Int, few: Size) {
+  claim if every at in 0..minutes.size - few { minutes[at] < start } {
+    minutes.count(minute => start <= minute < start + 60) <= few
+  }
+
+  if few > 0 and minutes.size > 0 { only_the_last(minutes[..minutes.size - 1], start, few - 1) }
 }
 
 pub fn total_added(steps: [Step], ingredient: Size) -> Int {

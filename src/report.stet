@@ -3,7 +3,7 @@ import unicode
 import ./kitchen { Kitchen }
 import ./notes/notes { Notes }
 import ./plan { Miss, Plan, tolerance_percent }
-import ./recipe { Action, Ingredient, total_added }
+import ./recipe { Action, Ingredient, max_top_ups_per_hour, total_added }
 import ./stockpot { Hazard }
 import ./units
 
@@ -118,6 +118,7 @@ pub fn miss(found: Miss, ingredients: [Ingredient]) -> Text {
     }
     :salt => "the saltiness {too_far}"
     :flavor(at) => "the strength of the {ingredients[at].name} {too_far}"
+    :top_ups => "it would take more than {max_top_ups_per_hour} top-ups in an hour"
   }
 }
 

@@ -25,19 +25,34 @@ pub data Goal { original: Recipe, mothers: Run, kitchen: Kitchen, batch: Amount 
 // What to multiply Mother's water by, and her amount of each ingredient.
 pub data Scales { water: F64, ingredients: List<F64> }
 
+// How readily a draft tops up: whether it does so when the level has only drifted, and how many
+// minutes it tries to leave between top-ups.
+pub table Pace  | follows_drift: Bool | gap: Int {
+  as_asked      | true                | 0
+  spaced        | true                | 60 / recipe.max_top_ups_per_hour
+  only_to_cover | false               | minutes_of_cover
+}
+
 type Draft {
   goal: read Goal,
   scales: read Scales,
+  pace: Pace,
   room_to_keep: List<Int>,  // Before each of Mother's steps.
   pot: Stockpot,
   steps: List<Step> = [],
+  last_top_up: Size? = none,  // Its minute.
 }
   claim is_in_order(@steps)
   claim every step in @steps { step.minute <= @pot.minute }
 
 // Fails with a hazard if water alone can't avoid it. `fixed_times` is empty, or has the minute of
 // each of Mother's steps in an earlier draft.
-pub fn draft(goal: Goal, scales: Scales, fixed_times: [Size] = []) -> List<Step> {
+pub fn draft(
+  goal: Goal,
+  scales: Scales,
+  pace: Pace = :as_asked,
+  fixed_times: [Size] = [],
+) -> List<Step> {
   // Apart from top-ups, the timeline has exactly Mother's steps, in her order.
   claim if succeeds { outline(result) == outline(goal.original.steps) }
   claim if succeeds { is_in_order(result) }
@@ -45,6 +60,7 @@ pub fn draft(goal: Goal, scales: Scales, fixed_times: [Size] = []) -> List<Step>
   var drafted = Draft {
     goal,
     scales,
+    pace,
     room_to_keep: room_to_keep(goal.original, scales),
     pot: Stockpot(goal.kitchen, goal.original.ingredients),
   }
@@ -210,6 +226,7 @@ fn Draft.cook_minute(edit self, next: Size, her_minute: Size) {
 
   amount = @top_up_for(next, her_minute)
   if amount > 0 {
+    @last_top_up = @pot.minute
     @perform(:top_up(@water_for(@goal.mothers.after_minutes[her_minute]), amount))
   }
 
@@ -223,6 +240,10 @@ fn Draft.water_for(self, hers: Reading) -> Water {
   if @pot.flame is :off and hers.celsius < lukewarm { :cold } else { :boiling }
 }
 
+fn Draft.is_too_soon(self) -> Bool {
+  @last_top_up is some(last) and @pot.minute - last < @pace.gap
+}
+
 fn Draft.top_up_for(self, next: Size, her_minute: Size) -> Int {
   if @pot.is_idle() { return 0 }
 
@@ -232,7 +253,9 @@ fn Draft.top_up_for(self, next: Size, her_minute: Size) -> Int {
   is_urgent = @shortfall(@pot.flame) + steam > 0
 
   // Boiling water would heat a pot that's still warming up, or is meant to be cooling.
-  has_drifted = @pot.flame is not :off
+  has_drifted = @pace.follows_drift
+    and not @is_too_soon()
+    and @pot.flame is not :off
     and @pot.celsius >= boiling_point
     and her_minute % minutes_between_looks == 0
     and min(missing, @room() - @room_to_keep[next]) * 1_000
