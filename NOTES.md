@@ -36,7 +36,8 @@
 - Top-ups are boiling water, or cold if the flame is off and Mother's pot is nearer the room's
   temperature than the boil. Off the boil, they're only for the cover or the final batch.
 - If `top up after losing` gives too many top-ups, those for it wait ten minutes after the last one.
-  If that's still too many, the plan tops up only for the cover and the final batch.
+  If that's still too many, the plan tops up only for the cover and the final batch. Either way, a
+  top-up is made larger where that fits and saves another soon after it.
 - A tight pot gets less water at first and the rest later, even after straining.
 - A skim takes the same share of the broth as Mother's did. Solids take no broth out with them.
 - Amounts are rounded to marks that are at most 4% apart, and are printed in metric units.

@@ -108,3 +108,58 @@ test "what gives Mother's broth no flavor is scaled with the batch" {
   expect total_added(steps, samples.salt) == 10 * samples.gram
   expect total_added(steps, samples.anise) == 5 * samples.gram
 }
+
+// A rolling boil of bones, in which Mother does this every three minutes for an hour.
+fn busy_goal(action: recipe.Action, batch: Amount) -> Goal {
+  var steps: List<(Size, recipe.Action)> = [
+    (0, :add(samples.bones, 4 * samples.kilogram)),
+    (0, :pour(:boiling, 8 * liter)),
+    (0, :heat(:high)),
+  ]
+  for minute in 15..75 by 3 { steps.push((minute, action)) }
+  steps.append([(75, :strain), (75, :pour(:boiling, 12 * liter)), (75, :serve)])
+  samples.goal_for(steps, batch)
+}
+
+test "a top-up lasts past Mother's next steps, if one for each would be too many" {
+  action = each(recipe.Action.skim(40 * milliliter), recipe.Action.add(samples.salt, samples.gram))
+  goal = busy_goal(action, 3 * liter)
+  expect settle(goal, :as_asked) fails Miss.top_ups
+  expect adapt(goal) succeeds
+}
+
+test "a skim takes Mother's share of the broth, though the top-up before it has grown" {
+  goal = busy_goal(:skim(40 * milliliter), 3 * liter)
+  found = adapt(goal)
+  mine = skimmed_shares(found.recipe, found.run)
+  for at, hers in skimmed_shares(goal.original, goal.mothers) {
+    expect 0.96 * hers <= mine[at] <= 1.001 * hers  // It's rounded down to a mark.
+  }
+}
+
+fn skimmed_shares(cooked: Recipe, run: Run) -> List<F64> {
+  var shares = List<F64>()
+  for at, step in cooked.steps {
+    :skim(amount) = step.action else continue
+    shares.push(F64(amount) / F64(amount + run.after_steps[at].broth))
+  }
+
+  shares
+}
+
+test "top-ups for drift give way to those that a short, hard boil needs" {
+  var goal = samples.goal_for(
+    [
+      (0, :add(samples.bones, 10 * samples.kilogram)),
+      (0, :pour(:boiling, 14 * liter)),
+      (0, :heat(:simmer)),
+      (600, :heat(:high)),
+      (630, :strain),
+      (630, :serve),
+    ],
+    3_360 * milliliter,
+  )
+  goal.kitchen.rates.drift_per_mille = 10
+  expect settle(goal, :spaced) fails Miss.top_ups
+  expect adapt(goal) succeeds
+}

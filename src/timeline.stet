@@ -33,6 +33,9 @@ pub table Pace  | follows_drift: Bool | gap: Int {
   only_to_cover | false               | minutes_of_cover
 }
 
+// A top-up's position in the steps, and the pot just before it.
+data TopUp { position: Size, pot: Stockpot }
+
 type Draft {
   goal: read Goal,
   scales: read Scales,
@@ -40,7 +43,7 @@ type Draft {
   room_to_keep: List<Int>,  // Before each of Mother's steps.
   pot: Stockpot,
   steps: List<Step> = [],
-  last_top_up: Size? = none,  // Its minute.
+  last_top_up: TopUp? = none,
 }
   claim is_in_order(@steps)
   claim every step in @steps { step.minute <= @pot.minute }
@@ -121,14 +124,17 @@ fn Draft.adapted(self, action: Action, at: Size) -> Action {
       :add(ingredient, measure.nearest(F64(amount) * @scales.ingredients[ingredient]))
     :pour(water, amount) => :pour(water, @pour_for(amount, at))
     :top_up(water, amount) => :top_up(water, @pour_for(amount, at))
-    :skim(amount) => {
-      // Taking the same share of the broth as she did takes the same share of the salt.
-      share = F64(amount) / F64(amount + @goal.mothers.after_steps[at].broth)
-      exact = F64(@pot.broth.volume()) * share
-      :skim(measure.down(exact.round().to_int_clamped(1, recipe.max_amount)))
-    }
+    :skim(_) => :skim(skim_for(@goal, at, @pot))
     :heat(_) | :remove(_) | :drain | :strain | :serve => action
   }
+}
+
+// Taking the same share of the broth as Mother did takes the same share of the salt.
+fn skim_for(goal: Goal, at: Size, pot: Stockpot) -> Amount {
+  :skim(hers) = goal.original.steps[at].action else panic("this step of hers is a skim")
+  share = F64(hers) / F64(hers + goal.mothers.after_steps[at].broth)
+  exact = F64(pot.broth.volume()) * share
+  measure.down(exact.round().to_int_clamped(1, recipe.max_amount))
 }
 
 // Mother's water to scale, but less if the pot is too small, or more if meat or bones need it.
@@ -224,10 +230,16 @@ fn last_minute_of_warming(run: Run, start: Size, end: Size) -> Size {
 fn Draft.cook_minute(edit self, next: Size, her_minute: Size) {
   claim outline(@steps) == outline(old @steps)
 
+  water = @water_for(@goal.mothers.after_minutes[her_minute])
+  while @is_too_soon() and @urgent_need() > 0 {
+    is_enlarged = @enlarge_last_top_up(water, next) catch _ { false }
+    if not is_enlarged { break }
+  }
+
   amount = @top_up_for(next, her_minute)
   if amount > 0 {
-    @last_top_up = @pot.minute
-    @perform(:top_up(@water_for(@goal.mothers.after_minutes[her_minute]), amount))
+    @last_top_up = TopUp { position: @steps.size, pot: @pot }
+    @perform(:top_up(water, amount))
   }
 
   @pot.pass_minute()
@@ -241,7 +253,43 @@ fn Draft.water_for(self, hers: Reading) -> Water {
 }
 
 fn Draft.is_too_soon(self) -> Bool {
-  @last_top_up is some(last) and @pot.minute - last < @pace.gap
+  @last_top_up is some(last) and @pot.minute - last.pot.minute < @pace.gap
+}
+
+// The water that it takes to get through the next minute.
+fn Draft.urgent_need(self) -> Int {
+  @shortfall(@pot.flame) + @goal.kitchen.stove.steam(@pot.flame, 60.0)
+}
+
+// Goes back and puts that water in with the last top-up, to save making another. It changes nothing
+// if that wouldn't help, or if it fails with a hazard.
+fn Draft.enlarge_last_top_up(edit self, water: Water, next: Size) -> Bool {
+  claim outline(@steps) == outline(old @steps)
+
+  last = @last_top_up else return false
+  var pot = last.pot, steps = @steps
+  for at in last.position..steps.size {
+    while pot.minute < steps[at].minute { pot.pass_minute() }
+    match steps[at].action {
+      :top_up(poured, amount) => {
+        if poured != water { return false }
+        total = Amount.of(amount + @urgent_need()) else return false  // No pot holds more.
+        steps[at].action = :top_up(water, measure.up(total))
+      }
+      // The steps since the top-up are Mother's, and end just before her step at `next`.
+      :skim(_) => steps[at].action = :skim(skim_for(@goal, next - (steps.size - at), pot))
+      :drain => return false
+      :add(_, _) | :pour(_, _) | :heat(_) | :remove(_) | :strain | :serve => {}
+    }
+
+    pot.apply(steps[at].action)
+  }
+
+  while pot.minute < @pot.minute { pot.pass_minute() }
+  proof recipe.same_outline(steps, @steps)
+  @pot = pot
+  @steps = steps
+  true
 }
 
 fn Draft.top_up_for(self, next: Size, her_minute: Size) -> Int {
@@ -250,7 +298,7 @@ fn Draft.top_up_for(self, next: Size, her_minute: Size) -> Int {
   steam = @goal.kitchen.stove.steam(@pot.flame, 60.0)
   level = measure.nearest(F64(@goal.mothers.after_minutes[her_minute].broth) * @scales.water)
   missing = level - @pot.broth.volume()
-  is_urgent = @shortfall(@pot.flame) + steam > 0
+  is_urgent = @urgent_need() > 0
 
   // Boiling water would heat a pot that's still warming up, or is meant to be cooling.
   has_drifted = @pace.follows_drift
