@@ -702,3 +702,49 @@ test "a cook who'd top up at every look gets a larger top-up every ten minutes" 
   expect minutes.size > 12
   for at in 1..minutes.size - 1 { expect minutes[at] - minutes[at - 1] == 10 }
 }
+
+const wine_rub = """
+  [ingredients]
+  bones: bones
+  wine: sauce, salt 0%
+  salt: salt
+  [recipe]
+  0:00 add 3 kg bones
+  0:00 add 50 ml wine
+  0:20 add 8 l water
+  0:20 heat high
+  1:20 heat simmer
+  3:00 strain
+  3:00 add 60 g salt
+  3:00 serve
+  """
+
+test "bones may stand in a rub of wine" {
+  expect said_of(wine_rub, "3l") == """
+    Time  Step                                 Broth   Temp
+    0:00  add 1.4 kg bones                      0 ml   20 C
+    0:00  add 22 ml wine                       22 ml   20 C
+    0:20  add 3.5 l water                     3.52 l   20 C
+    0:20  heat high                           3.52 l   20 C
+    0:51  heat simmer                         2.85 l  100 C
+    0:56  + top up with 520 ml boiling water  3.32 l  100 C
+    2:01  + top up with 490 ml boiling water   3.1 l  100 C
+    2:31  strain                              2.78 l  100 C
+    2:31  add 26 g salt                       2.79 l  100 C
+    2:31  + top up with 210 ml boiling water     3 l  100 C
+    2:31  serve                                  3 l  100 C
+
+    Ingredient  Mother's    Yours  Strength
+    bones           3 kg   1.4 kg      101%
+    wine           50 ml    22 ml      100%
+    salt            60 g     26 g       99%
+
+    Saltiness    8.8 g/l  8.7 g/l       99%
+    Makes         6.84 l      3 l
+    """
+}
+
+test "a soak in water still has to cover the bones" {
+  soak = wine_rub.replace("0:20 add 8 l water", "0:00 add 500 ml water\n0:20 add 7.5 l water")
+  expect said_of(soak, "3l").contains("Mother's own pot: at 0:00 the bones would be uncovered")
+}
