@@ -95,6 +95,7 @@ pub data Cook {
   looks: List<Look> = [],
   second: Int = 0,
   watts: F64 = 0.0,
+  is_dry: Bool = true,  // There has been no water and no flame, since any drain.
   celsius: F64,
   liquid: F64 = 0.0,
   dissolved: F64 = 0.0,
@@ -136,6 +137,7 @@ fn Cook.light(edit self, share: F64) { @watts = @loss_watts(100.0) + share * @po
 
 fn Cook.pass_second(edit self) {
   @second += 1
+  if @watts > 0.0 { @is_dry = false }
   if @liquid <= 0.0 { return }
 
   // She counts the loss halfway through the second, since a fit magnifies any error in her test.
@@ -156,7 +158,7 @@ fn Cook.pass_second(edit self) {
     portion.flavor += drawn
   }
 
-  if @bones > 0.0 {
+  if @bones > 0.0 and not @is_dry {
     @least_cm_over_bones = min(@least_cm_over_bones, @pot.cm_over_heap(@rates, @liquid, @bones))
   }
 
@@ -197,6 +199,7 @@ fn Cook.pour(edit self, liters: F64, celsius: F64) {
 fn Cook.add(edit self, grams: F64, name: Str) {
   if name is "water" | "cold" | "boiling" {
     @pour(grams / 1_000.0, if name == "boiling" { 100.0 } else { @room() })
+    @is_dry = false
     return
   }
 
@@ -253,6 +256,7 @@ pub fn follow(pot: Pot, rates: Rates, pantry: [Ingredient], text: Str) -> Cook {
     due = number(hours) * 3_600.0 + number(minutes) * 60.0
     if F64(cook.second) > due { panic("the times go backward") }
     while F64(cook.second) < due { cook.pass_second() }
+    if step != line and cook.is_dry and cook.watts == 0.0 { panic("that top-up would spoil a rub") }
 
     match words[1..] {
       ["add", digits, unit, name, ..] => cook.add(measured(digits, unit), name)
@@ -264,6 +268,7 @@ pub fn follow(pot: Pot, rates: Rates, pantry: [Ingredient], text: Str) -> Cook {
       ["strain", ..] => for edit portion in cook.portions { portion.lift_out() }
       ["drain", ..] => {
         cook.keep(0.0)
+        cook.is_dry = true
         cook.celsius = cook.room()
       }
       ["serve", ..] => {}

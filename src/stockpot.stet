@@ -30,12 +30,15 @@ pub type Stockpot {
   pub readonly broth: Broth,
   pub readonly ingredients: List<Ingredient>,
   solids: List<Solid>,
+  // Whether water has gone in or the flame has been on, since the start or the last drain.
+  is_under_way: Bool = false,
 }
   claim @solids.size == @ingredients.size and @broth.flavors.size == @ingredients.size
 
 pub fn Stockpot.new(kitchen: Kitchen, ingredients: [Ingredient]) -> Stockpot {
   // Cooking starts with an empty pot and no flame.
   claim result.liquid() == 0 and result.broth.salt == 0 and result.flame is :off
+  claim not result.is_under_way
   claim every flavor in result.broth.flavors { flavor == 0 }
   claim every solid in result.solids { solid.bulk == 0 and solid.unspent == 0 }
 
@@ -71,11 +74,13 @@ pub spec fn Stockpot.is_least_cover(self, liquid: Int) -> Bool {
   @kitchen.is_covering(liquid, @bones()) and not @kitchen.is_covering(liquid - 1, @bones())
 }
 
-// Bones may stand dry while the flame is off.
+// Bones stand dry until water goes in or the flame is on, whatever they're rubbed with.
+pub spec fn Stockpot.counts_as_dry(self) -> Bool {
+  @flame is :off and (not @is_under_way or @broth.water == 0)
+}
+
 pub spec fn Stockpot.keeps_bones_covered(self) -> Bool {
-  @bones() == 0
-    or (@flame is :off and @broth.water == 0)
-    or @kitchen.is_covering(@liquid(), @bones())
+  @bones() == 0 or @counts_as_dry() or @kitchen.is_covering(@liquid(), @bones())
 }
 
 // Over a flame, meat makes one heap with the bones.
@@ -200,12 +205,22 @@ pub fn Stockpot.apply(edit self, action: Action) {
   claim @minute == old @minute
   claim @flame == if action is :heat(flame) { flame } else { old @flame }
 
+  // Only water or a flame ends a rub, and only draining lets another begin.
+  claim @is_under_way == match action {
+    :pour(_, _) | :top_up(_, _) | :heat(:high | :simmer) => true
+    :drain => false
+    else => old @is_under_way
+  }
+
   room_celsius = @kitchen.stove.room_celsius
   match action {
     :add(ingredient, amount) => @add(ingredient, amount)
     :pour(:cold, amount) | :top_up(:cold, amount) => @pour(amount, room_celsius)
     :pour(:boiling, amount) | :top_up(:boiling, amount) => @pour(amount, boiling_point)
-    :heat(flame) => @flame = flame
+    :heat(flame) => {
+      @flame = flame
+      if flame is not :off { @is_under_way = true }
+    }
     :skim(amount) => {
       if amount >= @broth.volume() { fail @hazard(:runs_dry) }
       @broth.skim(amount)
@@ -214,6 +229,7 @@ pub fn Stockpot.apply(edit self, action: Action) {
     :drain => {
       @broth = Broth.empty(@ingredients.size)
       @celsius = room_celsius
+      @is_under_way = false
     }
     :strain => @solids = List.filled(@ingredients.size, Solid {})
     :serve => if @broth.water == 0 { fail @hazard(:runs_dry) }
@@ -226,6 +242,7 @@ pub fn Stockpot.apply(edit self, action: Action) {
 fn Stockpot.pour(edit self, amount: Amount, celsius: F64) {
   @share_heat(amount, celsius)
   @broth.pour(amount)
+  @is_under_way = true
 }
 
 fn Stockpot.add(edit self, ingredient: Size, amount: Amount) {
@@ -289,8 +306,10 @@ pub fn Stockpot.pass_minute(edit self) {
   }
 
   claim @flame == old @flame
+  claim @is_under_way == (old @is_under_way or @flame is not :off)
   claim if succeeds { @minute == old @minute + 1 }
 
+  if @flame is not :off { @is_under_way = true }  // It may have been left on through a drain.
   if not @is_idle() {
     heated = @kitchen.stove.heat_for_a_minute(@flame, @celsius, joules_per_degree(@fill()))
     if heated.steam >= @broth.water { fail @hazard(:runs_dry) }

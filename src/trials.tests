@@ -53,6 +53,9 @@ pub data HerPot {
   is_tested: Bool = true,
 }
 
+// She leaves the bones in some sauce before their water goes in, perhaps after rinsing them.
+pub data Rub { minutes: Wait, is_rinsed: Bool }
+
 pub data Trial {
   diameter: Diameter,
   height: Height,
@@ -68,6 +71,7 @@ pub data Trial {
   is_unstrained: Bool = false,
   is_water_first: Bool = false,
   has_chicken_for_bones: Bool = false,
+  rub: Rub? = none,
   // What she does before she lights the flame. Any that would heat it are skipped.
   soak: Extras = [],
 }
@@ -138,14 +142,18 @@ fn lines_from(start: Int, extras: [(Wait, Extra)]) -> Text {
 
 pub fn Trial.steps(self) -> Text {
   soak = @soak.filter(((_, extra)) => extra is not :high | :simmer | :off | :hot_water)
-  lit = soak.sum(((wait, _)) => wait)
-  opening = if @is_water_first {
-    "add 10 l water,add 3 kg bones"
+  watered = @rub?.minutes else 0
+  lit = watered + soak.sum(((wait, _)) => wait)
+  var text = if @rub is some(rub) {
+    rinse = if rub.is_rinsed { "add 6 l water,drain," } else { "" }
+    lines_at(0, "add 3 kg bones,{rinse}add 50 ml sauce") + lines_at(watered, "add 10 l water")
+  } else if @is_water_first {
+    lines_at(0, "add 10 l water,add 3 kg bones")
   } else {
-    "add 3 kg bones,add 10 l water"
+    lines_at(0, "add 3 kg bones,add 10 l water")
   }
 
-  var text = lines_at(0, "{opening},add 1 kg meat") + lines_from(0, soak)
+  text.add(lines_at(watered, "add 1 kg meat") + lines_from(watered, soak))
   text.add(lines_at(lit, "heat high"))
   text.add(lines_at(lit + 55, "heat simmer,add 40 g salt,add 10 g spice"))
   text.add(lines_from(lit + 70, @extras))
