@@ -11,8 +11,6 @@
 - One boiling test can't give both a pot's heat loss and the heat that it takes to warm. A pot is taken
   to be either weightless or in still air, so for a heavy one in a draft the real strength can be more
   than 5% off (README.md has figures). Should the test also have a reading as the pot cools?
-- Any liquid on the bones ends their standing dry, so notes that rub them with wine or sauce and leave
-  them off the flame are refused. Should bones need covering only over a flame?
 - A solid that's removed before the boil gets only the new pot's shorter warm-up, and more of it makes
   up for that: four times its share, for kombu in the example's pots. Should the plan hold it below the
   boil for longer? That would be a step that Mother didn't have.
@@ -41,7 +39,10 @@
 - A tight pot gets less water at first and the rest later, even after straining.
 - A skim takes the same share of the broth as Mother's did. Solids take no broth out with them.
 - Amounts are rounded to marks that are at most 4% apart, and are printed in metric units.
-- Only broth and bones count toward covering the bones. They may stand dry while the flame is off.
+- Only broth and bones count toward covering the bones. With no liquid and no flame, they always
+  count as standing dry.
+- A rub draws flavor as any cold liquid does. A flame that's left on through a `drain` ends the next
+  rub only if time passes before it's turned off.
 - Mother's water is made larger to cover meat only if it's her last before that meat is over a flame.
 - With no bones in the pot, a plan still keeps the broth as deep as the cover while the flame is on.
 - A batch that's too small to cover the meat, the bones or the pot's floor is refused, and isn't

@@ -50,7 +50,7 @@ less water, your broth will be stronger and saltier than hers: by a third, with 
 
 | Kind | Usual rate | |
 |-|-|-|
-| `bones` | `half-life 3 h` | Has to stay covered. |
+| `bones` | `half-life 3 h` | Has to stay covered over a flame or in a soak. |
 | `meat` | `half-life 1 h` | Has to stay covered over a flame, in your pot. It makes one heap with the bones. |
 | `vegetable` | `half-life 40 min` | |
 | `spice` | `half-life 25 min` | |
@@ -61,6 +61,10 @@ less water, your broth will be stronger and saltier than hers: by a third, with 
 **`[recipe]`** has a time from 0:00 to 99:59 and a step on each line: `add AMOUNT NAME` (the name may
 be `water` or `boiling water`), `heat high`, `heat simmer`, `heat off`, `skim AMOUNT`, `remove NAME`,
 `drain` (keeps the solids), `strain` (keeps the broth), and last of all `serve`.
+
+From the start, and again after each `drain`, bones count as standing dry until water goes in or the
+flame is on. So you can rub them with wine and leave them: the wine stays in the pot, and the plan adds
+no top-up meanwhile. A soak in water has to cover them.
 
 **`[rates]`** is optional. These are the usual values:
 
@@ -104,7 +108,7 @@ never crashes.
 **Checked on every run.** The finished timeline is cooked again with its rounded amounts, and refused
 if it breaks one of these. It's proved that every plan meets them all:
 - From start to finish, the pot is no fuller than its headroom allows.
-- The bones are covered as each minute starts and ends, unless the pot is dry with the flame off.
+- The bones are covered as each minute starts and ends, unless they're standing dry with the flame off.
 - In each minute over a flame, the heap of meat and bones is covered too.
 - In each minute over a flame, the broth is at least as deep as the cover, even with no bones in it.
 - No hour has more than six top-ups, apart from the one at serving.

@@ -748,3 +748,8 @@ test "a soak in water still has to cover the bones" {
   soak = wine_rub.replace("0:20 add 8 l water", "0:00 add 500 ml water\n0:20 add 7.5 l water")
   expect said_of(soak, "3l").contains("Mother's own pot: at 0:00 the bones would be uncovered")
 }
+
+test "the cook follows a plan with a rub, whether or not the bones were rinsed" {
+  rub = trials.Rub { minutes: 15, is_rinsed: each(false, true) }
+  check_with_cook(Trial { ..Trial(22, 25, 1_500, 20, 30, []), rub })
+}

@@ -12,7 +12,7 @@ pub data Reading {
   fill: Int,
   broth_to_cover_bones: Int,
   broth_to_cover_meat: Int,
-  is_idle: Bool,
+  is_standing_dry: Bool,
 }
 
 pub spec fn Reading.is_of(self, pot: Stockpot) -> Bool {
@@ -21,7 +21,7 @@ pub spec fn Reading.is_of(self, pot: Stockpot) -> Bool {
     and @broth == pot.liquid()
     and @fill == pot.contents()
     and pot.is_least_cover(@broth_to_cover_bones)
-    and @is_idle == (pot.flame is :off and pot.broth.water == 0)
+    and @is_standing_dry == pot.counts_as_dry()
 }
 
 fn reading_of(pot: Stockpot) -> Reading {
@@ -34,7 +34,7 @@ fn reading_of(pot: Stockpot) -> Reading {
     fill: pot.fill(),
     broth_to_cover_bones: pot.broth_to_cover_bones(),
     broth_to_cover_meat: pot.broth_to_cover_meat(pot.flame),
-    is_idle: pot.is_idle(),
+    is_standing_dry: pot.is_standing_dry(),
   }
 }
 
@@ -52,7 +52,7 @@ pub spec fn is_safe(run: Run, kitchen: Kitchen, recipe: Recipe) -> Bool {
     and (every step in recipe.steps { step.minute <= run.after_minutes.size })
     and (every reading in run.after_steps { reading.fill <= kitchen.fill_limit() })
     and every reading in run.after_minutes {
-      reading.is_idle or reading.broth >= reading.broth_to_cover_bones
+      reading.is_standing_dry or reading.broth >= reading.broth_to_cover_bones
     }
 }
 

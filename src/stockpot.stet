@@ -128,8 +128,15 @@ pub fn Stockpot.broth_to_cover_floor(self) -> Int {
   if @flame is :off { 0 } else { @kitchen.broth_to_cover_floor() }
 }
 
-// Whether the pot is standing dry with the flame off, as it does while the bones are rinsed.
-pub fn Stockpot.is_idle(self) -> Bool { @flame is :off and @broth.water == 0 }
+// Whether the pot has no liquid and no flame, so that nothing happens in it.
+fn Stockpot.is_idle(self) -> Bool { @flame is :off and @broth.water == 0 }
+
+// Whether bones need no cover, as when they've been rinsed or rubbed with wine.
+pub fn Stockpot.is_standing_dry(self) -> Bool {
+  claim result == @counts_as_dry()
+
+  @is_idle() or (@flame is :off and not @is_under_way)
+}
 
 fn Stockpot.hazard(self, danger: Danger) -> Hazard { Hazard { minute: @minute, danger } }
 
@@ -277,7 +284,7 @@ fn Stockpot.share_heat(edit self, microliters: Int, celsius: F64) {
 
 pub fn Stockpot.pass_minute(edit self) {
   // Bones that cook are covered from the start of the minute to its end.
-  claim if succeeds and not (old self).is_idle() {
+  claim if succeeds and not (old self).is_standing_dry() {
     (old @broth).volume() >= @broth.volume() >= @broth_to_cover_bones()
   }
 
@@ -318,7 +325,7 @@ pub fn Stockpot.pass_minute(edit self) {
     @celsius = heated.celsius
 
     left = @broth.volume()
-    for_bones = @broth_to_cover_bones()
+    for_bones = if @is_standing_dry() { 0 } else { @broth_to_cover_bones() }
     for_meat = @broth_to_cover_meat(@flame)
     if left < for_bones { fail @hazard(:uncovers_bones(left, for_bones)) }
     if left < for_meat { fail @hazard(:uncovers_meat(left, for_meat)) }

@@ -96,3 +96,35 @@ test "the floor of the pot needs its cover only over a flame" {
   pot.wait(60)
   expect pot.broth.volume() == 100 * milliliter
 }
+
+fn rubbed(before: [Action], after: [Action]) -> Stockpot {
+  pot_after(before + [:add(bones, kilogram), :add(fish_sauce, 50 * milliliter)] + after)
+}
+
+test "rubbed bones stand dry from the start and after a drain, whatever else is added" {
+  var pot = each(
+    rubbed([], [:add(salt, gram), :add(anise, gram), :heat(:off)]),
+    rubbed([:pour(:cold, liter), :heat(:high), :heat(:off), :drain], []),
+    rubbed([:pour(:cold, liter), :heat(:high), :drain, :heat(:off)], []),
+  )
+  expect pot.wait(20) succeeds
+}
+
+test "any water or flame ends a rub" {
+  var pot = each(
+    rubbed([], [:pour(:cold, 1)]),
+    rubbed([:pour(:boiling, 1)], []),
+    rubbed([], [:heat(:simmer)]),
+    rubbed([], [:heat(:simmer), :heat(:off)]),
+    rubbed([:heat(:simmer), :drain], []),
+  )
+  expect pot.wait(20) fails Hazard { minute: 0, danger: :uncovers_bones(_, _) }
+}
+
+test "bones that have cooked in sauce alone don't stand dry when the flame goes off" {
+  var pot = rubbed([:heat(:simmer), :drain], [:add(fish_sauce, 2 * liter)])
+  pot.wait(1)
+  pot.apply(:heat(:off))
+  pot.apply(:skim(2 * liter))
+  expect pot.wait(20) fails Hazard { minute: 1, danger: :uncovers_bones(_, _) }
+}

@@ -293,7 +293,7 @@ fn Draft.enlarge_last_top_up(edit self, water: Water, next: Size) -> Bool {
 }
 
 fn Draft.top_up_for(self, next: Size, her_minute: Size) -> Int {
-  if @pot.is_idle() { return 0 }
+  if @pot.is_standing_dry() { return 0 }
 
   steam = @goal.kitchen.stove.steam(@pot.flame, 60.0)
   level = measure.nearest(F64(@goal.mothers.after_minutes[her_minute].broth) * @scales.water)
