@@ -753,3 +753,34 @@ test "the cook follows a plan with a rub, whether or not the bones were rinsed" 
   rub = trials.Rub { minutes: 15, is_rinsed: each(false, true) }
   check_with_cook(Trial { ..Trial(22, 25, 1_500, 20, 30, []), rub })
 }
+
+test "a recipe in US measures is converted" {
+  written = """
+    [ingredients]
+    salt: salt
+    wine: sauce, salt 0%
+    fish sauce: sauce
+    [recipe]
+    0:00 add 6 qt water
+    0:00 add 1 cup wine
+    0:00 add 2 oz salt
+    0:00 add 4 tsp fish sauce
+    0:00 serve
+    """
+  expect said_of(written, "3l") == """
+    Time  Step                   Broth  Temp
+    0:00  add 2.9 l water        2.9 l  20 C
+    0:00  add 120 ml wine       3.02 l  20 C
+    0:00  add 29 g salt         3.03 l  20 C
+    0:00  add 10 ml fish sauce  3.04 l  20 C
+    0:00  serve                 3.04 l  20 C
+
+    Ingredient    Mother's     Yours  Strength
+    salt            56.7 g      29 g      100%
+    wine        236.588 ml    120 ml       99%
+    fish sauce   19.716 ml     10 ml       99%
+
+    Saltiness     10.4 g/l  10.5 g/l      100%
+    Makes           5.95 l    3.04 l
+    """
+}
