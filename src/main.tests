@@ -784,3 +784,29 @@ test "a recipe in US measures is converted" {
     Makes           5.95 l    3.04 l
     """
 }
+
+test "a pot at 52 C is made up with cold water" {
+  written = """
+    [ingredients]
+    salt: salt
+    [recipe]
+    0:00 add 4 l water
+    0:00 add 3 l boiling water
+    0:00 add 70 g salt
+    0:10 serve
+    """
+  expect said_of(written, "6.2l") == """
+    Time  Step                             Broth  Temp
+    0:00  add 3.5 l water                  3.5 l  20 C
+    0:00  add 2.6 l boiling water          6.1 l  53 C
+    0:00  add 62 g salt                   6.12 l  53 C
+    0:10  + top up with 78 ml cold water   6.2 l  52 C
+    0:10  serve                            6.2 l  52 C
+
+    Ingredient  Mother's     Yours  Strength
+    salt            70 g      62 g      100%
+
+    Saltiness   10.0 g/l  10.0 g/l      100%
+    Makes         7.02 l     6.2 l
+    """
+}

@@ -84,6 +84,10 @@ test "a batch that the pot can't hold overflows" {
   }
 }
 
+fn top_up_waters(steps: [Step]) -> List<Water> {
+  steps.filter_map(step => if step.action is :top_up(water, _) { water } else { none })
+}
+
 test "a top-up is cold only if the flame is off and Mother's pot is cool" {
   (hers, flame, mine) = each(
     (Water.cold, heat.Flame.off, Water.cold),
@@ -97,6 +101,19 @@ test "a top-up is cold only if the flame is off and Mother's pot is cool" {
     3 * liter,
   )
   steps = draft(goal, Scales { water: 0.2, ingredients: List.filled(4, 0.25) })
-  waters = steps.filter_map(step => if step.action is :top_up(water, _) { water } else { none })
-  expect waters == [mine, mine]
+  expect top_up_waters(steps) == [mine, mine]
+}
+
+test "off the flame, a top-up is cold just when her pot is nearer the room than the boil" {
+  var goal =
+    goal_for([(0, :pour(:cold, 6 * liter)), (0, :add(bones, 2 * kilogram)), (5, :serve)], 3 * liter)
+  room = each(0, 20, 35, 60)
+  goal.kitchen.stove.room_celsius = F64(room)
+  for hers in room..=100 {
+    for edit reading in goal.mothers.after_minutes { reading.celsius = F64(hers) }
+    for edit reading in goal.mothers.after_steps { reading.celsius = F64(hers) }
+    steps = draft(goal, Scales { water: 0.2, ingredients: List.filled(4, 0.25) })
+    mine: Water = if hers - room < 100 - hers { :cold } else { :boiling }
+    expect top_up_waters(steps) == [mine, mine]
+  }
 }
