@@ -1,19 +1,7 @@
 # Notes
 
 ## Open questions
-- SPEC.md speaks of two pots and one boiling test. The daughter's pot must have a test. The mother's
-  may have its own, and without one it's taken to give the same result, which the report says. With
-  the example's pots, that makes the broth a third too salty. Should her test be required?
-- SPEC.md doesn't say how close is "close". It's taken as 5%, and a plan that misses is refused.
-  That holds even for a trace that nobody could taste, such as what a spent spice gives after a
-  parboil. Amounts are whole milligrams and flavors whole micrograms, so a trace can get a batch
-  refused. Should one be ignored?
-- One boiling test can't give both a pot's heat loss and the heat that it takes to warm. A pot is taken
-  to be either weightless or in still air, so for a heavy one in a draft the real strength can be more
-  than 5% off (README.md has figures). Should the test also have a reading as the pot cools?
-- A solid that's removed before the boil gets only the new pot's shorter warm-up, and more of it makes
-  up for that: four times its share, for kombu in the example's pots. Should the plan hold it below the
-  boil for longer? That would be a step that Mother didn't have.
+None.
 
 ## Rules that must always hold
 1. My recipe has every one of Mother's ingredients, and all her steps in her order.

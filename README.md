@@ -42,8 +42,7 @@ tbsp, tsp, kg, g, lb, oz, cm, mm, in, h, min, s, C and %.
 **`[my pot]` and `[mother's pot]`** give the inside `diameter` and `height`, and a boiling test. Put
 some `test water` on a high flame with no lid, and note its `time to boil`, how long it
 `then boiled for`, and the `water left`. Add `starting at` if the water wasn't at room temperature.
-If you can't test Mother's pot, give just its size, and your test stands for both. If hers really lost
-less water, your broth will be stronger and saltier than hers: by a third, with the example's pots.
+If you can't test Mother's pot, give just its size, and your test stands for both.
 
 **`[ingredients]`** has lines such as `cinnamon: spice`, or with a rate of your own,
 `cinnamon: spice, half-life 40 min`. A half-life is the boiling time that draws out half the flavor.
@@ -78,11 +77,24 @@ no top-up meanwhile. A soak in water has to cover them.
     cover: 1 cm               # How far your plan stays above the heap, or the pot's floor.
     top up after losing: 15%
 
-The rates are rough, so taste before you serve. Time off the boil is the roughest part. Heat loss is
-worked out from the time to boil, where a few seconds matter, and it counts no steam. One boiling test
-also can't tell a heavy pot in a draft from a lighter one in still air. In simulated trials of such
-pots, the strength was up to 14% off when the flame stayed on, and up to 83% off when it was turned
-off or the pot was refilled cold. With the usual margins, none spilled or showed its bones.
+## Limits
+
+The rates are rough, so taste before you serve.
+
+- "Close" is 5%, even for a trace that nobody could taste, such as what a spent spice gives after a
+  parboil. Amounts are whole milligrams, so a trace can get a batch refused.
+- Mother's boiling test is optional, since her pot may be gone. The report says when yours stands for
+  both. If hers really lost less water, your broth will be stronger and saltier than hers: by a third,
+  with the example's pots.
+- Time off the boil is the roughest part. Heat loss is worked out from the time to boil, where a few
+  seconds matter, and it counts no steam.
+- The boiling test has no cooling reading, so it can't tell a heavy pot in a draft from a lighter one in
+  still air. In simulated trials of such pots, the strength was up to 14% off when the flame stayed on,
+  and up to 83% off when it was turned off or the pot was refilled cold. With the usual margins, none
+  spilled or showed its bones.
+- A plan never adds a hold below the boil. So a solid that's removed before the boil gets only your
+  pot's shorter warm-up, and can take several times its share: four times, for kombu in the example's
+  pots.
 
 ## How far to trust it
 
@@ -116,11 +128,13 @@ if it breaks one of these. It's proved that every plan meets them all:
 
 **Only tested:** reading the notes, wording the plan or the refusal, the exit codes, the heat, the pace
 of extraction, the length of each wait, the size of each skim, whether a top-up is cold or boiling, the
-amount of anything that gives no flavor, the usual batch, and that a plan is found when there is one.
+amount of anything that gives no flavor, the usual batch, that a rub gets no top-up, and that a plan is
+found when there is one, including one with fewer, larger top-ups.
 
 A separate model of a cook follows printed plans second by second, and checks the levels, the taste,
-the printed readings, the waits, and that a cold soak stays cold. Her generated trials all have bones.
-They have every kind of ingredient, rates of their own, several lots of bones, cold soaks, unstrained
-broth, heavy pots in still air, and different pots for Mother, tested or not. She insists on a plan for
-plain recipes at the usual rates, and for those that stay near the boil in a pot with room to spare.
+the printed readings, the waits, the number of top-ups, and that a cold soak stays cold. Her generated
+trials all have meat, with or without bones. They have every kind of ingredient, rates of their own,
+several lots of bones, rubs, cold soaks, rolling boils, unstrained broth, heavy pots in still air, and
+different pots for Mother, tested or not. She insists on a plan for plain recipes at the usual rates,
+and for those that stay near the boil in a pot with room to spare.
 For a heavy pot in a draft, she checks only that it neither spills nor shows its bones.
