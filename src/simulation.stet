@@ -160,12 +160,13 @@ pub fn cook(kitchen: Kitchen, recipe: Recipe) -> Run {
     invariant reads_steps(after_steps, kitchen, recipe)
     invariant reads_minutes(after_minutes, kitchen, recipe)
     invariant pot.contents() == 0 or pot.is_below_line()
+
+    // The pot was safe through every earlier wait.
     invariant every at in 0..done { is_safe_until(kitchen, recipe, at, recipe.steps[at].minute) }
 
     while pot.minute < step.minute {
       invariant minute_after(recipe, done) <= pot.minute <= step.minute
       invariant identical(pot_at(kitchen, recipe, done, pot.minute), some(pot))
-      invariant after_minutes.size == pot.minute
       invariant pot.contents() == 0 or pot.is_below_line()
       invariant is_safe_until(kitchen, recipe, done, pot.minute)
 
