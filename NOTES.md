@@ -1,19 +1,26 @@
 # Notes
 
 ## Open questions
-None.
+1. If 120 minutes' wait leaves between 1% and 5% too much broth, should `serve` wait those 120? For now
+   the check is refused, since no wait leaves "no more than 1%".
+2. Once a check has put off `serve`, may a later one bring it forward again? For now it can't, since it
+   corrects the plan that the earlier one left. It may put it off by up to 120 minutes more.
 
 ## Rules that must always hold
 1. My recipe has every one of Mother's ingredients, and all her steps in her order.
 2. Boiling takes away only water. The salt and the flavor stay in the pot.
 3. Skimming takes away broth with its share of the salt, so it never makes the soup saltier.
-4. I'm never given a plan that overflows my pot.
+4. I'm never given a plan that overflows my pot. A check may find it above the headroom, but whatever
+   goes in afterward leaves the headroom free.
 5. I'm never given a plan that leaves meat or bones uncovered over a flame, or bones uncovered in a
-   soak, or that boils my pot dry.
+   soak, or that boils my pot dry. A check that finds it short of cover gets a top-up in that minute.
 6. A plan makes the batch that I asked for, about as strong and as salty as Mother's.
 7. A plan's times never go backward, and its readings are what its own steps would give.
-8. No plan has more than six top-ups in an hour, apart from the one at serving.
-9. A batch that a refusal advises has a plan that keeps these rules too.
+8. No plan has more than six top-ups in an hour, apart from the one at serving. Those made before a
+   check count too.
+9. A batch that a refusal advises has a plan that keeps these rules too, and so does a corrected plan.
+10. A check never changes a step that I've already taken, or the amount of any ingredient.
+11. A check changes the pot's water, and never its salt or flavor.
 
 ## Other rules
 - Pots have straight sides and no lid, water boils at 100 C, and only a boiling pot loses water.
@@ -42,3 +49,14 @@ None.
   and the cover don't apply to her pot, and her meat may be uncovered.
 - A pot that would take over 100 hours to warm up is refused.
 - Pots are 1 to 200 cm each way, and an amount is at most 10,000 kg or l.
+- A depth is `-` if the level is below the heap's top before it's rounded. A reading is rounded to the
+  millimeter before it's used.
+- The 60 minutes at simmer needn't be in one stretch, and count even while the pot is warming. A check
+  that agrees with the plan starts the count again, as any other does.
+- After a check, too much broth is first met by smaller top-ups and less of Mother's water. With no
+  needless water, there are top-ups only for the cover, and each of her pours is a thousandth of its
+  usual size, unless the cover needs more.
+- While `serve` waits, top-ups are only for the cover. The steps that shared its minute don't wait.
+- A check during a rub doesn't end the rub.
+- A check that's malformed or out of order is reported before the notes are read. Other mistakes in
+  checks come after a refusal of the batch, or of an earlier check.
