@@ -21,6 +21,9 @@ pub fn Pot.area(self) -> Int { @diameter_mm * @diameter_mm * 785_398 / 1_000_000
 
 pub fn Pot.capacity(self) -> Int { @area() * @height_mm }
 
+// How deep this many microliters are, to the nearest millimeter.
+pub fn Pot.depth_of(self, fill: Int) -> Int { (2 * fill + @area()) / (2 * @area()) }
+
 // The wall and the open top, which lose heat.
 fn Pot.surface_square_meters(self) -> F64 {
   (pi * F64(@diameter_mm * @height_mm) + F64(@area())) / 1_000_000.0
@@ -73,6 +76,12 @@ pub fn Kitchen.fill_limit(self) -> Int {
 
 pub fn Kitchen.broth_to_cover_floor(self) -> Int { @pot.area() * @rates.cover_mm }
 
+// The microliters that fill the pot to the top of a heap of this volume of bones or meat.
+pub fn Kitchen.heap_top(self, heaped: Int) -> Int {
+  if heaped == 0 { return 0 }
+  max(heaped * 1_000 / @rates.packing_per_mille, @pot.area() * @rates.bone_mm)
+}
+
 // The broth that it takes to cover a heap of this volume of bones or meat. Other solids float or
 // lie on top of it, so they aren't counted on to raise the level.
 pub fn Kitchen.broth_to_cover(self, heaped: Int) -> Int {
@@ -81,6 +90,5 @@ pub fn Kitchen.broth_to_cover(self, heaped: Int) -> Int {
   }
 
   if heaped == 0 { return 0 }
-  heap = max(heaped * 1_000 / @rates.packing_per_mille, @pot.area() * @rates.bone_mm)
-  heap + @broth_to_cover_floor() - heaped
+  @heap_top(heaped) + @broth_to_cover_floor() - heaped
 }

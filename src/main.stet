@@ -1,4 +1,4 @@
-// broth NOTES [--batch VOLUME]
+// broth NOTES [--batch VOLUME] [--ruler]
 import cli
 import io
 import ./notes/notes
@@ -15,6 +15,7 @@ import ./units
 data Options {
   notes: cli.FileOrDash,  // the pots, the boiling test and the recipe
   batch: Batch?,  // the broth to end up with, such as 3l (default: Mother's, scaled to your pot)
+  ruler: Bool,  // show the depth that a ruler would read after each step
 }
 
 Options is cli.Cli { notes as "NOTES", batch as "-b --batch VOLUME" }
@@ -62,13 +63,13 @@ fn plan_or_refuse(goal: Goal) -> Plan {
   }
 }
 
-fn answer(text: Str, asked: Batch?) -> Text {
+fn answer(text: Str, asked: Batch?, has_ruler: Bool = false) -> Text {
   // The only answer is the report of a plan, and that plan is for these notes and this batch.
   claim if succeeds {
-    any report.of_plan(_, _) returned written { result == written }
+    any report.of_plan(_, _, _) returned written { result == written }
   }
 
-  claim before report.of_plan(shown, adapted) {
+  claim before report.of_plan(shown, adapted, _) {
     identical(shown, notes.read(text))
       and identical(adapted.goal.kitchen, shown.mine)
       and adapted.goal.kitchen.must_cover_meat
@@ -88,13 +89,13 @@ fn answer(text: Str, asked: Batch?) -> Text {
 
   batch = asked?.volume else planner.usual_batch(mothers.served, given.mothers.pot, given.mine.pot)
   goal = Goal { original: given.recipe, mothers, kitchen: given.mine, batch }
-  report.of_plan(given, plan_or_refuse(goal))
+  report.of_plan(given, plan_or_refuse(goal), has_ruler)
 }
 
 fn run(options: Options) {
   // The answer is printed as it is, and a refusal prints no part of a plan.
   claim if succeeds {
-    any answer(_, asked) returned written { asked == options.batch and io.printed() == written }
+    any answer(_, asked, _) returned written { asked == options.batch and io.printed() == written }
   }
 
   claim before io.with_stdout(_) { answer returned _ }
@@ -104,7 +105,7 @@ fn run(options: Options) {
   }
 
   text = bytes.utf8() else fail Failure(:bad_input, "the notes aren't UTF-8 text")
-  output = answer(text, options.batch)
+  output = answer(text, options.batch, options.ruler)
   io.with_stdout(add => add(output)) catch e {
     fail Failure(:lost_output, "the output is incomplete: {e}")
   }

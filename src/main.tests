@@ -810,3 +810,12 @@ test "a pot at 52 C is made up with cold water" {
     Makes         7.02 l     6.2 l
     """
 }
+
+const with_ruler: [u8] = embed "../test/pho-ruler.out"
+
+test "--ruler adds the depth after each step" with scenarios {
+  with_tool(() => {
+    expect run_command("pho.txt --batch 2.5l --ruler")
+      == CommandResult { stdout: with_ruler.utf8_lossy() }
+  })
+}

@@ -15,8 +15,8 @@ fn temperature(celsius: F64) -> Text {
   "{degrees} C"
 }
 
-pub fn of_plan(notes: Notes, adapted: Plan) -> Text {
-  [pots(notes), timeline(adapted), comparison(adapted)].join("\n")
+pub fn of_plan(notes: Notes, adapted: Plan, has_ruler: Bool) -> Text {
+  [pots(notes), timeline(adapted, has_ruler), comparison(adapted)].join("\n")
 }
 
 fn pots(notes: Notes) -> Text {
@@ -43,8 +43,8 @@ fn pot_row(owner: Str, kitchen: Kitchen) -> List<Text> {
   ]
 }
 
-fn timeline(adapted: Plan) -> Text {
-  var rows: List<List<Text>> = [["Time", "Step", "Broth", "Temp"]]
+fn timeline(adapted: Plan, has_ruler: Bool) -> Text {
+  var rows: List<List<Text>> = [["Time", "Step", "Broth", "Temp", "Depth"]]
   for at, step in adapted.recipe.steps {
     reading = adapted.run.after_steps[at]
     rows.push([
@@ -52,10 +52,15 @@ fn timeline(adapted: Plan) -> Text {
       instruction(step.action, adapted.recipe.ingredients),
       volume(reading.broth),
       temperature(reading.celsius),
+      adapted.run.depths[at].map(depth => units.show_depth(depth)) else "-",
     ])
   }
 
-  unicode.format_table(rows, [:right, :left, :right, :right])
+  if not has_ruler {
+    for edit row in rows { row.truncate(row.size - 1) }
+  }
+
+  unicode.format_table(rows, [:right, :left, :right, :right, :right])
 }
 
 // The amounts are written in full, so that what's printed is exactly what was approved.

@@ -41,7 +41,8 @@ fn reading_of(pot: Stockpot) -> Reading {
 pub data Run {
   after_steps: List<Reading>,
   after_minutes: List<Reading>,
-  served: Int,  // The microliters of finished broth.
+  depths: List<Int?>,  // After each step. Measuring every minute would slow the search for a plan.
+  served: Int,         // The microliters of finished broth.
   taste: Taste,
 }
 
@@ -152,7 +153,7 @@ pub fn cook(kitchen: Kitchen, recipe: Recipe) -> Run {
   claim if succeeds { is_safe_throughout(kitchen, recipe) }
 
   var pot = Stockpot(kitchen, recipe.ingredients)
-  var after_steps = List<Reading>(), after_minutes = List<Reading>()
+  var after_steps = List<Reading>(), after_minutes = List<Reading>(), depths = List<Int?>()
   for done, step in recipe.steps {
     invariant pot.minute == minute_after(recipe, done)
     invariant identical(pot_at(kitchen, recipe, done, pot.minute), some(pot))
@@ -176,7 +177,8 @@ pub fn cook(kitchen: Kitchen, recipe: Recipe) -> Run {
 
     pot.apply(step.action)
     after_steps.push(reading_of(pot))
+    depths.push(pot.depth())
   }
 
-  Run { after_steps, after_minutes, served: pot.broth.volume(), taste: pot.broth.taste() }
+  Run { after_steps, after_minutes, depths, served: pot.broth.volume(), taste: pot.broth.taste() }
 }

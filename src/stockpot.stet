@@ -128,6 +128,15 @@ pub fn Stockpot.broth_to_cover_floor(self) -> Int {
   if @flame is :off { 0 } else { @kitchen.broth_to_cover_floor() }
 }
 
+// What a ruler would read, in millimeters. It's none if there's no broth, or the heap stands out of
+// it.
+pub fn Stockpot.depth(self) -> Int? {
+  fill = @fill()
+  heaped = @volume_of(:meat) + @volume_of(:bones)
+  if @broth.volume() == 0 or fill < @kitchen.heap_top(heaped) { return none }
+  @kitchen.pot.depth_of(fill)
+}
+
 // Whether the pot has no liquid and no flame, so that nothing happens in it.
 fn Stockpot.is_idle(self) -> Bool { @flame is :off and @broth.water == 0 }
 

@@ -128,3 +128,30 @@ test "bones that have cooked in sauce alone don't stand dry when the flame goes 
   pot.apply(:skim(2 * liter))
   expect pot.wait(20) fails Hazard { minute: 1, danger: :uncovers_bones(_, _) }
 }
+
+// A millimeter in the small pot is 31,415 microliters.
+test "the depth counts the broth and every solid, to the nearest millimeter" {
+  expect pot_after([:pour(:cold, 3_157_207)]).depth() == 100
+  expect pot_after([:pour(:cold, 3_157_208)]).depth() == 101
+  expect pot_after([:pour(:cold, 2 * liter), :add(bones, kilogram), :add(anise, 372 * gram)])
+      .depth()
+    == 100
+}
+
+test "there's no depth without broth, or below the top of the heap" {
+  expect pot_after([:add(anise, kilogram)]).depth() is none
+
+  // The heap is 2.8 l with its gaps, or else as high as one bone. Meat is heaped as bones are.
+  (kind, weight, water, depth) = each(
+    (Kind.bones, 2 * kilogram, 1_260_000, 89),
+    (Kind.bones, 100 * gram, 1_493_750, 50),
+    (Kind.meat, 1_100 * gram, 855_000, 60),
+  )
+  var pot = pot_after([])
+  pot.ingredients[bones].kind = kind
+  pot.apply(:add(bones, weight))
+  pot.apply(:pour(:cold, water - 1))
+  expect pot.depth() is none
+  pot.apply(:pour(:cold, 1))
+  expect pot.depth() == depth
+}

@@ -55,6 +55,9 @@ pub fn show_roughly(amount: Int, dimension: Dimension) -> Text {
   show((amount + step / 2) / step * step, dimension)
 }
 
+// Writes millimeters as a ruler shows them, such as "9.0 cm".
+pub fn show_depth(millimeters: Int) -> Text { "{millimeters / 10}.{millimeters % 10} cm" }
+
 // Reads a time from 0:00 to 99:59 as minutes.
 pub fn read_clock(text: Str) -> Size? {
   (hours, some(minutes)) = text.cut(':') else return none
