@@ -33,12 +33,15 @@ pub type Action =
   | add(ingredient: Size, amount: Amount)
   | pour(water: Water, amount: Amount)
   | top_up(water: Water, amount: Amount)  // Water that the original recipe didn't call for.
+  | check(depth_mm: Size)                 // What the cook measured with a ruler.
   | heat(Flame)
   | skim(amount: Amount)
   | remove(ingredient: Size)
   | drain   // Pours away all the liquid and rinses what's left, as after parboiling.
   | strain  // Takes out all the solids.
   | serve
+
+pub fn Action.puts_something_in(self) -> Bool { self is :add(_, _) | :pour(_, _) | :top_up(_, _) }
 
 pub data Step { minute: Size, action: Action }
 
@@ -52,18 +55,18 @@ pub spec fn is_in_order(steps: [Step]) -> Bool {
   }
 }
 
-// What a step does, whatever its amount. A top-up isn't one of the recipe's own steps.
+// What a step does, whatever its amount. Top-ups and checks aren't the recipe's own steps.
 pub spec fn Action.gist(self) -> Action? {
   match self {
     :add(ingredient, _) => :add(ingredient, 1)
     :pour(water, _) => :pour(water, 1)
     :skim(_) => :skim(1)
-    :top_up(_, _) => none
+    :top_up(_, _) | :check(_) => none
     :heat(_) | :remove(_) | :drain | :strain | :serve => self
   }
 }
 
-// The steps in their order, without times, amounts or top-ups.
+// The steps in their order, without times, amounts, top-ups or checks.
 pub spec fn outline(steps: [Step]) -> [Action] { steps.filter_map(step => step.action.gist()) }
 
 pub proof fn same_outline(a: [Step], b: [Step]) {

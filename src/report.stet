@@ -49,7 +49,7 @@ fn timeline(adapted: Plan, has_ruler: Bool) -> Text {
     reading = adapted.run.after_steps[at]
     rows.push([
       units.show_clock(step.minute),
-      instruction(step.action, adapted.recipe.ingredients),
+      instruction(step.action, adapted.recipe.ingredients, reading.simmer_per_mille),
       volume(reading.broth),
       temperature(reading.celsius),
       adapted.run.depths[at].map(depth => units.show_depth(depth)) else "-",
@@ -64,13 +64,15 @@ fn timeline(adapted: Plan, has_ruler: Bool) -> Text {
 }
 
 // The amounts are written in full, so that what's printed is exactly what was approved.
-fn instruction(action: Action, ingredients: [Ingredient]) -> Text {
+fn instruction(action: Action, ingredients: [Ingredient], simmer_per_mille: Int) -> Text {
   match action {
     :add(at, amount) =>
       "add {units.show(amount, ingredients[at].kind.measured_by)} {ingredients[at].name}"
     :pour(:cold, amount) => "add {units.show(amount, :volume)} water"
     :pour(:boiling, amount) => "add {units.show(amount, :volume)} boiling water"
     :top_up(water, amount) => "+ top up with {units.show(amount, :volume)} {water.name} water"
+    :check(depth_mm) =>
+      "= check {units.show_depth(depth_mm)}, simmer {units.show(simmer_per_mille, :share)}"
     :heat(flame) => "heat {flame.name}"
     :skim(amount) => "skim {units.show(amount, :volume)}"
     :remove(at) => "remove {ingredients[at].name}"
@@ -134,6 +136,7 @@ pub fn hazard(found: Hazard) -> Text {
       "the bones would be uncovered, with {volume(needed - broth)} too little broth"
     :uncovers_meat(broth, needed) =>
       "the meat would be uncovered, with {volume(needed - broth)} too little broth"
+    :above_rim => "the broth would be above the rim"
     :runs_dry => "the pot would run dry"
     :never_warms => "the pot would still be warming up, so check the boiling test"
   }

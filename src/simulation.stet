@@ -8,6 +8,7 @@ import ./stockpot { Stockpot }
 pub data Reading {
   celsius: F64,
   steeped: F64,
+  simmer_per_mille: Int,
   broth: Int,
   fill: Int,
   broth_to_cover_bones: Int,
@@ -18,6 +19,7 @@ pub data Reading {
 pub spec fn Reading.is_of(self, pot: Stockpot) -> Bool {
   identical(@celsius, pot.celsius)
     and identical(@steeped, pot.steeped)
+    and @simmer_per_mille == pot.simmer_per_mille
     and @broth == pot.liquid()
     and @fill == pot.contents()
     and pot.is_least_cover(@broth_to_cover_bones)
@@ -30,6 +32,7 @@ fn reading_of(pot: Stockpot) -> Reading {
   Reading {
     celsius: pot.celsius,
     steeped: pot.steeped,
+    simmer_per_mille: pot.simmer_per_mille,
     broth: pot.broth.volume(),
     fill: pot.fill(),
     broth_to_cover_bones: pot.broth_to_cover_bones(),

@@ -1,14 +1,18 @@
 // A pot as it cooks: what a step does to it, and what a minute on the stove does.
 import ./broth { Broth, Micrograms }
-import ./heat { Flame, Heated, boiling_point, water_joules_per_gram_degree }
+import ./heat { Flame, Heated, Stove, boiling_point, water_joules_per_gram_degree }
 import ./kitchen { Kitchen }
 import ./recipe { Action, Amount, Ingredient, Kind }
+
+// A check says nothing about the simmer unless it has had this many minutes to show.
+const least_minutes_simmered = 60
 
 // Why cooking can't go on. The amounts are in microliters.
 pub type Danger =
   | overflows(fill: Int, limit: Int)
   | uncovers_bones(broth: Int, needed: Int)
   | uncovers_meat(broth: Int, needed: Int)
+  | above_rim
   | runs_dry
   | never_warms
 
@@ -25,6 +29,7 @@ pub type Stockpot {
   pub readonly kitchen: Kitchen,
   pub readonly minute: Size = 0,
   pub readonly flame: Flame = :off,
+  pub readonly simmer_per_mille: Int,  // The kitchen's, until a check corrects it.
   pub readonly celsius: F64,
   pub readonly steeped: F64 = 0.0,  // The minutes at a boil that would have drawn as much flavor.
   pub readonly broth: Broth,
@@ -32,6 +37,7 @@ pub type Stockpot {
   solids: List<Solid>,
   // Whether water has gone in or the flame has been on, since the start or the last drain.
   is_under_way: Bool = false,
+  minutes_simmered: Size = 0,  // Since the start, the last drain or the last check.
 }
   claim @solids.size == @ingredients.size and @broth.flavors.size == @ingredients.size
 
@@ -44,6 +50,7 @@ pub fn Stockpot.new(kitchen: Kitchen, ingredients: [Ingredient]) -> Stockpot {
 
   Stockpot {
     kitchen,
+    simmer_per_mille: kitchen.rates.simmer_per_mille,
     celsius: kitchen.stove.room_celsius,
     broth: Broth.empty(ingredients.size),
     ingredients,
@@ -94,6 +101,11 @@ pub spec fn Stockpot.keeps_meat_covered(self) -> Bool {
 // Over a flame, the floor of the pot needs its cover even if there are no bones on it.
 pub spec fn Stockpot.keeps_floor_covered(self) -> Bool {
   @flame is :off or @kitchen.is_covering_floor(@liquid())
+}
+
+// The kitchen's stove, simmering as the checks have found that it does.
+pub fn Stockpot.stove(self) -> Stove {
+  Stove { ..@kitchen.stove, simmer_share: F64(@simmer_per_mille) / 1_000.0 }
 }
 
 // The microliters that the broth and all the solids take up.
@@ -158,6 +170,9 @@ spec fn Stockpot.has_broth_after(self, before: Stockpot, action: Action) -> Bool
       and @broth.dissolved == was.dissolved
       and @broth.salt == was.salt
       and @broth.flavors == was.flavors
+    :check(_) => @broth.dissolved == was.dissolved
+      and @broth.salt == was.salt
+      and @broth.flavors == was.flavors
     :skim(amount) => @broth.is_skimmed_from(was, amount)
     :drain => @broth.water == 0
       and @broth.dissolved == 0
@@ -203,7 +218,15 @@ spec fn Stockpot.has_solids_after(self, before: Stockpot, action: Action) -> Boo
 }
 
 pub fn Stockpot.apply(edit self, action: Action) {
-  claim if succeeds { @fill() <= @kitchen.fill_limit() and @is_below_line() }
+  // Whatever goes in leaves the headroom free, and only a check can raise the level otherwise.
+  claim if succeeds and action.puts_something_in() {
+    @fill() <= @kitchen.fill_limit() and @is_below_line()
+  }
+
+  claim if not action.puts_something_in() and action is not :check(_) {
+    @contents() <= (old self).contents()
+  }
+
   claim if fails Hazard { danger: :overflows(_, _), .. } { not @is_below_line() }
   claim if succeeds { @has_broth_after(old self, action) }
   claim if succeeds { @has_solids_after(old self, action) }
@@ -212,8 +235,9 @@ pub fn Stockpot.apply(edit self, action: Action) {
   claim if action is not :add(_, _) { @broth.salt <= (old @broth).salt }
   claim if action is not :skim(_) | :drain { @broth.salt >= (old @broth).salt }
 
-  // Nothing but an ingredient makes the broth saltier.
-  claim if action is not :add(_, _) {
+  // Nothing but an ingredient makes the broth saltier, though a check may find that it has boiled
+  // down.
+  claim if action is not :add(_, _) | :check(_) {
     @broth.salt * (old @broth).volume() <= (old @broth).salt * @broth.volume()
   }
 
@@ -233,6 +257,7 @@ pub fn Stockpot.apply(edit self, action: Action) {
     :add(ingredient, amount) => @add(ingredient, amount)
     :pour(:cold, amount) | :top_up(:cold, amount) => @pour(amount, room_celsius)
     :pour(:boiling, amount) | :top_up(:boiling, amount) => @pour(amount, boiling_point)
+    :check(depth_mm) => @believe(depth_mm)
     :heat(flame) => {
       @flame = flame
       if flame is not :off { @is_under_way = true }
@@ -246,13 +271,36 @@ pub fn Stockpot.apply(edit self, action: Action) {
       @broth = Broth.empty(@ingredients.size)
       @celsius = room_celsius
       @is_under_way = false
+      @minutes_simmered = 0
     }
     :strain => @solids = List.filled(@ingredients.size, Solid {})
     :serve => if @broth.water == 0 { fail @hazard(:runs_dry) }
   }
 
   limit = @kitchen.fill_limit()
-  if @fill() > limit { fail @hazard(:overflows(@fill(), limit)) }
+  if action.puts_something_in() and @fill() > limit { fail @hazard(:overflows(@fill(), limit)) }
+}
+
+// Gives the pot the depth that was measured, and puts any difference down to evaporation.
+fn Stockpot.believe(edit self, depth_mm: Size) {
+  if depth_mm > @kitchen.pot.height_mm { fail @hazard(:above_rim) }
+  if @depth() != depth_mm {
+    missing = @fill() - @kitchen.pot.area() * depth_mm
+    if missing >= @broth.water { fail @hazard(:runs_dry) }
+    if missing > 0 { @broth.evaporate(missing) } else { @broth.pour(-missing) }
+    if @minutes_simmered >= least_minutes_simmered {
+      @simmer_per_mille = @simmer_that_loses(missing)
+    }
+  }
+
+  @minutes_simmered = 0
+}
+
+// The simmer, to a whole percent, that would have lost this much more water than was expected.
+fn Stockpot.simmer_that_loses(self, missing: Int) -> Int {
+  full_boil = @kitchen.stove.steam(:high, 60.0 * F64(@minutes_simmered))
+  percent = F64(@simmer_per_mille) / 10.0 + 100.0 * F64(missing) / F64(full_boil)
+  10 * percent.round().to_int_clamped(1, 100)
 }
 
 fn Stockpot.pour(edit self, amount: Amount, celsius: F64) {
@@ -326,8 +374,9 @@ pub fn Stockpot.pass_minute(edit self) {
   claim if succeeds { @minute == old @minute + 1 }
 
   if @flame is not :off { @is_under_way = true }  // It may have been left on through a drain.
+  if @flame is :simmer { @minutes_simmered += 1 }
   if not @is_idle() {
-    heated = @kitchen.stove.heat_for_a_minute(@flame, @celsius, joules_per_degree(@fill()))
+    heated = @stove().heat_for_a_minute(@flame, @celsius, joules_per_degree(@fill()))
     if heated.steam >= @broth.water { fail @hazard(:runs_dry) }
     @broth.evaporate(heated.steam)
     @steep(average_pace(@celsius, heated, F64(@kitchen.rates.halving_celsius)))

@@ -155,3 +155,80 @@ test "there's no depth without broth, or below the top of the heap" {
   pot.apply(:pour(:cold, 1))
   expect pot.depth() == depth
 }
+
+// It starts 12.8 cm deep, and loses 8 ml a minute, which is a quarter of a full boil.
+fn simmered_for(minutes: Int) -> Stockpot {
+  var pot = pot_after([:add(salt, 40 * gram), :add(anise, 10 * gram), :heat(:simmer)])
+  pot.celsius = 100.0
+  pot.apply(:pour(:boiling, 4 * liter))
+  pot.wait(minutes)
+  pot
+}
+
+fn Stockpot.checked(self, depth_mm: Size) -> Stockpot {
+  var pot = self
+  pot.apply(:check(depth_mm))
+  pot
+}
+
+test "a check that agrees to the millimeter leaves the broth and the simmer alone" {
+  var pot = simmered_for(60)
+  pot.simmer_per_mille = 255
+  expect pot.depth() == 113
+  expect pot.checked(113).broth == pot.broth and pot.checked(113).simmer_per_mille == 255
+}
+
+test "any other check changes the water alone, to have that depth" {
+  pot = simmered_for(30)
+  depth = each(1, 100, 119, 122, 200)
+  found = pot.checked(depth)
+  expect found.fill() == depth * 31_415 and found.celsius == pot.celsius
+  expect found.broth.salt == pot.broth.salt and found.broth.flavors == pot.broth.flavors
+  expect found.broth.dissolved == pot.broth.dissolved and found.solids == pot.solids
+}
+
+test "a check can't be above the rim, or leave no water" {
+  expect simmered_for(30).checked(each(201, 1 << 56)) fails Hazard { danger: :above_rim, .. }
+  pot = pot_after([:pour(:cold, liter), :add(anise, 314_150)])
+  expect pot.checked(each(0, 10)) fails Hazard { danger: :runs_dry, .. }
+  expect pot.checked(11).broth.water == 31_415
+}
+
+test "after an hour's simmer, a check corrects it to a whole percent from 1 to 100" {
+  // The pot holds 3,544 ml, and an hour's full boil would lose 1,920 ml.
+  (depth, percent) = each((103, 41), (112, 26), (114, 23), (127, 2), (140, 1), (68, 98), (30, 100))
+  var pot = simmered_for(60).checked(depth)
+  expect pot.simmer_per_mille == 10 * percent
+  pot.wait(1)
+  expect depth * 31_415 - pot.fill() == 320 * percent
+}
+
+test "only minutes at simmer since the last drain or check count toward that hour" {
+  (between, changes) = each(
+    (Action.heat(:high), true),
+    (Action.heat(:off), true),
+    (Action.check(120), false),
+    (Action.check(110), false),
+    (Action.drain, false),
+  )
+  var pot = simmered_for(30)
+  pot.apply(between)
+  if pot.flame is not :simmer { pot.wait(10) }
+  pot.apply(:pour(:boiling, liter))
+  pot.apply(:heat(:simmer))
+  pot.wait(29)
+  expect pot.checked(5).simmer_per_mille == 250
+  pot.wait(1)
+  expect (pot.checked(5).simmer_per_mille != 250) == changes
+}
+
+test "a pot that's found above its line cooks on, but nothing more may go in" {
+  var pot = simmered_for(30).checked(190)
+  pot.wait(1)
+  for action in [Action.skim(milliliter), :heat(:off), :remove(anise), :strain] {
+    pot.apply(action)
+  }
+
+  added = each(Action.add(salt, 1), Action.pour(:cold, 1), Action.top_up(:boiling, 1))
+  expect pot.apply(added) fails Hazard { danger: :overflows(_, _), .. }
+}

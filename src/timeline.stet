@@ -95,7 +95,7 @@ fn room_to_keep(original: Recipe, scales: Scales) -> List<Int> {
       }
       :pour(_, amount) | :top_up(_, amount) => rooms[at + 1] + least_pour(amount, scales)
       :drain | :strain => 0
-      :heat(_) | :skim(_) | :remove(_) | :serve => rooms[at + 1]
+      :check(_) | :heat(_) | :skim(_) | :remove(_) | :serve => rooms[at + 1]
     }
   }
 
@@ -125,7 +125,7 @@ fn Draft.adapted(self, action: Action, at: Size) -> Action {
     :pour(water, amount) => :pour(water, @pour_for(amount, at))
     :top_up(water, amount) => :top_up(water, @pour_for(amount, at))
     :skim(_) => :skim(skim_for(@goal, at, @pot))
-    :heat(_) | :remove(_) | :drain | :strain | :serve => action
+    :check(_) | :heat(_) | :remove(_) | :drain | :strain | :serve => action
   }
 }
 
@@ -158,7 +158,7 @@ fn Draft.flame_after_pour(self, at: Size) -> Flame {
       :heat(changed) => flame = changed
       :pour(_, _) | :top_up(_, _) | :drain | :strain => break
       :remove(ingredient) => if original.ingredients[ingredient].kind is :meat { break }
-      :add(_, _) | :skim(_) | :serve => {}
+      :add(_, _) | :check(_) | :skim(_) | :serve => {}
     }
   }
 
@@ -278,7 +278,7 @@ fn Draft.enlarge_last_top_up(edit self, water: Water, next: Size) -> Bool {
       }
       // The steps since the top-up are Mother's, and end just before her step at `next`.
       :skim(_) => steps[at].action = :skim(skim_for(@goal, next - (steps.size - at), pot))
-      :drain => return false
+      :check(_) | :drain => return false
       :add(_, _) | :pour(_, _) | :heat(_) | :remove(_) | :strain | :serve => {}
     }
 
