@@ -36,6 +36,29 @@ pub table Pace  | follows_drift: Bool | gap: Int {
 // A top-up's position in the steps, and the pot just before it.
 data TopUp { position: Size, pot: Stockpot }
 
+// A plan that's partly cooked.
+pub data Progress {
+  pot: Stockpot,
+  topped_up_at: Size?,    // The minute of the latest top-up.
+  remaining: List<Step>,  // Mother's steps that are still to come, as the plan has them.
+}
+
+// Cooks the steps that have been taken, and waits until this minute.
+pub fn Progress.new(goal: Goal, taken: [Step], minute: Size, ahead: [Step]) -> Progress {
+  var pot = Stockpot(goal.kitchen, goal.original.ingredients)
+  for step in taken {
+    while pot.minute < step.minute { pot.pass_minute() }
+    pot.apply(step.action)
+  }
+
+  while pot.minute < minute { pot.pass_minute() }
+  Progress {
+    pot,
+    topped_up_at: taken.last_where(step => step.action is :top_up(_, _))?.minute,
+    remaining: ahead.filter(step => step.action is not :top_up(_, _) | :check(_)),
+  }
+}
+
 type Draft {
   goal: read Goal,
   scales: read Scales,
@@ -44,6 +67,7 @@ type Draft {
   pot: Stockpot,
   steps: List<Step> = [],
   last_top_up: TopUp? = none,
+  earlier_top_up: Size? = none,  // The minute of the last one before this draft, which can't grow.
 }
   claim is_in_order(@steps)
   claim every step in @steps { step.minute <= @pot.minute }
@@ -64,7 +88,7 @@ pub fn draft(
     goal,
     scales,
     pace,
-    room_to_keep: room_to_keep(goal.original, scales),
+    room_to_keep: room_to_keep(goal.original, scales, weighed: []),
     pot: Stockpot(goal.kitchen, goal.original.ingredients),
   }
 
@@ -77,20 +101,52 @@ pub fn draft(
   take drafted.steps
 }
 
+// Drafts the steps after a check. The ingredients and the times stay as they were planned, and the
+// top-ups, the skims and Mother's water are worked out afresh.
+pub fn redraft(goal: Goal, progress: Progress, water_scale: F64, pace: Pace) -> List<Step> {
+  claim if succeeds { outline(result) == outline(progress.remaining) }
+  claim if succeeds { is_in_order(result) }
+
+  scales = Scales { water: water_scale, ingredients: [] }
+  var drafted = Draft {
+    goal,
+    scales,
+    pace,
+    room_to_keep: room_to_keep(goal.original, scales, weighed: progress.remaining),
+    pot: progress.pot,
+    earlier_top_up: progress.topped_up_at,
+  }
+
+  first = goal.original.steps.size - progress.remaining.size
+  for offset, planned in progress.remaining {
+    at = first + offset
+    drafted.wait_until(at, planned.minute)
+    if planned.action is :serve { drafted.make_up_batch(at) }
+    drafted.perform(drafted.refitted(planned.action, at))
+  }
+
+  take drafted.steps
+}
+
 // Mother's later water is still poured in a full pot, but most of it can wait for a top-up.
 fn least_pour(amount: Amount, scales: Scales) -> Amount {
   measure.nearest(F64(amount) * scales.water / 10.0)
 }
 
 // For each step, the room that it and those after it need, until the pot is next drained or
-// strained.
-fn room_to_keep(original: Recipe, scales: Scales) -> List<Int> {
+// strained. `weighed` is empty, or has the steps that remain after a check, with their amounts.
+fn room_to_keep(original: Recipe, scales: Scales, weighed: [Step]) -> List<Int> {
   var rooms = List.filled(original.steps.size + 1, 0)
-  for at, step in reverse original.steps {
-    rooms[at] = match step.action {
+  first = if weighed.is_empty() { 0 } else { original.steps.size - weighed.size }
+  for at in reverse first..original.steps.size {
+    rooms[at] = match original.steps[at].action {
       :add(ingredient, amount) => {
         kind = original.ingredients[ingredient].kind
-        scaled = measure.nearest(F64(amount) * scales.ingredients[ingredient])
+        scaled = match weighed.get(at - first)?.action {
+          some(:add(_, mine)) => mine
+          else => measure.nearest(F64(amount) * scales.ingredients[ingredient])
+        }
+
         rooms[at + 1] + (scaled * (kind.bulk + kind.water)).ceil_div(1_000)
       }
       :pour(_, amount) | :top_up(_, amount) => rooms[at + 1] + least_pour(amount, scales)
@@ -126,6 +182,21 @@ fn Draft.adapted(self, action: Action, at: Size) -> Action {
     :top_up(water, amount) => :top_up(water, @pour_for(amount, at))
     :skim(_) => :skim(skim_for(@goal, at, @pot))
     :check(_) | :heat(_) | :remove(_) | :drain | :strain | :serve => action
+  }
+}
+
+// The plan's step at this position, with its water or its skim fitted to the pot as it is now.
+fn Draft.refitted(self, planned: Action, at: Size) -> Action {
+  claim result.gist() == planned.gist()
+
+  match planned {
+    :pour(water, _) => {
+      :pour(_, hers) = @goal.original.steps[at].action else panic("this step of hers is a pour")
+      :pour(water, @pour_for(hers, at))
+    }
+    :skim(_) => :skim(skim_for(@goal, at, @pot))
+    :add(_, _) | :top_up(_, _) | :check(_) | :heat(_) | :remove(_) | :drain | :strain | :serve =>
+      planned
   }
 }
 
@@ -208,6 +279,18 @@ fn Draft.wait_for(edit self, at: Size, fixed_time: Size?) {
   for her_minute in start..end { @cook_minute(at, her_minute) }
 }
 
+// Cooks until the minute that was planned for Mother's step at this position, from anywhere in the
+// wait for it. The minutes stand for the same ones of hers as they did in `wait_for`.
+fn Draft.wait_until(edit self, at: Size, due: Size) {
+  claim outline(@steps) == outline(old @steps)
+
+  if @pot.minute >= due { return }
+  end = @goal.original.steps[at].minute
+  var start = if at == 0 { 0 } else { @goal.original.steps[at - 1].minute }
+  if @pot.flame is :high { start = last_minute_of_warming(@goal.mothers, start, end) }
+  while @pot.minute < due { @cook_minute(at, max(end - (due - @pot.minute), start)) }
+}
+
 // How much the warm-up before the step at `next` has to steep. That only matters in a short recipe,
 // where much of the flavor comes out on the way to the boil.
 fn least_steeping(goal: Goal, next: Size, warmed: Size) -> F64 {
@@ -253,12 +336,13 @@ fn Draft.water_for(self, hers: Reading) -> Water {
 }
 
 fn Draft.is_too_soon(self) -> Bool {
-  @last_top_up is some(last) and @pot.minute - last.pot.minute < @pace.gap
+  latest = @last_top_up?.pot.minute else @earlier_top_up
+  latest is some(minute) and @pot.minute - minute < @pace.gap
 }
 
 // The water that it takes to get through the next minute.
 fn Draft.urgent_need(self) -> Int {
-  @shortfall(@pot.flame) + @goal.kitchen.stove.steam(@pot.flame, 60.0)
+  @shortfall(@pot.flame) + @pot.stove().steam(@pot.flame, 60.0)
 }
 
 // Goes back and puts that water in with the last top-up, to save making another. It changes nothing
@@ -295,7 +379,7 @@ fn Draft.enlarge_last_top_up(edit self, water: Water, next: Size) -> Bool {
 fn Draft.top_up_for(self, next: Size, her_minute: Size) -> Int {
   if @pot.is_standing_dry() { return 0 }
 
-  steam = @goal.kitchen.stove.steam(@pot.flame, 60.0)
+  steam = @pot.stove().steam(@pot.flame, 60.0)
   level = measure.nearest(F64(@goal.mothers.after_minutes[her_minute].broth) * @scales.water)
   missing = level - @pot.broth.volume()
   is_urgent = @urgent_need() > 0

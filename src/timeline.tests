@@ -117,3 +117,60 @@ test "off the flame, a top-up is cold just when her pot is nearer the room than 
     expect top_up_waters(steps) == [mine, mine]
   }
 }
+
+const quarter = Scales { water: 0.25, ingredients: List.filled(4, 0.25) }
+
+// How far the draft at a quarter has got, after the steps of this minute.
+fn progress_at(goal: Goal, minute: Size) -> Progress {
+  steps = draft(goal, quarter)
+  done = steps.count(step => step.minute <= minute)
+  Progress(goal, steps[..done], minute, steps[done..])
+}
+
+test "a pot that's just as planned is redrafted as it was, from any minute" {
+  goal = goal_for(
+    [
+      (0, :add(bones, 3 * kilogram)),
+      (0, :pour(:cold, 10 * liter)),
+      (0, :heat(:high)),
+      (72, :skim(300 * milliliter)),
+      (72, :heat(:simmer)),
+      (100, :pour(:cold, liter)),
+      (130, :add(anise, 20 * gram)),
+      (190, :strain),
+      (193, :serve),
+    ],
+    2_200 * milliliter,
+  )
+  steps = draft(goal, quarter)
+  expect top_up_waters(steps).size > 2
+  for minute in 0..steps[steps.size - 1].minute {
+    expect redraft(goal, progress_at(goal, minute), 0.25, :as_asked)
+      == steps.filter(step => step.minute > minute)
+  }
+}
+
+test "a redraft keeps room for the amounts that were weighed" {
+  goal = goal_for(
+    [
+      (0, :pour(:cold, 16 * liter)),
+      (10, :pour(:cold, 4 * liter)),
+      (20, :add(anise, kilogram)),
+      (20, :serve),
+    ],
+    4_400 * milliliter,
+  )
+  var progress = progress_at(goal, 5)
+  progress.remaining[1].action = :add(anise, 1_250 * gram)
+  expect redraft(goal, progress, 0.25, :as_asked).map(step => step.action)
+    == [:pour(:cold, 400 * milliliter), :add(anise, 1_250 * gram), :serve]
+}
+
+test "a top-up for drift waits ten minutes after one that was made before the check" {
+  goal = goal_for([(0, :pour(:boiling, 8 * liter)), (0, :heat(:simmer)), (90, :serve)], 2 * liter)
+  var progress = progress_at(goal, 55)
+  expect progress.topped_up_at == 50
+  progress.pot.apply(:check(40))
+  expect redraft(goal, progress, 0.25, :as_asked)[0].minute == 55
+  expect redraft(goal, progress, 0.25, :spaced)[0].minute == 60
+}
