@@ -13,7 +13,12 @@ fn is_close(mine: F64, wanted: F64) -> Bool {
 // How a timeline falls short of its goal.
 pub type Miss = batch(served: Int, is_for_meat: Bool) | salt | flavor(ingredient: Size) | top_ups
 
-pub type Plan { pub readonly goal: Goal, pub readonly recipe: Recipe, pub readonly run: Run }
+pub type Plan {
+  pub readonly goal: Goal,
+  pub readonly recipe: Recipe,
+  pub readonly run: Run,
+  pub readonly water_scale: F64,  // What Mother's water was multiplied by, before any check.
+}
   // It has Mother's ingredients, and all her steps in her order.
   claim @recipe.ingredients == @goal.original.ingredients
   claim outline(@recipe.steps) == outline(@goal.original.steps)
@@ -56,7 +61,7 @@ fn miss(goal: Goal, run: Run) -> Miss? {
 }
 
 // Cooks the steps exactly as they'll be printed, and fails with a hazard or a miss if there is one.
-pub fn approve(goal: Goal, steps: [Step]) -> Plan {
+pub fn approve(goal: Goal, steps: [Step], water_scale: F64) -> Plan {
   proved require outline(steps) == outline(goal.original.steps)
   proved require is_in_order(steps)
   claim if succeeds { result.recipe.steps == steps }
@@ -65,7 +70,7 @@ pub fn approve(goal: Goal, steps: [Step]) -> Plan {
   run = simulation.cook(goal.kitchen, adapted)
   if miss(goal, run) is some(found) { fail found }
   if has_too_many_top_ups(steps) { fail Miss.top_ups }
-  Plan { goal, recipe: adapted, run }
+  Plan { goal, recipe: adapted, run, water_scale }
 }
 
 spec fn adds(step: Step, ingredient: Size) -> Bool {

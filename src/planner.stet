@@ -6,10 +6,10 @@ import ./recipe { Amount, Recipe, Step, is_in_order, outline, total_added }
 import ./simulation { Run }
 import ./timeline { Goal, Pace, Scales }
 
-const tolerance = F64(plan.tolerance_percent) / 100.0
+pub const tolerance = F64(plan.tolerance_percent) / 100.0
 
 // The amounts usually settle in a few rounds. If they never do, the best round is used.
-const max_rounds = 30
+pub const max_rounds = 30
 
 // A few grams can move a step by a minute, or the water by a mark, and that can change the taste by
 // more than those grams did. So if the amounts haven't settled by this round, the times stop
@@ -53,7 +53,7 @@ fn settle(goal: Goal, pace: Pace) -> Plan {
   }
 
   var steps = timeline.draft(goal, scales, pace), best = steps, least_error = F64.infinity()
-  var fixed_times = List<Size>(), has_made_too_much = false
+  var fixed_times = List<Size>(), has_made_too_much = false, best_water = scale
   for round in 0..max_rounds {
     // Every round is a draft, which has all of Mother's steps.
     invariant outline(steps) == outline(goal.original.steps)
@@ -76,12 +76,14 @@ fn settle(goal: Goal, pace: Pace) -> Plan {
 
     if is_better {
       best = copy steps
+      best_water = scales.water
       least_error = error
     }
 
     is_stuck = round >= first_stuck_round and least_error > tolerance and not is_too_much
-    if is_stuck and (reweighed(goal, steps) else reweighed(goal, best)) is some(found) {
-      return plan.approve(goal, found)
+    if is_stuck {
+      if reweighed(goal, steps) is some(found) { return plan.approve(goal, found, scales.water) }
+      if reweighed(goal, best) is some(found) { return plan.approve(goal, found, best_water) }
     }
 
     if round == first_careful_round {
@@ -105,7 +107,7 @@ fn settle(goal: Goal, pace: Pace) -> Plan {
     steps = next
   }
 
-  plan.approve(goal, best)
+  plan.approve(goal, best, best_water)
 }
 
 // Corrects only the ingredients of these steps, if that makes them pass.
@@ -138,7 +140,7 @@ fn corrected(step: Step, goal: Goal, run: Run) -> Step {
 fn batch_error(goal: Goal, run: Run) -> F64 { (F64(run.served) / F64(goal.batch) - 1.0).abs() }
 
 // The largest share by which the batch or an ingredient's strength is off.
-fn worst_error(goal: Goal, run: Run) -> F64 {
+pub fn worst_error(goal: Goal, run: Run) -> F64 {
   var worst = batch_error(goal, run)
   for at, wanted in goal.mothers.taste.flavors {
     if wanted > 0.0 {
@@ -149,7 +151,7 @@ fn worst_error(goal: Goal, run: Run) -> F64 {
   worst
 }
 
-fn has_surplus(goal: Goal, run: Run) -> Bool { run.served * 100 > goal.batch * 101 }
+pub fn has_surplus(goal: Goal, run: Run) -> Bool { run.served * 100 > goal.batch * 101 }
 
 fn adjusted(goal: Goal, take scales: Scales, steps: [Step], run: Run, weight: F64) -> Scales {
   // A short batch is made up by the last top-up, but a surplus has to be left out from the start.

@@ -1,0 +1,88 @@
+// Corrects a plan while it cooks, from the depths that the cook measures.
+import ./plan { Miss, Plan }
+import ./planner
+import ./recipe { Recipe, Step, is_in_order, outline }
+import ./simulation { Run }
+import ./timeline { Pace, Progress }
+
+// With no needless water, Mother's pours shrink to this share of their size. They can't be left
+// out.
+const token_share = 0.001
+
+// A depth that was measured after the steps of this minute.
+pub data Check { minute: Size, depth_mm: Size }
+
+// Why a check can't be of this plan's pot.
+pub type Misreading = not_before_serving(served_at: Size) | no_depth | above_rim | no_water
+
+// Fails with a misreading, or with a hazard or a miss if it finds no plan.
+pub fn correct(earlier: Plan, check: Check) -> Plan {
+  claim if succeeds { identical(result.goal, earlier.goal) }
+
+  steps = earlier.recipe.steps
+  done = steps.find_where(step => step.minute > check.minute)
+    else fail Misreading.not_before_serving(earlier.run.after_minutes.size)
+  var progress = Progress(earlier.goal, steps[..done], check.minute, steps[done..])
+  expected = progress.pot.depth() else fail Misreading.no_depth
+
+  checking = Step { minute: check.minute, action: :check(check.depth_mm) }
+  progress.pot.apply(checking.action) catch hazard {
+    fail if hazard.danger is :above_rim { Misreading.above_rim } else { Misreading.no_water }
+  }
+
+  taken = steps[..done] + [checking]
+  if check.depth_mm == expected {
+    return plan.approve(earlier.goal, taken + steps[done..], earlier.water_scale)
+  }
+
+  replan(Rework { earlier, taken, progress })
+}
+
+// What a corrected plan is worked out from. The steps that were taken end with the check.
+data Rework { earlier: read Plan, taken: [Step], progress: read Progress }
+
+// As in any plan, only too many top-ups call for a slower pace.
+fn replan(rework: Rework) -> Plan {
+  earlier = rework.earlier
+  for pace in Pace.all {
+    found = plan.approve(
+      earlier.goal,
+      rework.settle(pace).steps,
+      earlier.water_scale,
+    ) catch refusal {
+      if pace is :as_asked and refusal is not Miss(:top_ups) { fail refusal }
+      continue
+    }
+
+    return found
+  }
+
+  fail Miss.top_ups
+}
+
+// A whole timeline, and how it would turn out.
+data Attempt { steps: List<Step>, run: Run, error: F64 }
+
+fn Rework.attempt(self, water_scale: F64, pace: Pace) -> Attempt {
+  goal = @earlier.goal
+  steps = @taken + timeline.redraft(goal, @progress, water_scale, pace)
+  run = simulation.cook(goal.kitchen, Recipe { ingredients: goal.original.ingredients, steps })
+  Attempt { error: planner.worst_error(goal, run), steps, run }
+}
+
+// Cuts the water until there's no surplus, and returns the attempt that came nearest. If that isn't
+// enough, or the water doesn't fit, it leaves out all that's needless.
+fn Rework.settle(self, pace: Pace) -> Attempt {
+  goal = @earlier.goal
+  var scale = @earlier.water_scale, best: Attempt? = none
+  for _ in 0..planner.max_rounds {
+    tried = @attempt(scale, pace) catch _ { break }
+    nearest = if best is some(kept) and kept.error <= tried.error { kept } else { tried }
+    if not planner.has_surplus(goal, tried.run) { return nearest }
+    best = nearest
+    scale *= F64(goal.batch) / F64(tried.run.served)
+  }
+
+  if best is some(kept) and kept.error <= planner.tolerance { return kept }
+  @attempt(@earlier.water_scale * token_share, pace)
+}

@@ -1,0 +1,123 @@
+import ./recipe { Action, Amount }
+import ./samples { anise, bones, gram, kilogram, liter, milliliter, salt }
+import ./stockpot { Hazard }
+
+// A plan for the small pot, where a millimeter is 31 ml and the line is at 180 mm. It simmers from
+// about 0:13, and then loses 8 ml a minute. These steps come after Mother has salted her 12 l.
+fn plan_for(later: [(Size, Action)], batch: Amount = 3 * liter) -> Plan {
+  first: List<(Size, Action)> = [
+    (0, :add(bones, 4 * kilogram)),
+    (0, :pour(:boiling, 12 * liter)),
+    (0, :heat(:simmer)),
+    (0, :add(salt, 80 * gram)),
+  ]
+  planner.adapt(samples.goal_for(first + later, batch))
+}
+
+fn strained() -> Plan {
+  plan_for([(180, :strain), (180, :heat(:off)), (185, :serve)])
+}
+
+fn Plan.depth_at(self, minute: Size) -> Size {
+  steps = @recipe.steps.filter(step => step.minute <= minute)
+  Progress(@goal, steps, minute, []).pot.depth() else panic("the pot has a depth then")
+}
+
+// The plan after a check that's this much deeper than was planned.
+fn Plan.off_by(self, millimeters: Int, minute: Size) -> Plan {
+  correct(self, Check { minute, depth_mm: @depth_at(minute) + millimeters })
+}
+
+fn Plan.after_checks(self) -> [Step] {
+  last = @recipe.steps.find_last_where(step => step.action is :check(_)) else panic("it has none")
+  @recipe.steps[last + 1..]
+}
+
+test "a check that agrees with the plan adds its row, and changes nothing else" {
+  earlier = strained()
+  checked = earlier.off_by(0, each(0, 1, 90, 180, 184))
+  expect checked.recipe.steps.filter(step => step.action is not :check(_)) == earlier.recipe.steps
+  expect checked.run.taste == earlier.run.taste and checked.run.served == earlier.run.served
+}
+
+test "a reading that's short of cover gets a top-up in that minute" {
+  minute = each(0, 7, 93, 179)
+  next = correct(strained(), Check { minute, depth_mm: each(59, 40) }).after_checks()[0]
+  expect next.minute == minute and next.action is :top_up(:boiling, _)
+}
+
+test "a skim takes the same share of what the ruler found" {
+  earlier = plan_for([(30, :skim(1_200 * milliliter)), (180, :strain), (180, :serve)])
+  checked = earlier.off_by(each(-10, 15), 29)
+  at = checked.recipe.steps.find_where(step => step.action is :skim(_)) else panic("it's kept")
+  left = F64(checked.run.after_steps[at].broth) / F64(checked.run.after_minutes[29].broth)
+  expect 0.898 < left < 0.903
+}
+
+fn with_late_water() -> Plan {
+  plan_for(
+    [(60, :strain), (60, :heat(:off)), (70, :pour(:cold, 6 * liter)), (70, :serve)],
+    4 * liter,
+  )
+}
+
+fn Plan.next_pour(self) -> Amount {
+  :pour(_, amount) = @after_checks()[0].action else panic("Mother's water comes next")
+  amount
+}
+
+test "Mother's later water makes way for what's in the pot already" {
+  earlier = with_late_water()
+  planned = earlier.off_by(0, 65).next_pour()
+  millimeters = each(20, 30, 40)
+  checked = earlier.off_by(millimeters, 65)
+
+  // The first 340 ml only take the place of the top-up at serving.
+  expect checked.next_pour() < planned + 340 * milliliter - millimeters * 25 * milliliter
+  expect (checked.run.served - 4 * liter).abs() <= 160 * milliliter
+}
+
+test "there's too much broth only if even a token of her water leaves too much" {
+  // 4.2 l are 133.7 mm deep.
+  expect correct(with_late_water(), Check { minute: 65, depth_mm: 132 }).next_pour()
+    < 2 * milliliter
+  expect correct(with_late_water(), Check { minute: 65, depth_mm: 134 }) fails Miss.batch(_, _)
+}
+
+test "a reading above the headroom is refused only if something has to go in" {
+  // Five minutes at a boil lower the level by 5.1 mm, and the anise raises it by just over 0.1 mm.
+  earlier = plan_for([(0, :heat(:high)), (45, :add(anise, 8 * gram)), (180, :serve)])
+  added =
+    earlier.recipe.steps.first_where(step => step.action is :add(1, _)) else panic("it's kept")
+  expect correct(earlier, Check { minute: added.minute, depth_mm: 200 }) succeeds
+  expect correct(earlier, Check { minute: added.minute - 5, depth_mm: 184 }) succeeds
+  expect correct(earlier, Check { minute: added.minute - 5, depth_mm: 185 }) fails Hazard {
+    danger: :overflows(_, _),
+    ..,
+  }
+}
+
+test "top-ups that were made count toward the six in an hour" {
+  var checked = strained()
+  for minute in 1..=6 { checked = correct(checked, Check { minute, depth_mm: 50 }) }
+  expect correct(checked, Check { minute: 60, depth_mm: 50 }) fails Miss.top_ups
+  expect correct(checked, Check { minute: 61, depth_mm: 50 }) succeeds
+
+  // One that's only for drift can wait.
+  expect checked.off_by(-25, 10).after_checks()[0].minute > 60
+}
+
+test "a check has to be of this pot, while it cooks" {
+  expect correct(strained(), Check {
+    minute: each(185, 186),
+    depth_mm: 90,
+  }) fails Misreading.not_before_serving(185)
+
+  expect correct(strained(), Check { minute: 90, depth_mm: 201 }) fails Misreading.above_rim
+  expect correct(strained(), Check { minute: 90, depth_mm: each(0, 20) }) fails Misreading.no_water
+
+  rinsed =
+    plan_for([(9, :heat(:off)), (9, :drain), (19, :pour(:boiling, 12 * liter)), (30, :serve)])
+  expect correct(rinsed, Check { minute: each(9, 18), depth_mm: 90 }) fails Misreading.no_depth
+  expect correct(rinsed, Check { minute: each(8, 19), depth_mm: 130 }) succeeds
+}
