@@ -1,9 +1,11 @@
 // Corrects a plan while it cooks, from the depths that the cook measures.
+import unicode
 import ./plan { Miss, Plan }
 import ./planner
 import ./recipe { Recipe, Step, is_in_order, outline }
 import ./simulation { Run }
 import ./timeline { Pace, Progress }
+import ./units
 
 // With no needless water, Mother's pours shrink to this share of their size. They can't be left
 // out.
@@ -11,6 +13,15 @@ const token_share = 0.001
 
 // A depth that was measured after the steps of this minute.
 pub data Check { minute: Size, depth_mm: Size }
+
+// Reads text such as "2:24=10.5cm".
+pub fn Check.read(text: Str) -> Check? {
+  (clock, some(depth)) = text.cut('=') else return none
+  Check {
+    minute: try units.read_long_clock(unicode.trim(clock)),
+    depth_mm: try Size.of(try units.read(unicode.trim(depth), :length)),
+  }
+}
 
 // Why a check can't be of this plan's pot.
 pub type Misreading = not_before_serving(served_at: Size) | no_depth | above_rim | no_water
@@ -77,10 +88,10 @@ fn Rework.settle(self, pace: Pace) -> Attempt {
   var scale = @earlier.water_scale, best: Attempt? = none
   for _ in 0..planner.max_rounds {
     tried = @attempt(scale, pace) catch _ { break }
-    nearest = if best is some(kept) and kept.error <= tried.error { kept } else { tried }
-    if not planner.has_surplus(goal, tried.run) { return nearest }
-    best = nearest
+    has_surplus = planner.has_surplus(goal, tried.run)
     scale *= F64(goal.batch) / F64(tried.run.served)
+    if tried.error < (best?.error else F64.infinity()) { best = tried }
+    if not has_surplus and best is some(kept) { return kept }
   }
 
   if best is some(kept) and kept.error <= planner.tolerance { return kept }

@@ -121,3 +121,12 @@ test "a check has to be of this pot, while it cooks" {
   expect correct(rinsed, Check { minute: each(9, 18), depth_mm: 90 }) fails Misreading.no_depth
   expect correct(rinsed, Check { minute: each(8, 19), depth_mm: 130 }) succeeds
 }
+
+test "any text is read as a check or turned down" (hours: u64, depth: u64, text: Text) {
+  _ = Check.read(text)
+  if Check.read("{hours}:05 = {depth} mm") is some(check) {
+    expect check.minute == Int(hours) * 60 + 5
+  }
+}
+
+expect Check.read("102:24\u{a0}= 10.5 cm") == Check { minute: 6_144, depth_mm: 105 }

@@ -1,6 +1,7 @@
-// broth NOTES [--batch VOLUME] [--ruler]
+// broth NOTES [--batch VOLUME] [--ruler] [--check TIME=DEPTH]...
 import cli
 import io
+import ./correction { Check, Misreading }
 import ./notes/notes
 import ./plan { Miss, Plan }
 import ./planner
@@ -16,9 +17,12 @@ data Options {
   notes: cli.FileOrDash,  // the pots, the boiling test and the recipe
   batch: Batch?,  // the broth to end up with, such as 3l (default: Mother's, scaled to your pot)
   ruler: Bool,  // show the depth that a ruler would read after each step
+  checks: List<Text>,  // correct the plan from a depth that you measured, such as 2:24=10.5cm
 }
 
-Options is cli.Cli { notes as "NOTES", batch as "-b --batch VOLUME" }
+Options is cli.Cli {
+  notes as "NOTES", batch as "-b --batch VOLUME", checks as "--check TIME=DEPTH"
+}
 
 data Batch { volume: Amount }
 
@@ -44,6 +48,39 @@ data Failure { trouble: Trouble, message: Text }
 
 fn Failure.new(trouble: Trouble, message: Str) -> Failure { Failure { trouble, message } }
 
+// They're read here because the messages of `cli` leave out the value, which has the check's time.
+fn read_checks(written: [Text]) -> List<Check> {
+  var checks = List<Check>()
+  for text in written {
+    check = Check.read(text)
+      else fail Failure(:bad_input, "expected a check such as 2:24=10.5cm, but found \"{text}\"")
+
+    if checks.last() is some(previous) and check.minute <= previous.minute {
+      fail check_failure(:bad_input, check, "is no later than the one before")
+    }
+
+    checks.push(check)
+  }
+
+  checks
+}
+
+fn check_failure(trouble: Trouble, check: Check, what: Str) -> Failure {
+  Failure(trouble, "the check at {units.show_clock(check.minute)} {what}")
+}
+
+fn correct_or_refuse(earlier: Plan, check: Check) -> Plan {
+  correction.correct(earlier, check) catch refusal {
+    reason = match refusal {
+      Misreading(mistake) => fail check_failure(:bad_input, check, report.misreading(mistake))
+      Hazard(hazard) => report.hazard(hazard)
+      Miss(miss) => report.miss_after_check(miss, earlier.goal)
+    }
+
+    fail check_failure(:refused, check, "leaves no plan: {reason}")
+  }
+}
+
 fn plan_or_refuse(goal: Goal) -> Plan {
   planner.adapt(goal) catch refusal {
     reason = match refusal {
@@ -63,7 +100,7 @@ fn plan_or_refuse(goal: Goal) -> Plan {
   }
 }
 
-fn answer(text: Str, asked: Batch?, has_ruler: Bool = false) -> Text {
+fn answer(text: Str, asked: Batch?, has_ruler: Bool = false, checks: [Check] = []) -> Text {
   // The only answer is the report of a plan, and that plan is for these notes and this batch.
   claim if succeeds {
     any report.of_plan(_, _, _) returned written { result == written }
@@ -89,23 +126,28 @@ fn answer(text: Str, asked: Batch?, has_ruler: Bool = false) -> Text {
 
   batch = asked?.volume else planner.usual_batch(mothers.served, given.mothers.pot, given.mine.pot)
   goal = Goal { original: given.recipe, mothers, kitchen: given.mine, batch }
-  report.of_plan(given, plan_or_refuse(goal), has_ruler)
+  var latest = plan_or_refuse(goal)
+  for check in checks { latest = correct_or_refuse(latest, check) }
+  report.of_plan(given, latest, has_ruler or not checks.is_empty())
 }
 
 fn run(options: Options) {
   // The answer is printed as it is, and a refusal prints no part of a plan.
   claim if succeeds {
-    any answer(_, asked, _) returned written { asked == options.batch and io.printed() == written }
+    any answer(_, asked, _, _) returned written {
+      asked == options.batch and io.printed() == written
+    }
   }
 
   claim before io.with_stdout(_) { answer returned _ }
 
+  checks = read_checks(options.checks)
   bytes = io.reader_or_stdin(options.notes.path()).read_all() catch e {
     fail Failure(:bad_input, "{e}")
   }
 
   text = bytes.utf8() else fail Failure(:bad_input, "the notes aren't UTF-8 text")
-  output = answer(text, options.batch, options.ruler)
+  output = answer(text, options.batch, options.ruler, checks)
   io.with_stdout(add => add(output)) catch e {
     fail Failure(:lost_output, "the output is incomplete: {e}")
   }

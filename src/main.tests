@@ -819,3 +819,171 @@ test "--ruler adds the depth after each step" with scenarios {
       == CommandResult { stdout: with_ruler.utf8_lossy() }
   })
 }
+
+test "a check that agrees with the plan adds only its row" with scenarios {
+  row = "2:18  = check 8.9 cm, simmer 25%          2.77 l  100 C   8.9 cm\n"
+  with_tool(() => {
+    expect run_command("pho.txt --batch 2.5l --check 2:18=8.9cm")
+      == CommandResult { stdout: with_ruler.utf8_lossy().replace("2:33  +", row + "2:33  +") }
+  })
+}
+
+// The example's report for 2.5 l, with these lines after the row for this step.
+fn pho_after(step: Str, lines: Str) -> CommandResult {
+  (before, some(after)) = with_ruler.utf8_lossy().cut_text(step) else panic("that isn't a step")
+  CommandResult { stdout: "{before}{step}{after.cut('\n').0}\n{lines}\n" }
+}
+
+test "a pot that's deeper than planned has a gentler simmer, and needs fewer top-ups"
+    with scenarios {
+  rest = """
+    2:33  = check 10.7 cm, simmer 15%         3.57 l  100 C  10.7 cm
+    4:48  add 5.2 g star anise                 2.7 l  100 C   8.8 cm
+    4:48  add 7 g cinnamon                     2.7 l  100 C   8.8 cm
+    4:48  add 1.04 g cloves                    2.7 l  100 C   8.8 cm
+    5:48  strain                              2.31 l  100 C   5.1 cm
+    5:48  skim 78 ml                          2.23 l  100 C   4.9 cm
+    5:48  add 42 ml nước mắm                  2.27 l   99 C   5.0 cm
+    5:53  + top up with 250 ml boiling water   2.5 l  100 C   5.5 cm
+    5:53  serve                                2.5 l  100 C   5.5 cm
+
+    Ingredient      Mother's     Yours  Strength
+    beef bones          4 kg   1.35 kg       98%
+    brisket           1.2 kg     440 g      100%
+    charred onion      500 g     175 g      101%
+    charred ginger     150 g      52 g      100%
+    star anise          15 g     5.2 g      100%
+    cinnamon            20 g       7 g      101%
+    cloves               3 g    1.04 g      100%
+    rock sugar          60 g      21 g      101%
+    salt                45 g    15.5 g       99%
+    nước mắm          120 ml     42 ml      101%
+
+    Saltiness       10.6 g/l  10.6 g/l      100%
+    Makes             7.17 l     2.5 l
+    """
+  with_tool(() => {
+    expect run_command("pho.txt --batch 2.5l --check 2:33=10.7cm")
+      == pho_after("2:33  + top up", rest)
+  })
+}
+
+const plain_chicken = """
+  [ingredients]
+  chicken: meat
+  onion: vegetable
+  salt: salt
+  [recipe]
+  0:00 add 2 kg chicken
+  0:00 add 5 l water
+  0:00 heat high
+  0:30 heat simmer
+  0:30 add 300 g onion
+  0:30 add 30 g salt
+  2:00 strain
+  2:00 heat off
+  2:05 serve
+  """
+
+fn check_chicken(checks: Str) -> CommandResult {
+  run_command("- --batch 3l {checks}", input: pho().cut_text("[ingredients]").0 + plain_chicken)
+}
+
+const chicken_until_topped_up = """
+  Pot        Holds  Boils away  Simmers away
+  Mother's  24.1 l     1.8 l/h      450 ml/h
+  Yours     7.24 l     2.6 l/h      650 ml/h
+
+  Time  Step                                 Broth   Temp    Depth
+  0:00  add 1.4 kg chicken                    0 ml   20 C        -
+  0:00  add 3.4 l water                      3.4 l   20 C  10.5 cm
+  0:00  heat high                            3.4 l   20 C  10.5 cm
+  0:16  heat simmer                          3.4 l  100 C  10.5 cm
+  0:16  add 205 g onion                      3.4 l   97 C  10.9 cm
+  0:16  add 20.5 g salt                     3.41 l   97 C  10.9 cm
+  1:31  + top up with 480 ml boiling water  3.11 l  100 C  10.3 cm
+  """
+
+test "a pot that's shallower than planned has a harder simmer, and is made up" with scenarios {
+  rest = """
+    1:46  strain                              2.94 l  100 C   6.5 cm
+    1:46  heat off                            2.94 l  100 C   6.5 cm
+    1:46  = check 5.4 cm, simmer 38%          2.44 l  100 C   5.4 cm
+    1:51  + top up with 540 ml boiling water  2.98 l   97 C   6.6 cm
+    1:51  serve                               2.98 l   97 C   6.6 cm
+
+    Ingredient  Mother's    Yours  Strength
+    chicken         2 kg   1.4 kg      100%
+    onion          300 g    205 g      100%
+    salt            30 g   20.5 g      100%
+
+    Saltiness    6.9 g/l  6.9 g/l      100%
+    Makes         4.36 l   2.98 l
+    """
+  with_tool(() => {
+    expect check_chicken("--check 1:46=5.4cm")
+      == CommandResult { stdout: "{chicken_until_topped_up}\n{rest}\n" }
+  })
+}
+
+test "a check soon after another leaves the simmer alone, in any unit of length" with scenarios {
+  rest = """
+    1:31  = check 10.3 cm, simmer 25%         3.11 l  100 C  10.3 cm
+    1:46  strain                              2.94 l  100 C   6.5 cm
+    1:46  heat off                            2.94 l  100 C   6.5 cm
+    1:46  = check 6.1 cm, simmer 25%          2.76 l  100 C   6.1 cm
+    1:51  + top up with 240 ml boiling water     3 l   97 C   6.6 cm
+    1:51  serve                                  3 l   97 C   6.6 cm
+
+    Ingredient  Mother's    Yours  Strength
+    chicken         2 kg   1.4 kg       99%
+    onion          300 g    205 g       99%
+    salt            30 g   20.5 g       99%
+
+    Saltiness    6.9 g/l  6.8 g/l       99%
+    Makes         4.36 l      3 l
+    """
+  with_tool(() => {
+    expect check_chicken("--check 1:31=103mm --check 1:46=2.4in")
+      == CommandResult { stdout: "{chicken_until_topped_up}\n{rest}\n" }
+  })
+}
+
+test "a check that leaves no plan is refused, with no other batch advised" with scenarios {
+  with_tool(() => {
+    expect check_chicken("--check 1:46=8cm") == stopped(
+      1,
+      "the check at 1:46 leaves no plan: there would be too much broth, 3.62 l for a batch of 3 l",
+    )
+    expect run_command("pho.txt -b 3l --check 0:53=16cm") == stopped(
+      1,
+      "the check at 0:53 leaves no plan: at 0:54 the pot would overflow, with 906 ml more than the "
+        + "6.33 l it can take",
+    )
+    expect run_command("pho.txt -b 6l --check 1:00=12cm") == run_command("pho.txt -b 6l")
+  })
+}
+
+test "a mistake in a check ends with 2, and names its time" with scenarios {
+  (checks, message) = each(
+    ("1:51=6cm", "1:51 isn't before serving, at 1:51"),
+    ("100:00=6cm", "100:00 isn't before serving, at 1:51"),
+    ("1:00=9cm --check 1:00=9cm", "1:00 is no later than the one before"),
+    ("1:46=8cm --check 0:30=9cm", "0:30 is no later than the one before"),
+    ("1:00=16.1cm", "1:00 is above the rim of the pot"),
+    ("1:00=3cm", "1:00 leaves no water in the pot"),
+  )
+  with_tool(() => {
+    expect check_chicken("--check {checks}") == stopped(2, "the check at {message}")
+    expect run_command("pho.txt -b 3l --check 0:20=5cm")
+      == stopped(2, "the check at 0:20 is at a time when the plan has no depth to measure")
+  })
+}
+
+test "a malformed check is quoted" with scenarios {
+  text = each("1:00", "1:00=", "=9cm", "1:00=9", "1:00=9l", "1:00=-9cm", "1:60=9cm", "1=9cm", "x")
+  with_tool(() => {
+    expect check_chicken("--check {text}")
+      == stopped(2, "expected a check such as 2:24=10.5cm, but found \"{text}\"")
+  })
+}

@@ -66,11 +66,11 @@ pub fn approve(goal: Goal, steps: [Step], water_scale: F64) -> Plan {
   proved require is_in_order(steps)
   claim if succeeds { result.recipe.steps == steps }
 
-  adapted = Recipe { ingredients: goal.original.ingredients, steps }
+  adapted = Recipe { ingredients: copy goal.original.ingredients, steps }
   run = simulation.cook(goal.kitchen, adapted)
   if miss(goal, run) is some(found) { fail found }
   if has_too_many_top_ups(steps) { fail Miss.top_ups }
-  Plan { goal, recipe: adapted, run, water_scale }
+  Plan { goal: copy goal, recipe: adapted, run, water_scale }
 }
 
 spec fn adds(step: Step, ingredient: Size) -> Bool {

@@ -1,10 +1,12 @@
 // Puts the results into words.
 import unicode
+import ./correction { Misreading }
 import ./kitchen { Kitchen }
 import ./notes/notes { Notes }
 import ./plan { Miss, Plan, tolerance_percent }
 import ./recipe { Action, Ingredient, max_top_ups_per_hour, total_added }
 import ./stockpot { Hazard }
+import ./timeline { Goal }
 import ./units
 
 fn volume(microliters: Int) -> Text { units.show_roughly(microliters, :volume) }
@@ -126,6 +128,21 @@ pub fn miss(found: Miss, ingredients: [Ingredient]) -> Text {
     :salt => "the saltiness {too_far}"
     :flavor(at) => "the strength of the {ingredients[at].name} {too_far}"
     :top_ups => "it would take more than {max_top_ups_per_hour} top-ups in an hour"
+  }
+}
+
+// The last top-up makes up a batch that's short, so after a check it can only be too large.
+pub fn miss_after_check(found: Miss, goal: Goal) -> Text {
+  :batch(served, _) = found else return miss(found, goal.original.ingredients)
+  "there would be too much broth, {volume(served)} for a batch of {units.show(goal.batch, :volume)}"
+}
+
+pub fn misreading(found: Misreading) -> Text {
+  match found {
+    :not_before_serving(served_at) => "isn't before serving, at {units.show_clock(served_at)}"
+    :no_depth => "is at a time when the plan has no depth to measure"
+    :above_rim => "is above the rim of the pot"
+    :no_water => "leaves no water in the pot"
   }
 }
 

@@ -60,11 +60,15 @@ pub fn show_depth(millimeters: Int) -> Text { "{millimeters / 10}.{millimeters %
 
 // Reads a time from 0:00 to 99:59 as minutes.
 pub fn read_clock(text: Str) -> Size? {
+  if text.cut(':').0.size > 2 { none } else { read_long_clock(text) }
+}
+
+// A plan's clock can run past 99:59, if its pot is slower than Mother's.
+pub fn read_long_clock(text: Str) -> Size? {
   (hours, some(minutes)) = text.cut(':') else return none
-  if hours.size > 2 or minutes.size != 2 { return none }
   past_hour = try minutes.parse_digits(10)
-  if past_hour >= 60 { return none }
-  Size.of((try hours.parse_digits(10)) * 60 + past_hour)
+  if minutes.size != 2 or past_hour >= 60 { return none }
+  Size.of((try Size.of(try hours.parse_digits(10))) * 60 + past_hour)
 }
 
 pub fn show_clock(minute: Int) -> Text { "{minute / 60}:{(minute % 60).zero_pad(2)}" }
