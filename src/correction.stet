@@ -11,6 +11,8 @@ import ./units
 // out.
 const token_share = 0.001
 
+const max_wait_minutes = 120
+
 // A depth that was measured after the steps of this minute.
 pub data Check { minute: Size, depth_mm: Size }
 
@@ -32,8 +34,9 @@ pub fn correct(earlier: Plan, check: Check) -> Plan {
 
   steps = earlier.recipe.steps
   done = steps.find_where(step => step.minute > check.minute)
-    else fail Misreading.not_before_serving(earlier.run.after_minutes.size)
-  var progress = Progress(earlier.goal, steps[..done], check.minute, steps[done..])
+    else fail Misreading.not_before_serving(earlier.served_at())
+  var progress =
+    Progress(earlier.goal, steps[..done], check.minute, steps[done..], earlier.overtime)
   expected = progress.pot.depth() else fail Misreading.no_depth
 
   checking = Step { minute: check.minute, action: :check(check.depth_mm) }
@@ -43,7 +46,7 @@ pub fn correct(earlier: Plan, check: Check) -> Plan {
 
   taken = steps[..done] + [checking]
   if check.depth_mm == expected {
-    return plan.approve(earlier.goal, taken + steps[done..], earlier.water_scale)
+    return plan.approve(earlier.goal, taken + steps[done..], earlier.water_scale, earlier.overtime)
   }
 
   replan(Rework { earlier, taken, progress })
@@ -54,13 +57,8 @@ data Rework { earlier: read Plan, taken: [Step], progress: read Progress }
 
 // As in any plan, only too many top-ups call for a slower pace.
 fn replan(rework: Rework) -> Plan {
-  earlier = rework.earlier
   for pace in Pace.all {
-    found = plan.approve(
-      earlier.goal,
-      rework.settle(pace).steps,
-      earlier.water_scale,
-    ) catch refusal {
+    found = rework.approve(rework.settle(pace)) catch refusal {
       if pace is :as_asked and refusal is not Miss(:top_ups) { fail refusal }
       continue
     }
@@ -74,9 +72,9 @@ fn replan(rework: Rework) -> Plan {
 // A whole timeline, and how it would turn out.
 data Attempt { steps: List<Step>, run: Run, error: F64 }
 
-fn Rework.attempt(self, water_scale: F64, pace: Pace) -> Attempt {
+fn Rework.attempt(self, water_scale: F64, pace: Pace, max_wait: Size = 0) -> Attempt {
   goal = @earlier.goal
-  steps = @taken + timeline.redraft(goal, @progress, water_scale, pace)
+  steps = @taken + timeline.redraft(goal, @progress, water_scale, pace, max_wait)
   run = simulation.cook(goal.kitchen, Recipe { ingredients: goal.original.ingredients, steps })
   Attempt { error: planner.worst_error(goal, run), steps, run }
 }
@@ -88,12 +86,30 @@ fn Rework.settle(self, pace: Pace) -> Attempt {
   var scale = @earlier.water_scale, best: Attempt? = none
   for _ in 0..planner.max_rounds {
     tried = @attempt(scale, pace) catch _ { break }
-    has_surplus = planner.has_surplus(goal, tried.run)
+    has_surplus = goal.has_surplus(tried.run.served)
     scale *= F64(goal.batch) / F64(tried.run.served)
     if tried.error < (best?.error else F64.infinity()) { best = tried }
     if not has_surplus and best is some(kept) { return kept }
   }
 
   if best is some(kept) and kept.error <= planner.tolerance { return kept }
-  @attempt(@earlier.water_scale * token_share, pace)
+  @without_needless_water(pace)
+}
+
+// Serving waits only if the batch would still be too large, and then it has to lose all its
+// surplus.
+fn Rework.without_needless_water(self, pace: Pace) -> Attempt {
+  goal = @earlier.goal
+  scale = @earlier.water_scale * token_share
+  on_time = @attempt(scale, pace)
+  if on_time.run.served * 100 <= goal.batch * (100 + plan.tolerance_percent) { return on_time }
+
+  late = @attempt(scale, pace, max_wait_minutes)
+  if goal.has_surplus(late.run.served) { fail Miss.batch(late.run.served, is_for_meat: false) }
+  late
+}
+
+fn Rework.approve(self, best: Attempt) -> Plan {
+  waited = best.run.after_minutes.size - @earlier.served_at()
+  plan.approve(@earlier.goal, best.steps, @earlier.water_scale, @earlier.overtime + waited)
 }

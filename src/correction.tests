@@ -107,6 +107,49 @@ test "top-ups that were made count toward the six in an hour" {
   expect checked.off_by(-25, 10).after_checks()[0].minute > 60
 }
 
+// From 3:00 it has only broth, which loses 8 ml a minute. The batch is 95.5 mm deep.
+fn left_simmering(served: Size = 181) -> Plan {
+  plan_for([(180, :strain), (180, :skim(milliliter)), (served, :serve)])
+}
+
+fn Plan.found(self, depth_mm: Size, minute: Size) -> Plan {
+  correct(self, Check { minute, depth_mm })
+}
+
+// The check at 2:59 agrees, so this one doesn't change the simmer.
+fn strained_to(depth_mm: Size) -> Plan { left_simmering().off_by(0, 179).found(depth_mm, 180) }
+
+test "serving waits only for over 5% too much, and then until there's at most 1%" {
+  expect strained_to(99).served_at() == 181
+
+  depth_mm = each(101..=127)
+  late = strained_to(depth_mm)
+  expect late.served_at() == 180 + (depth_mm * 31_415 - 3_030 * milliliter).ceil_div(8 * milliliter)
+  expect late.after_checks().size == 1
+}
+
+test "serving waits at most two hours" {
+  expect strained_to(127).served_at() == 180 + 120
+  expect strained_to(128) fails Miss.batch(3_053_120, _)
+}
+
+test "the steps that share serving's minute don't wait with it" {
+  late = left_simmering(180).off_by(0, 178).off_by(25, 179)
+  expect late.after_checks().map(step => step.minute) == [180, 180, late.served_at()]
+  expect late.served_at() > 200
+}
+
+test "a later check keeps the time that an earlier one gave serving, or puts it off again" {
+  late = strained_to(120)
+  expect late.served_at() == 273
+  expect late.off_by(0, 230).served_at() == 273
+  expect late.off_by(-20, 230).served_at() == 273
+  expect late.off_by(25, 230).served_at() == 370  // 132 mm take 140 minutes.
+
+  // The floor needs 10 mm, and gets what lasts half an hour and then what lasts until serving.
+  expect late.found(10, 230).after_checks().map(step => step.minute) == [230, 260, 273, 273]
+}
+
 test "a check has to be of this pot, while it cooks" {
   expect correct(strained(), Check {
     minute: each(185, 186),

@@ -987,3 +987,29 @@ test "a malformed check is quoted" with scenarios {
       == stopped(2, "expected a check such as 2:24=10.5cm, but found \"{text}\"")
   })
 }
+
+test "serving waits for too much broth to boil away" with scenarios {
+  rest = """
+    5:48  = check 6.7 cm, simmer 19%          3.03 l   99 C   6.7 cm
+    6:51  serve                               2.52 l  100 C   5.6 cm
+
+    Ingredient      Mother's     Yours  Strength
+    beef bones          4 kg   1.35 kg       98%
+    brisket           1.2 kg     440 g       99%
+    charred onion      500 g     175 g      100%
+    charred ginger     150 g      52 g       99%
+    star anise          15 g     5.2 g       99%
+    cinnamon            20 g       7 g      100%
+    cloves               3 g    1.04 g       99%
+    rock sugar          60 g      21 g      100%
+    salt                45 g    15.5 g       98%
+    nước mắm          120 ml     42 ml      100%
+
+    Saltiness       10.6 g/l  10.5 g/l       99%
+    Makes             7.17 l    2.52 l
+    """
+  with_tool(() => {
+    expect run_command("pho.txt --batch 2.5l --check 5:48=6.7cm")
+      == pho_after("5:48  add 42 ml", rest)
+  })
+}

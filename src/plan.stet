@@ -18,6 +18,7 @@ pub type Plan {
   pub readonly recipe: Recipe,
   pub readonly run: Run,
   pub readonly water_scale: F64,  // What Mother's water was multiplied by, before any check.
+  pub readonly overtime: Size,    // The minutes that checks have put off serving.
 }
   // It has Mother's ingredients, and all her steps in her order.
   claim @recipe.ingredients == @goal.original.ingredients
@@ -31,6 +32,8 @@ pub type Plan {
   claim meets(@goal, @run)
   // A cook can keep up with it.
   claim has_few_top_ups(@recipe.steps)
+
+pub fn Plan.served_at(self) -> Size { @run.after_minutes.size }
 
 // This repeats `is_close` on purpose, so that a slip there or in its limit breaks the claim.
 spec fn is_near(mine: F64, hers: F64) -> Bool { (mine - hers).abs() * 100.0 <= 5.0 * hers }
@@ -61,7 +64,7 @@ fn miss(goal: Goal, run: Run) -> Miss? {
 }
 
 // Cooks the steps exactly as they'll be printed, and fails with a hazard or a miss if there is one.
-pub fn approve(goal: Goal, steps: [Step], water_scale: F64) -> Plan {
+pub fn approve(goal: Goal, steps: [Step], water_scale: F64, overtime: Size = 0) -> Plan {
   proved require outline(steps) == outline(goal.original.steps)
   proved require is_in_order(steps)
   claim if succeeds { result.recipe.steps == steps }
@@ -70,7 +73,7 @@ pub fn approve(goal: Goal, steps: [Step], water_scale: F64) -> Plan {
   run = simulation.cook(goal.kitchen, adapted)
   if miss(goal, run) is some(found) { fail found }
   if has_too_many_top_ups(steps) { fail Miss.top_ups }
-  Plan { goal: copy goal, recipe: adapted, run, water_scale }
+  Plan { goal: copy goal, recipe: adapted, run, water_scale, overtime }
 }
 
 spec fn adds(step: Step, ingredient: Size) -> Bool {

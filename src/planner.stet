@@ -103,7 +103,7 @@ fn settle(goal: Goal, pace: Pace) -> Plan {
     }
 
     // While the pot's size is what limits the water, a round can cut its scale and change nothing.
-    if next == steps and error <= tolerance / 2.0 and not has_surplus(goal, run) { break }
+    if next == steps and error <= tolerance / 2.0 and not goal.has_surplus(run.served) { break }
     steps = next
   }
 
@@ -151,11 +151,9 @@ pub fn worst_error(goal: Goal, run: Run) -> F64 {
   worst
 }
 
-pub fn has_surplus(goal: Goal, run: Run) -> Bool { run.served * 100 > goal.batch * 101 }
-
 fn adjusted(goal: Goal, take scales: Scales, steps: [Step], run: Run, weight: F64) -> Scales {
   // A short batch is made up by the last top-up, but a surplus has to be left out from the start.
-  if has_surplus(goal, run) { scales.water *= F64(goal.batch) / F64(run.served) }
+  if goal.has_surplus(run.served) { scales.water *= F64(goal.batch) / F64(run.served) }
 
   for at, flavor in run.taste.flavors {
     wanted = goal.mothers.taste.flavors[at]

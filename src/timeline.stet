@@ -22,6 +22,9 @@ const max_warming_minutes = 100 * 60
 // Mother's recipe and how it went in her pot, and where and how much of it to make now.
 pub data Goal { original: Recipe, mothers: Run, kitchen: Kitchen, batch: Amount }
 
+// Whether this much broth is over 1% more than the batch.
+pub fn Goal.has_surplus(self, broth: Int) -> Bool { broth * 100 > @batch * 101 }
+
 // What to multiply Mother's water by, and her amount of each ingredient.
 pub data Scales { water: F64, ingredients: List<F64> }
 
@@ -41,10 +44,17 @@ pub data Progress {
   pot: Stockpot,
   topped_up_at: Size?,    // The minute of the latest top-up.
   remaining: List<Step>,  // Mother's steps that are still to come, as the plan has them.
+  overtime: Size,         // The minutes that earlier checks have put off serving.
 }
 
 // Cooks the steps that have been taken, and waits until this minute.
-pub fn Progress.new(goal: Goal, taken: [Step], minute: Size, ahead: [Step]) -> Progress {
+pub fn Progress.new(
+  goal: Goal,
+  taken: [Step],
+  minute: Size,
+  ahead: [Step],
+  overtime: Size = 0,
+) -> Progress {
   var pot = Stockpot(goal.kitchen, goal.original.ingredients)
   for step in taken {
     while pot.minute < step.minute { pot.pass_minute() }
@@ -56,6 +66,7 @@ pub fn Progress.new(goal: Goal, taken: [Step], minute: Size, ahead: [Step]) -> P
     pot,
     topped_up_at: taken.last_where(step => step.action is :top_up(_, _))?.minute,
     remaining: ahead.filter(step => step.action is not :top_up(_, _) | :check(_)),
+    overtime,
   }
 }
 
@@ -102,8 +113,15 @@ pub fn draft(
 }
 
 // Drafts the steps after a check. The ingredients and the times stay as they were planned, and the
-// top-ups, the skims and Mother's water are worked out afresh.
-pub fn redraft(goal: Goal, progress: Progress, water_scale: F64, pace: Pace) -> List<Step> {
+// top-ups, the skims and Mother's water are worked out afresh. Serving may wait up to `max_wait`
+// minutes for a surplus to boil away.
+pub fn redraft(
+  goal: Goal,
+  progress: Progress,
+  water_scale: F64,
+  pace: Pace,
+  max_wait: Size = 0,
+) -> List<Step> {
   claim if succeeds { outline(result) == outline(progress.remaining) }
   claim if succeeds { is_in_order(result) }
 
@@ -120,8 +138,14 @@ pub fn redraft(goal: Goal, progress: Progress, water_scale: F64, pace: Pace) -> 
   first = goal.original.steps.size - progress.remaining.size
   for offset, planned in progress.remaining {
     at = first + offset
-    drafted.wait_until(at, planned.minute)
-    if planned.action is :serve { drafted.make_up_batch(at) }
+    if planned.action is :serve {
+      drafted.wait_until(at, planned.minute - progress.overtime)
+      drafted.boil_down(planned.minute, max_wait)
+      drafted.make_up_batch(at)
+    } else {
+      drafted.wait_until(at, planned.minute)
+    }
+
     drafted.perform(drafted.refitted(planned.action, at))
   }
 
@@ -291,6 +315,21 @@ fn Draft.wait_until(edit self, at: Size, due: Size) {
   while @pot.minute < due { @cook_minute(at, max(end - (due - @pot.minute), start)) }
 }
 
+// Cooks on past the end of Mother's recipe, until it's due and then while there's a surplus. No
+// minute of hers stands for these, so it tops up only for the cover.
+fn Draft.boil_down(edit self, due: Size, max_wait: Size) {
+  claim outline(@steps) == outline(old @steps)
+
+  while @pot.minute < due + max_wait {
+    can_lose_surplus = @pot.flame is not :off and @goal.has_surplus(@pot.broth.volume())
+    if @pot.minute >= due and not can_lose_surplus { break }
+
+    amount = if @urgent_need() > 0 { @cover_for(max(due - @pot.minute, 1)) } else { 0 }
+    if amount > 0 { @perform(:top_up(:boiling, amount)) }
+    @pot.pass_minute()
+  }
+}
+
 // How much the warm-up before the step at `next` has to steep. That only matters in a short recipe,
 // where much of the flavor comes out on the way to the boil.
 fn least_steeping(goal: Goal, next: Size, warmed: Size) -> F64 {
@@ -379,7 +418,6 @@ fn Draft.enlarge_last_top_up(edit self, water: Water, next: Size) -> Bool {
 fn Draft.top_up_for(self, next: Size, her_minute: Size) -> Int {
   if @pot.is_standing_dry() { return 0 }
 
-  steam = @pot.stove().steam(@pot.flame, 60.0)
   level = measure.nearest(F64(@goal.mothers.after_minutes[her_minute].broth) * @scales.water)
   missing = level - @pot.broth.volume()
   is_urgent = @urgent_need() > 0
@@ -394,11 +432,16 @@ fn Draft.top_up_for(self, next: Size, her_minute: Size) -> Int {
       >= level * @goal.kitchen.rates.drift_per_mille
   if not is_urgent and not has_drifted { return 0 }
 
-  minutes = min(@goal.original.steps[next].minute - her_minute, minutes_of_cover)
   max(
     water_within(missing, @room() - @room_to_keep[next]),
-    water_within(@shortfall(@pot.flame) + steam * minutes, @room()),
+    @cover_for(@goal.original.steps[next].minute - her_minute),
   )
+}
+
+// A top-up for the cover, when the next step is this many minutes away.
+fn Draft.cover_for(self, minutes: Int) -> Int {
+  steam = @pot.stove().steam(@pot.flame, 60.0) * min(minutes, minutes_of_cover)
+  water_within(@shortfall(@pot.flame) + steam, @room())
 }
 
 // Tops up to the batch, unless it's within 1% already. A batch that the pot can't hold overflows
