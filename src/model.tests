@@ -80,12 +80,20 @@ pub fn Ingredient.describe(self) -> Text {
 pub data Portion { of: Ingredient, bulk: F64 = 0.0, unspent: F64 = 0.0, flavor: F64 = 0.0 }
 
 // How she found the pot just after a line's step.
-pub data Look { line: Text, minute: Int, liquid: F64, celsius: F64 }
+pub data Look { line: Text, minute: Int, liquid: F64, celsius: F64, depth_cm: F64, heap_cm: F64 }
 
 // The liters and degrees that a printed line says she should find.
-pub fn Look.printed(self) -> (F64, F64) {
-  [.., digits, unit, celsius, "C"] = @line.words().list() else panic("that line has no readings")
+pub fn Look.printed(self) -> (F64, F64) { readings_in(@line) }
+
+fn readings_in(line: Str) -> (F64, F64) {
+  [.., digits, unit, celsius] =
+    line.cut_last('C').0.words().list() else panic("that line has no readings")
   (measured(digits, unit) / 1_000.0, number(celsius))
+}
+
+// The centimeters in a printed line's last column, or none for a dash.
+pub fn Look.printed_depth(self) -> F64? {
+  if @line.words().list() is [.., digits, "cm"] { number(digits) } else { none }
 }
 
 pub data Cook {
@@ -95,7 +103,11 @@ pub data Cook {
   looks: List<Look> = [],
   second: Int = 0,
   watts: F64 = 0.0,
-  is_dry: Bool = true,  // There has been no water and no flame, since any drain.
+  simmer_percent: F64 = 0.0,
+  is_simmering: Bool = false,
+  seconds_simmered: Int = 0,      // Since any drain or check.
+  worst_simmer_error: F64 = 0.0,  // How far a check's simmer has been from her own sums.
+  is_dry: Bool = true,            // There has been no water and no flame, since any drain.
   celsius: F64,
   liquid: F64 = 0.0,
   dissolved: F64 = 0.0,
@@ -137,6 +149,7 @@ fn Cook.light(edit self, share: F64) { @watts = @loss_watts(100.0) + share * @po
 
 fn Cook.pass_second(edit self) {
   @second += 1
+  if @is_simmering { @seconds_simmered += 1 }
   if @watts > 0.0 { @is_dry = false }
   if @liquid <= 0.0 { return }
 
@@ -168,9 +181,34 @@ fn Cook.pass_second(edit self) {
   }
 }
 
+fn Pot.heap_cm(self, rates: Rates, heaped: F64) -> F64 {
+  max(heaped * 100.0 / F64(rates.packing) / @liters_per_cm(), F64(rates.bone))
+}
+
 fn Pot.cm_over_heap(self, rates: Rates, liquid: F64, heaped: F64) -> F64 {
-  heap_cm = max(heaped * 100.0 / F64(rates.packing) / @liters_per_cm(), F64(rates.bone))
-  (liquid + heaped) / @liters_per_cm() - heap_cm
+  (liquid + heaped) / @liters_per_cm() - @heap_cm(rates, heaped)
+}
+
+pub fn Cook.depth_cm(self) -> F64 { @fill() / @pot.liters_per_cm() }
+
+// Makes her pot and her simmer what a check says they are. She steps by seconds, so within a
+// millimeter she can't tell whether it agreed with the plan, and goes by its row's liters.
+fn Cook.believe(edit self, depth_cm: F64, simmer_percent: F64, printed_liters: F64) {
+  missing = @fill() - depth_cm * @pot.liters_per_cm()
+  is_near = (@depth_cm() - depth_cm).abs() < 0.1
+  full_boil = @pot.steam_watts * F64(@seconds_simmered) / 2_257_000.0
+  change = if @seconds_simmered >= 3_600 { 100.0 * missing / full_boil } else { 0.0 }
+  var error = ((@simmer_percent + change).clamp(1.0, 100.0) - simmer_percent).abs()
+  if is_near and simmer_percent == @simmer_percent { error = 0.0 }
+  @worst_simmer_error = max(@worst_simmer_error, error)
+
+  if not is_near or (@liquid - missing - printed_liters).abs() < (@liquid - printed_liters).abs() {
+    @liquid -= missing
+  }
+
+  @simmer_percent = simmer_percent
+  @seconds_simmered = 0
+  if @is_simmering { @light(simmer_percent / 100.0) }
 }
 
 // Whether her broth, scaled to fill another pot, would cover its heap with a centimeter to spare,
@@ -246,6 +284,7 @@ pub fn follow(pot: Pot, rates: Rates, pantry: [Ingredient], text: Str) -> Cook {
     pot,
     rates,
     celsius: F64(rates.room),
+    simmer_percent: F64(rates.simmer),
     portions: pantry.map(each => Portion { of: each }),
   }
 
@@ -261,7 +300,7 @@ pub fn follow(pot: Pot, rates: Rates, pantry: [Ingredient], text: Str) -> Cook {
     match words[1..] {
       ["add", digits, unit, name, ..] => cook.add(measured(digits, unit), name)
       ["heat", "high", ..] => cook.light(1.0)
-      ["heat", "simmer", ..] => cook.light(F64(rates.simmer) / 100.0)
+      ["heat", "simmer", ..] => cook.light(cook.simmer_percent / 100.0)
       ["heat", "off", ..] => cook.watts = 0.0
       ["skim", digits, unit, ..] => cook.keep(1.0 - measured(digits, unit) / 1_000.0 / cook.liquid)
       ["remove", name, ..] => cook.portion(name).lift_out()
@@ -269,20 +308,31 @@ pub fn follow(pot: Pot, rates: Rates, pantry: [Ingredient], text: Str) -> Cook {
       ["drain", ..] => {
         cook.keep(0.0)
         cook.is_dry = true
+        cook.seconds_simmered = 0
         cook.celsius = cook.room()
       }
+      ["=", "check", depth, "cm,", "simmer", percent, ..] =>
+        cook.believe(number(depth), number(percent.trim_suffix("%")), readings_in(line).0)
       ["serve", ..] => {}
       else => panic("the cook doesn't know that step")
     }
 
+    if words[1] == "heat" { cook.is_simmering = words[2] == "simmer" }
     cook.measure_solids()
-    below_rim = pot.height_cm - cook.fill() / pot.liters_per_cm()
-    cook.least_cm_below_rim = min(cook.least_cm_below_rim, below_rim)
+
+    // Only a check can raise the level otherwise, and that may find it above the headroom.
+    if words[1] == "add" {
+      cook.least_cm_below_rim = min(cook.least_cm_below_rim, pot.height_cm - cook.depth_cm())
+    }
+
+    heaped = cook.meat + cook.bones
     cook.looks.push(Look {
       line,
       minute: cook.second / 60,
       liquid: cook.liquid,
       celsius: cook.celsius,
+      depth_cm: cook.depth_cm(),
+      heap_cm: if heaped > 0.0 { pot.heap_cm(rates, heaped) } else { 0.0 },
     })
 
     if words[1] == "serve" { return cook }

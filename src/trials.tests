@@ -199,3 +199,8 @@ pub fn Trial.notes_for(self, my_pot: model.Pot) -> Text {
     {@steps()}
     """
 }
+
+pub type Millimeters = Int where -40 <= it <= 40
+
+// For each check, how far it is from the one before to serving, and how far off the pot is.
+pub type Surprises = List<(Percent, Millimeters)> where it.size <= 3
