@@ -4,7 +4,7 @@ import ./plan { Miss, Plan }
 import ./planner
 import ./recipe { Recipe, Step, is_in_order, outline }
 import ./simulation { Run }
-import ./timeline { Pace, Progress }
+import ./timeline { Pace, Progress, Terms }
 import ./units
 
 // With no needless water, Mother's pours shrink to this share of their size. They can't be left
@@ -49,11 +49,23 @@ pub fn correct(earlier: Plan, check: Check) -> Plan {
     return plan.approve(earlier.goal, taken + steps[done..], earlier.water_scale, earlier.overtime)
   }
 
-  replan(Rework { earlier, taken, progress })
+  rework = Rework { earlier, taken, progress }
+  replan(rework) catch refusal {
+    // A plan may serve a little more or less than the batch. That's what its ingredients were
+    // weighed for, and what's known to fit in the pot.
+    as_planned = Rework { ..rework, made_up_to: earlier.run.served, max_wait: 0 }
+    replan(as_planned) catch _ { fail refusal }
+  }
 }
 
 // What a corrected plan is worked out from. The steps that were taken end with the check.
-data Rework { earlier: read Plan, taken: [Step], progress: read Progress }
+data Rework {
+  earlier: read Plan,
+  taken: [Step],
+  progress: read Progress,
+  made_up_to: Int? = none,
+  max_wait: Size = max_wait_minutes,
+}
 
 // As in any plan, only too many top-ups call for a slower pace.
 fn replan(rework: Rework) -> Plan {
@@ -72,9 +84,9 @@ fn replan(rework: Rework) -> Plan {
 // A whole timeline, and how it would turn out.
 data Attempt { steps: List<Step>, run: Run, error: F64 }
 
-fn Rework.attempt(self, water_scale: F64, pace: Pace, max_wait: Size = 0) -> Attempt {
+fn Rework.attempt(self, terms: Terms) -> Attempt {
   goal = @earlier.goal
-  steps = @taken + timeline.redraft(goal, @progress, water_scale, pace, max_wait)
+  steps = @taken + timeline.redraft(goal, @progress, Terms { ..terms, made_up_to: @made_up_to })
   run = simulation.cook(goal.kitchen, Recipe { ingredients: goal.original.ingredients, steps })
   Attempt { error: planner.worst_error(goal, run), steps, run }
 }
@@ -85,26 +97,25 @@ fn Rework.settle(self, pace: Pace) -> Attempt {
   goal = @earlier.goal
   var scale = @earlier.water_scale, best: Attempt? = none
   for _ in 0..planner.max_rounds {
-    tried = @attempt(scale, pace) catch _ { break }
-    has_surplus = goal.has_surplus(tried.run.served)
+    tried = @attempt(Terms { water_scale: scale, pace }) catch _ { break }
+    is_better = tried.error < (best?.error else F64.infinity())
+    if is_better and tried.error <= planner.tolerance { best = copy tried }
+    if not goal.has_surplus(tried.run.served) { return best else tried }
     scale *= F64(goal.batch) / F64(tried.run.served)
-    if tried.error < (best?.error else F64.infinity()) { best = tried }
-    if not has_surplus and best is some(kept) { return kept }
   }
 
-  if best is some(kept) and kept.error <= planner.tolerance { return kept }
-  @without_needless_water(pace)
+  best else @without_needless_water(pace)
 }
 
 // Serving waits only if the batch would still be too large, and then it has to lose all its
 // surplus.
 fn Rework.without_needless_water(self, pace: Pace) -> Attempt {
   goal = @earlier.goal
-  scale = @earlier.water_scale * token_share
-  on_time = @attempt(scale, pace)
+  terms = Terms { water_scale: @earlier.water_scale * token_share, pace, is_sparing: true }
+  on_time = @attempt(terms)
   if on_time.run.served * 100 <= goal.batch * (100 + plan.tolerance_percent) { return on_time }
 
-  late = @attempt(scale, pace, max_wait_minutes)
+  late = @attempt(Terms { ..terms, max_wait: @max_wait })
   if goal.has_surplus(late.run.served) { fail Miss.batch(late.run.served, is_for_meat: false) }
   late
 }

@@ -84,6 +84,45 @@ test "there's too much broth only if even a token of her water leaves too much" 
   expect correct(with_late_water(), Check { minute: 65, depth_mm: 134 }) fails Miss.batch(_, _)
 }
 
+test "water for steam that a lukewarm pot won't make is needless" {
+  // The cover takes 60 mm, which is nearly the batch. Twenty minutes' simmer would be 8% more.
+  goal = samples.goal_for(
+    [
+      (0, :add(bones, 40 * gram)),
+      (0, :pour(:boiling, 12 * liter)),
+      (900, :pour(:cold, 100 * milliliter)),
+      (900, :heat(:simmer)),
+      (920, :heat(:off)),
+      (920, :serve),
+    ],
+    1_900 * milliliter,
+  )
+  checked = correct(planner.adapt(goal), Check { minute: 900, depth_mm: 59 })
+  expect checked.run.served <= 1_919 * milliliter
+}
+
+test "a low reading isn't refused for a batch that's just more than the pot holds" {
+  // The pot takes 5,654 ml.
+  earlier = plan_for([(30, :strain), (30, :heat(:off)), (40, :serve)], 5_656 * milliliter)
+  expect earlier.off_by(each(-40..0), 35).run.served > 5_550 * milliliter
+}
+
+test "a low reading is made up to more than the batch, if the ingredients were weighed for that" {
+  generous = samples.recipe_of([
+    (0, :pour(:cold, 3_120 * milliliter)),
+    (0, :add(salt, 32_400)),
+    (10, :serve),
+  ])
+  goal = samples.goal_for(
+    [(0, :pour(:cold, 12 * liter)), (0, :add(salt, 120 * gram)), (10, :serve)],
+    3 * liter,
+  )
+
+  // It makes 4% too much, and is 4% too salty even so.
+  earlier = plan.approve(goal, generous.steps, water_scale: 0.26)
+  expect earlier.off_by(-10, 5).run.served > 3_100 * milliliter
+}
+
 test "a reading above the headroom is refused only if something has to go in" {
   // Five minutes at a boil lower the level by 5.1 mm, and the anise raises it by just over 0.1 mm.
   earlier = plan_for([(0, :heat(:high)), (45, :add(anise, 8 * gram)), (180, :serve)])

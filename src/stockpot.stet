@@ -393,6 +393,18 @@ pub fn Stockpot.pass_minute(edit self) {
   @minute += 1
 }
 
+// How many of the next few minutes would pass with no steam.
+pub fn Stockpot.minutes_before_boiling(self, minutes: Int) -> Int {
+  var celsius = @celsius
+  for passed in 0..minutes {
+    heated = @stove().heat_for_a_minute(@flame, celsius, joules_per_degree(@fill()))
+    if heated.steam > 0 { return passed }
+    celsius = heated.celsius
+  }
+
+  minutes
+}
+
 // How fast flavor comes out over a minute, as a share of its speed at a boil. A small pot can warm
 // by tens of degrees in that time, so the pace at its middle temperature would be too slow.
 fn average_pace(start_celsius: F64, heated: Heated, halving_celsius: F64) -> F64 {

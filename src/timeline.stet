@@ -70,10 +70,21 @@ pub fn Progress.new(
   }
 }
 
+// How a redraft may use water and time.
+pub data Terms {
+  water_scale: F64,
+  pace: Pace = :as_asked,
+  made_up_to: Int? = none,  // What the top-up at serving aims for, in place of the batch.
+  // Whether a top-up for the cover allows for a pot that isn't boiling yet.
+  is_sparing: Bool = false,
+  max_wait: Size = 0,  // The minutes that serving may wait for a surplus to boil away.
+}
+
 type Draft {
   goal: read Goal,
   scales: read Scales,
   pace: Pace,
+  is_sparing: Bool = false,
   room_to_keep: List<Int>,  // Before each of Mother's steps.
   pot: Stockpot,
   steps: List<Step> = [],
@@ -105,7 +116,7 @@ pub fn draft(
 
   for at, step in goal.original.steps {
     drafted.wait_for(at, fixed_times.get(at))
-    if step.action is :serve { drafted.make_up_batch(at) }
+    if step.action is :serve { drafted.make_up_batch(at, goal.batch) }
     drafted.perform(drafted.adapted(step.action, at))
   }
 
@@ -113,23 +124,17 @@ pub fn draft(
 }
 
 // Drafts the steps after a check. The ingredients and the times stay as they were planned, and the
-// top-ups, the skims and Mother's water are worked out afresh. Serving may wait up to `max_wait`
-// minutes for a surplus to boil away.
-pub fn redraft(
-  goal: Goal,
-  progress: Progress,
-  water_scale: F64,
-  pace: Pace,
-  max_wait: Size = 0,
-) -> List<Step> {
+// top-ups, the skims and Mother's water are worked out afresh.
+pub fn redraft(goal: Goal, progress: Progress, terms: Terms) -> List<Step> {
   claim if succeeds { outline(result) == outline(progress.remaining) }
   claim if succeeds { is_in_order(result) }
 
-  scales = Scales { water: water_scale, ingredients: [] }
+  scales = Scales { water: terms.water_scale, ingredients: [] }
   var drafted = Draft {
     goal,
     scales,
-    pace,
+    pace: terms.pace,
+    is_sparing: terms.is_sparing,
     room_to_keep: room_to_keep(goal.original, scales, weighed: progress.remaining),
     pot: progress.pot,
     earlier_top_up: progress.topped_up_at,
@@ -140,8 +145,8 @@ pub fn redraft(
     at = first + offset
     if planned.action is :serve {
       drafted.wait_until(at, planned.minute - progress.overtime)
-      drafted.boil_down(planned.minute, max_wait)
-      drafted.make_up_batch(at)
+      drafted.boil_down(planned.minute, terms.max_wait)
+      drafted.make_up_batch(at, terms.made_up_to else goal.batch)
     } else {
       drafted.wait_until(at, planned.minute)
     }
@@ -440,17 +445,18 @@ fn Draft.top_up_for(self, next: Size, her_minute: Size) -> Int {
 
 // A top-up for the cover, when the next step is this many minutes away.
 fn Draft.cover_for(self, minutes: Int) -> Int {
-  steam = @pot.stove().steam(@pot.flame, 60.0) * min(minutes, minutes_of_cover)
-  water_within(@shortfall(@pot.flame) + steam, @room())
+  var boiling = min(minutes, minutes_of_cover)
+  if @is_sparing { boiling -= @pot.minutes_before_boiling(boiling - 1) }
+  water_within(@shortfall(@pot.flame) + @pot.stove().steam(@pot.flame, 60.0) * boiling, @room())
 }
 
 // Tops up to the batch, unless it's within 1% already. A batch that the pot can't hold overflows
 // here.
-fn Draft.make_up_batch(edit self, serve_at: Size) {
+fn Draft.make_up_batch(edit self, serve_at: Size, batch: Int) {
   claim outline(@steps) == outline(old @steps)
 
-  missing = @goal.batch - @pot.broth.volume()
-  if missing * 100 > @goal.batch {
+  missing = batch - @pot.broth.volume()
+  if missing * 100 > batch {
     @perform(:top_up(@water_for(@goal.mothers.after_steps[serve_at]), measure.down(missing)))
   }
 }

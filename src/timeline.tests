@@ -145,7 +145,7 @@ test "a pot that's just as planned is redrafted as it was, from any minute" {
   steps = draft(goal, quarter)
   expect top_up_waters(steps).size > 2
   for minute in 0..steps[steps.size - 1].minute {
-    expect redraft(goal, progress_at(goal, minute), 0.25, :as_asked)
+    expect redraft(goal, progress_at(goal, minute), Terms { water_scale: 0.25 })
       == steps.filter(step => step.minute > minute)
   }
 }
@@ -162,7 +162,7 @@ test "a redraft keeps room for the amounts that were weighed" {
   )
   var progress = progress_at(goal, 5)
   progress.remaining[1].action = :add(anise, 1_250 * gram)
-  expect redraft(goal, progress, 0.25, :as_asked).map(step => step.action)
+  expect redraft(goal, progress, Terms { water_scale: 0.25 }).map(step => step.action)
     == [:pour(:cold, 400 * milliliter), :add(anise, 1_250 * gram), :serve]
 }
 
@@ -171,6 +171,6 @@ test "a top-up for drift waits ten minutes after one that was made before the ch
   var progress = progress_at(goal, 55)
   expect progress.topped_up_at == 50
   progress.pot.apply(:check(40))
-  expect redraft(goal, progress, 0.25, :as_asked)[0].minute == 55
-  expect redraft(goal, progress, 0.25, :spaced)[0].minute == 60
+  expect redraft(goal, progress, Terms { water_scale: 0.25 })[0].minute == 55
+  expect redraft(goal, progress, Terms { water_scale: 0.25, pace: :spaced })[0].minute == 60
 }
