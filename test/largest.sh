@@ -30,3 +30,13 @@ code=0
 test "$code" = 1
 test ! -s out
 grep -q 'would work' err
+
+# Each check works out the rest of the plan again.
+"$PROGRAM" notes --batch 800l $(for hour in $(seq 5 90); do echo "--check $hour:05=60cm"; done) > out
+test "$(grep -c '= check 60.0 cm' out)" = 86
+grep -q '^Saltiness .* \(99\|100\|101\)%$' out
+
+code=0
+"$PROGRAM" notes --batch 800l --check 80:00=140cm > out 2> err || code=$?
+test "$code" = 1
+grep -q 'too much broth' err
