@@ -2,7 +2,7 @@
 import unicode
 import ./plan { Miss, Plan }
 import ./planner
-import ./recipe { Recipe, Step, is_in_order, outline }
+import ./recipe { Recipe, Step, fixed_parts, is_in_order, outline }
 import ./simulation { Run }
 import ./timeline { Pace, Progress, Terms }
 import ./units
@@ -28,9 +28,28 @@ pub fn Check.read(text: Str) -> Check? {
 // Why a check can't be of this plan's pot.
 pub type Misreading = not_before_serving(served_at: Size) | no_depth | above_rim | no_water
 
+// How many of these steps have been taken by the end of this minute.
+spec fn taken_by(steps: [Step], minute: Int) -> Int {
+  steps.find_where(step => step.minute > minute) else steps.size
+}
+
 // Fails with a misreading, or with a hazard or a miss if it finds no plan.
 pub fn correct(earlier: Plan, check: Check) -> Plan {
   claim if succeeds { identical(result.goal, earlier.goal) }
+
+  // The steps that were taken stay as they were, and the check comes straight after them.
+  claim if succeeds {
+    count = taken_by(earlier.recipe.steps, check.minute)
+    count < result.recipe.steps.size
+      and result.recipe.steps[..count] == earlier.recipe.steps[..count]
+      and result.recipe.steps[count]
+        == Step { minute: check.minute, action: :check(check.depth_mm) }
+  }
+
+  // So do the amounts of the ingredients, and the times of Mother's steps before serving.
+  claim if succeeds {
+    fixed_parts(result.recipe.steps) == fixed_parts(earlier.recipe.steps)
+  }
 
   steps = earlier.recipe.steps
   done = steps.find_where(step => step.minute > check.minute)
@@ -45,6 +64,10 @@ pub fn correct(earlier: Plan, check: Check) -> Plan {
   }
 
   taken = steps[..done] + [checking]
+  prove done == taken_by(steps, check.minute)
+  prove steps == steps[..done] + steps[done..]
+  prove fixed_parts(taken) == fixed_parts(steps[..done])
+  prove fixed_parts(taken) + fixed_parts(steps[done..]) == fixed_parts(steps)
   if check.depth_mm == expected {
     return plan.approve(earlier.goal, taken + steps[done..], earlier.water_scale, earlier.overtime)
   }
@@ -67,8 +90,28 @@ data Rework {
   max_wait: Size = max_wait_minutes,
 }
 
+// Whether these steps begin with those that were taken, and keep all that's fixed in the earlier
+// plan.
+spec fn Rework.allows(self, steps: [Step]) -> Bool {
+  steps.starts_with(@taken)
+    and is_in_order(steps)
+    and fixed_parts(steps) == fixed_parts(@earlier.recipe.steps)
+}
+
+spec fn Rework.is_sound(self) -> Bool {
+  is_in_order(@taken)
+    and (every step in @taken { step.minute <= @progress.pot.minute })
+    and @progress.is_timely()
+    and fixed_parts(@taken) + fixed_parts(@progress.remaining) == fixed_parts(@earlier.recipe.steps)
+}
+
 // As in any plan, only too many top-ups call for a slower pace.
 fn replan(rework: Rework) -> Plan {
+  proved require rework.is_sound()
+  claim if succeeds {
+    identical(result.goal, rework.earlier.goal) and rework.allows(result.recipe.steps)
+  }
+
   for pace in Pace.all {
     found = rework.approve(rework.settle(pace)) catch refusal {
       if pace is :as_asked and refusal is not Miss(:top_ups) { fail refusal }
@@ -85,6 +128,9 @@ fn replan(rework: Rework) -> Plan {
 data Attempt { steps: List<Step>, run: Run, error: F64 }
 
 fn Rework.attempt(self, terms: Terms) -> Attempt {
+  proved require @is_sound()
+  claim if succeeds { @allows(result.steps) }
+
   goal = @earlier.goal
   steps = @taken + timeline.redraft(goal, @progress, Terms { ..terms, made_up_to: @made_up_to })
   run = simulation.cook(goal.kitchen, Recipe { ingredients: goal.original.ingredients, steps })
@@ -94,6 +140,9 @@ fn Rework.attempt(self, terms: Terms) -> Attempt {
 // Cuts the water until there's no surplus, and returns the attempt that came nearest. If that isn't
 // enough, or the water doesn't fit, it leaves out all that's needless.
 fn Rework.settle(self, pace: Pace) -> Attempt {
+  proved require @is_sound()
+  claim if succeeds { @allows(result.steps) }
+
   goal = @earlier.goal
   var scale = @earlier.water_scale, best: Attempt? = none
   for _ in 0..planner.max_rounds {
@@ -110,6 +159,9 @@ fn Rework.settle(self, pace: Pace) -> Attempt {
 // Serving waits only if the batch would still be too large, and then it has to lose all its
 // surplus.
 fn Rework.without_needless_water(self, pace: Pace) -> Attempt {
+  proved require @is_sound()
+  claim if succeeds { @allows(result.steps) }
+
   goal = @earlier.goal
   terms = Terms { water_scale: @earlier.water_scale * token_share, pace, is_sparing: true }
   on_time = @attempt(terms)
@@ -121,6 +173,13 @@ fn Rework.without_needless_water(self, pace: Pace) -> Attempt {
 }
 
 fn Rework.approve(self, best: Attempt) -> Plan {
+  proved require @allows(best.steps)
+  claim if succeeds {
+    identical(result.goal, @earlier.goal) and result.recipe.steps == best.steps
+  }
+
+  proof recipe.outline_of_fixed_parts(best.steps)
+  proof recipe.outline_of_fixed_parts(@earlier.recipe.steps)
   waited = best.run.after_minutes.size - @earlier.served_at()
   plan.approve(@earlier.goal, best.steps, @earlier.water_scale, @earlier.overtime + waited)
 }

@@ -52,6 +52,17 @@ pub spec fn Kitchen.has_room_for(self, fill: Int) -> Bool {
   fill <= @pot.volume_up_to(@pot.height_mm - @rates.headroom_mm)
 }
 
+pub spec fn Kitchen.can_hold(self, fill: Int) -> Bool { fill <= @pot.volume_up_to(@pot.height_mm) }
+
+// Whether this many microliters are less than half a millimeter above this depth.
+pub spec fn Kitchen.is_no_deeper(self, fill: Int, depth_mm: Int) -> Bool {
+  2 * fill < @pot.volume_up_to(2 * depth_mm + 1)
+}
+
+pub spec fn Kitchen.has_depth(self, fill: Int, depth_mm: Int) -> Bool {
+  @is_no_deeper(fill, depth_mm) and not @is_no_deeper(fill, depth_mm - 1)
+}
+
 // Whether the broth and what's heaped in it together reach the cover above a single bone, and above
 // the whole heap.
 pub spec fn Kitchen.is_covering(self, broth: Int, heaped: Int) -> Bool {

@@ -76,6 +76,32 @@ pub proof fn same_outline(a: [Step], b: [Step]) {
   if a.size > 0 { same_outline(a[..a.size - 1], b[..b.size - 1]) }
 }
 
+// What no check may change about one of Mother's steps. That's all but the amount of her water or
+// of a skim, and the time of serving.
+pub spec fn Step.fixed_part(self) -> Step? {
+  match @action {
+    :add(_, _) => self
+    :serve => Step { minute: 0, action: :serve }
+    else => Step { minute: @minute, action: try @action.gist() }
+  }
+}
+
+pub spec fn fixed_parts(steps: [Step]) -> [Step] { steps.filter_map(step => step.fixed_part()) }
+
+pub proof fn same_fixed_parts(a: [Step], b: [Step]) {
+  require a.size == b.size and every at, step in a { step.fixed_part() == b[at].fixed_part() }
+  claim fixed_parts(a) == fixed_parts(b)
+
+  if a.size > 0 { same_fixed_parts(a[..a.size - 1], b[..b.size - 1]) }
+}
+
+// A step's fixed part has its gist.
+pub proof fn outline_of_fixed_parts(steps: [Step]) {
+  claim outline(fixed_parts(steps)) == outline(steps)
+
+  if steps.size > 0 { outline_of_fixed_parts(steps[..steps.size - 1]) }
+}
+
 // Whether this step is a top-up, other than the one that makes up the batch at serving.
 spec fn is_interruption(steps: [Step], at: Int) -> Bool {
   steps.get(at) is some(step)

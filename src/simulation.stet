@@ -50,11 +50,14 @@ pub data Run {
 }
 
 // Whether the run has a reading for all of the recipe's steps and minutes, with the pot below its
-// fill line after each step, and the bones covered in each minute of cooking.
+// fill line after each step unless it was measured above it, and the bones covered in each minute
+// of cooking.
 pub spec fn is_safe(run: Run, kitchen: Kitchen, recipe: Recipe) -> Bool {
   run.after_steps.size == recipe.steps.size
     and (every step in recipe.steps { step.minute <= run.after_minutes.size })
-    and (every reading in run.after_steps { reading.fill <= kitchen.fill_limit() })
+    and (every at, reading in run.after_steps {
+      reading.fill <= max(kitchen.fill_limit(), 0) or measured_after(recipe, at + 1) is not none
+    })
     and every reading in run.after_minutes {
       reading.is_standing_dry or reading.broth >= reading.broth_to_cover_bones
     }
@@ -97,12 +100,26 @@ spec fn minute_after(recipe: Recipe, done: Int) -> Int {
   if 0 < done <= recipe.steps.size { recipe.steps[done - 1].minute } else { 0 }
 }
 
+// What the last check among the first `done` steps measured, unless something has gone in since.
+spec fn measured_after(recipe: Recipe, done: Int) -> Size? {
+  decreases done
+
+  if done <= 0 or done > recipe.steps.size { return none }
+  match recipe.steps[done - 1].action {
+    :check(depth_mm) => depth_mm
+    :add(_, _) | :pour(_, _) | :top_up(_, _) => none
+    :heat(_) | :skim(_) | :remove(_) | :drain | :strain | :serve => measured_after(recipe, done - 1)
+  }
+}
+
 // Whether every reading, and what's served, comes from cooking this recipe in this kitchen.
 pub spec fn Run.is_of(self, kitchen: Kitchen, recipe: Recipe) -> Bool {
   end = minute_after(recipe, recipe.steps.size)
   @after_steps.size == recipe.steps.size
     and @after_minutes.size == end
     and reads_steps(@after_steps, kitchen, recipe)
+    and @depths.size == recipe.steps.size
+    and reads_depths(@depths, kitchen, recipe)
     and reads_minutes(@after_minutes, kitchen, recipe)
     and pot_at(kitchen, recipe, recipe.steps.size, end) is some(pot)
     and @served == pot.liquid()
@@ -113,6 +130,13 @@ spec fn reads_steps(readings: [Reading], kitchen: Kitchen, recipe: Recipe) -> Bo
   every at, reading in readings {
     pot_at(kitchen, recipe, at + 1, minute_after(recipe, at + 1)) is some(pot)
       and reading.is_of(pot)
+  }
+}
+
+spec fn reads_depths(depths: [Int?], kitchen: Kitchen, recipe: Recipe) -> Bool {
+  every at, depth in depths {
+    pot_at(kitchen, recipe, at + 1, minute_after(recipe, at + 1)) is some(pot)
+      and if depth is some(depth_mm) { pot.kitchen.has_depth(pot.contents(), depth_mm) }
   }
 }
 
@@ -135,7 +159,7 @@ spec fn is_safe_until(kitchen: Kitchen, recipe: Recipe, done: Int, until: Int) -
     pot_at(kitchen, recipe, done, minute) is some(pot)
       and identical(pot.kitchen, kitchen)
       and pot.ingredients == recipe.ingredients
-      and (pot.contents() == 0 or pot.is_below_line())
+      and pot.is_low_enough(measured_after(recipe, done))
       and (since == until
         or (pot.keeps_bones_covered() and pot.keeps_meat_covered() and pot.keeps_floor_covered()))
   }
@@ -162,8 +186,9 @@ pub fn cook(kitchen: Kitchen, recipe: Recipe) -> Run {
     invariant identical(pot_at(kitchen, recipe, done, pot.minute), some(pot))
     invariant after_steps.size == done and after_minutes.size == pot.minute
     invariant reads_steps(after_steps, kitchen, recipe)
+    invariant depths.size == done and reads_depths(depths, kitchen, recipe)
     invariant reads_minutes(after_minutes, kitchen, recipe)
-    invariant pot.contents() == 0 or pot.is_below_line()
+    invariant pot.is_low_enough(measured_after(recipe, done))
 
     // The pot was safe through every earlier wait.
     invariant every at in 0..done { is_safe_until(kitchen, recipe, at, recipe.steps[at].minute) }
@@ -171,7 +196,7 @@ pub fn cook(kitchen: Kitchen, recipe: Recipe) -> Run {
     while pot.minute < step.minute {
       invariant minute_after(recipe, done) <= pot.minute <= step.minute
       invariant identical(pot_at(kitchen, recipe, done, pot.minute), some(pot))
-      invariant pot.contents() == 0 or pot.is_below_line()
+      invariant pot.is_low_enough(measured_after(recipe, done))
       invariant is_safe_until(kitchen, recipe, done, pot.minute)
 
       pot.pass_minute()

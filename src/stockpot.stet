@@ -75,6 +75,15 @@ spec fn Stockpot.meat(self) -> Int { @total_bulk(:meat) }
 
 pub spec fn Stockpot.is_below_line(self) -> Bool { @kitchen.has_room_for(@contents()) }
 
+// Whether the pot is below its line, or else inside its rim and no deeper than it was measured.
+pub spec fn Stockpot.is_low_enough(self, measured: Size?) -> Bool {
+  @contents() == 0
+    or @is_below_line()
+    or (measured is some(depth_mm)
+      and @kitchen.is_no_deeper(@contents(), depth_mm)
+      and @kitchen.can_hold(@contents()))
+}
+
 // Whether this much broth would only just cover the bones.
 pub spec fn Stockpot.is_least_cover(self, liquid: Int) -> Bool {
   if @bones() == 0 { return liquid == 0 }
@@ -143,6 +152,8 @@ pub fn Stockpot.broth_to_cover_floor(self) -> Int {
 // What a ruler would read, in millimeters. It's none if there's no broth, or the heap stands out of
 // it.
 pub fn Stockpot.depth(self) -> Int? {
+  claim if result is some(depth_mm) { @kitchen.has_depth(@contents(), depth_mm) }
+
   fill = @fill()
   heaped = @volume_of(:meat) + @volume_of(:bones)
   if @broth.volume() == 0 or fill < @kitchen.heap_top(heaped) { return none }
@@ -225,6 +236,13 @@ pub fn Stockpot.apply(edit self, action: Action) {
 
   claim if not action.puts_something_in() and action is not :check(_) {
     @contents() <= (old self).contents()
+  }
+
+  // A check leaves the pot at the depth that was measured, as hot as it was, and never spills it.
+  claim if succeeds and action is :check(depth_mm) {
+    @kitchen.has_depth(@contents(), depth_mm)
+      and identical(@celsius, old @celsius)
+      and (@contents() == (old self).contents() or @kitchen.can_hold(@contents()))
   }
 
   claim if fails Hazard { danger: :overflows(_, _), .. } { not @is_below_line() }

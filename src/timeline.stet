@@ -2,7 +2,7 @@
 import ./heat { Flame, boiling_point }
 import ./kitchen { Kitchen }
 import ./measure
-import ./recipe { Action, Amount, Recipe, Step, Water, is_in_order, outline }
+import ./recipe { Action, Amount, Recipe, Step, Water, fixed_parts, is_in_order, outline }
 import ./simulation { Reading, Run }
 import ./stockpot { Hazard, Stockpot }
 
@@ -47,6 +47,26 @@ pub data Progress {
   overtime: Size,         // The minutes that earlier checks have put off serving.
 }
 
+// Whether the remaining steps are in order, and none is overdue.
+pub spec fn Progress.is_timely(self) -> Bool {
+  is_in_order(@remaining) and every step in @remaining { step.minute >= @pot.minute }
+}
+
+fn mothers_steps(steps: [Step]) -> List<Step> {
+  claim fixed_parts(result) == fixed_parts(steps)
+  claim if is_in_order(steps) { is_in_order(result) }
+  claim every step in result { steps.has(step) }
+
+  var hers = List<Step>()
+  for at, step in steps {
+    invariant fixed_parts(hers) == fixed_parts(steps[..at])
+
+    if step.action is not :top_up(_, _) | :check(_) { hers.push(step) }
+  }
+
+  hers
+}
+
 // Cooks the steps that have been taken, and waits until this minute.
 pub fn Progress.new(
   goal: Goal,
@@ -55,6 +75,11 @@ pub fn Progress.new(
   ahead: [Step],
   overtime: Size = 0,
 ) -> Progress {
+  proved require every step in taken { step.minute <= minute }
+  proved require is_in_order(ahead) and every step in ahead { step.minute >= minute }
+  claim if succeeds { result.pot.minute == minute and result.is_timely() }
+  claim if succeeds { fixed_parts(result.remaining) == fixed_parts(ahead) }
+
   var pot = Stockpot(goal.kitchen, goal.original.ingredients)
   for step in taken {
     while pot.minute < step.minute { pot.pass_minute() }
@@ -65,7 +90,7 @@ pub fn Progress.new(
   Progress {
     pot,
     topped_up_at: taken.last_where(step => step.action is :top_up(_, _))?.minute,
-    remaining: ahead.filter(step => step.action is not :top_up(_, _) | :check(_)),
+    remaining: mothers_steps(ahead),
     overtime,
   }
 }
@@ -87,12 +112,14 @@ type Draft {
   is_sparing: Bool = false,
   room_to_keep: List<Int>,  // Before each of Mother's steps.
   pot: Stockpot,
+  start: Size = 0,  // The minute that the draft begins at.
   steps: List<Step> = [],
   last_top_up: TopUp? = none,
   earlier_top_up: Size? = none,  // The minute of the last one before this draft, which can't grow.
 }
   claim is_in_order(@steps)
-  claim every step in @steps { step.minute <= @pot.minute }
+  claim @start <= @pot.minute and every step in @steps { @start <= step.minute <= @pot.minute }
+  claim if @last_top_up is some(last) { last.pot.minute <= @pot.minute }
 
 // Fails with a hazard if water alone can't avoid it. `fixed_times` is empty, or has the minute of
 // each of Mother's steps in an earlier draft.
@@ -126,8 +153,12 @@ pub fn draft(
 // Drafts the steps after a check. The ingredients and the times stay as they were planned, and the
 // top-ups, the skims and Mother's water are worked out afresh.
 pub fn redraft(goal: Goal, progress: Progress, terms: Terms) -> List<Step> {
-  claim if succeeds { outline(result) == outline(progress.remaining) }
-  claim if succeeds { is_in_order(result) }
+  require progress.remaining.last()?.action == :serve
+  proved require progress.is_timely()
+  claim if succeeds { fixed_parts(result) == fixed_parts(progress.remaining) }
+  claim if succeeds {
+    is_in_order(result) and every step in result { step.minute >= progress.pot.minute }
+  }
 
   scales = Scales { water: terms.water_scale, ingredients: [] }
   var drafted = Draft {
@@ -137,23 +168,25 @@ pub fn redraft(goal: Goal, progress: Progress, terms: Terms) -> List<Step> {
     is_sparing: terms.is_sparing,
     room_to_keep: room_to_keep(goal.original, scales, weighed: progress.remaining),
     pot: progress.pot,
+    start: progress.pot.minute,
     earlier_top_up: progress.topped_up_at,
   }
 
   first = goal.original.steps.size - progress.remaining.size
-  for offset, planned in progress.remaining {
-    at = first + offset
-    if planned.action is :serve {
-      drafted.wait_until(at, planned.minute - progress.overtime)
-      drafted.boil_down(planned.minute, terms.max_wait)
-      drafted.make_up_batch(at, terms.made_up_to else goal.batch)
-    } else {
-      drafted.wait_until(at, planned.minute)
-    }
+  last = progress.remaining.size - 1
+  for offset, planned in progress.remaining[..last] {
+    invariant fixed_parts(drafted.steps) == fixed_parts(progress.remaining[..offset])
+    invariant drafted.pot.minute <= progress.remaining[offset].minute
 
-    drafted.perform(drafted.refitted(planned.action, at))
+    drafted.wait_until(first + offset, planned.minute)
+    drafted.perform(drafted.refitted(planned.action, first + offset))
   }
 
+  due = progress.remaining[last].minute
+  drafted.wait_until(first + last, due - progress.overtime)
+  drafted.boil_down(due, terms.max_wait)
+  drafted.make_up_batch(first + last, terms.made_up_to else goal.batch)
+  drafted.perform(:serve)
   take drafted.steps
 }
 
@@ -194,6 +227,15 @@ fn Draft.perform(edit self, action: Action) {
     outline(@steps) == outline(old @steps)
   }
 
+  claim if succeeds {
+    fixed_parts(@steps)
+      == fixed_parts(old @steps) + fixed_parts([Step { minute: @pot.minute, action }])
+  } else {
+    @steps == old @steps
+  }
+
+  claim @pot.minute == old @pot.minute
+
   @pot.apply(action)
   @steps.push(Step { minute: @pot.minute, action })
 }
@@ -217,6 +259,7 @@ fn Draft.adapted(self, action: Action, at: Size) -> Action {
 // The plan's step at this position, with its water or its skim fitted to the pot as it is now.
 fn Draft.refitted(self, planned: Action, at: Size) -> Action {
   claim result.gist() == planned.gist()
+  claim if planned is :add(_, _) { result == planned }
 
   match planned {
     :pour(water, _) => {
@@ -311,7 +354,8 @@ fn Draft.wait_for(edit self, at: Size, fixed_time: Size?) {
 // Cooks until the minute that was planned for Mother's step at this position, from anywhere in the
 // wait for it. The minutes stand for the same ones of hers as they did in `wait_for`.
 fn Draft.wait_until(edit self, at: Size, due: Size) {
-  claim outline(@steps) == outline(old @steps)
+  claim fixed_parts(@steps) == fixed_parts(old @steps)
+  claim if succeeds { @pot.minute == max(due, old @pot.minute) }
 
   if @pot.minute >= due { return }
   end = @goal.original.steps[at].minute
@@ -323,7 +367,7 @@ fn Draft.wait_until(edit self, at: Size, due: Size) {
 // Cooks on past the end of Mother's recipe, until it's due and then while there's a surplus. No
 // minute of hers stands for these, so it tops up only for the cover.
 fn Draft.boil_down(edit self, due: Size, max_wait: Size) {
-  claim outline(@steps) == outline(old @steps)
+  claim fixed_parts(@steps) == fixed_parts(old @steps)
 
   while @pot.minute < due + max_wait {
     can_lose_surplus = @pot.flame is not :off and @goal.has_surplus(@pot.broth.volume())
@@ -356,6 +400,8 @@ fn last_minute_of_warming(run: Run, start: Size, end: Size) -> Size {
 // Cooks for a minute that stands for this one of Mother's, on the way to her step at `next`.
 fn Draft.cook_minute(edit self, next: Size, her_minute: Size) {
   claim outline(@steps) == outline(old @steps)
+  claim fixed_parts(@steps) == fixed_parts(old @steps)
+  claim if succeeds { @pot.minute == old @pot.minute + 1 }
 
   water = @water_for(@goal.mothers.after_minutes[her_minute])
   while @is_too_soon() and @urgent_need() > 0 {
@@ -393,6 +439,8 @@ fn Draft.urgent_need(self) -> Int {
 // if that wouldn't help, or if it fails with a hazard.
 fn Draft.enlarge_last_top_up(edit self, water: Water, next: Size) -> Bool {
   claim outline(@steps) == outline(old @steps)
+  claim fixed_parts(@steps) == fixed_parts(old @steps)
+  claim @pot.minute == old @pot.minute
 
   last = @last_top_up else return false
   var pot = last.pot, steps = @steps
@@ -415,6 +463,7 @@ fn Draft.enlarge_last_top_up(edit self, water: Water, next: Size) -> Bool {
 
   while pot.minute < @pot.minute { pot.pass_minute() }
   proof recipe.same_outline(steps, @steps)
+  proof recipe.same_fixed_parts(steps, @steps)
   @pot = pot
   @steps = steps
   true
@@ -454,6 +503,7 @@ fn Draft.cover_for(self, minutes: Int) -> Int {
 // here.
 fn Draft.make_up_batch(edit self, serve_at: Size, batch: Int) {
   claim outline(@steps) == outline(old @steps)
+  claim fixed_parts(@steps) == fixed_parts(old @steps)
 
   missing = batch - @pot.broth.volume()
   if missing * 100 > batch {
