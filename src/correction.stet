@@ -64,10 +64,12 @@ pub fn correct(earlier: Plan, check: Check) -> Plan {
   }
 
   taken = steps[..done] + [checking]
-  prove done == taken_by(steps, check.minute)
+
+  // The check adds nothing to what's fixed.
   prove steps == steps[..done] + steps[done..]
   prove fixed_parts(taken) == fixed_parts(steps[..done])
   prove fixed_parts(taken) + fixed_parts(steps[done..]) == fixed_parts(steps)
+
   if check.depth_mm == expected {
     return plan.approve(earlier.goal, taken + steps[done..], earlier.water_scale, earlier.overtime)
   }
@@ -178,7 +180,6 @@ fn Rework.approve(self, best: Attempt) -> Plan {
     identical(result.goal, @earlier.goal) and result.recipe.steps == best.steps
   }
 
-  proof recipe.outline_of_fixed_parts(best.steps)
   proof recipe.outline_of_fixed_parts(@earlier.recipe.steps)
   waited = best.run.after_minutes.size - @earlier.served_at()
   plan.approve(@earlier.goal, best.steps, @earlier.water_scale, @earlier.overtime + waited)

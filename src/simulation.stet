@@ -184,6 +184,8 @@ pub fn cook(kitchen: Kitchen, recipe: Recipe) -> Run {
   for done, step in recipe.steps {
     invariant pot.minute == minute_after(recipe, done)
     invariant identical(pot_at(kitchen, recipe, done, pot.minute), some(pot))
+
+    // The readings so far are the pot's, and it's no fuller than it may be.
     invariant after_steps.size == done and after_minutes.size == pot.minute
     invariant reads_steps(after_steps, kitchen, recipe)
     invariant depths.size == done and reads_depths(depths, kitchen, recipe)
