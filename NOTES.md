@@ -57,6 +57,9 @@
   needless water, there are top-ups only for the cover, and each of her pours is a thousandth of its
   usual size, unless the cover needs more.
 - While `serve` waits, top-ups are only for the cover. The steps that shared its minute don't wait.
+- If a check would be refused, but making the broth up to what the earlier plan served gives a plan with
+  no wait, that's the plan. Its ingredients were weighed for that much.
+- A reading that's short of cover is refused if its top-up would be the seventh in an hour.
 - A check during a rub doesn't end the rub.
 - A check that's malformed or out of order is reported before the notes are read. Other mistakes in
   checks come after a refusal of the batch, or of an earlier check.

@@ -29,10 +29,45 @@ Build it with `stet release -o out/broth`, and try it:
     broth: a batch of 6 l is refused: at 0:37 the meat would be uncovered, with 469 ml too little broth. A batch of 4.9 l would work.
 
 Without `--batch`, Mother's batch is scaled by the sizes of the pots. The file `-` is standard input.
-The exit code is 1 for a refusal, 2 for a mistake in the notes or options, and 3 if output was lost.
+The exit code is 1 for a refusal, 2 for a mistake in the notes, options or checks, and 3 if output was lost.
 
 A plan has at most six top-ups in an hour, not counting the one at serving or Mother's own water. That
 outranks `top up after losing`, so you may get fewer, larger ones. If they don't fit, it's refused.
+
+## Checking the pot with a ruler
+
+`--ruler` adds a `Depth` column, for the broth and the solids together. It shows `-` if there's no
+broth, or the heap of meat and bones stands out of it.
+
+While it cooks, measure the pot after a minute's steps, and give the time on the plan's clock and the
+depth in cm, mm or in. The plan expects 11.1 cm here:
+
+    $ out/broth examples/pho.txt --batch 3l --check 2:24=9.8cm
+    ...
+    Time  Step                                 Broth   Temp    Depth
+    ...
+    2:24  remove brisket                      3.48 l  100 C  11.1 cm
+    2:24  = check 9.8 cm, simmer 40%          2.89 l  100 C   9.8 cm
+    2:24  + top up with 820 ml boiling water  3.71 l  100 C  11.6 cm
+    3:04  + top up with 600 ml boiling water  3.62 l  100 C  11.4 cm
+    ...
+    5:59  serve                                  3 l  100 C   6.6 cm
+
+For the next check, repeat the command with another `--check` after this one.
+
+- A reading that's the plan's depth, to the millimeter, changes nothing. Any other is believed, and
+  the top-ups, skims and Mother's water that remain are worked out again. Your ingredients and the
+  times of her steps stay.
+- After 60 minutes at simmer since the start, the last drain or the last check, such a reading also
+  corrects your simmer.
+- If the batch would be over 5% too large even with no needless water, and the flame is on, `serve`
+  waits up to 120 minutes, until there's no more than 1% too much.
+- A reading that's short of cover gets a top-up in that minute. One above the headroom is allowed, but
+  whatever goes in afterward must leave the headroom free.
+
+A check that leaves no plan is refused, with its time and the reason. It's a mistake to give one that's
+no later than the one before, not before serving, at a time when the depth is `-`, above the rim, or too
+shallow to leave any water.
 
 ## Writing the notes
 
@@ -81,6 +116,11 @@ no top-up meanwhile. A soak in water has to cover them.
 
 The rates are rough, so taste before you serve.
 
+- A check puts every difference down to evaporation. A spill, a mismeasured top-up or a misread ruler
+  is taken for steam too, and so may change your simmer.
+- A reading below the heap's top is rough, since all of the heap is counted as if it were in the broth.
+- A check can't reweigh anything. So it may be refused for strength, if solids would steep much longer
+  while `serve` waits, or much warmer or colder off the boil.
 - "Close" is 5%, even for a trace that nobody could taste, such as what a spent spice gives after a
   parboil. Amounts are whole milligrams, so a trace can get a batch refused.
 - Mother's boiling test is optional, since her pot may be gone. The report says when yours stands for
@@ -102,7 +142,7 @@ All of this is about the simulated pot, and about runs that finish. It isn't pro
 never crashes.
 
 **Proved**
-- Apart from top-ups, a plan has exactly Mother's steps in her order, and adds some of every
+- Apart from top-ups and checks, a plan has exactly Mother's steps in her order, and adds some of every
   ingredient that she did. Its times never go backward.
 - In a minute on the stove, the broth loses only water, and only by boiling over a flame. It keeps its
   salt and flavor, and gains exactly the flavor that each solid loses. How much steam and flavor that
@@ -111,16 +151,23 @@ never crashes.
   and never leaves the broth saltier.
 - `remove`, `strain`, `heat` and `serve` leave the broth as it was, and water adds only water. `drain`
   leaves no broth, and keeps the solids. An ingredient adds just its own salt.
+- A check keeps the steps up to its minute, the amount of every ingredient, and the times of Mother's
+  steps other than `serve`.
+- A check changes the broth's water, and never its salt, flavor or temperature. It leaves the pot at the
+  depth that was measured, to the millimeter. A corrected plan is a plan, so the rest of these lists
+  holds for it too.
 - A plan's readings and taste come from cooking its own steps in your pot, and each level is that
   pot's. What it's compared with comes from cooking the notes' recipe in Mother's.
 - The answer that's printed is the report of such a plan, for the notes as they were read and the
   batch that you asked for. After a refusal, any batch that the search finds has a plan. Putting either
-  into words is only tested.
+  into words is only tested, and so is that the plan has each check that you gave.
 
 **Checked on every run.** The finished timeline is cooked again with its rounded amounts, and refused
 if it breaks one of these. It's proved that every plan meets them all:
-- From start to finish, the pot is no fuller than its headroom allows.
+- From start to finish, the pot is no fuller than its headroom allows. From a check until something
+  next goes in, it may be as deep as you measured, but never above the rim.
 - The bones are covered as each minute starts and ends, unless they're standing dry with the flame off.
+  A minute starts after its steps, so a check may find them short of cover just before its top-up.
 - In each minute over a flame, the heap of meat and bones is covered too.
 - In each minute over a flame, the broth is at least as deep as the cover, even with no bones in it.
 - No hour has more than six top-ups, apart from the one at serving.
@@ -129,7 +176,9 @@ if it breaks one of these. It's proved that every plan meets them all:
 **Only tested:** reading the notes, wording the plan or the refusal, the exit codes, the heat, the pace
 of extraction, the length of each wait, the size of each skim, whether a top-up is cold or boiling, the
 amount of anything that gives no flavor, the usual batch, that a rub gets no top-up, and that a plan is
-found when there is one, including one with fewer, larger top-ups.
+found when there is one, including one with fewer, larger top-ups. So are when a depth is `-`, reading
+the checks and finding their mistakes, that one which agrees changes nothing, the corrected simmer, and
+how long `serve` waits.
 
 A separate model of a cook follows printed plans second by second, and checks the levels, the taste,
 the printed readings, the waits, the number of top-ups, and that a cold soak stays cold. Her generated
@@ -138,3 +187,7 @@ several lots of bones, rubs, cold soaks, rolling boils, unstrained broth, heavy 
 different pots for Mother, tested or not. She insists on a plan for plain recipes at the usual rates,
 and for those that stay near the boil in a pot with room to spare.
 For a heavy pot in a draft, she checks only that it neither spills nor shows its bones.
+
+She also gives checks that are up to 4 cm off, works out the depths and the simmer for herself, and holds
+each corrected plan to the same levels and taste. There she accepts any refusal, apart from a few plain
+cases. In one test her real simmer is 15%, 32% or 40%, and four checks get her Mother's saltiness.
