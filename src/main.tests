@@ -1141,3 +1141,7 @@ test "a cook whose simmer isn't the notes' gets Mother's broth by checking every
   expect 0.97 < mine.liquid / 3.0 < 1.03 and mine.least_cm_over_bones > 0.0
   expect 0.95 < (mine.salt / mine.liquid) / (hers.salt / hers.liquid) < 1.05
 }
+
+test "the cook takes a check that agrees as no change, though the ruler's liters round the same" {
+  expect follow_checks(Trial(19, 15, 908, 18, 15, [(0, :high)]), [(12, 2), (0, 2), (0, 0)]) == 3
+}

@@ -191,20 +191,19 @@ fn Pot.cm_over_heap(self, rates: Rates, liquid: F64, heaped: F64) -> F64 {
 
 pub fn Cook.depth_cm(self) -> F64 { @fill() / @pot.liters_per_cm() }
 
-// Makes her pot and her simmer what a check says they are. She steps by seconds, so within a
-// millimeter she can't tell whether it agreed with the plan, and goes by its row's liters.
+// Makes her pot and her simmer what a check says they are. She steps by seconds, so at about
+// half a millimeter she can't tell whether it agreed with the plan, and goes by its row's liters.
 fn Cook.believe(edit self, depth_cm: F64, simmer_percent: F64, printed_liters: F64) {
   missing = @fill() - depth_cm * @pot.liters_per_cm()
-  is_near = (@depth_cm() - depth_cm).abs() < 0.1
+  mm_off = (@depth_cm() - depth_cm).abs() * 10.0
   full_boil = @pot.steam_watts * F64(@seconds_simmered) / 2_257_000.0
   change = if @seconds_simmered >= 3_600 { 100.0 * missing / full_boil } else { 0.0 }
   var error = ((@simmer_percent + change).clamp(1.0, 100.0) - simmer_percent).abs()
-  if is_near and simmer_percent == @simmer_percent { error = 0.0 }
+  if mm_off < 1.0 and simmer_percent == @simmer_percent { error = 0.0 }
   @worst_simmer_error = max(@worst_simmer_error, error)
 
-  if not is_near or (@liquid - missing - printed_liters).abs() < (@liquid - printed_liters).abs() {
-    @liquid -= missing
-  }
+  is_row_changed = (@liquid - missing - printed_liters).abs() < (@liquid - printed_liters).abs()
+  if mm_off >= 1.0 or (mm_off >= 0.45 and is_row_changed) { @liquid -= missing }
 
   @simmer_percent = simmer_percent
   @seconds_simmered = 0
