@@ -1,10 +1,11 @@
 # Notes
 
 ## Open questions
-1. If 120 minutes' wait leaves between 1% and 5% too much broth, should `serve` wait those 120? For now
-   the check is refused, since no wait leaves "no more than 1%".
-2. Once a check has put off `serve`, may a later one bring it forward again? For now it can't, since it
-   corrects the plan that the earlier one left. It may put it off by up to 120 minutes more.
+1. Should `--scale` give a plan even if rounding leaves the saltiness or a strength more than 5% from
+   Mother's? For now it's refused, since rule 6 outranks the rounding. That's common with spices: the
+   example's 3 l need about 1.25 g of cloves, and a 1 g scale can't weigh that.
+2. What should become of a weight that's nearer to nothing than to the scale's step? For now it's one
+   step, since rule 1 keeps every ingredient. If that's too strong, the batch is refused.
 
 ## Rules that must always hold
 1. My recipe has every one of Mother's ingredients, and all her steps in her order.
@@ -21,6 +22,7 @@
 9. A batch that a refusal advises has a plan that keeps these rules too, and so does a corrected plan.
 10. A check never changes a step that I've already taken, or the amount of any ingredient.
 11. A check changes the pot's water, and never its salt or flavor.
+12. With `--scale`, every weight that I'm told to add is one that my scale can show.
 
 ## Other rules
 - Pots have straight sides and no lid, water boils at 100 C, and only a boiling pot loses water.
@@ -34,6 +36,10 @@
 - A tight pot gets less water at first and the rest later, even after straining.
 - A skim takes the same share of the broth as Mother's did. Solids take no broth out with them.
 - Amounts are rounded to marks that are at most 4% apart, and are printed in metric units.
+- `--scale` rounds each weighed `add` of the plan that I'd get without it, and a half goes up. Nothing
+  else is moved to make up for that, so if the rounded plan breaks a rule above, the batch is refused.
+  The reason then names the rounding, and any batch that's advised works with that scale.
+- A scale's step may be written in any unit of weight, as in `0.001kg`, but has to be exact.
 - Only broth and bones count toward covering the bones. With no liquid and no flame, they always
   count as standing dry.
 - A rub draws flavor as any cold liquid does. A flame that's left on through a `drain` ends the next
@@ -56,6 +62,8 @@
 - After a check, too much broth is first met by smaller top-ups and less of Mother's water. With no
   needless water, there are top-ups only for the cover, and each of her pours is a thousandth of its
   usual size, unless the cover needs more.
+- If 120 minutes' wait leaves between 1% and 5% too much broth, `serve` waits those 120 minutes.
+- A later check never brings `serve` forward, and may put it off by up to 120 minutes more.
 - While `serve` waits, top-ups are only for the cover. The steps that shared its minute don't wait.
 - If a check would be refused, but making the broth up to what the earlier plan served gives a plan with
   no wait, that's the plan. Its ingredients were weighed for that much.
