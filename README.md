@@ -61,7 +61,8 @@ For the next check, repeat the command with another `--check` after this one.
 - After 60 minutes at simmer since the start, the last drain or the last check, such a reading also
   corrects your simmer.
 - If the batch would be over 5% too large even with no needless water, and the flame is on, `serve`
-  waits up to 120 minutes, until there's no more than 1% too much.
+  waits up to 120 minutes, until there's no more than 1% too much. If all 120 leave up to 5% too much,
+  that's served.
 - A reading that's short of cover gets a top-up in that minute. One above the headroom is allowed, but
   whatever goes in afterward must leave the headroom free.
 

@@ -158,8 +158,8 @@ fn Rework.settle(self, pace: Pace) -> Attempt {
   best else @without_needless_water(pace)
 }
 
-// Serving waits only if the batch would still be too large, and then it has to lose all its
-// surplus.
+// Serving waits only if the batch would still be too large, and then until it has lost its surplus
+// or the time is up.
 fn Rework.without_needless_water(self, pace: Pace) -> Attempt {
   proved require @is_sound()
   claim if succeeds { @allows(result.steps) }
@@ -169,9 +169,7 @@ fn Rework.without_needless_water(self, pace: Pace) -> Attempt {
   on_time = @attempt(terms)
   if on_time.run.served * 100 <= goal.batch * (100 + plan.tolerance_percent) { return on_time }
 
-  late = @attempt(Terms { ..terms, max_wait: @max_wait })
-  if goal.has_surplus(late.run.served) { fail Miss.batch(late.run.served, is_for_meat: false) }
-  late
+  @attempt(Terms { ..terms, max_wait: @max_wait })
 }
 
 fn Rework.approve(self, best: Attempt) -> Plan {

@@ -167,9 +167,24 @@ test "serving waits only for over 5% too much, and then until there's at most 1%
   expect late.after_checks().size == 1
 }
 
-test "serving waits at most two hours" {
+test "serving waits at most two hours, which may leave up to 5% too much" {
   expect strained_to(127).served_at() == 180 + 120
-  expect strained_to(128) fails Miss.batch(3_053_120, _)
+
+  depth_mm = each(128..=130)
+  late = strained_to(depth_mm)
+  expect late.served_at() == 181 + 120
+  expect late.run.served == 3_053_120 + (depth_mm - 128) * 31_415
+
+  // This leaves 4.9% too much, which thins a broth that was already a little weak.
+  expect strained_to(131) fails Miss.flavor(0)
+  expect strained_to(132) fails Miss.batch(3_178_780, _)
+}
+
+test "a check during the longest wait keeps it, or puts serving off by up to two hours more" {
+  late = strained_to(129)
+  expect late.off_by(0, 300).served_at() == 301
+  expect late.off_by(each(-30, -1, 1), 230).served_at() == 301
+  expect late.off_by(0, 229).off_by(31, 230).served_at() == 301 + 120
 }
 
 test "the steps that share serving's minute don't wait with it" {

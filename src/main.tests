@@ -1020,6 +1020,39 @@ test "serving waits for too much broth to boil away" with scenarios {
   })
 }
 
+test "serving waits the whole two hours, if that leaves a little too much" with scenarios {
+  left_on = pho().cut_text("[ingredients]").0 + plain_chicken.replace("2:00 heat off\n", "")
+  rest = """
+    Time  Step                                 Broth   Temp   Depth
+    0:00  add 1.18 kg chicken                   0 ml   20 C       -
+    0:00  add 2.9 l water                      2.9 l   20 C  8.9 cm
+    0:00  heat high                            2.9 l   20 C  8.9 cm
+    0:14  heat simmer                         2.88 l  100 C  8.9 cm
+    0:14  add 175 g onion                     2.88 l   97 C  9.2 cm
+    0:14  add 17.5 g salt                     2.89 l   97 C  9.3 cm
+    1:24  + top up with 450 ml boiling water  2.61 l  100 C  8.6 cm
+    1:44  strain                              2.39 l  100 C  5.3 cm
+    1:44  = check 6.7 cm, simmer 9%           3.03 l  100 C  6.7 cm
+    3:49  serve                               2.54 l  100 C  5.6 cm
+
+    Ingredient  Mother's    Yours  Strength
+    chicken         2 kg  1.18 kg       98%
+    onion          300 g    175 g       99%
+    salt            30 g   17.5 g       99%
+
+    Saltiness    6.9 g/l  6.9 g/l       99%
+    Makes         4.32 l   2.54 l
+    """
+  with_tool(() => {
+    expect run_command("- --batch 2.5l --check 1:44=6.7cm", input: left_on) == after_pots(rest)
+  })
+}
+
+// The report for the example's pots, with these lines after their table.
+fn after_pots(lines: Str) -> CommandResult {
+  CommandResult { stdout: "{three_liters.utf8_lossy().cut_text("Time").0}{lines}\n" }
+}
+
 // The report's timed lines, with single spaces, since a check can widen a column.
 fn rows_of(printed: Str) -> List<(Size, Text)> {
   printed.lines().filter_map(line => {
