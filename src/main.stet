@@ -4,7 +4,7 @@ import io
 import ./correction { Check, Misreading }
 import ./notes/notes
 import ./plan { Miss, Plan }
-import ./planner
+import ./planner { RoundingFault }
 import ./recipe { Amount }
 import ./report
 import ./simulation
@@ -86,6 +86,7 @@ fn plan_or_refuse(goal: Goal) -> Plan {
     reason = match refusal {
       Hazard(hazard) => report.hazard(hazard)
       Miss(miss) => report.miss(miss, goal.original.ingredients)
+      RoundingFault(fault) => report.rounding_fault(fault, goal.original.ingredients)
     }
 
     advice = match planner.nearest_batch(goal) {

@@ -4,6 +4,7 @@ import ./measure
 import ./plan { Miss, Plan }
 import ./recipe { Amount, Recipe, Step, is_in_order, outline, total_added }
 import ./simulation { Run }
+import ./stockpot { Hazard }
 import ./timeline { Goal, Pace, Scales }
 
 pub const tolerance = F64(plan.tolerance_percent) / 100.0
@@ -26,8 +27,24 @@ pub fn usual_batch(mothers_batch: Int, mothers_pot: Pot, my_pot: Pot) -> Amount 
   measure.nearest(F64(mothers_batch) * F64(my_pot.capacity()) / F64(mothers_pot.capacity()))
 }
 
-// Fails with a hazard or a miss if it finds no plan.
+// Why a plan that was good isn't, once its weights are rounded for the kitchen scale.
+pub type RoundingFault = hazard(Hazard) | miss(Miss)
+
+// Fails with a hazard or a miss if it finds no plan, or else with a rounding fault.
 pub fn adapt(goal: Goal) -> Plan {
+  claim if succeeds { identical(result.goal, goal) }
+
+  kitchen_scale = goal.kitchen_scale else return search(goal)
+  exact = search(Goal { ..goal, kitchen_scale: none })
+  plan.approve(goal, kitchen_scale.rounded(exact.recipe), exact.water_scale) catch fault {
+    fail match fault {
+      Hazard(hazard) => RoundingFault.hazard(hazard)
+      Miss(miss) => RoundingFault.miss(miss)
+    }
+  }
+}
+
+fn search(goal: Goal) -> Plan {
   claim if succeeds { identical(result.goal, goal) }
 
   for pace in Pace.all {

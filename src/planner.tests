@@ -2,7 +2,7 @@ import ./kitchen { Kitchen }
 import ./notes/notes
 import ./plan { Miss }
 import ./samples { liter, milliliter }
-import ./stockpot { Hazard }
+import ./weighing { KitchenScale }
 
 fn pho_goal(batch: Amount) -> Goal {
   given = notes.read(samples.pho())
@@ -162,4 +162,43 @@ test "top-ups for drift give way to those that a short, hard boil needs" {
   goal.kitchen.rates.drift_per_mille = 10
   expect settle(goal, :spaced) fails Miss.top_ups
   expect adapt(goal) succeeds
+}
+
+// A quarter of Mother's cold broth, with these steps after her water, to be weighed on this scale.
+fn weighed_goal(steps: [(Size, recipe.Action)], kitchen_scale: KitchenScale) -> Goal {
+  first: List<(Size, recipe.Action)> = [(0, :pour(:cold, 12 * liter))]
+  Goal { ..samples.goal_for(first + steps + [(10, :serve)], 3 * liter), kitchen_scale }
+}
+
+fn salted(grams: Amount) -> (Size, recipe.Action) { (0, :add(samples.salt, grams * samples.gram)) }
+
+test "a plan's taste comes from its rounded weights" {
+  found = adapt(weighed_goal([salted(82)], :ones))
+  expect total_added(found.recipe.steps, samples.salt) == 21 * samples.gram
+  expect found.run.taste.salt == 21_000_000.0 / F64(found.run.served)
+}
+
+test "a plan that rounding leaves over 5% off is refused, and a batch for that scale is found" {
+  goal = weighed_goal([salted(each(64, 96))], :tens)
+  expect adapt(goal) fails RoundingFault.miss(:salt)
+  batch = nearest_batch(goal) else panic("some batch takes 20 g")
+  expect total_added(adapt(Goal { ..goal, batch }).recipe.steps, samples.salt) == 20 * samples.gram
+}
+
+test "a lot that would round to nothing is one step, if the taste allows" {
+  steps = adapt(weighed_goal([salted(1), salted(160)], :ones)).recipe.steps
+  expect steps[1].action == :add(samples.salt, samples.gram)
+
+  too_little = weighed_goal([salted(6)], :tens)
+  expect adapt(too_little) fails RoundingFault.miss(:salt)
+  expect nearest_batch(too_little) is none
+}
+
+test "a plan that rounding would overflow is refused" {
+  // The pot takes 5,654.7 ml, and 5.6 l of water leave room for 54 g of anise but not for 55 g.
+  var goal = weighed_goal([(10, :add(samples.anise, 116 * samples.gram))], :twos)
+  goal.batch = 5_600 * milliliter
+  expect total_added(adapt(goal).recipe.steps, samples.anise) == 54 * samples.gram
+  goal.kitchen_scale = :fives
+  expect adapt(goal) fails RoundingFault.hazard(Hazard { danger: :overflows(_, _), .. })
 }

@@ -4,6 +4,7 @@ import ./correction { Misreading }
 import ./kitchen { Kitchen }
 import ./notes/notes { Notes }
 import ./plan { Miss, Plan, tolerance_percent }
+import ./planner { RoundingFault }
 import ./recipe { Action, Ingredient, max_top_ups_per_hour, total_added }
 import ./stockpot { Hazard }
 import ./timeline { Goal }
@@ -135,6 +136,17 @@ pub fn miss(found: Miss, ingredients: [Ingredient]) -> Text {
 pub fn miss_after_check(found: Miss, goal: Goal) -> Text {
   :batch(served, _) = found else return miss(found, goal.original.ingredients)
   "there would be too much broth, {volume(served)} for a batch of {units.show(goal.batch, :volume)}"
+}
+
+// A plan's water stays when it's rounded, so the cover isn't why its batch would be off.
+pub fn rounding_fault(found: RoundingFault, ingredients: [Ingredient]) -> Text {
+  what = match found {
+    :hazard(met) => hazard(met)
+    :miss(:batch(served, _)) => "it would make {volume(served)}"
+    :miss(missed) => miss(missed, ingredients)
+  }
+
+  "{what}, once the weights are rounded for your scale"
 }
 
 pub fn misreading(found: Misreading) -> Text {
