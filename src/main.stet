@@ -1,4 +1,4 @@
-// broth NOTES [--batch VOLUME] [--ruler] [--check TIME=DEPTH]...
+// broth NOTES [--batch VOLUME] [--scale STEP] [--ruler] [--check TIME=DEPTH]...
 import cli
 import io
 import ./correction { Check, Misreading }
@@ -11,17 +11,22 @@ import ./simulation
 import ./stockpot { Hazard }
 import ./timeline { Goal }
 import ./units
+import ./weighing { KitchenScale }
 
 // Adapts Mother's broth recipe to your pot, your burner and your batch size.
 data Options {
   notes: cli.FileOrDash,  // the pots, the boiling test and the recipe
   batch: Batch?,  // the broth to end up with, such as 3l (default: Mother's, scaled to your pot)
+  scale: KitchenScale?,  // round each weight to the step that your scale counts in, such as 1g
   ruler: Bool,  // show the depth that a ruler would read after each step
   checks: List<Text>,  // correct the plan from a depth that you measured, such as 2:24=10.5cm
 }
 
 Options is cli.Cli {
-  notes as "NOTES", batch as "-b --batch VOLUME", checks as "--check TIME=DEPTH"
+  notes as "NOTES",
+  batch as "-b --batch VOLUME",
+  scale as "--scale STEP",
+  checks as "--check TIME=DEPTH"
 }
 
 data Batch { volume: Amount }
@@ -89,9 +94,10 @@ fn plan_or_refuse(goal: Goal) -> Plan {
       RoundingFault(fault) => report.rounding_fault(fault, goal.original.ingredients)
     }
 
+    with_scale = goal.kitchen_scale.map(scale => " with a {scale} scale") else ""
     advice = match planner.nearest_batch(goal) {
       some(batch) => "A batch of {units.show(batch, :volume)} would work."
-      none => "No batch was found that works in this pot."
+      none => "No batch was found that works in this pot{with_scale}."
     }
 
     fail Failure(
@@ -101,8 +107,14 @@ fn plan_or_refuse(goal: Goal) -> Plan {
   }
 }
 
-fn answer(text: Str, asked: Batch?, has_ruler: Bool = false, checks: [Check] = []) -> Text {
-  // The only answer is the report of a plan, and that plan is for these notes and this batch.
+fn answer(
+  text: Str,
+  asked: Batch?,
+  has_ruler: Bool = false,
+  checks: [Check] = [],
+  kitchen_scale: KitchenScale? = none,
+) -> Text {
+  // The only answer is the report of a plan, and that plan is for these notes, batch and scale.
   claim if succeeds {
     any report.of_plan(_, _, _) returned written { result == written }
   }
@@ -113,6 +125,7 @@ fn answer(text: Str, asked: Batch?, has_ruler: Bool = false, checks: [Check] = [
       and adapted.goal.kitchen.must_cover_meat
       and adapted.goal.original == shown.recipe
       and adapted.goal.mothers.is_of(shown.mothers, shown.recipe)
+      and adapted.goal.kitchen_scale == kitchen_scale
       and if asked is some(wanted) { adapted.goal.batch == wanted.volume }
   }
 
@@ -126,7 +139,7 @@ fn answer(text: Str, asked: Batch?, has_ruler: Bool = false, checks: [Check] = [
   }
 
   batch = asked?.volume else planner.usual_batch(mothers.served, given.mothers.pot, given.mine.pot)
-  goal = Goal { original: given.recipe, mothers, kitchen: given.mine, batch }
+  goal = Goal { original: given.recipe, mothers, kitchen: given.mine, batch, kitchen_scale }
   var latest = plan_or_refuse(goal)
   for check in checks { latest = correct_or_refuse(latest, check) }
   report.of_plan(given, latest, has_ruler or not checks.is_empty())
@@ -135,8 +148,8 @@ fn answer(text: Str, asked: Batch?, has_ruler: Bool = false, checks: [Check] = [
 fn run(options: Options) {
   // The answer is printed as it is, and a refusal prints no part of a plan.
   claim if succeeds {
-    any answer(_, asked, _, _) returned written {
-      asked == options.batch and io.printed() == written
+    any answer(_, asked, _, _, kitchen_scale) returned written {
+      asked == options.batch and kitchen_scale == options.scale and io.printed() == written
     }
   }
 
@@ -148,7 +161,7 @@ fn run(options: Options) {
   }
 
   text = bytes.utf8() else fail Failure(:bad_input, "the notes aren't UTF-8 text")
-  output = answer(text, options.batch, options.ruler, checks)
+  output = answer(text, options.batch, options.ruler, checks, options.scale)
   io.with_stdout(add => add(output)) catch e {
     fail Failure(:lost_output, "the output is incomplete: {e}")
   }

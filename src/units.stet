@@ -32,12 +32,16 @@ const number_bytes = ascii_set("0123456789.")
 
 // Reads text such as "2.5 l" or "40%".
 pub fn read(text: Str, dimension: Dimension) -> Int? {
+  (try read_unrounded(text, dimension)).round().to_int()
+}
+
+pub fn read_unrounded(text: Str, dimension: Dimension) -> F64? {
   number_end = text.skip(0, number_bytes)
   number = try text[..number_end].to_float()
   symbol = unicode.trim(text[number_end..])
   unit = try Unit.all.first_where(each => each.symbol.equals_no_case_ascii(symbol))
   if unit.dimension != dimension { return none }
-  (number * unit.size).round().to_int()
+  number * unit.size
 }
 
 // Writes an amount in the largest metric unit that it fills.

@@ -16,6 +16,15 @@ pub KitchenScale is Shown {
   fn text(self) -> Text { units.show(@step, :mass) }
 }
 
+pub KitchenScale is FromText {
+  misfit = "must be a weight of 0.1, 0.5, 1, 2, 5 or 10 g, such as 1g"
+
+  fn read(text: Str) -> KitchenScale? {
+    weight = try units.read_unrounded(text, :mass)
+    KitchenScale.all.first_where(scale => F64(scale.step) == weight)
+  }
+}
+
 // The nearest multiple of the step, and a half goes up. No ingredient may be left out, so it's at
 // least one step.
 fn KitchenScale.nearest(self, weight: Amount) -> Amount {

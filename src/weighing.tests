@@ -32,3 +32,14 @@ fn lots_of(weight: Amount) -> Recipe {
 test "each lot is rounded by itself, and the times and the volumes stay" {
   expect KitchenScale.ones.rounded(lots_of(12_400)) == lots_of(12 * gram).steps
 }
+
+test "a step can be written in any unit of weight" {
+  (unit, numbers) = each(
+    ("g", ["0.1", "0.5", "1", "2", "5", "10"]),
+    (" G", [".1", "0.50", "1.0", "02", "5.", "10.00"]),
+    ("kg", ["0.0001", "0.0005", "0.001", "0.002", "0.005", "0.01"]),
+  )
+  for at, number in numbers {
+    expect KitchenScale.read("{number}{unit}") == KitchenScale.all[at]
+  }
+}

@@ -38,3 +38,4 @@ expect_text err 'the output is incomplete'
 
 expect_exit 0 "$PROGRAM" --help
 expect_text out usage
+expect_text out '--scale STEP'
