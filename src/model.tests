@@ -12,7 +12,7 @@ pub data Pot {
   metal: F64 = 0.0,  // The liters of water that take as much heat to warm as the empty pot does.
 }
 
-fn Pot.liters_per_cm(self) -> F64 { pi * @diameter_cm * @diameter_cm / 4_000.0 }
+pub fn Pot.liters_per_cm(self) -> F64 { pi * @diameter_cm * @diameter_cm / 4_000.0 }
 
 fn Pot.square_meters(self) -> F64 {
   pi * @diameter_cm * (@height_cm + @diameter_cm / 4.0) / 10_000.0
@@ -275,6 +275,16 @@ fn measured(digits: Str, unit: Str) -> F64 {
     "g" | "ml" => 1.0
     else => panic("the cook doesn't know that unit")
   }
+}
+
+// What she'd weigh out for this line's step, on a scale that counts in this many grams. It's the
+// same line if she measures it by volume. She never leaves an ingredient out.
+pub fn weighed_on(line: Str, step_grams: F64) -> Text {
+  [time, "add", digits, unit, name, ..] = line.words().list() else return line
+  if unit is not "g" | "kg" { return line }
+  milligrams = (measured(digits, unit) * 1_000.0).round()
+  steps = max((milligrams / (step_grams * 1_000.0).round() + 0.5).floor(), 1.0)
+  "{time} add {(steps * step_grams).to_fixed(3)} g {name}"
 }
 
 // Follows each line that starts with a time.

@@ -200,6 +200,15 @@ pub fn Trial.notes_for(self, my_pot: model.Pot) -> Text {
     """
 }
 
+pub table ScaleStep | grams: F64 {
+  tenth             | 0.1
+  half              | 0.5
+  one               | 1.0
+  two               | 2.0
+  five              | 5.0
+  ten               | 10.0
+}
+
 pub type Millimeters = Int where -40 <= it <= 40
 
 // For each check, how far it is from the one before to serving, and how far off the pot is.

@@ -40,3 +40,14 @@ code=0
 "$PROGRAM" notes --batch 800l --check 80:00=140cm > out 2> err || code=$?
 test "$code" = 1
 grep -q 'too much broth' err
+
+"$PROGRAM" notes --batch 800l --scale 1g --check 50:05=60cm > out
+grep -q ' add [0-9]* g salt' out
+test "$(grep -c ' add [0-9]*\.[0-9]* g ' out)" = 0
+
+# No batch in this pot needs 10 g of this salt at a time, so every size is planned and then rounded.
+sed 's/add 50 g salt/add 5 g salt/' notes > pinches
+code=0
+"$PROGRAM" pinches --batch 800l --scale 10g > out 2> err || code=$?
+test "$code" = 1
+grep -q 'No batch was found' err
