@@ -6,6 +6,7 @@ import ./recipe { Recipe, Step, fixed_parts, is_in_order, outline }
 import ./simulation { Run }
 import ./timeline { Pace, Progress, Terms }
 import ./units
+import ./weighing
 
 // With no needless water, Mother's pours shrink to this share of their size. They can't be left
 // out.
@@ -179,6 +180,11 @@ fn Rework.approve(self, best: Attempt) -> Plan {
   }
 
   proof recipe.outline_of_fixed_parts(@earlier.recipe.steps)
+  spec goal = @earlier.goal
+  proof weighing.weights_are_fixed(
+    goal.kitchen_scale, @earlier.recipe.steps, goal.original.ingredients,
+  )
+  proof weighing.weights_are_fixed(goal.kitchen_scale, best.steps, goal.original.ingredients)
   waited = best.run.after_minutes.size - @earlier.served_at()
   plan.approve(@earlier.goal, best.steps, @earlier.water_scale, @earlier.overtime + waited)
 }

@@ -3,6 +3,7 @@
 import ./recipe { Recipe, Step, has_few_top_ups, has_too_many_top_ups, is_in_order, outline }
 import ./simulation { Run }
 import ./timeline { Goal }
+import ./weighing { can_weigh }
 
 pub const tolerance_percent = 5
 
@@ -32,6 +33,8 @@ pub type Plan {
   claim meets(@goal, @run)
   // A cook can keep up with it.
   claim has_few_top_ups(@recipe.steps)
+  // My scale can show every weight in it.
+  claim can_weigh(@goal.kitchen_scale, @recipe.steps, @recipe.ingredients)
 
 pub fn Plan.served_at(self) -> Size { @run.after_minutes.size }
 
@@ -67,6 +70,7 @@ fn miss(goal: Goal, run: Run) -> Miss? {
 pub fn approve(goal: Goal, steps: [Step], water_scale: F64, overtime: Size = 0) -> Plan {
   proved require outline(steps) == outline(goal.original.steps)
   proved require is_in_order(steps)
+  proved require can_weigh(goal.kitchen_scale, steps, goal.original.ingredients)
   claim if succeeds { result.recipe.steps == steps }
 
   adapted = Recipe { ingredients: copy goal.original.ingredients, steps }

@@ -34,6 +34,11 @@ pub type RoundingFault = hazard(Hazard) | miss(Miss)
 pub fn adapt(goal: Goal) -> Plan {
   claim if succeeds { identical(result.goal, goal) }
 
+  // With a scale, it's the plan that I'd get without one, with just its weights rounded.
+  claim if succeeds and goal.kitchen_scale is some(mine) {
+    mine.is_rounding(search(Goal { ..goal, kitchen_scale: none }).recipe, result.recipe.steps)
+  }
+
   kitchen_scale = goal.kitchen_scale else return search(goal)
   exact = search(Goal { ..goal, kitchen_scale: none })
   plan.approve(goal, kitchen_scale.rounded(exact.recipe), exact.water_scale) catch fault {
@@ -45,6 +50,7 @@ pub fn adapt(goal: Goal) -> Plan {
 }
 
 fn search(goal: Goal) -> Plan {
+  proved require goal.kitchen_scale is none
   claim if succeeds { identical(result.goal, goal) }
 
   for pace in Pace.all {
@@ -61,6 +67,7 @@ fn search(goal: Goal) -> Plan {
 }
 
 fn settle(goal: Goal, pace: Pace) -> Plan {
+  proved require goal.kitchen_scale is none
   claim if succeeds { identical(result.goal, goal) }
 
   scale = F64(goal.batch) / F64(goal.mothers.served)
