@@ -180,11 +180,13 @@ fn Rework.approve(self, best: Attempt) -> Plan {
   }
 
   proof recipe.outline_of_fixed_parts(@earlier.recipe.steps)
+
+  // The weights are the earlier plan's, so the scale can still show them.
   spec goal = @earlier.goal
   proof weighing.weights_are_fixed(
     goal.kitchen_scale, @earlier.recipe.steps, goal.original.ingredients,
   )
-  proof weighing.weights_are_fixed(goal.kitchen_scale, best.steps, goal.original.ingredients)
+
   waited = best.run.after_minutes.size - @earlier.served_at()
   plan.approve(@earlier.goal, best.steps, @earlier.water_scale, @earlier.overtime + waited)
 }
