@@ -34,6 +34,26 @@ The exit code is 1 for a refusal, 2 for a mistake in the notes, options or check
 A plan has at most six top-ups in an hour, not counting the one at serving or Mother's own water. That
 outranks `top up after losing`, so you may get fewer, larger ones. If they don't fit, it's refused.
 
+## Weighing on your scale
+
+`--scale` gives the step that your scale counts in: 0.1, 0.5, 1, 2, 5 or 10 g. Each weight goes to the
+nearest step, a half goes up, and two lots of one ingredient are rounded separately. The times and the
+volumes stay. The readings and the taste are those of the rounded weights, and `--ruler` and `--check`
+use them too. Without the option, this plan has 15.5 g of salt:
+
+    $ out/broth examples/pho.txt --batch 2.5l --scale 1g
+    ...
+    0:48  add 16 g salt                       3.22 l   96 C
+    ...
+    Saltiness       10.6 g/l  10.8 g/l      101%
+    Makes             7.17 l     2.5 l
+
+No ingredient is left out, so a weight is at least one step. And a rounded plan has to be as safe and as
+close to Mother's as any other, so a scale that's too coarse for a spice gets a refusal:
+
+    $ out/broth examples/pho.txt --batch 3l --scale 1g
+    broth: a batch of 3 l is refused: the strength of the cloves would be more than 5% from Mother's, once the weights are rounded for your scale. A batch of 2.5 l would work.
+
 ## Checking the pot with a ruler
 
 `--ruler` adds a `Depth` column, for the broth and the solids together. It shows `-` if there's no
@@ -157,11 +177,15 @@ never crashes.
 - A check changes the broth's water, and never its salt, flavor or temperature. It leaves the pot at the
   depth that was measured, to the millimeter. A corrected plan is a plan, so the rest of these lists
   holds for it too.
+- With `--scale`, every weight that a plan adds is a whole number of your scale's steps, after checks
+  too. Rounding takes each to the nearest step, with a half going up and one step at least, and changes
+  no time and no volume. The rest of these lists holds for the rounded plan.
 - A plan's readings and taste come from cooking its own steps in your pot, and each level is that
   pot's. What it's compared with comes from cooking the notes' recipe in Mother's.
 - The answer that's printed is the report of such a plan, for the notes as they were read and the
-  batch that you asked for. After a refusal, any batch that the search finds has a plan. Putting either
-  into words is only tested, and so is that the plan has each check that you gave.
+  batch and scale that you asked for. After a refusal, any batch that the search finds has a plan for
+  that scale. Putting either into words is only tested, and so is that the plan has each check that you
+  gave.
 
 **Checked on every run.** The finished timeline is cooked again with its rounded amounts, and refused
 if it breaks one of these. It's proved that every plan meets them all:
@@ -178,8 +202,8 @@ if it breaks one of these. It's proved that every plan meets them all:
 of extraction, the length of each wait, the size of each skim, whether a top-up is cold or boiling, the
 amount of anything that gives no flavor, the usual batch, that a rub gets no top-up, and that a plan is
 found when there is one, including one with fewer, larger top-ups. So are when a depth is `-`, reading
-the checks and finding their mistakes, that one which agrees changes nothing, the corrected simmer, and
-how long `serve` waits.
+the checks and finding their mistakes, that one which agrees changes nothing, the corrected simmer,
+how long `serve` waits, reading the scale's step, and that rounding is refused only if it breaks a rule.
 
 A separate model of a cook follows printed plans second by second, and checks the levels, the taste,
 the printed readings, the waits, the number of top-ups, and that a cold soak stays cold. Her generated
@@ -192,3 +216,6 @@ For a heavy pot in a draft, she checks only that it neither spills nor shows its
 She also gives checks that are up to 4 cm off, works out the depths and the simmer for herself, and holds
 each corrected plan to the same levels and taste. There she accepts any refusal, apart from a few plain
 cases. In one test her real simmer is 15%, 32% or 40%, and four checks get her Mother's saltiness.
+
+With a scale, she rounds the usual plan herself, and expects just those steps. She accepts a refusal
+only if following them takes her pot or her broth to a limit.
