@@ -159,51 +159,56 @@ The rates are rough, so taste before you serve.
 
 ## How far to trust it
 
-All of this is about the simulated pot, and about runs that finish. It isn't proved that the program
-never crashes.
+The proofs are about the simulated pot, and the notes and options as they were read. They take its
+rough rates as given: how fast it warms, steams and draws flavor, and how much room each ingredient
+takes up. They don't show that the program never crashes.
 
-**Proved**
+They cover the plans that you're given, and don't show that a refusal is right. A batch or a check can
+be refused though it has a plan, as [REVIEWS.md](REVIEWS.md) shows for a check with `--scale`.
+
+**Proved.** What's said of a plan, here and in the next list, also holds after rounding and checks.
 - Apart from top-ups and checks, a plan has exactly Mother's steps in her order, and adds some of every
   ingredient that she did. Its times never go backward.
-- In a minute on the stove, the broth loses only water, and only by boiling over a flame. It keeps its
-  salt and flavor, and gains exactly the flavor that each solid loses. How much steam and flavor that
-  is, is only tested.
-- A `skim` step takes the same share of the salt and of each flavor as of the broth, to the microgram,
-  and never leaves the broth saltier.
-- `remove`, `strain`, `heat` and `serve` leave the broth as it was, and water adds only water. `drain`
-  leaves no broth, and keeps the solids. An ingredient adds just its own salt.
-- A check keeps the steps up to its minute, the amount of every ingredient, and the times of Mother's
-  steps other than `serve`.
-- A check changes the broth's water, and never its salt, flavor or temperature. It leaves the pot at the
-  depth that was measured, to the millimeter. A corrected plan is a plan, so the rest of these lists
-  holds for it too.
-- With `--scale`, every weight that a plan adds is a whole number of your scale's steps, after checks
-  too. Rounding takes each to the nearest step, with a half going up and one step at least, and changes
-  no time and no volume. The rest of these lists holds for the rounded plan.
-- A plan's readings and taste come from cooking its own steps in your pot, and each level is that
-  pot's. What it's compared with comes from cooking the notes' recipe in Mother's.
-- The answer that's printed is the report of such a plan, for the notes as they were read and the
-  batch and scale that you asked for. After a refusal, any batch that the search finds has a plan for
-  that scale. Putting either into words is only tested, and so is that the plan has each check that you
-  gave.
+- Between steps, the broth loses only water, and only by boiling over a flame. It keeps its salt and
+  flavor, and gains exactly the flavor that each solid loses.
+- A `skim` takes the same share of the salt and of each flavor as of the broth, and never leaves the
+  broth saltier.
+- `remove`, `strain`, `heat` and `serve` leave the broth as it was. `drain` leaves no broth, and keeps
+  the solids.
+- Water adds only water, and an ingredient adds just its own salt.
+- A check keeps the steps that you've taken, the amount of every ingredient, and the times of Mother's
+  steps other than `serve`. The water and skims that are still to come may change.
+- A check adds or takes away only water, to match the depth that you measured. The salt, the flavor and
+  the temperature stay.
+- With `--scale`, your scale can show every weight that a plan adds.
+- Each weight is rounded to the nearest that your scale shows, with a half going up, and never to
+  nothing. The times stay, and so do the amounts of water, sauces and skims.
+- A plan is for your notes, and the batch and scale that you asked for. Its readings and taste come from
+  cooking its own steps in your pot, and Mother's taste from cooking her recipe in hers.
+- A batch that's found for you after a refusal has a plan, with the same scale.
 
 **Checked on every run.** The finished timeline is cooked again with its rounded amounts, and refused
-if it breaks one of these. It's proved that every plan meets them all:
-- From start to finish, the pot is no fuller than its headroom allows. From a check until something
-  next goes in, it may be as deep as you measured, but never above the rim.
-- The bones are covered as each minute starts and ends, unless they're standing dry with the flame off.
-  A minute starts after its steps, so a check may find them short of cover just before its top-up.
-- In each minute over a flame, the heap of meat and bones is covered too.
-- In each minute over a flame, the broth is at least as deep as the cover, even with no bones in it.
+if it breaks one of these. It's proved that no plan gets past that test unless it meets them all:
+- The pot is no fuller than its headroom allows. From a check until something next goes in, it may be as
+  deep as you measured, but never above the rim.
+- Whenever time passes, the bones are covered, unless they're standing dry with the flame off.
+- Whenever time passes over a flame, the meat is covered too, and the broth is at least as deep as the
+  `cover`, even with no bones in it. A check may find too little cover, just before its top-up.
 - No hour has more than six top-ups, apart from the one at serving.
-- The batch, the saltiness and each ingredient's strength are within 5% of what's wanted.
+- The batch is within 5% of the one that you asked for. The saltiness and each ingredient's strength are
+  within 5% of Mother's.
 
-**Only tested:** reading the notes, wording the plan or the refusal, the exit codes, the heat, the pace
-of extraction, the length of each wait, the size of each skim, whether a top-up is cold or boiling, the
-amount of anything that gives no flavor, the usual batch, that a rub gets no top-up, and that a plan is
-found when there is one, including one with fewer, larger top-ups. So are when a depth is `-`, reading
-the checks and finding their mistakes, that one which agrees changes nothing, the corrected simmer,
-how long `serve` waits, reading the scale's step, and that rounding is refused only if it breaks a rule.
+**Only tested**
+- Reading the notes and options, finding mistakes in them, and the exit codes.
+- Putting a plan, a refusal or its advice into words and numbers, and when a depth is `-`.
+- The heat, the steam and the pace at which flavor comes out.
+- The usual batch, the length of each wait, the size of each skim, and the amount of anything that gives
+  no flavor.
+- Whether a top-up is cold or boiling, and that a rub gets none.
+- That the plan has each check that you gave, that one which agrees changes nothing, the corrected
+  simmer, and how long `serve` waits.
+- Finding a plan, including one with fewer, larger top-ups, and that rounding is refused only if it
+  breaks a rule.
 
 A separate model of a cook follows printed plans second by second, and checks the levels, the taste,
 the printed readings, the waits, the number of top-ups, and that a cold soak stays cold. Her generated
