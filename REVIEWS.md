@@ -54,3 +54,75 @@ These follow a ticket, README.md or NOTES.md, but could hurt a cook.
 7. **Should the report point out an amount that's far above its share?** With the example's pots, 100 g
    of kombu in 10 l, lifted out after 20 minutes on a high flame, becomes 112 g for a third of her batch.
    Only README.md warns of it.
+
+## 2027-01-08, at 125dbd5
+
+The program is as it was in the review above, so its bug and questions stand. This one looked at whether
+refusals are right, mostly with no scale, and at recipes that aren't phở.
+
+**Tried.** About 1,000 random household recipes, each over a range of batches. Seven had a refusal between
+batches that work, all near the smallest or largest, as NOTES.md allows. About 90,000 checks, some on the
+smallest and largest batches that are advised, and some in runs of up to 14. In those runs, no check
+changed a past step or a weight, moved `serve` forward or by over 120 minutes, or left seven top-ups in an
+hour. By hand: a rolling boil, a reduction, a night's cooling, a poach, late water, a broth with no meat,
+and names that differ only in their accents. I saw no panic.
+
+The notes below have the example's two pots, and then these lines. `hen.txt`:
+
+    [ingredients]
+    chicken: meat
+    salt: salt
+    [recipe]
+    0:00 add 2 kg chicken
+    0:00 add 8 l water
+    0:00 heat high
+    0:50 heat simmer
+    0:50 add 50 g salt
+    6:00 serve
+
+### Bugs
+
+1. **A high reading is refused for too many top-ups, where `serve` should wait 120 minutes.**
+   - Input: `broth hen.txt --batch 1.95l --check 5:20=6.3cm`. That's the batch that's advised when no
+     `--batch` is given. It serves 2.01 l at 5:27, which just covers the chicken, and expects 6.2 cm at 5:20.
+   - Right answer: a plan that serves about 2.01 l at 7:27. There'd be 6% too much at 5:27, and the cover
+     leaves 3% too much however long it waits. TICKET.md and README.md say that it then waits the 120
+     minutes and serves that. Two top-ups an hour keep the cover, as they have since 0:18, and the
+     chicken is nearly spent, so its strength stays under 103%.
+   - What it did: exit 1, with `the check at 5:20 leaves no plan: it would take more than 6 top-ups in an
+     hour`. So did every higher reading that I tried, up to 8 cm. With `--batch 2l`, they all have plans.
+
+2. **The last review's bug doesn't need `--scale`.** A low reading is refused though only water is missing.
+   - Input: `hen.txt` with 6 l of water, and `3:00 strain` and `3:20 serve` in place of its last line. Run it
+     with `--batch 1.65l --check 2:36=4.0cm`. That's the advised batch again, and the plan expects 4.3 cm.
+   - Right answer: about 135 ml of water at serving, which gives the 1.72 l that the plan had. The broth is
+     already strained and salted. Readings of 4.1 and 4.2 cm get such a plan, with 90 and 45 ml.
+   - What it did: exit 1, with `the check at 2:36 leaves no plan: the saltiness would be more than 5% from
+     Mother's`. So did every reading from 3.3 to 3.9 cm.
+
+3. **A broth with no meat or bones is refused because of "the bones".** Only the words are wrong.
+   - Input: `--batch 400ml`, with `kombu: vegetable` and `soy sauce: sauce`. At 0:00 add 40 g kombu and 4 l
+     water, and `heat high`; at 0:20, `heat simmer`; at 0:50, `strain`, add 100 ml soy sauce and `serve`.
+   - Right answer: a refusal that speaks only of keeping the pot wet.
+   - What it did: `keeping the bones covered and the pot wet would leave 471 ml`.
+
+### For the owner to decide
+
+These too follow a ticket, README.md or NOTES.md. Each is the example with `--batch 3l` and one or two edits.
+
+1. **Should a boiling test that implies impossible cooling get a warning?** Put `6:00 heat off` before the
+   spices, so that they steep off the flame. The plan has 7.6 g of cinnamon, and the pot is at 77 C an hour
+   later. With my `water left` at 1.6 l in place of 1.35 l, or my `time to boil` at 5 min in place of 7, the
+   pot is said to fall to 22 or 23 C in that hour. The plan then has 30 g of cinnamon for 3 l, where Mother
+   used 20 g for 7 l, and calls it about 100%. A test that starts with hot tap water could do that.
+   README.md calls this the roughest part, but the largest error that it names is 83%.
+2. **Should my simmer have a setting of its own?** After a check says `simmer 40%`, it's natural to put that
+   in `[rates]` for next time. But that changes Mother's simmer too. Her broth becomes 13.1 g/l in place of
+   10.6, and my plan gets about a quarter more of everything, at "100%". README.md doesn't say that the
+   setting is for both pots.
+3. **Should `serve` be able to wait when the recipe ends with `heat off`?** `--check 5:54=7.2cm` waits 21
+   minutes and has a plan. With `7:05 heat off` just before `7:05 serve`, which many cooks would write, it's
+   refused for too much broth.
+4. **Should there be a step that puts something back?** With `7:05 add 1.2 kg brisket` to return the meat
+   that came out at 3:30, it counts as fresh, and the `Yours` column says 1.04 kg where 520 g is needed.
+   Bones that are lifted out for the rinse and put back are listed as 3.4 kg, for 1.7 kg.
