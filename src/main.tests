@@ -203,7 +203,24 @@ fn cook_and_taste(trial: Trial, hers: model.Cook, batch: Batch, printed: Str) ->
   check_readings(mine.looks)
   check_top_ups(printed)
   check_soak(mine.looks, trial.rates)
+  check_warnings(mine, hers, printed)
   mine
+}
+
+// She's warned of just what she used over twice as much of as Mother, for each liter. Her liters
+// are allowed a percent, and the ratio is printed to one decimal.
+fn check_warnings(mine: model.Cook, hers: model.Cook, printed: Str) {
+  for at, portion in hers.portions {
+    ratio = (mine.portions[at].used / mine.liquid) / (portion.used / hers.liquid)
+    ending = " times Mother's {portion.of.name} per liter."
+    match printed.lines().first_where(line => line.ends_with(ending)) {
+      some(line) => {
+        said = line.trim_prefix("Warning: this plan has ").trim_suffix(ending).to_float()
+        expect ratio > 1.98 and said is some(times) and (times - ratio).abs() <= 0.05 + 0.01 * ratio
+      }
+      none => expect ratio < 2.02
+    }
+  }
 }
 
 // The readings are printed to three figures and to a degree.
@@ -1500,4 +1517,8 @@ test "spices that steep in a pot that cools far too fast come with a warning" wi
     expect run_command("- --batch 3l", input: off_the_flame)
       == CommandResult { stdout: "{warned}\n" }
   })
+}
+
+test "the cook is warned if what steeps off the flame takes over twice its share" (drawn: Trial) {
+  _ = follow_any_plan(Trial { ..drawn.plain(), extras: [(0, :off), (15, :onion), (15, :oxtail)] })
 }

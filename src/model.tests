@@ -76,8 +76,15 @@ pub fn Ingredient.describe(self) -> Text {
   if @kind.is_solid { "{line}, half-life {rate} min" } else { "{line}, salt {rate}%" }
 }
 
-// How much of an ingredient is lying in the pot, and how much of its flavor is in the broth.
-pub data Portion { of: Ingredient, bulk: F64 = 0.0, unspent: F64 = 0.0, flavor: F64 = 0.0 }
+// How much of an ingredient she has used, how much is lying in the pot, and how much of its flavor
+// is in the broth.
+pub data Portion {
+  of: Ingredient,
+  used: F64 = 0.0,
+  bulk: F64 = 0.0,
+  unspent: F64 = 0.0,
+  flavor: F64 = 0.0,
+}
 
 // How she found the pot just after a line's step.
 pub data Look { line: Text, minute: Int, liquid: F64, celsius: F64, depth_cm: F64, heap_cm: F64 }
@@ -240,6 +247,7 @@ fn Cook.add(edit self, grams: F64, name: Str) {
     return
   }
 
+  @portion(name).used += grams
   added = @portion(name).of
   liters = grams * added.kind.liters_per_gram
   if added.kind.is_solid {
