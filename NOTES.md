@@ -23,6 +23,7 @@
 10. A check never changes a step that I've already taken, or the amount of any ingredient.
 11. A check changes the pot's water, and never its salt or flavor.
 12. With `--scale`, every weight that I'm told to add is one that my scale can show.
+13. I'm never given over twice Mother's amount of an ingredient, for each liter, without a warning.
 
 ## Other rules
 - Pots have straight sides and no lid, water boils at 100 C, and only a boiling pot loses water.
@@ -39,6 +40,8 @@
 - `--scale` rounds each weighed `add` of the plan that I'd get without it, and a half goes up. Nothing
   else is moved to make up for that, so if the rounded plan breaks a rule above, the batch is refused.
   The reason then names the rounding, and any batch that's advised works with that scale.
+- A warning goes by the amounts and the broth of the plan that's printed, after any rounding and checks.
+  What's drained away counts too. The ratio is compared before it's rounded, so it may read `2.0 times`.
 - A scale's step may be written in any unit of weight, as in `0.001kg`, but has to be exact.
 - Only broth and bones count toward covering the bones. With no liquid and no flame, they always
   count as standing dry.

@@ -34,6 +34,22 @@ The exit code is 1 for a refusal, 2 for a mistake in the notes, options or check
 A plan has at most six top-ups in an hour, not counting the one at serving or Mother's own water. That
 outranks `top up after losing`, so you may get fewer, larger ones. If they don't fit, it's refused.
 
+## If there's a warning
+
+If a plan has over twice as much of an ingredient as Mother's, for each liter that's served, the report
+ends with a line for it:
+
+    Warning: this plan has 3.8 times Mother's cinnamon per liter.
+
+That's mostly for something that steeps off the boil. The plan takes your pot to be much cooler than hers
+then, or to warm up much sooner, and adds more to make up for it. If that's wrong, the broth will be far
+too strong, whatever the `Strength` column says.
+
+1. Look at the `Temp` column. A boiling test can imply far too fast a cooling, such as from 100 C to 22 C
+   in an hour. If yours does, repeat the test, with `starting at` if the water isn't at room temperature.
+2. If the warning stays, divide the amount by the number in it, which gives Mother's share. Start with
+   that, taste before you take it out, and add more or steep it longer if it's weak.
+
 ## Weighing on your scale
 
 `--scale` gives the step that your scale counts in: 0.1, 0.5, 1, 2, 5 or 10 g. Each weight goes to the
@@ -148,7 +164,8 @@ The rates are rough, so taste before you serve.
   both. If hers really lost less water, your broth will be stronger and saltier than hers: by a third,
   with the example's pots.
 - Time off the boil is the roughest part. Heat loss is worked out from the time to boil, where a few
-  seconds matter, and it counts no steam.
+  seconds matter, and it counts no steam. So a plausible test can imply far too fast a cooling, and get
+  you four times the spice. There's a warning only above twice Mother's share.
 - The boiling test has no cooling reading, so it can't tell a heavy pot in a draft from a lighter one in
   still air. In simulated trials of such pots, the strength was up to 14% off when the flame stayed on,
   and up to 83% off when it was turned off or the pot was refilled cold. With the usual margins, none
@@ -201,6 +218,7 @@ if it breaks one of these. It's proved that no plan gets past that test unless i
 **Only tested**
 - Reading the notes and options, finding mistakes in them, and the exit codes.
 - Putting a plan, a refusal or its advice into words and numbers, and when a depth is `-`.
+- The warnings.
 - The heat, the steam and the pace at which flavor comes out.
 - The usual batch, the length of each wait, the size of each skim, and the amount of anything that gives
   no flavor.
@@ -211,8 +229,8 @@ if it breaks one of these. It's proved that no plan gets past that test unless i
   breaks a rule.
 
 A separate model of a cook follows printed plans second by second, and checks the levels, the taste,
-the printed readings, the waits, the number of top-ups, and that a cold soak stays cold. Her generated
-trials all have meat, with or without bones. They have every kind of ingredient, rates of their own,
+the printed readings, the warnings, the waits, the number of top-ups, and that a cold soak stays cold. Her
+generated trials all have meat, with or without bones. They have every kind of ingredient, rates of their own,
 several lots of bones, rubs, cold soaks, rolling boils, unstrained broth, heavy pots in still air, and
 different pots for Mother, tested or not. She insists on a plan for plain recipes at the usual rates,
 and for those that stay near the boil in a pot with room to spare.

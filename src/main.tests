@@ -131,7 +131,7 @@ test "a reader that goes away ends the tool with 141" with scenarios {
 
 // The steps on the timed lines, without top-ups, amounts or readings.
 fn bare_steps(text: Str) -> List<Text> {
-  text.lines().filter(line => line.contains(":") and not line.contains("top up")).map(line => {
+  rows_of(text).map(row => row.1).filter(line => not line.contains("top up")).map(line => {
     line.words()
       .filter(word => not word[0].is_digit() and word is not "l" | "ml" | "g" | "kg" | "C")
       .join(" ")

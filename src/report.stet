@@ -10,6 +10,9 @@ import ./stockpot { Hazard }
 import ./timeline { Goal }
 import ./units
 
+// An ingredient gets a warning above this many times Mother's amount for each liter.
+const max_quiet_ratio = 2.0
+
 fn volume(microliters: Int) -> Text { units.show_roughly(microliters, :volume) }
 
 // A float would be printed as -0 in a room at 0 C.
@@ -19,7 +22,9 @@ fn temperature(celsius: F64) -> Text {
 }
 
 pub fn of_plan(notes: Notes, adapted: Plan, has_ruler: Bool) -> Text {
-  [pots(notes), timeline(adapted, has_ruler), comparison(adapted)].join("\n")
+  [pots(notes), timeline(adapted, has_ruler), comparison(adapted), warnings(adapted)]
+    .filter(part => not part.is_empty())
+    .join("\n")
 }
 
 fn pots(notes: Notes) -> Text {
@@ -111,6 +116,25 @@ fn comparison(adapted: Plan) -> Text {
 
 fn percent_of(mine: F64, hers: F64) -> Text {
   if hers == 0.0 { "none" } else { "{(100.0 * mine / hers).to_fixed(0)}%" }
+}
+
+// The strengths rest on rough rates, so a large amount can look right in the table and not be.
+fn warnings(adapted: Plan) -> Text {
+  goal = adapted.goal
+  var text = ""
+  for at, ingredient in adapted.recipe.ingredients {
+    // Dividing only once keeps a ratio of just two exact.
+    mine = F64(total_added(adapted.recipe.steps, at)) * F64(goal.mothers.served)
+    hers = F64(total_added(goal.original.steps, at)) * F64(adapted.run.served)
+    ratio = mine / hers
+    if ratio > max_quiet_ratio {
+      text.add(
+        "Warning: this plan has {ratio.to_fixed(1)} times Mother's {ingredient.name} per liter.\n"
+      )
+    }
+  }
+
+  text
 }
 
 table heap_name(is_for_meat: Bool, has_bones: Bool) -> Str {
