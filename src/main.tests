@@ -1522,3 +1522,79 @@ test "spices that steep in a pot that cools far too fast come with a warning" wi
 test "the cook is warned if what steeps off the flame takes over twice its share" (drawn: Trial) {
   _ = follow_any_plan(Trial { ..drawn.plain(), extras: [(0, :off), (15, :onion), (15, :oxtail)] })
 }
+
+// The report from its first check on. The steps before that are the earlier plan's.
+fn from_check(written: Str, options: Str) -> Text {
+  ran = run_command("- {options}", input: written)
+  expect ran.stderr == "" and ran.exit_code == 0
+  lines = ran.stdout.lines()
+  lines[(lines.find_where(line => line.contains("= check")) else panic("it has none"))..].join("\n")
+}
+
+test "a low reading is made up to where the rounded cinnamon isn't too strong" with scenarios {
+  rest = """
+    5:47  = check 4.2 cm, simmer 26%           1.9 l   99 C   4.2 cm
+    5:52  + top up with 560 ml boiling water  2.41 l  100 C   5.3 cm
+    5:52  serve                               2.41 l  100 C   5.3 cm
+
+    Ingredient      Mother's     Yours  Strength
+    beef bones          4 kg    1.3 kg       98%
+    brisket           1.2 kg     420 g       99%
+    charred onion      500 g     165 g       98%
+    charred ginger     150 g      50 g       99%
+    star anise          15 g       5 g       99%
+    cinnamon            20 g       7 g      104%
+    cloves               3 g       1 g       99%
+    rock sugar          60 g      20 g       99%
+    salt                45 g      15 g       99%
+    nước mắm          120 ml     40 ml       99%
+
+    Saltiness       10.6 g/l  10.6 g/l       99%
+    Makes             7.17 l    2.41 l
+    """
+  with_tool(() => {
+    expect from_check(pho(), "--batch 2.4l --scale 1g --check 5:47=4.2cm") == rest
+  })
+}
+
+test "a reading that's a millimeter low has a plan, with hours left" with scenarios {
+  with_tool(() => {
+    expect from_check(pho(), "--batch 3.2l --scale 0.1g --check 2:25=11.2cm")
+      .contains("6:00  serve")
+  })
+}
+
+// A plain chicken broth in the example's pots, with this much water and these last steps.
+fn hen(water: Str, ending: Str) -> Text {
+  pho().cut_text("[ingredients]").0 + """
+    [ingredients]
+    chicken: meat
+    salt: salt
+    [recipe]
+    0:00 add 2 kg chicken
+    0:00 add {water} water
+    0:00 heat high
+    0:50 heat simmer
+    0:50 add 50 g salt
+    {ending}
+    """
+}
+
+test "a low reading is made up to where it isn't too salty, with no scale" with scenarios {
+  rest = """
+    2:36  = check 4.0 cm, simmer 27%          1.81 l  100 C  4.0 cm
+    2:56  + top up with 145 ml boiling water  1.72 l  100 C  3.8 cm
+    2:56  serve                               1.72 l  100 C  3.8 cm
+
+    Ingredient  Mother's     Yours  Strength
+    chicken         2 kg     820 g      103%
+    salt            50 g    20.5 g      105%
+
+    Saltiness   11.4 g/l  11.9 g/l      105%
+    Makes          4.4 l    1.72 l
+    """
+  strained = hen("6 l", "3:00 strain\n3:20 serve")
+  with_tool(() => {
+    expect from_check(strained, "--batch 1.65l --check 2:36=4.0cm") == rest
+  })
+}
