@@ -1,6 +1,9 @@
 import ./recipe { Action, Amount }
 import ./samples { anise, bones, gram, kilogram, liter, milliliter, salt }
 import ./stockpot { Hazard }
+import ./timeline { Goal }
+import ./trials
+import ./weighing { KitchenScale }
 
 // A plan for the small pot, where a millimeter is 31 ml and the line is at 180 mm. It simmers from
 // about 0:13, and then loses 8 ml a minute. These steps come after Mother has salted her 12 l.
@@ -227,3 +230,80 @@ test "any text is read as a check or turned down" (hours: u64, depth: u64, text:
 }
 
 expect Check.read("102:24\u{a0}= 10.5 cm") == Check { minute: 6_144, depth_mm: 105 }
+
+// Every top-up below 25 l that's rounded as usual, from the smallest.
+fn usual_amounts() -> List<Amount> {
+  var amounts = List<Amount>()
+  for small in 1..25 { amounts.push(small) }
+  for power in [1, 10, 100, 1_000, 10_000, 100_000] {
+    for (from, to, mark) in [(25, 50, 1), (50, 125, 2), (125, 250, 5)] {
+      for digits in from..to by mark { amounts.push(digits * power) }
+    }
+  }
+
+  amounts
+}
+
+// The steps up to a check, and after it those that these terms give, with no top-up at serving.
+fn Plan.bare_steps(self, check: Check, terms: Terms) -> List<Step> {
+  taken = @recipe.steps.filter(step => step.minute <= check.minute)
+    + [Step { minute: check.minute, action: :check(check.depth_mm) }]
+  ahead = @recipe.steps.filter(step => step.minute > check.minute)
+  progress = Progress(@goal, taken, check.minute, ahead, @overtime)
+  (taken + timeline.redraft(@goal, progress, terms)).filter(
+    step => step.minute < @served_at() or step.action is not :top_up(_, _)
+  )
+}
+
+// The plans that these steps give with no top-up at serving, and with each of the usual ones.
+fn with_each_top_up(goal: Goal, bare: [Step]) -> List<Plan> {
+  serving = bare[bare.size - 1]
+  served = simulation.cook(goal.kitchen, Recipe { ..goal.original, steps: bare }).served
+  timelines = [copy bare]
+    + usual_amounts()
+      .filter(amount => (served + amount - goal.batch).abs() * 16 < goal.batch)
+      .map(amount => {
+        bare[..bare.size - 1] + [Step { ..serving, action: :top_up(:boiling, amount) }, serving]
+      })
+
+  timelines.filter_map(steps => some(plan.approve(goal, steps, 1.0)) catch _ { none })
+}
+
+// Rounded weights leave a plan little room to be off, and so does a batch that only just covers
+// its chicken.
+type Tight = pho(trials.Deciliters, is_in_grams: Bool) | hen(is_strained: Bool)
+
+fn Tight.plan(self) -> Plan {
+  goal = match self {
+    :pho(deciliters, is_in_grams) => Goal {
+      ..samples.pho_goal(deciliters * 100 * milliliter),
+      kitchen_scale: if is_in_grams { KitchenScale.ones } else { KitchenScale.tenths },
+    }
+    :hen(true) => samples.goal_of_notes(samples.hen("6 l", "3:00 strain\n3:20 serve"), liter)
+    :hen(false) => samples.goal_of_notes(samples.hen("8 l", "6:00 serve"), liter)
+  }
+
+  planner.adapt(Goal { ..goal, batch: planner.nearest_batch(goal) else panic("it has a batch") })
+}
+
+type MinutesLeft = Int where 1 <= it <= 150
+
+// The checks at this minute that are up to a centimeter off, and are refused.
+fn Plan.refused_checks(self, minute: Size) -> List<Check> {
+  expected = @depth_at(minute)
+  List.filled_by(21, at => Check { minute, depth_mm: expected - 10 + at }).filter(check => {
+    _ = correct(self, check) catch _ { return true }
+    false
+  })
+}
+
+test "no check is refused if some top-up at serving, or none, gives a plan" (
+  tight: Tight,
+  left: MinutesLeft,
+) {
+  earlier = tight.plan()
+  for check in earlier.refused_checks(earlier.served_at() - left) {
+    bare = earlier.bare_steps(check, Terms { water_scale: earlier.water_scale })
+    expect with_each_top_up(earlier.goal, bare).size == 0
+  }
+}

@@ -2,7 +2,7 @@
 import server/scenarios { CommandResult, run_command, start_command }
 import ./kitchen
 import ./model { Look, Rates }
-import ./samples { pho }
+import ./samples { hen, pho }
 import ./trials { HerPot, OwnRates, Trial }
 
 fn with_tool(scene: fn()) {
@@ -1562,22 +1562,6 @@ test "a reading that's a millimeter low has a plan, with hours left" with scenar
     expect from_check(pho(), "--batch 3.2l --scale 0.1g --check 2:25=11.2cm")
       .contains("6:00  serve")
   })
-}
-
-// A plain chicken broth in the example's pots, with this much water and these last steps.
-fn hen(water: Str, ending: Str) -> Text {
-  pho().cut_text("[ingredients]").0 + """
-    [ingredients]
-    chicken: meat
-    salt: salt
-    [recipe]
-    0:00 add 2 kg chicken
-    0:00 add {water} water
-    0:00 heat high
-    0:50 heat simmer
-    0:50 add 50 g salt
-    {ending}
-    """
 }
 
 test "a low reading is made up to where it isn't too salty, with no scale" with scenarios {

@@ -1,18 +1,8 @@
 import ./kitchen { Kitchen }
 import ./notes/notes
 import ./plan { Miss }
-import ./samples { liter, milliliter }
+import ./samples { liter, milliliter, pho_goal }
 import ./weighing { KitchenScale }
-
-fn pho_goal(batch: Amount) -> Goal {
-  given = notes.read(samples.pho())
-  Goal {
-    original: given.recipe,
-    mothers: simulation.cook(given.mothers, given.recipe),
-    kitchen: given.mine,
-    batch,
-  }
-}
 
 test "every batch that suits the small pot gets a plan" {
   batch = each(24..=49) * 100 * milliliter

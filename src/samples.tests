@@ -1,6 +1,7 @@
 // Pots and ingredients that several modules' tests cook with.
 import ./heat { BoilTest }
 import ./kitchen { Kitchen, Pot, Rates }
+import ./notes/notes
 import ./recipe { Action, Ingredient, Kind, Recipe, Step }
 import ./simulation
 import ./timeline { Goal }
@@ -53,6 +54,34 @@ pub fn recipe_of(steps: [(Size, Action)]) -> Recipe {
 const pho_file: [u8] = embed "../examples/pho.txt"
 
 pub fn pho() -> Text { pho_file.utf8_lossy() }
+
+// A plain chicken broth in the example's pots, with this much water and these last steps.
+pub fn hen(water: Str, ending: Str) -> Text {
+  pho().cut_text("[ingredients]").0 + """
+    [ingredients]
+    chicken: meat
+    salt: salt
+    [recipe]
+    0:00 add 2 kg chicken
+    0:00 add {water} water
+    0:00 heat high
+    0:50 heat simmer
+    0:50 add 50 g salt
+    {ending}
+    """
+}
+
+pub fn pho_goal(batch: recipe.Amount) -> Goal { goal_of_notes(pho(), batch) }
+
+pub fn goal_of_notes(written: Str, batch: recipe.Amount) -> Goal {
+  given = notes.read(written)
+  Goal {
+    original: given.recipe,
+    mothers: simulation.cook(given.mothers, given.recipe),
+    kitchen: given.mine,
+    batch,
+  }
+}
 
 // It holds 25.1 l, and boils away 32 ml a minute too, which is far less for its size.
 pub fn big_kitchen() -> Kitchen { Kitchen(Pot { ..small_pot(), diameter_mm: 400 }, Rates {}) }
