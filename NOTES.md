@@ -24,6 +24,7 @@
 11. A check changes the pot's water, and never its salt or flavor.
 12. With `--scale`, every weight that I'm told to add is one that my scale can show.
 13. I'm never given over twice Mother's amount of an ingredient, for each liter, without a warning.
+14. A check is never refused when a different top-up at serving, or none, gives a plan.
 
 ## Other rules
 - Pots have straight sides and no lid, water boils at 100 C, and only a boiling pot loses water.
@@ -70,6 +71,9 @@
 - While `serve` waits, top-ups are only for the cover. The steps that shared its minute don't wait.
 - If a check would be refused, but making the broth up to what the earlier plan served gives a plan with
   no wait, that's the plan. Its ingredients were weighed for that much.
+- Only after that are the other top-ups at serving tried, however small. They're tried first with the
+  water that the check would leave, then with the earlier plan's share of water, and then with no
+  needless water. The nearest to the batch is taken from the first of these that has any that work.
 - A reading that's short of cover is refused if its top-up would be the seventh in an hour.
 - A check during a rub doesn't end the rub.
 - A check that's malformed or out of order is reported before the notes are read. Other mistakes in

@@ -99,6 +99,8 @@ For the next check, repeat the command with another `--check` after this one.
 - If the batch would be over 5% too large even with no needless water, and the flame is on, `serve`
   waits up to 120 minutes, until there's no more than 1% too much. If all 120 leave up to 5% too much,
   that's served.
+- If that leaves no plan, but a different top-up at serving, or none, gives one, you get that. Of the
+  rounded amounts that work, it's the one that comes nearest your batch, and the smaller in a tie.
 - A reading that's short of cover gets a top-up in that minute. One above the headroom is allowed, but
   whatever goes in afterward must leave the headroom free.
 
@@ -180,8 +182,8 @@ The proofs are about the simulated pot, and the notes and options as they were r
 rough rates as given: how fast it warms, steams and draws flavor, and how much room each ingredient
 takes up. They don't show that the program never crashes.
 
-They cover the plans that you're given, and don't show that a refusal is right. A batch or a check can
-be refused though it has a plan, as [REVIEWS.md](REVIEWS.md) shows for a check with `--scale`.
+They cover the plans that you're given, and don't show that a refusal is right. The search is a
+heuristic, so a batch can be refused though it has a plan.
 
 **Proved.** What's said of a plan, here and in the next list, also holds after rounding and checks.
 - Apart from top-ups and checks, a plan has exactly Mother's steps in her order, and adds some of every
@@ -225,6 +227,7 @@ if it breaks one of these. It's proved that no plan gets past that test unless i
 - Whether a top-up is cold or boiling, and that a rub gets none.
 - That the plan has each check that you gave, that one which agrees changes nothing, the corrected
   simmer, and how long `serve` waits.
+- That a check isn't refused if another top-up at serving gives a plan, and which top-up is taken.
 - Finding a plan, including one with fewer, larger top-ups, and that rounding is refused only if it
   breaks a rule.
 

@@ -1,10 +1,11 @@
 // Corrects a plan while it cooks, from the depths that the cook measures.
 import unicode
+import ./measure
 import ./plan { Miss, Plan }
 import ./planner
-import ./recipe { Recipe, Step, fixed_parts, is_in_order, outline }
+import ./recipe { Recipe, Step, fixed_parts, has_too_many_top_ups, is_in_order, outline }
 import ./simulation { Run }
-import ./timeline { Pace, Progress, Terms }
+import ./timeline { Finish, Pace, Progress, Terms }
 import ./units
 import ./weighing
 
@@ -79,8 +80,8 @@ pub fn correct(earlier: Plan, check: Check) -> Plan {
   replan(rework) catch refusal {
     // A plan may serve a little more or less than the batch. That's what its ingredients were
     // weighed for, and what's known to fit in the pot.
-    as_planned = Rework { ..rework, made_up_to: earlier.run.served, max_wait: 0 }
-    replan(as_planned) catch _ { fail refusal }
+    as_planned = Rework { ..rework, finish: :made_up_to(earlier.run.served), max_wait: 0 }
+    replan(as_planned) catch _ { mend(rework) else fail refusal }
   }
 }
 
@@ -89,7 +90,7 @@ data Rework {
   earlier: read Plan,
   taken: [Step],
   progress: read Progress,
-  made_up_to: Int? = none,
+  finish: Finish = :to_batch,
   max_wait: Size = max_wait_minutes,
 }
 
@@ -128,16 +129,16 @@ fn replan(rework: Rework) -> Plan {
 }
 
 // A whole timeline, and how it would turn out.
-data Attempt { steps: List<Step>, run: Run, error: F64 }
+data Attempt { terms: Terms, steps: List<Step>, run: Run, error: F64 }
 
 fn Rework.attempt(self, terms: Terms) -> Attempt {
   proved require @is_sound()
   claim if succeeds { @allows(result.steps) }
 
   goal = @earlier.goal
-  steps = @taken + timeline.redraft(goal, @progress, Terms { ..terms, made_up_to: @made_up_to })
+  steps = @taken + timeline.redraft(goal, @progress, Terms { ..terms, finish: @finish })
   run = simulation.cook(goal.kitchen, Recipe { ingredients: goal.original.ingredients, steps })
-  Attempt { error: planner.worst_error(goal, run), steps, run }
+  Attempt { terms, error: planner.worst_error(goal, run), steps, run }
 }
 
 // Cuts the water until there's no surplus, and returns the attempt that came nearest. If that isn't
@@ -166,11 +167,82 @@ fn Rework.without_needless_water(self, pace: Pace) -> Attempt {
   claim if succeeds { @allows(result.steps) }
 
   goal = @earlier.goal
-  terms = Terms { water_scale: @earlier.water_scale * token_share, pace, is_sparing: true }
+  terms = @sparing_terms(pace)
   on_time = @attempt(terms)
   if on_time.run.served * 100 <= goal.batch * (100 + plan.tolerance_percent) { return on_time }
 
   @attempt(Terms { ..terms, max_wait: @max_wait })
+}
+
+fn Rework.sparing_terms(self, pace: Pace) -> Terms {
+  Terms { water_scale: @earlier.water_scale * token_share, pace, is_sparing: true }
+}
+
+// How much water goes in between the check and serving: as much as `settle` leaves, as much as the
+// earlier plan's scale gives, or none that's needless.
+type Watering = settled | uncut | sparing
+
+// Aiming for the batch can just miss a plan, if the weights leave the taste little room to be off.
+// So this tries every top-up at serving.
+fn mend(rework: Rework) -> Plan? {
+  proved require rework.is_sound()
+  claim if succeeds and result is some(found) {
+    identical(found.goal, rework.earlier.goal) and rework.allows(found.recipe.steps)
+  }
+
+  for watering in Watering.all {
+    bare = rework.bare(watering) else continue
+    amount = rework.top_ups_that_work(bare).min_by(each => {
+      ((bare.run.served + each - rework.earlier.goal.batch).abs(), each)
+    }) else continue
+
+    return rework.topped_up(bare, amount)
+  }
+
+  none
+}
+
+// A timeline with no top-up at serving, at the quickest pace that a cook can keep up with.
+fn Rework.bare(self, watering: Watering) -> Attempt? {
+  proved require @is_sound()
+  claim if result is some(found) { @allows(found.steps) }
+
+  rework = Rework { ..self, finish: :topped_up_by(0), max_wait: 0 }
+  for pace in Pace.all {
+    tried = match watering {
+      :settled => rework.settle(pace)
+      :uncut => rework.attempt(Terms { water_scale: @earlier.water_scale, pace })
+      :sparing => rework.attempt(@sparing_terms(pace))
+    } catch _ {
+      if pace is :as_asked { return none }
+      continue
+    }
+
+    if not has_too_many_top_ups(tried.steps) { return tried }
+  }
+
+  none
+}
+
+// The rounded top-ups at serving that would make this timeline a plan, with 0 for none.
+fn Rework.top_ups_that_work(self, bare: Attempt) -> List<Size> {
+  proved require is_in_order(bare.steps)
+
+  goal = @earlier.goal
+  served_at = bare.steps[bare.steps.size - 1].minute
+  pot = Progress(goal, bare.steps, served_at, []).pot
+  var amounts: List<Size> = [0]
+  for amount in measure.all_within(goal.kitchen.fill_limit() - pot.fill()) { amounts.push(amount) }
+  amounts.filter(amount => plan.would_do(goal, pot.broth, amount))
+}
+
+fn Rework.topped_up(self, bare: Attempt, amount: Size) -> Plan {
+  proved require @is_sound()
+  claim if succeeds {
+    identical(result.goal, @earlier.goal) and @allows(result.recipe.steps)
+  }
+
+  @approve(Rework { ..self, finish: :topped_up_by(amount) }.attempt(bare.terms))
 }
 
 fn Rework.approve(self, best: Attempt) -> Plan {

@@ -126,6 +126,29 @@ test "a low reading is made up to more than the batch, if the ingredients were w
   expect earlier.off_by(-10, 5).run.served > 3_100 * milliliter
 }
 
+// A cold brine that serves just what's poured. Mother's has 9.965 g of salt in a liter.
+fn brine(water: Amount, salt_weight: Amount, batch: Amount) -> Plan {
+  goal = samples.goal_for(
+    [(0, :pour(:cold, 12 * liter)), (0, :add(salt, 120 * gram)), (10, :serve)],
+    batch,
+  )
+  mine = samples.recipe_of([(0, :pour(:cold, water)), (0, :add(salt, salt_weight)), (10, :serve)])
+  plan.approve(goal, mine.steps, water_scale: 0.25)
+}
+
+test "of two top-ups that mend a check and come as near to the batch, the smaller is taken" {
+  // 95 mm are 2,984,425 µl. That's within 1% of the batch, but just over 5% too salty.
+  (missing, amount) = each((20_249, 20_000), (20_250, 20_000), (20_251, 20_500))
+  earlier = brine(2_992 * milliliter, 31_300, 2_984_425 + missing)
+  expect earlier.found(95, 5).after_checks()[0].action == :top_up(:cold, amount)
+}
+
+test "a top-up that mends a check leaves the headroom free" {
+  // The line is 31,415 µl above this reading, which is too salty. The batch is above the line.
+  earlier = brine(5_630 * milliliter, 59_000, 5_700 * milliliter)
+  expect earlier.found(179, 5).after_checks()[0].action == :top_up(:cold, 31 * milliliter)
+}
+
 test "a reading above the headroom is refused only if something has to go in" {
   // Five minutes at a boil lower the level by 5.1 mm, and the anise raises it by just over 0.1 mm.
   earlier = plan_for([(0, :heat(:high)), (45, :add(anise, 8 * gram)), (180, :serve)])

@@ -18,6 +18,18 @@ pub fn down(amount: Amount) -> Amount { amount - amount % mark_for(amount) }
 
 pub fn up(amount: Amount) -> Amount { amount.round_up(mark_for(amount)) }
 
+// Every rounded amount that's within this limit, from the largest down.
+pub fn all_within(limit: Int) -> List<Amount> {
+  var amounts = List<Amount>(), most = limit
+  while most > 0 {
+    amount = down(most)
+    amounts.push(amount)
+    most = amount - 1
+  }
+
+  amounts
+}
+
 // The nearest amount that a step can have, so even a trace of something isn't rounded away.
 pub fn nearest(exact: F64) -> Amount {
   amount = exact.round().to_int_clamped(1, max_amount)
@@ -26,6 +38,7 @@ pub fn nearest(exact: F64) -> Amount {
 
 expect nearest(1_337_000.0) == 1_350_000 and nearest(4_620.0) == 4_600
 expect nearest(0.01) == 1
+expect all_within(134)[..4] == [130, 125, 124, 122] and all_within(2) == [2, 1]
 
 test "rounding stays near the amount" (amount: Amount) {
   expect down(amount) <= amount <= up(amount)

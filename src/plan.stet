@@ -1,5 +1,6 @@
 // A plan is a timeline that has been cooked in simulation and found good. Only this module can make
 // one, so its rules hold of whatever is printed.
+import ./broth { Broth, Taste }
 import ./recipe { Recipe, Step, has_few_top_ups, has_too_many_top_ups, is_in_order, outline }
 import ./simulation { Run }
 import ./timeline { Goal }
@@ -52,18 +53,33 @@ fn miss(goal: Goal, run: Run) -> Miss? {
   require run.taste.flavors.size == goal.mothers.taste.flavors.size
   claim (result is none) == meets(goal, run)
 
-  if (run.served - goal.batch).abs() * 100 > tolerance_percent * goal.batch {
+  if not is_close_to_batch(goal, run.served) {
     is_for_meat =
       run.after_minutes.any(reading => reading.broth_to_cover_meat > reading.broth_to_cover_bones)
     return :batch(run.served, is_for_meat)
   }
 
-  if not is_close(run.taste.salt, goal.mothers.taste.salt) { return :salt }
-  for at, flavor in run.taste.flavors {
+  taste_miss(goal, run.taste)
+}
+
+fn is_close_to_batch(goal: Goal, served: Int) -> Bool {
+  (served - goal.batch).abs() * 100 <= tolerance_percent * goal.batch
+}
+
+fn taste_miss(goal: Goal, taste: Taste) -> Miss? {
+  if not is_close(taste.salt, goal.mothers.taste.salt) { return :salt }
+  for at, flavor in taste.flavors {
     if not is_close(flavor, goal.mothers.taste.flavors[at]) { return :flavor(at) }
   }
 
   none
+}
+
+// Whether this broth would be near enough to the batch and to Mother's taste, with this much more
+// water.
+pub fn would_do(goal: Goal, take broth: Broth, water: Size) -> Bool {
+  broth.pour(water)
+  is_close_to_batch(goal, broth.volume()) and taste_miss(goal, broth.taste()) is none
 }
 
 // Cooks the steps exactly as they'll be printed, and fails with a hazard or a miss if there is one.

@@ -102,11 +102,14 @@ pub fn Progress.new(
   }
 }
 
+// How the top-up at serving is worked out. One that's given outright may be nothing.
+pub type Finish = to_batch | made_up_to(Int) | topped_up_by(Size)
+
 // How a redraft may use water and time.
 pub data Terms {
   water_scale: F64,
   pace: Pace = :as_asked,
-  made_up_to: Int? = none,  // What the top-up at serving aims for, in place of the batch.
+  finish: Finish = :to_batch,
   // Whether a top-up for the cover allows for a pot that isn't boiling yet.
   is_sparing: Bool = false,
   max_wait: Size = 0,  // The minutes that serving may wait for a surplus to boil away.
@@ -150,7 +153,7 @@ pub fn draft(
 
   for at, step in goal.original.steps {
     drafted.wait_for(at, fixed_times.get(at))
-    if step.action is :serve { drafted.make_up_batch(at, goal.batch) }
+    if step.action is :serve { drafted.finish(at, :to_batch) }
     drafted.perform(drafted.adapted(step.action, at))
   }
 
@@ -192,7 +195,7 @@ pub fn redraft(goal: Goal, progress: Progress, terms: Terms) -> List<Step> {
   due = progress.remaining[last].minute
   drafted.wait_until(first + last, due - progress.overtime)
   drafted.boil_down(due, terms.max_wait)
-  drafted.make_up_batch(first + last, terms.made_up_to else goal.batch)
+  drafted.finish(first + last, terms.finish)
   drafted.perform(:serve)
   take drafted.steps
 }
@@ -506,14 +509,24 @@ fn Draft.cover_for(self, minutes: Int) -> Int {
   water_within(@shortfall(@pot.flame) + @pot.stove().steam(@pot.flame, 60.0) * boiling, @room())
 }
 
-// Tops up to the batch, unless it's within 1% already. A batch that the pot can't hold overflows
-// here.
-fn Draft.make_up_batch(edit self, serve_at: Size, batch: Int) {
+// Makes the top-up at serving. A batch that the pot can't hold overflows here.
+fn Draft.finish(edit self, serve_at: Size, finish: Finish) {
   claim outline(@steps) == outline(old @steps)
   claim fixed_parts(@steps) == fixed_parts(old @steps)
 
-  missing = batch - @pot.broth.volume()
-  if missing * 100 > batch {
-    @perform(:top_up(@water_for(@goal.mothers.after_steps[serve_at]), measure.down(missing)))
+  amount = match finish {
+    :to_batch => @water_to_make(@goal.batch)
+    :made_up_to(broth) => @water_to_make(broth)
+    :topped_up_by(given) => given
   }
+
+  if amount > 0 {
+    @perform(:top_up(@water_for(@goal.mothers.after_steps[serve_at]), amount))
+  }
+}
+
+// It takes none if the pot is within 1% of this much broth already.
+fn Draft.water_to_make(self, broth: Int) -> Int {
+  missing = broth - @pot.broth.volume()
+  if missing * 100 > broth { measure.down(missing) } else { 0 }
 }
