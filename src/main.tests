@@ -1582,3 +1582,72 @@ test "a low reading is made up to where it isn't too salty, with no scale" with 
     expect from_check(strained, "--batch 1.65l --check 2:36=4.0cm") == rest
   })
 }
+
+test "serving waits a minute for a broth that's just too weak" with scenarios {
+  rest = """
+    5:54  = check 7.0 cm, simmer 22%          3.17 l   99 C   7.0 cm
+    6:00  serve                               3.12 l  100 C   6.9 cm
+
+    Ingredient      Mother's     Yours  Strength
+    beef bones          4 kg   1.65 kg       96%
+    brisket           1.2 kg     520 g       95%
+    charred onion      500 g     210 g       97%
+    charred ginger     150 g      62 g       95%
+    star anise          15 g     6.2 g       95%
+    cinnamon            20 g     8.4 g       97%
+    cloves               3 g    1.25 g       96%
+    rock sugar          60 g      25 g       96%
+    salt                45 g      19 g       97%
+    nước mắm          120 ml     50 ml       96%
+
+    Saltiness       10.6 g/l  10.3 g/l       97%
+    Makes             7.17 l    3.12 l
+    """
+  with_tool(() => {
+    expect from_check(pho(), "--batch 3l --check 5:54=7.0cm") == rest
+  })
+}
+
+test "serving waits past 1% too much, if the rounded spices are still too weak" with scenarios {
+  rest = """
+    5:48  = check 6.0 cm, simmer 22%          2.71 l   99 C   6.0 cm
+    6:10  serve                               2.51 l  100 C   5.6 cm
+
+    Ingredient      Mother's     Yours  Strength
+    beef bones          4 kg   1.35 kg       98%
+    brisket           1.2 kg     440 g       99%
+    charred onion      500 g     175 g      100%
+    charred ginger     150 g      52 g       99%
+    star anise          15 g       5 g       95%
+    cinnamon            20 g       7 g      100%
+    cloves               3 g       1 g       95%
+    rock sugar          60 g      21 g      100%
+    salt                45 g      16 g      102%
+    nước mắm          120 ml     42 ml      100%
+
+    Saltiness       10.6 g/l  10.7 g/l      101%
+    Makes             7.17 l    2.51 l
+    """
+  with_tool(() => {
+    expect from_check(pho(), "--batch 2.5l --scale 1g --check 5:48=6.0cm") == rest
+  })
+}
+
+test "serving waits only until there's a plan, if the chicken's cover is over the batch"
+    with scenarios {
+  rest = """
+    5:20  = check 6.3 cm, simmer 25%          2.15 l  100 C  6.3 cm
+    5:30  serve                               2.04 l  100 C  6.1 cm
+
+    Ingredient  Mother's    Yours  Strength
+    chicken         2 kg    740 g       99%
+    salt            50 g   18.5 g       99%
+
+    Saltiness    9.2 g/l  9.1 g/l       99%
+    Makes         5.46 l   2.04 l
+    """
+  unstrained = hen("8 l", "6:00 serve")
+  with_tool(() => {
+    expect from_check(unstrained, "--batch 1.95l --check 5:20=6.3cm") == rest
+  })
+}
