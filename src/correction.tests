@@ -330,3 +330,26 @@ test "no check is refused if some top-up at serving, or none, gives a plan" (
     expect with_each_top_up(earlier.goal, bare).size == 0
   }
 }
+
+// The fewest minutes that these steps take to become a plan, if the pot is just left on the flame.
+fn least_wait(goal: Goal, bare: [Step]) -> Int? {
+  serving = bare[bare.size - 1]
+  for wait in 0..=120 {
+    steps = bare[..bare.size - 1] + [Step { ..serving, minute: serving.minute + wait }]
+    _ = plan.approve(goal, steps, 1.0) catch _ { continue }
+    return wait
+  }
+
+  none
+}
+
+test "no check is refused if leaving the pot on the flame, with no needless water, gives a plan" (
+  tight: Tight,
+  left: MinutesLeft,
+) {
+  earlier = tight.plan()
+  sparing = Terms { water_scale: earlier.water_scale / 1_000.0, is_sparing: true }
+  for check in earlier.refused_checks(earlier.served_at() - left) {
+    expect least_wait(earlier.goal, earlier.bare_steps(check, sparing)) is none
+  }
+}
