@@ -24,7 +24,8 @@
 11. A check changes the pot's water, and never its salt or flavor.
 12. With `--scale`, every weight that I'm told to add is one that my scale can show.
 13. I'm never given over twice Mother's amount of an ingredient, for each liter, without a warning.
-14. A check is never refused when a different top-up at serving, or none, gives a plan.
+14. A check is never refused when a different top-up at serving, or none, gives a plan. Nor is it when
+    the flame is on, and a wait of up to 120 minutes with no needless water gives one.
 
 ## Other rules
 - Pots have straight sides and no lid, water boils at 100 C, and only a boiling pot loses water.
@@ -74,6 +75,8 @@
 - Only after that are the other top-ups at serving tried, however small. They're tried first with the
   water that the check would leave, then with the earlier plan's share of water, and then with no
   needless water. The nearest to the batch is taken from the first of these that has any that work.
+- The wait for the fewest minutes comes last of all. If it's long enough for the strength but leaves too
+  little broth, or too salty a one, it ends with the smallest top-up that gives a plan.
 - A reading that's short of cover is refused if its top-up would be the seventh in an hour.
 - A check during a rub doesn't end the rub.
 - A check that's malformed or out of order is reported before the notes are read. Other mistakes in

@@ -101,6 +101,9 @@ For the next check, repeat the command with another `--check` after this one.
   that's served.
 - If that leaves no plan, but a different top-up at serving, or none, gives one, you get that. Of the
   rounded amounts that work, it's the one that comes nearest your batch, and the smaller in a tie.
+- If no top-up at serving mends it, and the flame is on, `serve` waits the fewest minutes, at most 120,
+  that give a plan with no needless water.
+- `serve` can't wait after `heat off`. If Mother turned the flame off only to serve, leave that step out.
 - A reading that's short of cover gets a top-up in that minute. One above the headroom is allowed, but
   whatever goes in afterward must leave the headroom free.
 
@@ -227,7 +230,7 @@ if it breaks one of these. It's proved that no plan gets past that test unless i
 - Whether a top-up is cold or boiling, and that a rub gets none.
 - That the plan has each check that you gave, that one which agrees changes nothing, the corrected
   simmer, and how long `serve` waits.
-- That a check isn't refused if another top-up at serving gives a plan, and which top-up is taken.
+- That a check isn't refused if another top-up at serving or a wait gives a plan, and which is taken.
 - Finding a plan, including one with fewer, larger top-ups, and that rounding is refused only if it
   breaks a rule.
 
@@ -242,6 +245,9 @@ For a heavy pot in a draft, she checks only that it neither spills nor shows its
 She also gives checks that are up to 4 cm off, works out the depths and the simmer for herself, and holds
 each corrected plan to the same levels and taste. There she accepts any refusal, apart from a few plain
 cases. In one test her real simmer is 15%, 32% or 40%, and four checks get her Mother's saltiness.
+
+Refusals of checks have tests of their own, on the example with a scale and on two chicken broths. For
+each refused reading, they try every top-up at serving and every wait, and expect no plan.
 
 With a scale, she rounds the usual plan herself, and expects just those steps. She accepts a refusal
 only if following them takes her pot or her broth to a limit.

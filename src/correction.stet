@@ -81,7 +81,9 @@ pub fn correct(earlier: Plan, check: Check) -> Plan {
     // A plan may serve a little more or less than the batch. That's what its ingredients were
     // weighed for, and what's known to fit in the pot.
     as_planned = Rework { ..rework, finish: :made_up_to(earlier.run.served), max_wait: 0 }
-    replan(as_planned) catch _ { mend(rework) else fail refusal }
+    replan(as_planned) catch _ {
+      with_other_top_up(rework) else with_wait(rework) else fail refusal
+    }
   }
 }
 
@@ -179,23 +181,43 @@ fn Rework.sparing_terms(self, pace: Pace) -> Terms {
 }
 
 // How much water goes in between the check and serving: as much as `settle` leaves, as much as the
-// earlier plan's scale gives, or none that's needless.
-type Watering = settled | uncut | sparing
+// earlier plan's scale gives, or none that's needless while serving waits this many minutes.
+type Watering = settled | uncut | sparing(wait: Size)
 
 // Aiming for the batch can just miss a plan, if the weights leave the taste little room to be off.
-// So this tries every top-up at serving.
-fn mend(rework: Rework) -> Plan? {
+// So this tries every top-up at serving, for the nearest to the batch and the smaller in a tie.
+fn with_other_top_up(rework: Rework) -> Plan? {
   proved require rework.is_sound()
   claim if succeeds and result is some(found) {
     identical(found.goal, rework.earlier.goal) and rework.allows(found.recipe.steps)
   }
 
-  for watering in Watering.all {
+  for watering in [Watering.settled, :uncut, :sparing(0)] {
     bare = rework.bare(watering) else continue
-    amount = rework.top_ups_that_work(bare).min_by(each => {
-      ((bare.run.served + each - rework.earlier.goal.batch).abs(), each)
-    }) else continue
+    missing = rework.earlier.goal.batch - bare.run.served
+    amounts = rework.top_ups_that_work(bare)
+    amount = amounts.min_by(each => ((each - missing).abs(), each)) else continue
+    return rework.topped_up(bare, amount)
+  }
 
+  none
+}
+
+// The taste can need a wait that the surplus doesn't, and the cover can keep a surplus for good. So
+// this tries every wait, from the shortest.
+fn with_wait(rework: Rework) -> Plan? {
+  proved require rework.is_sound()
+  claim if succeeds and result is some(found) {
+    identical(found.goal, rework.earlier.goal) and rework.allows(found.recipe.steps)
+  }
+
+  if rework.earlier.recipe.last_flame() is :off { return none }
+
+  for wait in 1..=max_wait_minutes {
+    bare = rework.bare(:sparing(wait)) else continue
+
+    // Any more water than it takes is needless, and that's usually none.
+    amount = rework.top_ups_that_work(bare).min() else continue
     return rework.topped_up(bare, amount)
   }
 
@@ -212,7 +234,7 @@ fn Rework.bare(self, watering: Watering) -> Attempt? {
     tried = match watering {
       :settled => rework.settle(pace)
       :uncut => rework.attempt(Terms { water_scale: @earlier.water_scale, pace })
-      :sparing => rework.attempt(@sparing_terms(pace))
+      :sparing(wait) => rework.attempt(Terms { ..@sparing_terms(pace), wait })
     } catch _ {
       if pace is :as_asked { return none }
       continue

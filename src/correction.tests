@@ -1,3 +1,4 @@
+import ./heat { Flame }
 import ./recipe { Action, Amount }
 import ./samples { anise, bones, gram, kilogram, liter, milliliter, salt }
 import ./stockpot { Hazard }
@@ -352,4 +353,39 @@ test "no check is refused if leaving the pot on the flame, with no needless wate
   for check in earlier.refused_checks(earlier.served_at() - left) {
     expect least_wait(earlier.goal, earlier.bare_steps(check, sparing)) is none
   }
+}
+
+// The plan with just enough of an ingredient for what it serves, which is now 3% short of its
+// batch.
+fn Plan.barely_flavored(self, ingredient: Size) -> Plan {
+  share = 0.952 * @goal.mothers.taste.flavors[ingredient] / @run.taste.flavors[ingredient]
+  steps = @recipe.steps.map(step => match step.action {
+    :add(at, weight) if at == ingredient => Step {
+      ..step,
+      action: :add(at, (F64(weight) * share).to_int_clamped(1, weight)),
+    }
+    else => step
+  })
+
+  plan.approve(Goal { ..@goal, batch: 3_090 * milliliter }, steps, @water_scale)
+}
+
+test "a broth that's too weak waits the fewest minutes that give a plan, up to two hours" {
+  earlier = left_simmering().barely_flavored(salt).off_by(0, 179)
+  check = Check { minute: 180, depth_mm: each(97..=130) }
+  waited = some(correct(earlier, check).served_at() - 181) catch _ { none }
+  expect waited == least_wait(earlier.goal, earlier.bare_steps(check, Terms { water_scale: 0.0 }))
+  expect (waited is none) == (check.depth_mm > 126)
+}
+
+test "a later check keeps the wait that a weak broth needed" {
+  late = left_simmering().barely_flavored(salt).off_by(0, 179).found(100, 180)
+  expect late.served_at() > 190 and late.off_by(each(-10, 0), 185).served_at() == late.served_at()
+}
+
+test "serving can't wait once the flame is off, though the bones would go on steeping" {
+  (flame, has_plan) = each((Flame.simmer, true), (Flame.off, false))
+  earlier = plan_for([(60, :heat(flame)), (61, :serve)]).barely_flavored(bones)
+  check = Check { minute: 60, depth_mm: earlier.depth_at(61) + 2 }
+  expect (correct(earlier, check) succeeds) == has_plan
 }

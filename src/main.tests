@@ -1651,3 +1651,16 @@ test "serving waits only until there's a plan, if the chicken's cover is over th
     expect from_check(unstrained, "--batch 1.95l --check 5:20=6.3cm") == rest
   })
 }
+
+test "a wait for the onion ends with the least water that gives a plan" with scenarios {
+  late_onion = hen("6 l", "1:30 heat off\n1:50 add 300 g onion\n2:50 heat simmer\n3:20 serve")
+    .replace("salt: salt", "salt: salt\nonion: vegetable")
+    .replace("2 kg", "3 kg")
+    .replace("0:50", "0:30")
+    .replace("diameter: 24 cm", "diameter: 26 cm")
+    .replace("1.35 l", "1.5 l")
+  with_tool(() => {
+    rest = from_check(late_onion, "--batch 2.3l --scale 0.1g --check 1:31=6.9cm")
+    expect rest.lines()[2].starts_with("3:05  + top up with 34 ml boiling water")
+  })
+}

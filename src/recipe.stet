@@ -48,6 +48,16 @@ pub data Step { minute: Size, action: Action }
 // The steps are in order of time, and the last one serves the broth.
 pub data Recipe { ingredients: List<Ingredient>, steps: List<Step> }
 
+// The flame that the broth is served from.
+pub fn Recipe.last_flame(self) -> Flame {
+  var flame = Flame.off
+  for step in @steps {
+    if step.action is :heat(changed) { flame = changed }
+  }
+
+  flame
+}
+
 // Whether the times never go backward.
 pub spec fn is_in_order(steps: [Step]) -> Bool {
   every later in 0..steps.size {

@@ -112,7 +112,8 @@ pub data Terms {
   finish: Finish = :to_batch,
   // Whether a top-up for the cover allows for a pot that isn't boiling yet.
   is_sparing: Bool = false,
-  max_wait: Size = 0,  // The minutes that serving may wait for a surplus to boil away.
+  wait: Size = 0,      // The minutes that serving is put off, whatever is in the pot.
+  max_wait: Size = 0,  // The minutes that it may then wait for a surplus to boil away.
 }
 
 type Draft {
@@ -194,7 +195,7 @@ pub fn redraft(goal: Goal, progress: Progress, terms: Terms) -> List<Step> {
 
   due = progress.remaining[last].minute
   drafted.wait_until(first + last, due - progress.overtime)
-  drafted.boil_down(due, terms.max_wait)
+  drafted.boil_down(due + terms.wait, terms.max_wait)
   drafted.finish(first + last, terms.finish)
   drafted.perform(:serve)
   take drafted.steps
