@@ -1664,3 +1664,74 @@ test "a wait for the onion ends with the least water that gives a plan" with sce
     expect rest.lines()[2].starts_with("3:05  + top up with 34 ml boiling water")
   })
 }
+
+test "with no --batch, a usual batch that has no plan gives way to the nearest that has"
+    with scenarios {
+  larger = """
+    Pot        Holds  Boils away  Simmers away
+    Mother's  24.1 l     1.8 l/h      450 ml/h
+    Yours     7.24 l     2.6 l/h      650 ml/h
+    The usual batch of 2.15 l has no plan, so this one is for 2.4 l.
+
+    Time  Step                                 Broth   Temp
+    0:00  add 1.3 kg beef bones                 0 ml   20 C
+    0:00  add 2 l water                          2 l   20 C
+    0:00  heat high                              2 l   20 C
+    0:16  + top up with 200 ml boiling water  1.95 l  100 C
+    0:17  heat off                            1.91 l  100 C
+    0:17  drain                                 0 ml   20 C
+    0:27  add 3.3 l water                      3.3 l   20 C
+    0:27  add 420 g brisket                    3.3 l   20 C
+    0:27  heat high                            3.3 l   20 C
+    0:47  skim 94 ml                          3.03 l  100 C
+    0:47  heat simmer                         3.03 l  100 C
+    0:47  add 165 g charred onion             3.03 l   97 C
+    0:47  add 50 g charred ginger             3.03 l   96 C
+    0:47  add 15 g salt                       3.03 l   96 C
+    0:47  add 20 g rock sugar                 3.05 l   96 C
+    1:17  skim 43 ml                          2.71 l  100 C
+    1:27  + top up with 500 ml boiling water   3.1 l  100 C
+    2:17  remove brisket                      2.56 l  100 C
+    2:22  + top up with 500 ml boiling water  3.01 l  100 C
+    3:22  + top up with 450 ml boiling water  2.81 l  100 C
+    4:12  + top up with 440 ml boiling water  2.71 l  100 C
+    4:47  add 5 g star anise                  2.33 l  100 C
+    4:47  add 7 g cinnamon                    2.33 l  100 C
+    4:47  add 1 g cloves                      2.33 l  100 C
+    5:02  + top up with 440 ml boiling water  2.61 l  100 C
+    5:47  strain                              2.12 l  100 C
+    5:47  skim 72 ml                          2.05 l  100 C
+    5:47  add 40 ml nước mắm                  2.09 l   99 C
+    5:52  + top up with 360 ml boiling water   2.4 l  100 C
+    5:52  serve                                2.4 l  100 C
+
+    Ingredient      Mother's     Yours  Strength
+    beef bones          4 kg    1.3 kg       98%
+    brisket           1.2 kg     420 g       99%
+    charred onion      500 g     165 g       99%
+    charred ginger     150 g      50 g      100%
+    star anise          15 g       5 g      100%
+    cinnamon            20 g       7 g      105%
+    cloves               3 g       1 g      100%
+    rock sugar          60 g      20 g      100%
+    salt                45 g      15 g      100%
+    nước mắm          120 ml     40 ml      100%
+
+    Saltiness       10.6 g/l  10.6 g/l      100%
+    Makes             7.17 l     2.4 l
+    """
+  with_tool(() => {
+    expect run_command("pho.txt --scale 1g") == CommandResult { stdout: "{larger}\n" }
+  })
+}
+
+test "a check is of the batch that took the usual one's place" with scenarios {
+  note = "ml/h\nThe usual batch of 1.65 l has no plan, so this one is for 1.95 l.\n\n"
+  unstrained = hen("8 l", "6:00 serve")
+  check = each("", "--check 5:20=6.3cm")
+  with_tool(() => {
+    asked = run_command("- --batch 1.95l {check}", input: unstrained).stdout
+    expect run_command("- {check}", input: unstrained)
+      == CommandResult { stdout: asked.replace("ml/h\n\n", note) }
+  })
+}
