@@ -1735,3 +1735,27 @@ test "a check is of the batch that took the usual one's place" with scenarios {
       == CommandResult { stdout: asked.replace("ml/h\n\n", note) }
   })
 }
+
+// She asks for the usual batch by name, and takes any advice. With no --batch, she should get the
+// same in one go.
+test "a cook who names no batch is refused only if none is found" (
+  drawn: Trial,
+  kitchen_scale: KitchenScale?,
+) {
+  written = drawn.notes()
+  given = notes.read(written)
+  hers = simulation.cook(given.mothers, given.recipe) catch _ { return }
+  usual = Batch { volume: planner.usual_batch(hers.served, given.mothers.pot, given.mine.pot) }
+  expected = answer(written, usual, kitchen_scale: kitchen_scale) catch refusal {
+    if refusal.message.contains("No batch") {
+      refusal.message
+    } else {
+      advised = advised_batch(refusal)
+      note = "The usual batch of {usual} has no plan, so this one is for {advised}."
+      answer(written, advised, kitchen_scale: kitchen_scale).replace("\n\nTime", "\n{note}\n\nTime")
+    }
+  }
+
+  said = answer(written, none, kitchen_scale: kitchen_scale) catch refusal { refusal.message }
+  expect said == expected
+}
