@@ -28,7 +28,11 @@ Build it with `stet release -o out/broth`, and try it:
     $ out/broth examples/pho.txt --batch 6l
     broth: a batch of 6 l is refused: at 0:37 the meat would be uncovered, with 469 ml too little broth. A batch of 4.9 l would work.
 
-Without `--batch`, Mother's batch is scaled by the sizes of the pots. The file `-` is standard input.
+Without `--batch`, Mother's batch is scaled by the sizes of the pots. If that has no plan, you get the
+batch that would have been advised, for any checks too, and a line under the table of pots says so. A
+batch that you ask for is never changed.
+
+The file `-` is standard input.
 The exit code is 1 for a refusal, 2 for a mistake in the notes, options or checks, and 3 if output was lost.
 
 A plan has at most six top-ups in an hour, not counting the one at serving or Mother's own water. That
@@ -225,7 +229,7 @@ if it breaks one of these. It's proved that no plan gets past that test unless i
 - Putting a plan, a refusal or its advice into words and numbers, and when a depth is `-`.
 - The warnings.
 - The heat, the steam and the pace at which flavor comes out.
-- The usual batch, the length of each wait, the size of each skim, and the amount of anything that gives
+- The usual batch and which takes its place, the length of each wait, the size of each skim, and the amount of anything that gives
   no flavor.
 - Whether a top-up is cold or boiling, and that a rub gets none.
 - That the plan has each check that you gave, that one which agrees changes nothing, the corrected

@@ -86,8 +86,20 @@ fn correct_or_refuse(earlier: Plan, check: Check) -> Plan {
   }
 }
 
-fn plan_or_refuse(goal: Goal) -> Plan {
+// A batch that the cook didn't ask for gives way to the nearest that has a plan.
+fn plan_or_refuse(goal: Goal, is_asked_for: Bool) -> Plan {
+  claim if succeeds {
+    identical(result.goal, Goal { ..goal, batch: result.goal.batch })
+  }
+
+  claim if succeeds and is_asked_for { result.goal.batch == goal.batch }
+
   planner.adapt(goal) catch refusal {
+    nearest = planner.nearest_batch(goal)
+    if nearest is some(batch) and not is_asked_for {
+      return planner.adapt(Goal { ..goal, batch }) catch _ { panic("that batch has a plan") }
+    }
+
     reason = match refusal {
       Hazard(hazard) => report.hazard(hazard)
       Miss(miss) => report.miss(miss, goal.original.ingredients)
@@ -95,7 +107,7 @@ fn plan_or_refuse(goal: Goal) -> Plan {
     }
 
     with_scale = goal.kitchen_scale.map(scale => " with a {scale} scale") else ""
-    advice = match planner.nearest_batch(goal) {
+    advice = match nearest {
       some(batch) => "A batch of {units.show(batch, :volume)} would work."
       none => "No batch was found that works in this pot{with_scale}."
     }
@@ -116,10 +128,10 @@ fn answer(
 ) -> Text {
   // The only answer is the report of a plan, and that plan is for these notes, batch and scale.
   claim if succeeds {
-    any report.of_plan(_, _, _) returned written { result == written }
+    any report.of_plan(_, _, _, _) returned written { result == written }
   }
 
-  claim before report.of_plan(shown, adapted, _) {
+  claim before report.of_plan(shown, adapted, _, _) {
     identical(shown, notes.read(text))
       and identical(adapted.goal.kitchen, shown.mine)
       and adapted.goal.kitchen.must_cover_meat
@@ -140,9 +152,9 @@ fn answer(
 
   batch = asked?.volume else planner.usual_batch(mothers.served, given.mothers.pot, given.mine.pot)
   goal = Goal { original: given.recipe, mothers, kitchen: given.mine, batch, kitchen_scale }
-  var latest = plan_or_refuse(goal)
+  var latest = plan_or_refuse(goal, is_asked_for: asked is not none)
   for check in checks { latest = correct_or_refuse(latest, check) }
-  report.of_plan(given, latest, has_ruler or not checks.is_empty())
+  report.of_plan(given, latest, batch, has_ruler or not checks.is_empty())
 }
 
 fn run(options: Options) {

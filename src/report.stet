@@ -21,8 +21,10 @@ fn temperature(celsius: F64) -> Text {
   "{degrees} C"
 }
 
-pub fn of_plan(notes: Notes, adapted: Plan, has_ruler: Bool) -> Text {
-  [pots(notes), timeline(adapted, has_ruler), comparison(adapted), warnings(adapted)]
+// The batch that was tried first differs from the plan's only if it was the usual one.
+pub fn of_plan(notes: Notes, adapted: Plan, first_batch: Int, has_ruler: Bool) -> Text {
+  heading = pots(notes) + change_of_batch(first_batch, adapted.goal.batch)
+  [heading, timeline(adapted, has_ruler), comparison(adapted), warnings(adapted)]
     .filter(part => not part.is_empty())
     .join("\n")
 }
@@ -49,6 +51,12 @@ fn pot_row(owner: Str, kitchen: Kitchen) -> List<Text> {
     "{volume(kitchen.stove.steam(:high, hour))}/h",
     "{volume(kitchen.stove.steam(:simmer, hour))}/h",
   ]
+}
+
+fn change_of_batch(usual: Int, batch: Int) -> Text {
+  if batch == usual { return "" }
+  "The usual batch of {units.show(usual, :volume)} has no plan, "
+    + "so this one is for {units.show(batch, :volume)}.\n"
 }
 
 fn timeline(adapted: Plan, has_ruler: Bool) -> Text {
