@@ -1759,3 +1759,26 @@ test "a cook who names no batch is refused only if none is found" (
   said = answer(written, none, kitchen_scale: kitchen_scale) catch refusal { refusal.message }
   expect said == expected
 }
+
+test "a broth with no meat or bones is refused for keeping the pot wet" with scenarios {
+  kombu = pho().cut_text("[ingredients]").0 + """
+    [ingredients]
+    kombu: vegetable
+    soy sauce: sauce
+    [recipe]
+    0:00 add 40 g kombu
+    0:00 add 4 l water
+    0:00 heat high
+    0:20 heat simmer
+    0:50 strain
+    0:50 add 100 ml soy sauce
+    0:50 serve
+    """
+  with_tool(() => {
+    expect run_command("- --batch 400ml", input: kombu) == stopped(
+      1,
+      "a batch of 400 ml is refused: keeping the pot wet would leave 471 ml. "
+        + "A batch of 460 ml would work.",
+    )
+  })
+}
