@@ -1782,3 +1782,27 @@ test "a broth with no meat or bones is refused for keeping the pot wet" with sce
     )
   })
 }
+
+// The first two ingredients cook, and the last goes in only as the broth is served.
+test "a batch that's too small is blamed only on what the recipe has" {
+  kinds = List.filled_by(3, _ => each("bones", "meat", "vegetable"))
+  said = said_of(
+    """
+      [ingredients]
+      first: {kinds[0]}
+      second: {kinds[1]}
+      last: {kinds[2]}
+      [recipe]
+      0:00 add 500 g first
+      0:00 add 500 g second
+      0:00 add 8 l water
+      0:00 heat high
+      1:00 add 50 g last
+      1:00 serve
+      """,
+    "200ml",
+  )
+  expect said.contains("refused: keeping the ") and said.contains(" wet would leave ")
+  for kind in ["bones", "meat"] { expect kinds.has(kind) or not said.contains(kind) }
+  expect said.contains("covered") or kinds[..2] == ["vegetable", "vegetable"]
+}
