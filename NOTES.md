@@ -52,7 +52,8 @@
 - Mother's water is made larger to cover meat only if it's her last before that meat is over a flame.
 - With no bones in the pot, a plan still keeps the broth as deep as the cover while the flame is on.
 - A batch that I ask for that's too small to cover the meat, the bones or the pot's floor is refused,
-  and isn't quietly made larger. The reason names the meat if that ever needs more broth than the bones do.
+  and isn't quietly made larger. The reason names the meat if that ever needs more broth than the bones
+  do. With no bones, and no meat over a flame, it names only the pot.
 - A refusal names the nearest batch that was found to work, trying sizes about 5% apart. The search
   is a heuristic, so a batch at the very edge of what fits may be refused though a plan exists. So,
   rarely, may one whose solids steep off the boil or after a parboil, if its amounts never settle.

@@ -145,18 +145,19 @@ fn warnings(adapted: Plan) -> Text {
   text
 }
 
-table heap_name(is_for_meat: Bool, has_bones: Bool) -> Str {
-  true  | true  => "meat and bones"
-  true  | false => "meat"
-  false | _     => "bones"
+table what_needs_water(is_for_meat: Bool, has_bones: Bool) -> Str {
+  true  | true  => "the meat and bones covered and the pot wet"
+  true  | false => "the meat covered and the pot wet"
+  false | true  => "the bones covered and the pot wet"
+  false | false => "the pot wet"
 }
 
 pub fn miss(found: Miss, ingredients: [Ingredient]) -> Text {
   too_far = "would be more than {tolerance_percent}% from Mother's"
   match found {
     :batch(served, is_for_meat) => {
-      heap = heap_name(is_for_meat, ingredients.any(each => each.kind is :bones))
-      "keeping the {heap} covered and the pot wet would leave {volume(served)}"
+      kept = what_needs_water(is_for_meat, ingredients.any(each => each.kind is :bones))
+      "keeping {kept} would leave {volume(served)}"
     }
     :salt => "the saltiness {too_far}"
     :flavor(at) => "the strength of the {ingredients[at].name} {too_far}"
