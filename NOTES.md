@@ -1,11 +1,9 @@
 # Notes
 
 ## Open questions
-1. Should `--scale` give a plan even if rounding leaves the saltiness or a strength more than 5% from
-   Mother's? For now it's refused, since rule 6 outranks the rounding. That's common with spices: the
-   example's 3 l need about 1.25 g of cloves, and a 1 g scale can't weigh that.
-2. What should become of a weight that's nearer to nothing than to the scale's step? For now it's one
-   step, since rule 1 keeps every ingredient. If that's too strong, the batch is refused.
+1. May a wait for the fewest minutes end with a top-up at serving? "No needless water" could rule that
+   out. For now it may, with the smallest that works, if that minute has no plan without one. That's
+   rare: an onion needs a few more minutes, say, but the batch is then too small.
 
 ## Rules that must always hold
 1. My recipe has every one of Mother's ingredients, and all her steps in her order.
@@ -76,8 +74,8 @@
 - Only after that are the other top-ups at serving tried, however small. They're tried first with the
   water that the check would leave, then with the earlier plan's share of water, and then with no
   needless water. The nearest to the batch is taken from the first of these that has any that work.
-- The wait for the fewest minutes comes last of all. If it's long enough for the strength but leaves too
-  little broth, or too salty a one, it ends with the smallest top-up that gives a plan.
+- The wait for the fewest minutes comes last of all. If that gives no plan either, the reason is the one
+  that the first try met.
 - A reading that's short of cover is refused if its top-up would be the seventh in an hour.
 - A check during a rub doesn't end the rub.
 - A check that's malformed or out of order is reported before the notes are read. Other mistakes in

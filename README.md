@@ -32,8 +32,8 @@ Without `--batch`, Mother's batch is scaled by the sizes of the pots. If that ha
 batch that would have been advised, for any checks too, and a line under the table of pots says so. A
 batch that you ask for is never changed.
 
-The file `-` is standard input.
-The exit code is 1 for a refusal, 2 for a mistake in the notes, options or checks, and 3 if output was lost.
+The file `-` is standard input. The exit code is 1 for a refusal, 2 for a mistake in the notes, options or
+checks, and 3 if output was lost.
 
 A plan has at most six top-ups in an hour, not counting the one at serving or Mother's own water. That
 outranks `top up after losing`, so you may get fewer, larger ones. If they don't fit, it's refused.
@@ -103,8 +103,8 @@ For the next check, repeat the command with another `--check` after this one.
 - If the batch would be over 5% too large even with no needless water, and the flame is on, `serve`
   waits up to 120 minutes, until there's no more than 1% too much. If all 120 leave up to 5% too much,
   that's served.
-- If that leaves no plan, but a different top-up at serving, or none, gives one, you get that. Of the
-  rounded amounts that work, it's the one that comes nearest your batch, and the smaller in a tie.
+- If all that leaves no plan, a different top-up at serving is tried, or none. Of the rounded amounts
+  that work, you get the one that comes nearest your batch, and the smaller in a tie.
 - If no top-up at serving mends it, and the flame is on, `serve` waits the fewest minutes, at most 120,
   that give a plan with no needless water.
 - `serve` can't wait after `heat off`. If Mother turned the flame off only to serve, leave that step out.
@@ -142,6 +142,9 @@ If you can't test Mother's pot, give just its size, and your test stands for bot
 be `water` or `boiling water`), `heat high`, `heat simmer`, `heat off`, `skim AMOUNT`, `remove NAME`,
 `drain` (keeps the solids), `strain` (keeps the broth), and last of all `serve`.
 
+Something that's added again counts as fresh, even if you mean the same piece. So meat that's removed and
+put back gives its flavor anew, and is counted twice in the table of ingredients.
+
 From the start, and again after each `drain`, bones count as standing dry until water goes in or the
 flame is on. So you can rub them with wine and leave them: the wine stays in the pot, and the plan adds
 no top-up meanwhile. A soak in water has to cover them.
@@ -157,6 +160,9 @@ no top-up meanwhile. A soak in water has to cover them.
     headroom: 2 cm            # How far your plan stays below the rim.
     cover: 1 cm               # How far your plan stays above the heap, or the pot's floor.
     top up after losing: 15%
+
+`simmer` sets both pots. So don't copy a check's simmer here: that would change Mother's broth, which
+your plan then matches.
 
 ## Limits
 
@@ -240,9 +246,9 @@ if it breaks one of these. It's proved that no plan gets past that test unless i
 
 A separate model of a cook follows printed plans second by second, and checks the levels, the taste,
 the printed readings, the warnings, the waits, the number of top-ups, and that a cold soak stays cold. Her
-generated trials all have meat, with or without bones. They have every kind of ingredient, rates of their own,
-several lots of bones, rubs, cold soaks, rolling boils, unstrained broth, heavy pots in still air, and
-different pots for Mother, tested or not. She insists on a plan for plain recipes at the usual rates,
+generated trials all have meat, with or without bones. They have every kind of ingredient, rates of their
+own, several lots of bones, rubs, cold soaks, rolling boils, unstrained broth, heavy pots in still air,
+and different pots for Mother, tested or not. She insists on a plan for plain recipes at the usual rates,
 and for those that stay near the boil in a pot with room to spare.
 For a heavy pot in a draft, she checks only that it neither spills nor shows its bones.
 
