@@ -36,6 +36,7 @@ grep -q 'would work' err
 test "$(grep -c '= check 60.0 cm' out)" = 86
 grep -q '^Saltiness .* \(99\|100\|101\)%$' out
 
+# A check is refused only after every top-up at serving and every wait has been tried.
 code=0
 "$PROGRAM" notes --batch 800l --check 80:00=140cm > out 2> err || code=$?
 test "$code" = 1
@@ -51,3 +52,7 @@ code=0
 "$PROGRAM" pinches --batch 800l --scale 10g > out 2> err || code=$?
 test "$code" = 1
 grep -q 'No batch was found' err
+
+# With that much less salt, the usual batch has no plan on a 2 g scale, so another is used.
+"$PROGRAM" pinches --scale 2g > out
+grep -q '^The usual batch of .* has no plan' out
