@@ -196,7 +196,8 @@ rough rates as given: how fast it warms, steams and draws flavor, and how much r
 takes up. They don't show that the program never crashes.
 
 They cover the plans that you're given, and don't show that a refusal is right. The search is a
-heuristic, so a batch can be refused though it has a plan.
+heuristic, so a batch can be refused though it has a plan. So can a check, if only some other change to
+the water would mend it.
 
 **Proved.** What's said of a plan, here and in the next list, also holds after rounding and checks.
 - Apart from top-ups and checks, a plan has exactly Mother's steps in her order, and adds some of every
@@ -235,8 +236,8 @@ if it breaks one of these. It's proved that no plan gets past that test unless i
 - Putting a plan, a refusal or its advice into words and numbers, and when a depth is `-`.
 - The warnings.
 - The heat, the steam and the pace at which flavor comes out.
-- The usual batch and which takes its place, the length of each wait, the size of each skim, and the amount of anything that gives
-  no flavor.
+- The usual batch and which takes its place, the length of each wait, the size of each skim, and the
+  amount of anything that gives no flavor.
 - Whether a top-up is cold or boiling, and that a rub gets none.
 - That the plan has each check that you gave, that one which agrees changes nothing, the corrected
   simmer, and how long `serve` waits.
