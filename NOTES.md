@@ -1,10 +1,5 @@
 # Notes
 
-## Open questions
-1. May a wait for the fewest minutes end with a top-up at serving? "No needless water" could rule that
-   out. For now it may, with the smallest that works, if that minute has no plan without one. That's
-   rare: an onion needs a few more minutes, say, but the batch is then too small.
-
 ## Rules that must always hold
 1. My recipe has every one of Mother's ingredients, and all her steps in her order.
 2. Boiling takes away only water. The salt and the flavor stay in the pot.
@@ -74,8 +69,8 @@
 - Only after that are the other top-ups at serving tried, however small. They're tried first with the
   water that the check would leave, then with the earlier plan's share of water, and then with no
   needless water. The nearest to the batch is taken from the first of these that has any that work.
-- The wait for the fewest minutes comes last of all. If that gives no plan either, the reason is the one
-  that the first try met.
+- The wait for the fewest minutes comes last of all. It may end with the smallest top-up that works, if
+  that minute has no plan without one. If no wait gives a plan, the reason is the one that the first try met.
 - A reading that's short of cover is refused if its top-up would be the seventh in an hour.
 - A check during a rub doesn't end the rub.
 - A check that's malformed or out of order is reported before the notes are read. Other mistakes in
