@@ -2,11 +2,20 @@
 import server/scenarios { CommandResult, run_command, start_command }
 import ./kitchen
 import ./model { Look, Rates }
-import ./samples { hen, pho }
+import ./samples { hen, in_example_pots, pho }
 import ./trials { HerPot, OwnRates, Trial }
+
+with scenarios
 
 fn with_tool(scene: fn()) {
   scenarios.run(main, autostart: false, files: [("pho.txt", pho())], scene)
+}
+
+// Runs the command with these notes on its standard input.
+fn run_notes(written: Str, options: Str = "") -> CommandResult {
+  var ran = CommandResult {}
+  scenarios.run(main, autostart: false, () => { ran = run_command("- {options}", input: written) })
+  ran
 }
 
 fn stopped(exit_code: u8, message: Str) -> CommandResult {
@@ -15,7 +24,7 @@ fn stopped(exit_code: u8, message: Str) -> CommandResult {
 
 const three_liters: [u8] = embed "../test/pho-3l.out"
 
-test "prints the plan for the batch that's asked for" with scenarios {
+test "prints the plan for the batch that's asked for" {
   with_tool(() => {
     expect run_command("pho.txt --batch 3l") == CommandResult { stdout: three_liters.utf8_lossy() }
     expect run_command("pho.txt").stdout.ends_with("7.17 l    2.15 l\n")
@@ -23,37 +32,33 @@ test "prints the plan for the batch that's asked for" with scenarios {
   })
 }
 
-test "a refusal prints no plan, and says why and what would work" with scenarios {
-  with_tool(() => {
-    expect run_command("pho.txt -b 6l") == stopped(
-      1,
-      "a batch of 6 l is refused: at 0:37 the meat would be uncovered, with 469 ml too little "
-        + "broth. A batch of 4.9 l would work.",
-    )
-    expect run_command("pho.txt -b 7l") == stopped(
-      1,
-      "a batch of 7 l is refused: at 0:38 the pot would overflow, with 791 ml more than the "
-        + "6.33 l it can take. A batch of 4.9 l would work.",
-    )
-    expect run_command("pho.txt -b 10l") == stopped(
-      1,
-      "a batch of 10 l is refused: at 0:00 the bones would be uncovered, with 1.96 l too little "
-        + "broth. A batch of 4.9 l would work.",
-    )
-    expect run_command("pho.txt -b 1l") == stopped(
-      1,
-      "a batch of 1 l is refused: keeping the bones covered and the pot wet would leave 1.85 l. "
-        + "A batch of 1.85 l would work.",
-    )
-  })
+test "a refusal prints no plan, and says why and what would work" {
+  expect run_notes(pho(), "-b 6l") == stopped(
+    1,
+    "a batch of 6 l is refused: at 0:37 the meat would be uncovered, with 469 ml too little "
+      + "broth. A batch of 4.9 l would work.",
+  )
+  expect run_notes(pho(), "-b 7l") == stopped(
+    1,
+    "a batch of 7 l is refused: at 0:38 the pot would overflow, with 791 ml more than the "
+      + "6.33 l it can take. A batch of 4.9 l would work.",
+  )
+  expect run_notes(pho(), "-b 10l") == stopped(
+    1,
+    "a batch of 10 l is refused: at 0:00 the bones would be uncovered, with 1.96 l too little "
+      + "broth. A batch of 4.9 l would work.",
+  )
+  expect run_notes(pho(), "-b 1l") == stopped(
+    1,
+    "a batch of 1 l is refused: keeping the bones covered and the pot wet would leave 1.85 l. "
+      + "A batch of 1.85 l would work.",
+  )
 }
 
-test "a pan that's shallower than a bone has no batch" with scenarios {
-  with_tool(() => {
-    refused = run_command("-", input: pho().replace("height: 16 cm", "height: 4.5 cm"))
-    expect refused.exit_code == 1 and refused.stdout == ""
-    expect refused.stderr.ends_with("No batch was found that works in this pot.\n")
-  })
+test "a pan that's shallower than a bone has no batch" {
+  refused = run_notes(pho().replace("height: 16 cm", "height: 4.5 cm"))
+  expect refused.exit_code == 1 and refused.stdout == ""
+  expect refused.stderr.ends_with("No batch was found that works in this pot.\n")
 }
 
 test "a pot that would take months to warm is refused" {
@@ -82,17 +87,14 @@ test "the headroom and the cover are for my pot alone" {
   expect given.mothers.rates == kitchen.Rates { headroom_mm: 0, cover_mm: 0, bone_mm: 40 }
 }
 
-test "one boiling test is enough" with scenarios {
+test "one boiling test is enough" {
   mothers_test =
     "test water: 4 l\ntime to boil: 17 min\nthen boiled for: 15 min\nwater left: 3.55 l"
-  with_tool(() => {
-    expect not run_command("pho.txt").stdout.contains("One boiling test")
-    expect run_command("-", input: pho().replace(mothers_test, "")).stdout
-      .contains("One boiling test")
-  })
+  expect not run_notes(pho()).stdout.contains("One boiling test")
+  expect run_notes(pho().replace(mothers_test, "")).stdout.contains("One boiling test")
 }
 
-test "notes that can't be read end with 2" with scenarios {
+test "notes that can't be read end with 2" {
   with_tool(() => {
     expect run_command("x") == stopped(2, `"x": no such file or folder`)
     expect run_command("-", input: "") == stopped(2, "the notes have no [my pot]")
@@ -101,16 +103,14 @@ test "notes that can't be read end with 2" with scenarios {
   })
 }
 
-test "notes that Mother couldn't have cooked are refused" with scenarios {
-  with_tool(() => {
-    expect run_command("-", input: pho().replace("10 l water", "22 l water")) == stopped(
-      1,
-      "the notes don't work in Mother's own pot: at 0:55 the pot would overflow, "
-        + "with 953 ml more than the 24.1 l it can take",
-    )
-    expect run_command("-", input: pho().replace("skim 250 ml", "skim 25 l"))
-      == stopped(1, "the notes don't work in Mother's own pot: at 7:00 the pot would run dry")
-  })
+test "notes that Mother couldn't have cooked are refused" {
+  expect run_notes(pho().replace("10 l water", "22 l water")) == stopped(
+    1,
+    "the notes don't work in Mother's own pot: at 0:55 the pot would overflow, "
+      + "with 953 ml more than the 24.1 l it can take",
+  )
+  expect run_notes(pho().replace("skim 250 ml", "skim 25 l"))
+    == stopped(1, "the notes don't work in Mother's own pot: at 7:00 the pot would run dry")
 }
 
 test "damaged notes get an answer or a message" (position: u16, new_byte: u8?) {
@@ -121,7 +121,7 @@ test "damaged notes get an answer or a message" (position: u16, new_byte: u8?) {
   expect not said.is_empty()
 }
 
-test "a reader that goes away ends the tool with 141" with scenarios {
+test "a reader that goes away ends the tool with 141" {
   with_tool(() => {
     process = start_command("pho.txt")
     process.close_output()
@@ -138,8 +138,8 @@ fn bare_steps(text: Str) -> List<Text> {
   })
 }
 
-fn advised_batch(refusal: Failure) -> Batch {
-  advised = refusal.message.cut_text("A batch of ").1 else panic("there's no advice")
+fn advised_batch(refusal: Str) -> Batch {
+  advised = refusal.cut_text("A batch of ").1 else panic("there's no advice")
   Batch.read(advised.trim_suffix(" would work.")) else panic("the advice is a volume")
 }
 
@@ -173,7 +173,7 @@ fn follow_any_plan(trial: Trial) -> Bool {
       return false
     }
 
-    batch = advised_batch(refusal)
+    batch = advised_batch(refusal.message)
     answer(written, batch)
   }
 
@@ -336,7 +336,7 @@ test "a heavy pot in a draft neither spills nor shows its bones" (
   pot = model.Pot { ..trial.my_pot(), metal: F64(metal) / 1_000.0 }
   written = trial.notes_for(pot)
   printed = answer(written, Batch { volume: trial.deciliters * 100_000 }) catch refusal {
-    answer(written, advised_batch(refusal))
+    answer(written, advised_batch(refusal.message))
   }
 
   mine = model.follow(pot, trial.rates, trial.pantry(), printed)
@@ -556,7 +556,7 @@ test "a broth that never boiled can need more bones than a shallow pot covers" {
 }
 
 test "a cold soak stays cold when the water goes in before the bones" {
-  soak = """
+  soak = in_example_pots("""
     [ingredients]
     bones: bones
     [recipe]
@@ -567,8 +567,8 @@ test "a cold soak stays cold when the water goes in before the bones" {
     8:00 heat high
     9:00 heat simmer
     12:00 serve
-    """
-  printed = answer(pho().cut_text("[ingredients]").0 + soak, Batch { volume: 2_500_000 })
+    """)
+  printed = answer(soak, Batch { volume: 2_500_000 })
   expect not printed.cut_text("drain").0.contains("boiling water")
 }
 
@@ -581,16 +581,7 @@ test "a batch can be written with a no-break space" {
   expect Batch.read("3\u{a0}l") == Batch { volume: 3_000_000 }
 }
 
-// What's said of this recipe in the example's pots: the refusal, or the plan from its timeline on.
-fn said_of(written: Str, batch: Str) -> Text {
-  printed = answer(pho().cut_text("[ingredients]").0 + written, Batch.read(batch)) catch refusal {
-    return refusal.message
-  }
-
-  (printed.cut_text("\n\n").1 else panic("the pots come first")).trim_end()
-}
-
-const chicken_broth = """
+const chicken_broth = in_example_pots("""
   [ingredients]
   chicken: meat
   onion: vegetable
@@ -604,20 +595,20 @@ const chicken_broth = """
   2:30 strain
   2:30 add 50 g salt
   2:30 serve
-  """
+  """)
 
 test "a batch with more chicken than the pot can cover is refused" {
-  said = said_of(chicken_broth, "6l")
+  said = refusal_of(run_notes(chicken_broth, "--batch 6l"))
   expect said.contains("the meat would be uncovered") and said.ends_with("would work.")
 }
 
 test "a batch that's too small to cover its chicken is refused" {
-  said = said_of(chicken_broth, "1l")
+  said = refusal_of(run_notes(chicken_broth, "--batch 1l"))
   expect said.contains("keeping the meat covered") and said.ends_with("would work.")
 }
 
 test "chicken that's covered anyway gets no more water" {
-  expect said_of(chicken_broth, "3l") == """
+  expect report_from(run_notes(chicken_broth, "--batch 3l"), "Time") == """
     Time  Step                                 Broth   Temp
     0:00  add 2.3 kg chicken                    0 ml   20 C
     0:00  add 350 g onion                       0 ml   20 C
@@ -642,18 +633,19 @@ test "chicken that's covered anyway gets no more water" {
 
 test "the batch that's advised for chicken has a plan" {
   asked = each("1l", "6l")
-  advised = advised_batch(Failure(:refused, said_of(chicken_broth, asked)))
-  expect said_of(chicken_broth, "{advised}").contains("serve")
+  advised = advised_batch(refusal_of(run_notes(chicken_broth, "--batch {asked}")))
+  expect report_from(run_notes(chicken_broth, "--batch '{advised}'"), "Time").contains("serve")
 }
 
 test "a refusal names both if it takes more water to cover the meat than the bones" {
   mixed = chicken_broth.replace("onion: vegetable", "onion: bones") + "\n[rates]\nbone size: 0 cm"
-  expect said_of(mixed, "500ml").contains("keeping the meat and bones covered")
+  expect refusal_of(run_notes(mixed, "--batch 500ml"))
+    .contains("keeping the meat and bones covered")
 }
 
 // Her 2 l leave the chicken standing out of the water.
 fn shallow_braise(steps: Str) -> Text {
-  """
+  in_example_pots("""
     [ingredients]
     chicken: meat
     [recipe]
@@ -663,12 +655,13 @@ fn shallow_braise(steps: Str) -> Text {
     1:30 strain
     1:30 add 6 l boiling water
     1:30 serve
-    """
+    """)
 }
 
 // For a batch that's about half of hers.
 fn first_water(written: Str) -> Int {
-  poured = said_of(written, "4l").lines()[2].words().list()[2..4].join(" ")
+  poured =
+    report_from(run_notes(written, "--batch 4l"), "Time").lines()[2].words().list()[2..4].join(" ")
   units.read(poured, :volume) else panic("the second step adds water")
 }
 
@@ -691,7 +684,7 @@ test "meat gets no water for a soak" {
   expect first_water(written) <= 1_100_000
 }
 
-const rolling_boil = """
+const rolling_boil = in_example_pots("""
   [ingredients]
   pork bones: bones
   salt: salt
@@ -702,10 +695,10 @@ const rolling_boil = """
   4:00 strain
   4:00 add 60 g salt
   4:00 serve
-  """
+  """)
 
 test "a batch that needs a top-up every three minutes is refused" {
-  said = said_of(rolling_boil, "5.6l")
+  said = refusal_of(run_notes(rolling_boil, "--batch 5.6l"))
   expect said.contains("refused: it would take more than 6 top-ups in an hour.")
   expect said.ends_with("would work.")
 }
@@ -715,18 +708,19 @@ test "the cook keeps up with a broth that's kept at a rolling boil" (drawn: Tria
 }
 
 test "the batch that's advised for a rolling boil has few enough top-ups" {
-  advised = advised_batch(Failure(:refused, said_of(rolling_boil, each("5.6l", "9l"))))
-  check_top_ups(said_of(rolling_boil, "{advised}"))
+  asked = each("5.6l", "9l")
+  advised = advised_batch(refusal_of(run_notes(rolling_boil, "--batch {asked}")))
+  check_top_ups(report_from(run_notes(rolling_boil, "--batch '{advised}'"), "Time"))
 }
 
 test "a cook who'd top up at every look gets a larger top-up every ten minutes" {
-  minutes =
-    minutes_of(said_of(rolling_boil + "\n[rates]\ntop up after losing: 1%", "2.5l"), "top up")
+  fussy = rolling_boil + "\n[rates]\ntop up after losing: 1%"
+  minutes = minutes_of(run_notes(fussy, "--batch 2.5l").stdout, "top up")
   expect minutes.size > 12
   for at in 1..minutes.size - 1 { expect minutes[at] - minutes[at - 1] == 10 }
 }
 
-const wine_rub = """
+const wine_rub = in_example_pots("""
   [ingredients]
   bones: bones
   wine: sauce, salt 0%
@@ -740,10 +734,10 @@ const wine_rub = """
   3:00 strain
   3:00 add 60 g salt
   3:00 serve
-  """
+  """)
 
 test "bones may stand in a rub of wine" {
-  expect said_of(wine_rub, "3l") == """
+  expect report_from(run_notes(wine_rub, "--batch 3l"), "Time") == """
     Time  Step                                 Broth   Temp
     0:00  add 1.4 kg bones                      0 ml   20 C
     0:00  add 22 ml wine                       22 ml   20 C
@@ -769,7 +763,8 @@ test "bones may stand in a rub of wine" {
 
 test "a soak in water still has to cover the bones" {
   soak = wine_rub.replace("0:20 add 8 l water", "0:00 add 500 ml water\n0:20 add 7.5 l water")
-  expect said_of(soak, "3l").contains("Mother's own pot: at 0:00 the bones would be uncovered")
+  expect refusal_of(run_notes(soak, "--batch 3l"))
+    .contains("Mother's own pot: at 0:00 the bones would be uncovered")
 }
 
 test "the cook follows a plan with a rub, whether or not the bones were rinsed" {
@@ -778,7 +773,7 @@ test "the cook follows a plan with a rub, whether or not the bones were rinsed" 
 }
 
 test "a recipe in US measures is converted" {
-  written = """
+  written = in_example_pots("""
     [ingredients]
     salt: salt
     wine: sauce, salt 0%
@@ -789,8 +784,8 @@ test "a recipe in US measures is converted" {
     0:00 add 2 oz salt
     0:00 add 4 tsp fish sauce
     0:00 serve
-    """
-  expect said_of(written, "3l") == """
+    """)
+  expect report_from(run_notes(written, "--batch 3l"), "Time") == """
     Time  Step                   Broth  Temp
     0:00  add 2.9 l water        2.9 l  20 C
     0:00  add 120 ml wine       3.02 l  20 C
@@ -809,7 +804,7 @@ test "a recipe in US measures is converted" {
 }
 
 test "a pot at 52 C is made up with cold water" {
-  written = """
+  written = in_example_pots("""
     [ingredients]
     salt: salt
     [recipe]
@@ -817,8 +812,8 @@ test "a pot at 52 C is made up with cold water" {
     0:00 add 3 l boiling water
     0:00 add 70 g salt
     0:10 serve
-    """
-  expect said_of(written, "6.2l") == """
+    """)
+  expect report_from(run_notes(written, "--batch 6.2l"), "Time") == """
     Time  Step                             Broth  Temp
     0:00  add 3.5 l water                  3.5 l  20 C
     0:00  add 2.6 l boiling water          6.1 l  53 C
@@ -836,19 +831,15 @@ test "a pot at 52 C is made up with cold water" {
 
 const with_ruler: [u8] = embed "../test/pho-ruler.out"
 
-test "--ruler adds the depth after each step" with scenarios {
-  with_tool(() => {
-    expect run_command("pho.txt --batch 2.5l --ruler")
-      == CommandResult { stdout: with_ruler.utf8_lossy() }
-  })
+test "--ruler adds the depth after each step" {
+  expect run_notes(pho(), "--batch 2.5l --ruler")
+    == CommandResult { stdout: with_ruler.utf8_lossy() }
 }
 
-test "a check that agrees with the plan adds only its row" with scenarios {
+test "a check that agrees with the plan adds only its row" {
   row = "2:18  = check 8.9 cm, simmer 25%          2.77 l  100 C   8.9 cm\n"
-  with_tool(() => {
-    expect run_command("pho.txt --batch 2.5l --check 2:18=8.9cm")
-      == CommandResult { stdout: with_ruler.utf8_lossy().replace("2:33  +", row + "2:33  +") }
-  })
+  expect run_notes(pho(), "--batch 2.5l --check 2:18=8.9cm")
+    == CommandResult { stdout: with_ruler.utf8_lossy().replace("2:33  +", row + "2:33  +") }
 }
 
 // The example's report for 2.5 l, with these lines after the row for this step.
@@ -857,8 +848,7 @@ fn pho_after(step: Str, lines: Str) -> CommandResult {
   CommandResult { stdout: "{before}{step}{after.cut('\n').0}\n{lines}\n" }
 }
 
-test "a pot that's deeper than planned has a gentler simmer, and needs fewer top-ups"
-    with scenarios {
+test "a pot that's deeper than planned has a gentler simmer, and needs fewer top-ups" {
   rest = """
     2:33  = check 10.7 cm, simmer 15%         3.57 l  100 C  10.7 cm
     4:48  add 5.2 g star anise                 2.7 l  100 C   8.8 cm
@@ -885,13 +875,10 @@ test "a pot that's deeper than planned has a gentler simmer, and needs fewer top
     Saltiness       10.6 g/l  10.6 g/l      100%
     Makes             7.17 l     2.5 l
     """
-  with_tool(() => {
-    expect run_command("pho.txt --batch 2.5l --check 2:33=10.7cm")
-      == pho_after("2:33  + top up", rest)
-  })
+  expect run_notes(pho(), "--batch 2.5l --check 2:33=10.7cm") == pho_after("2:33  + top up", rest)
 }
 
-const plain_chicken = """
+const plain_chicken = in_example_pots("""
   [ingredients]
   chicken: meat
   onion: vegetable
@@ -906,11 +893,7 @@ const plain_chicken = """
   2:00 strain
   2:00 heat off
   2:05 serve
-  """
-
-fn check_chicken(checks: Str) -> CommandResult {
-  run_command("- --batch 3l {checks}", input: pho().cut_text("[ingredients]").0 + plain_chicken)
-}
+  """)
 
 const chicken_until_topped_up = """
   Pot        Holds  Boils away  Simmers away
@@ -927,7 +910,7 @@ const chicken_until_topped_up = """
   1:31  + top up with 480 ml boiling water  3.11 l  100 C  10.3 cm
   """
 
-test "a pot that's shallower than planned has a harder simmer, and is made up" with scenarios {
+test "a pot that's shallower than planned has a harder simmer, and is made up" {
   rest = """
     1:46  strain                              2.94 l  100 C   6.5 cm
     1:46  heat off                            2.94 l  100 C   6.5 cm
@@ -943,13 +926,11 @@ test "a pot that's shallower than planned has a harder simmer, and is made up" w
     Saltiness    6.9 g/l  6.9 g/l      100%
     Makes         4.36 l   2.98 l
     """
-  with_tool(() => {
-    expect check_chicken("--check 1:46=5.4cm")
-      == CommandResult { stdout: "{chicken_until_topped_up}\n{rest}\n" }
-  })
+  expect run_notes(plain_chicken, "--batch 3l --check 1:46=5.4cm")
+    == CommandResult { stdout: "{chicken_until_topped_up}\n{rest}\n" }
 }
 
-test "a check soon after another leaves the simmer alone, in any unit of length" with scenarios {
+test "a check soon after another leaves the simmer alone, in any unit of length" {
   rest = """
     1:31  = check 10.3 cm, simmer 25%         3.11 l  100 C  10.3 cm
     1:46  strain                              2.94 l  100 C   6.5 cm
@@ -966,28 +947,24 @@ test "a check soon after another leaves the simmer alone, in any unit of length"
     Saltiness    6.9 g/l  6.8 g/l       99%
     Makes         4.36 l      3 l
     """
-  with_tool(() => {
-    expect check_chicken("--check 1:31=103mm --check 1:46=2.4in")
-      == CommandResult { stdout: "{chicken_until_topped_up}\n{rest}\n" }
-  })
+  expect run_notes(plain_chicken, "--batch 3l --check 1:31=103mm --check 1:46=2.4in")
+    == CommandResult { stdout: "{chicken_until_topped_up}\n{rest}\n" }
 }
 
-test "a check that leaves no plan is refused, with no other batch advised" with scenarios {
-  with_tool(() => {
-    expect check_chicken("--check 1:46=8cm") == stopped(
-      1,
-      "the check at 1:46 leaves no plan: there would be too much broth, 3.62 l for a batch of 3 l",
-    )
-    expect run_command("pho.txt -b 3l --check 0:53=16cm") == stopped(
-      1,
-      "the check at 0:53 leaves no plan: at 0:54 the pot would overflow, with 906 ml more than the "
-        + "6.33 l it can take",
-    )
-    expect run_command("pho.txt -b 6l --check 1:00=12cm") == run_command("pho.txt -b 6l")
-  })
+test "a check that leaves no plan is refused, with no other batch advised" {
+  expect run_notes(plain_chicken, "--batch 3l --check 1:46=8cm") == stopped(
+    1,
+    "the check at 1:46 leaves no plan: there would be too much broth, 3.62 l for a batch of 3 l",
+  )
+  expect run_notes(pho(), "-b 3l --check 0:53=16cm") == stopped(
+    1,
+    "the check at 0:53 leaves no plan: at 0:54 the pot would overflow, with 906 ml more than the "
+      + "6.33 l it can take",
+  )
+  expect run_notes(pho(), "-b 6l --check 1:00=12cm") == run_notes(pho(), "-b 6l")
 }
 
-test "a mistake in a check ends with 2, and names its time" with scenarios {
+test "a mistake in a check ends with 2, and names its time" {
   (checks, message) = each(
     ("1:51=6cm", "1:51 isn't before serving, at 1:51"),
     ("100:00=6cm", "100:00 isn't before serving, at 1:51"),
@@ -996,22 +973,19 @@ test "a mistake in a check ends with 2, and names its time" with scenarios {
     ("1:00=16.1cm", "1:00 is above the rim of the pot"),
     ("1:00=3cm", "1:00 leaves no water in the pot"),
   )
-  with_tool(() => {
-    expect check_chicken("--check {checks}") == stopped(2, "the check at {message}")
-    expect run_command("pho.txt -b 3l --check 0:20=5cm")
-      == stopped(2, "the check at 0:20 is at a time when the plan has no depth to measure")
-  })
+  expect run_notes(plain_chicken, "--batch 3l --check {checks}")
+    == stopped(2, "the check at {message}")
+  expect run_notes(pho(), "-b 3l --check 0:20=5cm")
+    == stopped(2, "the check at 0:20 is at a time when the plan has no depth to measure")
 }
 
-test "a malformed check is quoted" with scenarios {
+test "a malformed check is quoted" {
   text = each("1:00", "1:00=", "=9cm", "1:00=9", "1:00=9l", "1:00=-9cm", "1:60=9cm", "1=9cm", "x")
-  with_tool(() => {
-    expect check_chicken("--check {text}")
-      == stopped(2, "expected a check such as 2:24=10.5cm, but found \"{text}\"")
-  })
+  expect run_notes(plain_chicken, "--batch 3l --check {text}")
+    == stopped(2, "expected a check such as 2:24=10.5cm, but found \"{text}\"")
 }
 
-test "serving waits for too much broth to boil away" with scenarios {
+test "serving waits for too much broth to boil away" {
   rest = """
     5:48  = check 6.7 cm, simmer 19%          3.03 l   99 C   6.7 cm
     6:51  serve                               2.52 l  100 C   5.6 cm
@@ -1031,14 +1005,11 @@ test "serving waits for too much broth to boil away" with scenarios {
     Saltiness       10.6 g/l  10.5 g/l       99%
     Makes             7.17 l    2.52 l
     """
-  with_tool(() => {
-    expect run_command("pho.txt --batch 2.5l --check 5:48=6.7cm")
-      == pho_after("5:48  add 42 ml", rest)
-  })
+  expect run_notes(pho(), "--batch 2.5l --check 5:48=6.7cm") == pho_after("5:48  add 42 ml", rest)
 }
 
-test "serving waits the whole two hours, if that leaves a little too much" with scenarios {
-  left_on = pho().cut_text("[ingredients]").0 + plain_chicken.replace("2:00 heat off\n", "")
+test "serving waits the whole two hours, if that leaves a little too much" {
+  left_on = plain_chicken.replace("2:00 heat off\n", "")
   rest = """
     Time  Step                                 Broth   Temp   Depth
     0:00  add 1.18 kg chicken                   0 ml   20 C       -
@@ -1060,9 +1031,7 @@ test "serving waits the whole two hours, if that leaves a little too much" with 
     Saltiness    6.9 g/l  6.9 g/l       99%
     Makes         4.32 l   2.54 l
     """
-  with_tool(() => {
-    expect run_command("- --batch 2.5l --check 1:44=6.7cm", input: left_on) == after_pots(rest)
-  })
+  expect run_notes(left_on, "--batch 2.5l --check 1:44=6.7cm") == after_pots(rest)
 }
 
 // The report for the example's pots, with these lines after their table.
@@ -1213,7 +1182,7 @@ test "the cook takes a check that agrees as no change, though the ruler's liters
   expect follow_checks(Trial(19, 15, 908, 18, 15, [(0, :high)]), [(12, 2), (0, 2), (0, 0)]) == 3
 }
 
-test "--scale rounds each weight, and gives the taste of the rounded ones" with scenarios {
+test "--scale rounds each weight, and gives the taste of the rounded ones" {
   in_grams = """
     Time  Step                                 Broth   Temp
     0:00  add 1.4 kg chicken                    0 ml   20 C
@@ -1236,10 +1205,10 @@ test "--scale rounds each weight, and gives the taste of the rounded ones" with 
     Saltiness    6.9 g/l  7.0 g/l      102%
     Makes         4.36 l      3 l
     """
-  with_tool(() => { expect check_chicken("--scale 1g") == after_pots(in_grams) })
+  expect run_notes(plain_chicken, "--batch 3l --scale 1g") == after_pots(in_grams)
 }
 
-test "a scale that goes up in tens rounds one weight up and another down" with scenarios {
+test "a scale that goes up in tens rounds one weight up and another down" {
   in_tens = """
     Time  Step                                 Broth   Temp
     0:00  add 1.4 kg chicken                    0 ml   20 C
@@ -1262,10 +1231,10 @@ test "a scale that goes up in tens rounds one weight up and another down" with s
     Saltiness    6.9 g/l  6.7 g/l       97%
     Makes         4.36 l      3 l
     """
-  with_tool(() => { expect check_chicken("--scale 10g") == after_pots(in_tens) })
+  expect run_notes(plain_chicken, "--batch 3l --scale 10g") == after_pots(in_tens)
 }
 
-test "a scale that can show the plan's weights changes nothing" with scenarios {
+test "a scale that can show the plan's weights changes nothing" {
   in_halves = """
     Time  Step                                 Broth   Temp
     0:00  add 1.4 kg chicken                    0 ml   20 C
@@ -1288,12 +1257,11 @@ test "a scale that can show the plan's weights changes nothing" with scenarios {
     Saltiness    6.9 g/l  6.8 g/l       99%
     Makes         4.36 l      3 l
     """
-  with_tool(() => {
-    expect check_chicken(each("--scale 0.5g", "--scale 0.1g", "")) == after_pots(in_halves)
-  })
+  option = each("--scale 0.5g", "--scale 0.1g", "")
+  expect run_notes(plain_chicken, "--batch 3l {option}") == after_pots(in_halves)
 }
 
-test "two lots of salt are rounded separately, and a sauce isn't rounded" with scenarios {
+test "two lots of salt are rounded separately, and a sauce isn't rounded" {
   seasoned = plain_chicken
     .replace("salt: salt", "salt: salt\nginger: vegetable\nfish sauce: sauce")
     .replace("30 g salt", "18 g salt\n0:30 add 70 g ginger")
@@ -1324,15 +1292,10 @@ test "two lots of salt are rounded separately, and a sauce isn't rounded" with s
     Saltiness   11.0 g/l  10.9 g/l       99%
     Makes         4.42 l    2.98 l
     """
-  with_tool(() => {
-    expect run_command(
-      "- --batch 3l --scale 1g",
-      input: pho().cut_text("[ingredients]").0 + seasoned,
-    ) == after_pots(in_grams)
-  })
+  expect run_notes(seasoned, "--batch 3l --scale 1g") == after_pots(in_grams)
 }
 
-test "a check corrects the plan with the rounded weights" with scenarios {
+test "a check corrects the plan with the rounded weights" {
   corrected = """
     Time  Step                                 Broth   Temp    Depth
     0:00  add 1.4 kg chicken                    0 ml   20 C        -
@@ -1356,34 +1319,27 @@ test "a check corrects the plan with the rounded weights" with scenarios {
     Saltiness    6.9 g/l  7.0 g/l      102%
     Makes         4.36 l   2.98 l
     """
-  with_tool(() => {
-    expect check_chicken("--scale 1g --check 1:46=5.4cm") == after_pots(corrected)
-  })
+  expect run_notes(plain_chicken, "--batch 3l --scale 1g --check 1:46=5.4cm")
+    == after_pots(corrected)
 }
 
-test "any other step ends with 2, and names --scale" with scenarios {
+test "any other step ends with 2, and names --scale" {
   step = each("3g", "1ml", "1", "0g", "-1g", "20g", "1kg", "1oz", "1.0004g", "ones")
-  with_tool(() => {
-    expect check_chicken("--scale={step}") == stopped(
-      2,
-      "--scale must be a weight of 0.1, 0.5, 1, 2, 5 or 10 g, such as 1g (see --help)",
-    )
-  })
+  expect run_notes(plain_chicken, "--batch 3l --scale={step}")
+    == stopped(2, "--scale must be a weight of 0.1, 0.5, 1, 2, 5 or 10 g, such as 1g (see --help)")
 }
 
-test "a plan that rounding would spoil is refused, with advice for that scale" with scenarios {
+test "a plan that rounding would spoil is refused, with advice for that scale" {
   too_weak = "a batch of 3 l is refused: the strength of the cloves would be more than 5% from "
     + "Mother's, once the weights are rounded for your scale."
-  with_tool(() => {
-    expect run_command("pho.txt -b 3l --scale 1g")
-      == stopped(1, "{too_weak} A batch of 2.5 l would work.")
-    expect run_command("pho.txt -b 2.5l --scale 1g").stdout.contains("add 1 g cloves")
-    expect run_command("pho.txt -b 6l --scale 10g") == stopped(
-      1,
-      "a batch of 6 l is refused: at 0:37 the meat would be uncovered, with 469 ml too little "
-        + "broth. No batch was found that works in this pot with a 10 g scale.",
-    )
-  })
+  expect run_notes(pho(), "-b 3l --scale 1g")
+    == stopped(1, "{too_weak} A batch of 2.5 l would work.")
+  expect run_notes(pho(), "-b 2.5l --scale 1g").stdout.contains("add 1 g cloves")
+  expect run_notes(pho(), "-b 6l --scale 10g") == stopped(
+    1,
+    "a batch of 6 l is refused: at 0:37 the meat would be uncovered, with 469 ml too little "
+      + "broth. No batch was found that works in this pot with a 10 g scale.",
+  )
 }
 
 // The report's timed lines, without their readings.
@@ -1421,7 +1377,7 @@ fn follow_with_scale(trial: Trial, step: trials.ScaleStep) -> Bool {
     expect refusal.trouble is :refused and refusal.message.contains("rounded for your scale")
     expect is_spoiled(trial, hers, batch, by_hand.join("\n"))
     if not refusal.message.contains("No batch") {
-      advised = advised_batch(refusal)
+      advised = advised_batch(refusal.message)
       _ = cook_and_taste(
         trial,
         hers,
@@ -1457,7 +1413,7 @@ test "the cook gets a plan for a fine scale, and corrects it, but none for a coa
   expect follow_checks(trial, [(each(10, 70), each(-30, 5)), (60, -20)], :tenths) == 2
 }
 
-test "spices that steep in a pot that cools far too fast come with a warning" with scenarios {
+test "spices that steep in a pot that cools far too fast come with a warning" {
   off_the_flame = pho()
     .replace("water left: 1.35 l", "water left: 1.6 l")
     .replace("6:00 add 15 g", "6:00 heat off\n6:00 add 15 g")
@@ -1513,25 +1469,29 @@ test "spices that steep in a pot that cools far too fast come with a warning" wi
     Warning: this plan has 3.8 times Mother's cinnamon per liter.
     Warning: this plan has 2.8 times Mother's cloves per liter.
     """
-  with_tool(() => {
-    expect run_command("- --batch 3l", input: off_the_flame)
-      == CommandResult { stdout: "{warned}\n" }
-  })
+  expect run_notes(off_the_flame, "--batch 3l") == CommandResult { stdout: "{warned}\n" }
 }
 
 test "the cook is warned if what steeps off the flame takes over twice its share" (drawn: Trial) {
   _ = follow_any_plan(Trial { ..drawn.plain(), extras: [(0, :off), (15, :onion), (15, :oxtail)] })
 }
 
-// The report from its first check on. The steps before that are the earlier plan's.
-fn from_check(written: Str, options: Str) -> Text {
-  ran = run_command("- {options}", input: written)
+// The report of a run that has to have given a plan, from the first line that has this text.
+fn report_from(ran: CommandResult, start: Str) -> Text {
   expect ran.stderr == "" and ran.exit_code == 0
   lines = ran.stdout.lines()
-  lines[(lines.find_where(line => line.contains("= check")) else panic("it has none"))..].join("\n")
+  lines[(lines.find_where(line => line.contains(start)) else panic("no line has that"))..].join(
+    "\n"
+  )
 }
 
-test "a low reading is made up to where the rounded cinnamon isn't too strong" with scenarios {
+// The message of a run that has to have been refused.
+fn refusal_of(ran: CommandResult) -> Text {
+  expect ran.stdout == "" and ran.exit_code == 1
+  ran.stderr.trim_prefix("broth: ").trim_end()
+}
+
+test "a low reading is made up to where the rounded cinnamon isn't too strong" {
   rest = """
     5:47  = check 4.2 cm, simmer 26%           1.9 l   99 C   4.2 cm
     5:52  + top up with 560 ml boiling water  2.41 l  100 C   5.3 cm
@@ -1552,19 +1512,16 @@ test "a low reading is made up to where the rounded cinnamon isn't too strong" w
     Saltiness       10.6 g/l  10.6 g/l       99%
     Makes             7.17 l    2.41 l
     """
-  with_tool(() => {
-    expect from_check(pho(), "--batch 2.4l --scale 1g --check 5:47=4.2cm") == rest
-  })
+  expect report_from(run_notes(pho(), "--batch 2.4l --scale 1g --check 5:47=4.2cm"), "= check")
+    == rest
 }
 
-test "a reading that's a millimeter low has a plan, with hours left" with scenarios {
-  with_tool(() => {
-    expect from_check(pho(), "--batch 3.2l --scale 0.1g --check 2:25=11.2cm")
-      .contains("6:00  serve")
-  })
+test "a reading that's a millimeter low has a plan, with hours left" {
+  expect report_from(run_notes(pho(), "--batch 3.2l --scale 0.1g --check 2:25=11.2cm"), "= check")
+    .contains("6:00  serve")
 }
 
-test "a low reading is made up to where it isn't too salty, with no scale" with scenarios {
+test "a low reading is made up to where it isn't too salty, with no scale" {
   rest = """
     2:36  = check 4.0 cm, simmer 27%          1.81 l  100 C  4.0 cm
     2:56  + top up with 145 ml boiling water  1.72 l  100 C  3.8 cm
@@ -1578,12 +1535,10 @@ test "a low reading is made up to where it isn't too salty, with no scale" with 
     Makes          4.4 l    1.72 l
     """
   strained = hen("6 l", "3:00 strain\n3:20 serve")
-  with_tool(() => {
-    expect from_check(strained, "--batch 1.65l --check 2:36=4.0cm") == rest
-  })
+  expect report_from(run_notes(strained, "--batch 1.65l --check 2:36=4.0cm"), "= check") == rest
 }
 
-test "serving waits a minute for a broth that's just too weak" with scenarios {
+test "serving waits a minute for a broth that's just too weak" {
   rest = """
     5:54  = check 7.0 cm, simmer 22%          3.17 l   99 C   7.0 cm
     6:00  serve                               3.12 l  100 C   6.9 cm
@@ -1603,12 +1558,10 @@ test "serving waits a minute for a broth that's just too weak" with scenarios {
     Saltiness       10.6 g/l  10.3 g/l       97%
     Makes             7.17 l    3.12 l
     """
-  with_tool(() => {
-    expect from_check(pho(), "--batch 3l --check 5:54=7.0cm") == rest
-  })
+  expect report_from(run_notes(pho(), "--batch 3l --check 5:54=7.0cm"), "= check") == rest
 }
 
-test "serving waits past 1% too much, if the rounded spices are still too weak" with scenarios {
+test "serving waits past 1% too much, if the rounded spices are still too weak" {
   rest = """
     5:48  = check 6.0 cm, simmer 22%          2.71 l   99 C   6.0 cm
     6:10  serve                               2.51 l  100 C   5.6 cm
@@ -1628,13 +1581,11 @@ test "serving waits past 1% too much, if the rounded spices are still too weak" 
     Saltiness       10.6 g/l  10.7 g/l      101%
     Makes             7.17 l    2.51 l
     """
-  with_tool(() => {
-    expect from_check(pho(), "--batch 2.5l --scale 1g --check 5:48=6.0cm") == rest
-  })
+  expect report_from(run_notes(pho(), "--batch 2.5l --scale 1g --check 5:48=6.0cm"), "= check")
+    == rest
 }
 
-test "serving waits only until there's a plan, if the chicken's cover is over the batch"
-    with scenarios {
+test "serving waits only until there's a plan, if the chicken's cover is over the batch" {
   rest = """
     5:20  = check 6.3 cm, simmer 25%          2.15 l  100 C  6.3 cm
     5:30  serve                               2.04 l  100 C  6.1 cm
@@ -1647,26 +1598,22 @@ test "serving waits only until there's a plan, if the chicken's cover is over th
     Makes         5.46 l   2.04 l
     """
   unstrained = hen("8 l", "6:00 serve")
-  with_tool(() => {
-    expect from_check(unstrained, "--batch 1.95l --check 5:20=6.3cm") == rest
-  })
+  expect report_from(run_notes(unstrained, "--batch 1.95l --check 5:20=6.3cm"), "= check") == rest
 }
 
-test "a wait for the onion ends with the least water that gives a plan" with scenarios {
+test "a wait for the onion ends with the least water that gives a plan" {
   late_onion = hen("6 l", "1:30 heat off\n1:50 add 300 g onion\n2:50 heat simmer\n3:20 serve")
     .replace("salt: salt", "salt: salt\nonion: vegetable")
     .replace("2 kg", "3 kg")
     .replace("0:50", "0:30")
     .replace("diameter: 24 cm", "diameter: 26 cm")
     .replace("1.35 l", "1.5 l")
-  with_tool(() => {
-    rest = from_check(late_onion, "--batch 2.3l --scale 0.1g --check 1:31=6.9cm")
-    expect rest.lines()[2].starts_with("3:05  + top up with 34 ml boiling water")
-  })
+  rest =
+    report_from(run_notes(late_onion, "--batch 2.3l --scale 0.1g --check 1:31=6.9cm"), "= check")
+  expect rest.lines()[2].starts_with("3:05  + top up with 34 ml boiling water")
 }
 
-test "with no --batch, a usual batch that has no plan gives way to the nearest that has"
-    with scenarios {
+test "with no --batch, a usual batch that has no plan gives way to the nearest that has" {
   larger = """
     Pot        Holds  Boils away  Simmers away
     Mother's  24.1 l     1.8 l/h      450 ml/h
@@ -1720,20 +1667,16 @@ test "with no --batch, a usual batch that has no plan gives way to the nearest t
     Saltiness       10.6 g/l  10.6 g/l      100%
     Makes             7.17 l     2.4 l
     """
-  with_tool(() => {
-    expect run_command("pho.txt --scale 1g") == CommandResult { stdout: "{larger}\n" }
-  })
+  expect run_notes(pho(), "--scale 1g") == CommandResult { stdout: "{larger}\n" }
 }
 
-test "a check is of the batch that took the usual one's place" with scenarios {
+test "a check is of the batch that took the usual one's place" {
   note = "ml/h\nThe usual batch of 1.65 l has no plan, so this one is for 1.95 l.\n\n"
   unstrained = hen("8 l", "6:00 serve")
   check = each("", "--check 5:20=6.3cm")
-  with_tool(() => {
-    asked = run_command("- --batch 1.95l {check}", input: unstrained).stdout
-    expect run_command("- {check}", input: unstrained)
-      == CommandResult { stdout: asked.replace("ml/h\n\n", note) }
-  })
+  asked = run_notes(unstrained, "--batch 1.95l {check}").stdout
+  expect run_notes(unstrained, "{check}")
+    == CommandResult { stdout: asked.replace("ml/h\n\n", note) }
 }
 
 // She asks for the usual batch by name, and takes any advice. With no --batch, she should get the
@@ -1750,7 +1693,7 @@ test "a cook who names no batch is refused only if none is found" (
     if refusal.message.contains("No batch") {
       refusal.message
     } else {
-      advised = advised_batch(refusal)
+      advised = advised_batch(refusal.message)
       note = "The usual batch of {usual} has no plan, so this one is for {advised}."
       answer(written, advised, kitchen_scale: kitchen_scale).replace("\n\nTime", "\n{note}\n\nTime")
     }
@@ -1760,8 +1703,8 @@ test "a cook who names no batch is refused only if none is found" (
   expect said == expected
 }
 
-test "a broth with no meat or bones is refused for keeping the pot wet" with scenarios {
-  kombu = pho().cut_text("[ingredients]").0 + """
+test "a broth with no meat or bones is refused for keeping the pot wet" {
+  kombu = in_example_pots("""
     [ingredients]
     kombu: vegetable
     soy sauce: sauce
@@ -1773,35 +1716,31 @@ test "a broth with no meat or bones is refused for keeping the pot wet" with sce
     0:50 strain
     0:50 add 100 ml soy sauce
     0:50 serve
-    """
-  with_tool(() => {
-    expect run_command("- --batch 400ml", input: kombu) == stopped(
-      1,
-      "a batch of 400 ml is refused: keeping the pot wet would leave 471 ml. "
-        + "A batch of 460 ml would work.",
-    )
-  })
+    """)
+  expect run_notes(kombu, "--batch 400ml") == stopped(
+    1,
+    "a batch of 400 ml is refused: keeping the pot wet would leave 471 ml. "
+      + "A batch of 460 ml would work.",
+  )
 }
 
 // The first two ingredients cook, and the last goes in only as the broth is served.
 test "a batch that's too small is blamed only on what the recipe has" {
   kinds = List.filled_by(3, _ => each("bones", "meat", "vegetable"))
-  said = said_of(
-    """
-      [ingredients]
-      first: {kinds[0]}
-      second: {kinds[1]}
-      last: {kinds[2]}
-      [recipe]
-      0:00 add 500 g first
-      0:00 add 500 g second
-      0:00 add 8 l water
-      0:00 heat high
-      1:00 add 50 g last
-      1:00 serve
-      """,
-    "200ml",
-  )
+  written = in_example_pots("""
+    [ingredients]
+    first: {kinds[0]}
+    second: {kinds[1]}
+    last: {kinds[2]}
+    [recipe]
+    0:00 add 500 g first
+    0:00 add 500 g second
+    0:00 add 8 l water
+    0:00 heat high
+    1:00 add 50 g last
+    1:00 serve
+    """)
+  said = refusal_of(run_notes(written, "--batch 200ml"))
   expect said.contains("refused: keeping the ") and said.contains(" wet would leave ")
   for kind in ["bones", "meat"] { expect kinds.has(kind) or not said.contains(kind) }
   expect said.contains("covered") or kinds[..2] == ["vegetable", "vegetable"]

@@ -55,9 +55,12 @@ const pho_file: [u8] = embed "../examples/pho.txt"
 
 pub fn pho() -> Text { pho_file.utf8_lossy() }
 
+// Notes with the example's two pots, and then these sections.
+pub fn in_example_pots(sections: Str) -> Text { pho().cut_text("[ingredients]").0 + sections }
+
 // A plain chicken broth in the example's pots, with this much water and these last steps.
 pub fn hen(water: Str, ending: Str) -> Text {
-  pho().cut_text("[ingredients]").0 + """
+  in_example_pots("""
     [ingredients]
     chicken: meat
     salt: salt
@@ -68,7 +71,7 @@ pub fn hen(water: Str, ending: Str) -> Text {
     0:50 heat simmer
     0:50 add 50 g salt
     {ending}
-    """
+    """)
 }
 
 pub fn pho_goal(batch: recipe.Amount) -> Goal { goal_of_notes(pho(), batch) }
