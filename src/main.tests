@@ -2,6 +2,7 @@
 import server/scenarios { CommandResult, run_command, start_command }
 import ./kitchen
 import ./model { Look, Rates }
+import ./printout { Row, minutes_of, rows_of }
 import ./samples { hen, in_example_pots, pho }
 import ./trials { HerPot, OwnRates, Trial }
 
@@ -131,7 +132,7 @@ test "a reader that goes away ends the tool with 141" {
 
 // The steps on the timed lines, without top-ups, amounts or readings.
 fn bare_steps(text: Str) -> List<Text> {
-  rows_of(text).map(row => row.1).filter(line => not line.contains("top up")).map(line => {
+  rows_of(text).map(row => row.text).filter(line => not line.contains("top up")).map(line => {
     line.words()
       .filter(word => not word[0].is_digit() and word is not "l" | "ml" | "g" | "kg" | "C")
       .join(" ")
@@ -143,9 +144,9 @@ fn advised_batch(refusal: Str) -> Batch {
   Batch.read(advised.trim_suffix(" would work.")) else panic("the advice is a volume")
 }
 
-fn check_with_cook(trial: Trial) { expect follow_any_plan(trial) }
+fn expect_good_plan(trial: Trial) { expect follow_any_plan(trial) }
 
-// Checks the plan, or else the refusal. Returns whether there was a plan.
+// Judges the plan, or else the refusal. Returns whether there was a plan.
 fn follow_any_plan(trial: Trial) -> Bool {
   steps = trial.steps()
   written = trial.notes()
@@ -183,11 +184,11 @@ fn follow_any_plan(trial: Trial) -> Bool {
   // percent.
   expect hers.least_cm_over_bones > -0.1 and hers.least_cm_below_rim > -0.1
   mine = cook_and_taste(trial, hers, batch, printed)
-  check_waits(mine.looks.filter(look => not look.line.contains("top up")), hers.looks)
+  expect_mothers_waits(mine.looks.filter(look => not look.line.contains("top up")), hers.looks)
   true
 }
 
-// Follows the plan, and checks the rules that hold whether or not it was corrected.
+// Follows the plan, and holds it to the rules that apply whether or not it was corrected.
 fn cook_and_taste(trial: Trial, hers: model.Cook, batch: Batch, printed: Str) -> model.Cook {
   mine = model.follow(trial.my_pot(), trial.rates, trial.pantry(), printed)
   expect mine.least_cm_below_rim > F64(trial.rates.headroom) - 0.1
@@ -200,16 +201,16 @@ fn cook_and_taste(trial: Trial, hers: model.Cook, batch: Batch, printed: Str) ->
     expect 0.945 * portion.flavor <= mine.portions[at].flavor / dilution <= 1.055 * portion.flavor
   }
 
-  check_readings(mine.looks)
-  check_top_ups(printed)
-  check_soak(mine.looks, trial.rates)
-  check_warnings(mine, hers, printed)
+  expect_true_readings(mine.looks)
+  expect_few_top_ups(printed)
+  expect_cold_soak(mine.looks, trial.rates)
+  expect_true_warnings(mine, hers, printed)
   mine
 }
 
 // She's warned of just what she used over twice as much of as Mother, for each liter. Her liters
 // are allowed a percent, and the ratio is printed to one decimal.
-fn check_warnings(mine: model.Cook, hers: model.Cook, printed: Str) {
+fn expect_true_warnings(mine: model.Cook, hers: model.Cook, printed: Str) {
   for at, portion in hers.portions {
     ratio = (mine.portions[at].used / mine.liquid) / (portion.used / hers.liquid)
     ending = " times Mother's {portion.of.name} per liter."
@@ -224,7 +225,7 @@ fn check_warnings(mine: model.Cook, hers: model.Cook, printed: Str) {
 }
 
 // The readings are printed to three figures and to a degree.
-fn check_readings(looks: [Look]) {
+fn expect_true_readings(looks: [Look]) {
   for look in looks {
     (liters, celsius) = look.printed()
     expect (liters - look.liquid).abs() <= 0.006 * look.liquid + 0.002
@@ -233,7 +234,7 @@ fn check_readings(looks: [Look]) {
 }
 
 // No hour has more than six top-ups, apart from one at serving.
-fn check_top_ups(printed: Str) {
+fn expect_few_top_ups(printed: Str) {
   served = minutes_of(printed, "serve")[0]
   minutes = minutes_of(printed, "top up").filter(minute => minute < served)
   for start in minutes {
@@ -241,14 +242,8 @@ fn check_top_ups(printed: Str) {
   }
 }
 
-fn minutes_of(printed: Str, step: Str) -> List<Size> {
-  printed.lines().filter(line => line.contains(step)).map(line => {
-    units.read_clock(line.trim().cut(' ').0) else panic("a step starts with its time")
-  })
-}
-
 // Mother's pot is cold until she lights the flame, so mine has to be.
-fn check_soak(looks: [Look], rates: Rates) {
+fn expect_cold_soak(looks: [Look], rates: Rates) {
   for look in looks {
     if look.line.contains("heat") { break }
     expect (look.celsius - F64(rates.room)).abs() < 0.001
@@ -256,7 +251,7 @@ fn check_soak(looks: [Look], rates: Rates) {
 }
 
 // Only a wait on a high flame may differ from Mother's.
-fn check_waits(mine: [Look], hers: [Look]) {
+fn expect_mothers_waits(mine: [Look], hers: [Look]) {
   var is_high = false
   for at in 1..hers.size {
     if hers[at - 1].line.contains("heat") { is_high = hers[at - 1].line.contains("high") }
@@ -268,7 +263,7 @@ fn check_waits(mine: [Look], hers: [Look]) {
 
 test "a cook who follows the printed plan gets Mother's broth, safely" (trial: Trial) {
   _ = follow_any_plan(trial)
-  check_with_cook(trial.plain())
+  expect_good_plan(trial.plain())
 }
 
 test "the cook makes a broth with every kind of ingredient, at usual rates or their own" {
@@ -288,7 +283,7 @@ test "the cook makes a broth with every kind of ingredient, at usual rates or th
       sauce: 0,
     },
   )
-  check_with_cook(trial)
+  expect_good_plan(trial)
 }
 
 test "the cook follows a plan with every rate changed" {
@@ -304,7 +299,7 @@ test "the cook follows a plan with every rate changed" {
     drift: 30,
   }
 
-  check_with_cook(Trial { ..trial, rates, deciliters: each(15, 40, 60) })
+  expect_good_plan(Trial { ..trial, rates, deciliters: each(15, 40, 60) })
 }
 
 test "the cook agrees when the rates leave no room, in her pot or in Mother's" {
@@ -317,7 +312,7 @@ test "the cook agrees when the rates leave no room, in her pot or in Mother's" {
 }
 
 test "the cook follows a plan for heavy pots, whether or not Mother's was tested" {
-  check_with_cook(Trial {
+  expect_good_plan(Trial {
     ..Trial(22, 25, 1_200, 45, 30, [(5, :cold_water), (9, :parboil), (0, :high), (15, :off)]),
     metal: each(none, 500),
     tap: each(none, 55),
@@ -344,7 +339,7 @@ test "a heavy pot in a draft neither spills nor shows its bones" (
 }
 
 test "the amount of meat settles even when it changes the time that a weak burner takes" {
-  check_with_cook(Trial(20, 39, 301, 20, 26, [
+  expect_good_plan(Trial(20, 39, 301, 20, 26, [
     (11, :salt),
     (12, :off),
     (1, :salt),
@@ -355,7 +350,7 @@ test "the amount of meat settles even when it changes the time that a weak burne
 }
 
 test "the amounts settle even when a minute on the flame sets how warm the next hour is" {
-  check_with_cook(Trial(24, 35, 764, 16, 50, [
+  expect_good_plan(Trial(24, 35, 764, 16, 50, [
     (13, :new_meat),
     (6, :parboil),
     (14, :sauce),
@@ -365,7 +360,7 @@ test "the amounts settle even when a minute on the flame sets how warm the next 
 }
 
 test "a quick pot still gives the bones their time, when Mother's steeped only as it warmed" {
-  check_with_cook(Trial(16, 13, 821, 48, 45, [
+  expect_good_plan(Trial(16, 13, 821, 48, 45, [
     (14, :high),
     (14, :parboil),
     (3, :sauce),
@@ -375,11 +370,11 @@ test "a quick pot still gives the bones their time, when Mother's steeped only a
 }
 
 test "the amounts settle when a spice steeps off the flame" {
-  check_with_cook(Trial(17, 22, 1_885, 38, 37, [(4, :off), (12, :off), (15, :off), (9, :spice)]))
+  expect_good_plan(Trial(17, 22, 1_885, 38, 37, [(4, :off), (12, :off), (15, :off), (9, :spice)]))
 }
 
 test "the amounts settle when the pot warms slowly on a low flame" {
-  check_with_cook(Trial(26, 14, 558, 20, 30, [
+  expect_good_plan(Trial(26, 14, 558, 20, 30, [
     (6, :new_meat),
     (14, :parboil),
     (7, :new_meat),
@@ -388,16 +383,16 @@ test "the amounts settle when the pot warms slowly on a low flame" {
 }
 
 test "a pot on a fierce burner cools as the cook finds that it does" {
-  check_with_cook(Trial(18, 16, 2_480, 14, 16, [(0, :off), (9, :salt), (7, :skim)]))
+  expect_good_plan(Trial(18, 16, 2_480, 14, 16, [(0, :off), (9, :salt), (7, :skim)]))
 }
 
 test "the amounts settle when room opens up in a lukewarm pot" {
-  check_with_cook(Trial(17, 37, 692, 12, 57, [(8, :parboil), (2, :new_meat)]))
+  expect_good_plan(Trial(17, 37, 692, 12, 57, [(8, :parboil), (2, :new_meat)]))
 }
 
 test "a batch that barely covers the bones isn't refused for its taste" {
-  check_with_cook(Trial(27, 24, 1_284, 32, 26, [(7, :hot_water)]))
-  check_with_cook(Trial(28, 36, 472, 14, 28, [
+  expect_good_plan(Trial(27, 24, 1_284, 32, 26, [(7, :hot_water)]))
+  expect_good_plan(Trial(28, 36, 472, 14, 28, [
     (12, :salt),
     (11, :high),
     (15, :spice),
@@ -409,11 +404,11 @@ test "a batch that barely covers the bones isn't refused for its taste" {
 
 test "a spice that's nearly spent is as strong as the cook finds it" {
   trial = Trial(20, 30, 300, 23, 15, [(7, :onion), (1, :sauce), (11, :off), (11, :parboil)])
-  check_with_cook(Trial { ..trial, own_rates: OwnRates { spice: 5 } })
+  expect_good_plan(Trial { ..trial, own_rates: OwnRates { spice: 5 } })
 }
 
 test "a pot that warms by twenty degrees a minute steeps as the cook finds that it does" {
-  check_with_cook(Trial {
+  expect_good_plan(Trial {
     ..Trial(16, 12, 1_978, 30, 15, [(15, :new_meat), (2, :parboil), (2, :oxtail), (3, :off)]),
     rates: Rates {
       room: 6,
@@ -431,7 +426,7 @@ test "a pot that warms by twenty degrees a minute steeps as the cook finds that 
 }
 
 test "a pot that suits just one batch gets a plan when that's asked for" {
-  check_with_cook(Trial {
+  expect_good_plan(Trial {
     ..Trial(16, 12, 300, 17, 16, [(0, :parboil)]),
     rates: Rates { room: 0, simmer: 8, halving: 8, packing: 40, headroom: 1, cover: 3, drift: 1 },
     is_unstrained: true,
@@ -446,7 +441,7 @@ test "a pot that cools too fast for any amount of oxtail has no plan" {
   }
 
   expect not follow_any_plan(trial)
-  check_with_cook(Trial { ..trial, loss: 12 })
+  expect_good_plan(Trial { ..trial, loss: 12 })
 }
 
 test "a refusal for taste names the ingredient that couldn't be matched" {
@@ -494,7 +489,7 @@ test "the amounts settle when a top-up for the bones comes and goes with them" {
   }
 
   expect answer(trial.notes(), Batch { volume: 3_400_000 }).contains("serve")
-  check_with_cook(trial)
+  expect_good_plan(trial)
 }
 
 test "the amounts settle when only an early round came near" {
@@ -522,11 +517,11 @@ test "the amounts settle when only an early round came near" {
   }
 
   expect answer(trial.notes(), Batch { volume: 6_000_000 }).contains("serve")
-  check_with_cook(trial)
+  expect_good_plan(trial)
 }
 
 test "a pot in a freezing room isn't said to be at -0 C" {
-  check_with_cook(Trial {
+  expect_good_plan(Trial {
     ..Trial(23, 13, 300, 12, 15, [(0, :off), (0, :parboil)]),
     metal: 20,
     hers: HerPot { diameter: 28, height: 28, is_tested: false },
@@ -552,7 +547,7 @@ test "a broth that never boiled can need more bones than a shallow pot covers" {
   }
 
   expect not follow_any_plan(trial)
-  check_with_cook(Trial { ..trial, height: 18 })
+  expect_good_plan(Trial { ..trial, height: 18 })
 }
 
 test "a cold soak stays cold when the water goes in before the bones" {
@@ -710,7 +705,7 @@ test "the cook keeps up with a broth that's kept at a rolling boil" (drawn: Tria
 test "the batch that's advised for a rolling boil has few enough top-ups" {
   asked = each("5.6l", "9l")
   advised = advised_batch(refusal_of(run_notes(rolling_boil, "--batch {asked}")))
-  check_top_ups(report_from(run_notes(rolling_boil, "--batch '{advised}'"), "Time"))
+  expect_few_top_ups(report_from(run_notes(rolling_boil, "--batch '{advised}'"), "Time"))
 }
 
 test "a cook who'd top up at every look gets a larger top-up every ten minutes" {
@@ -769,7 +764,7 @@ test "a soak in water still has to cover the bones" {
 
 test "the cook follows a plan with a rub, whether or not the bones were rinsed" {
   rub = trials.Rub { minutes: 15, is_rinsed: each(false, true) }
-  check_with_cook(Trial { ..Trial(22, 25, 1_500, 20, 30, []), rub })
+  expect_good_plan(Trial { ..Trial(22, 25, 1_500, 20, 30, []), rub })
 }
 
 test "a recipe in US measures is converted" {
@@ -1039,29 +1034,22 @@ fn after_pots(lines: Str) -> CommandResult {
   CommandResult { stdout: "{three_liters.utf8_lossy().cut_text("Time").0}{lines}\n" }
 }
 
-// The report's timed lines, with single spaces, since a check can widen a column.
-fn rows_of(printed: Str) -> List<(Size, Text)> {
-  printed.lines().filter_map(line => {
-    (try units.read_clock(line.trim().cut(' ').0), line.words().list().join(" "))
-  })
-}
-
 // What her ruler reads once she has followed these rows to the end of this minute.
 fn measure_at(
   pot: model.Pot,
   rates: Rates,
   pantry: [model.Ingredient],
-  rows: [(Size, Text)],
+  rows: [Row],
   minute: Size,
 ) -> Size {
-  taken = rows.filter(row => row.0 <= minute).map(row => "{row.1}\n").join("")
+  taken = rows.filter(row => row.minute <= minute).map(row => "{row.text}\n").join("")
   cook = model.follow(pot, rates, pantry, "{taken}{units.show_clock(minute)} serve")
   (cook.depth_cm() * 10.0).round().to_int(0, 2_000) else panic("that's no pot's depth")
 }
 
 // The times of Mother's steps before serving, and the amounts of the ingredients.
-fn fixed_parts(rows: [(Size, Text)]) -> List<Text> {
-  rows.filter_map(row => match row.1.words().list() {
+fn fixed_parts(rows: [Row]) -> List<Text> {
+  rows.filter_map(row => match row.text.words().list() {
     [_, "+" | "=" | "serve", ..] => none
     [time, "add", _, _, "water" | "boiling", ..] => "{time} water"
     [time, "add", amount, unit, name, ..] => "{time} {amount} {unit} {name}"
@@ -1069,7 +1057,7 @@ fn fixed_parts(rows: [(Size, Text)]) -> List<Text> {
   })
 }
 
-fn check_depths(looks: [Look]) {
+fn expect_true_depths(looks: [Look]) {
   for look in looks {
     match look.printed_depth() {
       some(depth) => {
@@ -1081,7 +1069,8 @@ fn check_depths(looks: [Look]) {
   }
 }
 
-// Checks each corrected plan against the one before, and returns how many there were.
+// Gives a check for each surprise, and compares each corrected plan with the one before. Returns
+// how many there were.
 fn follow_checks(
   trial: Trial,
   surprises: trials.Surprises,
@@ -1098,7 +1087,7 @@ fn follow_checks(
   }
 
   hers = model.follow(trial.her_pot(), trial.rates, trial.pantry(), trial.steps())
-  check_depths(cook_and_taste(trial, hers, batch, earlier).looks)
+  expect_true_depths(cook_and_taste(trial, hers, batch, earlier).looks)
 
   var checks = List<Check>()
   for (percent, off_by) in surprises {
@@ -1121,14 +1110,14 @@ fn follow_checks(
     }
 
     now = rows_of(printed)
-    done = was.count(row => row.0 <= minute)
-    expect now[..done] == was[..done] and now[done].1.contains("= check")
+    done = was.count(row => row.minute <= minute)
+    expect now[..done] == was[..done] and now[done].text.contains("= check")
     expect printed.cut_text("Time").0 == earlier.cut_text("Time").0
     expect fixed_parts(now) == fixed_parts(was)
     expect minutes_of(printed, "serve")[0] - served is 0..=120
 
     mine = cook_and_taste(trial, hers, batch, printed)
-    check_depths(mine.looks)
+    expect_true_depths(mine.looks)
     expect mine.worst_simmer_error < 1.0
     checks.push(check)
     earlier = printed
@@ -1160,7 +1149,8 @@ test "a cook whose simmer isn't the notes' gets Mother's broth by checking every
 
   batch = Batch { volume: 3_000_000 }
   var rows = rows_of(answer(written, batch)), checks = List<Check>()
-  unchecked = model.follow(trial.my_pot(), real, trial.pantry(), rows.map(row => row.1).join("\n"))
+  unchecked =
+    model.follow(trial.my_pot(), real, trial.pantry(), rows.map(row => row.text).join("\n"))
   expect not (0.8 < unchecked.liquid / 3.0 < 1.2)
 
   for minute in [100, 175, 250, 325] {
@@ -1169,11 +1159,11 @@ test "a cook whose simmer isn't the notes' gets Mother's broth by checking every
       depth_mm: measure_at(trial.my_pot(), real, trial.pantry(), rows, minute),
     })
 
-    rows =
-      rows_of(answer(written, batch, checks: checks)).filter(row => not row.1.contains("= check"))
+    rows = rows_of(answer(written, batch, checks: checks))
+      .filter(row => not row.text.contains("= check"))
   }
 
-  mine = model.follow(trial.my_pot(), real, trial.pantry(), rows.map(row => row.1).join("\n"))
+  mine = model.follow(trial.my_pot(), real, trial.pantry(), rows.map(row => row.text).join("\n"))
   expect 0.97 < mine.liquid / 3.0 < 1.03 and mine.least_cm_over_bones > 0.0
   expect 0.95 < (mine.salt / mine.liquid) / (hers.salt / hers.liquid) < 1.05
 }
@@ -1345,7 +1335,7 @@ test "a plan that rounding would spoil is refused, with advice for that scale" {
 // The report's timed lines, without their readings.
 fn instructions(printed: Str) -> List<Text> {
   rows_of(printed).map(row => {
-    words = row.1.words().list()
+    words = row.text.words().list()
     words[..words.size - 4].join(" ")
   })
 }

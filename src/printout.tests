@@ -1,0 +1,16 @@
+// Reads back what the command printed.
+import ./units
+
+// A timed line. Its text has single spaces, since a check can widen a column.
+pub data Row { minute: Size, text: Text }
+
+pub fn rows_of(printed: Str) -> List<Row> {
+  printed.lines().filter_map(line => {
+    words = line.words().list()
+    Row { minute: try units.read_clock(try words.first()), text: words.join(" ") }
+  })
+}
+
+pub fn minutes_of(printed: Str, step: Str) -> List<Size> {
+  rows_of(printed).filter(row => row.text.contains(step)).map(row => row.minute)
+}
