@@ -29,13 +29,13 @@ Options is cli.Cli {
   checks as "--check TIME=DEPTH"
 }
 
-data Batch { volume: Amount }
+pub data Batch { volume: Amount }
 
-Batch is Shown {
+pub Batch is Shown {
   fn text(self) -> Text { units.show(@volume, :volume) }
 }
 
-Batch is FromText {
+pub Batch is FromText {
   misfit = "must be a volume such as 3l or 2.5qt, above 0 and up to 10000 l"
 
   fn read(text: Str) -> Batch? {
@@ -43,13 +43,13 @@ Batch is FromText {
   }
 }
 
-table Trouble | exit_code: u8 {
-  refused     | 1
-  bad_input   | 2
-  lost_output | 3
+pub table Trouble | exit_code: u8 {
+  refused         | 1
+  bad_input       | 2
+  lost_output     | 3
 }
 
-data Failure { trouble: Trouble, message: Text }
+pub data Failure { trouble: Trouble, message: Text }
 
 fn Failure.new(trouble: Trouble, message: Str) -> Failure { Failure { trouble, message } }
 
@@ -119,7 +119,7 @@ fn plan_or_refuse(goal: Goal, is_asked_for: Bool) -> Plan {
   }
 }
 
-fn answer(
+pub fn answer(
   text: Str,
   asked: Batch?,
   has_ruler: Bool = false,

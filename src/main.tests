@@ -1,10 +1,10 @@
 // These tests run the real main on a simulated machine.
 import server/scenarios { CommandResult, run_command, start_command }
+import ./cook/judging { expect_few_top_ups }
+import ./cook/trials { Trial }
 import ./kitchen
-import ./model { Look, Rates }
-import ./printout { Row, minutes_of, rows_of }
+import ./printout { advised_batch, minutes_of }
 import ./samples { hen, in_example_pots, pho }
-import ./trials { HerPot, OwnRates, Trial }
 
 with scenarios
 
@@ -128,426 +128,6 @@ test "a reader that goes away ends the tool with 141" {
     process.close_output()
     expect process.wait_for_exit(1m) == 141
   })
-}
-
-// The steps on the timed lines, without top-ups, amounts or readings.
-fn bare_steps(text: Str) -> List<Text> {
-  rows_of(text).map(row => row.text).filter(line => not line.contains("top up")).map(line => {
-    line.words()
-      .filter(word => not word[0].is_digit() and word is not "l" | "ml" | "g" | "kg" | "C")
-      .join(" ")
-  })
-}
-
-fn advised_batch(refusal: Str) -> Batch {
-  advised = refusal.cut_text("A batch of ").1 else panic("there's no advice")
-  Batch.read(advised.trim_suffix(" would work.")) else panic("the advice is a volume")
-}
-
-fn expect_good_plan(trial: Trial) { expect follow_any_plan(trial) }
-
-// Judges the plan, or else the refusal. Returns whether there was a plan.
-fn follow_any_plan(trial: Trial) -> Bool {
-  steps = trial.steps()
-  written = trial.notes()
-
-  hers = model.follow(trial.her_pot(), trial.rates, trial.pantry(), steps)
-
-  // After a refusal she takes the advice.
-  var batch = Batch { volume: trial.deciliters * 100_000 }
-  printed = answer(written, batch) catch refusal {
-    expect refusal.trouble is :refused
-    if refusal.message.contains("Mother's own pot") {
-      expect (refusal.message.contains("uncovered") and hers.least_cm_over_bones < 0.1)
-        or (refusal.message.contains("overflow") and hers.least_cm_below_rim < 0.1)
-        or (refusal.message.contains("run dry") and hers.least_boiling_water < 0.05)
-      return false
-    }
-
-    if trial == trial.plain() or trial.stays_hot(hers) {
-      expect not refusal.message.contains("from Mother's")
-    }
-
-    if refusal.message.contains("No batch") {
-      expect trial != trial.plain()
-      expect not (trial.stays_hot(hers) and hers.would_fit_in(trial.my_pot()))
-      return false
-    }
-
-    batch = advised_batch(refusal.message)
-    answer(written, batch)
-  }
-
-  expect bare_steps(printed) == bare_steps(steps)
-
-  // She steps by seconds and the program by minutes, which is allowed a millimeter and half a
-  // percent.
-  expect hers.least_cm_over_bones > -0.1 and hers.least_cm_below_rim > -0.1
-  mine = cook_and_taste(trial, hers, batch, printed)
-  expect_mothers_waits(mine.looks.filter(look => not look.line.contains("top up")), hers.looks)
-  true
-}
-
-// Follows the plan, and holds it to the rules that apply whether or not it was corrected.
-fn cook_and_taste(trial: Trial, hers: model.Cook, batch: Batch, printed: Str) -> model.Cook {
-  mine = model.follow(trial.my_pot(), trial.rates, trial.pantry(), printed)
-  expect mine.least_cm_below_rim > F64(trial.rates.headroom) - 0.1
-  expect mine.least_cm_over_bones > F64(trial.rates.cover) - 0.1
-  expect mine.least_cm_over_meat > F64(trial.rates.cover) - 0.1
-  expect 0.945 < mine.liquid * 1_000_000.0 / F64(batch.volume) < 1.055
-  dilution = mine.liquid / hers.liquid
-  expect 0.945 * hers.salt <= mine.salt / dilution <= 1.055 * hers.salt
-  for at, portion in hers.portions {
-    expect 0.945 * portion.flavor <= mine.portions[at].flavor / dilution <= 1.055 * portion.flavor
-  }
-
-  expect_true_readings(mine.looks)
-  expect_few_top_ups(printed)
-  expect_cold_soak(mine.looks, trial.rates)
-  expect_true_warnings(mine, hers, printed)
-  mine
-}
-
-// She's warned of just what she used over twice as much of as Mother, for each liter. Her liters
-// are allowed a percent, and the ratio is printed to one decimal.
-fn expect_true_warnings(mine: model.Cook, hers: model.Cook, printed: Str) {
-  for at, portion in hers.portions {
-    ratio = (mine.portions[at].used / mine.liquid) / (portion.used / hers.liquid)
-    ending = " times Mother's {portion.of.name} per liter."
-    match printed.lines().first_where(line => line.ends_with(ending)) {
-      some(line) => {
-        said = line.trim_prefix("Warning: this plan has ").trim_suffix(ending).to_float()
-        expect ratio > 1.98 and said is some(times) and (times - ratio).abs() <= 0.05 + 0.01 * ratio
-      }
-      none => expect ratio < 2.02
-    }
-  }
-}
-
-// The readings are printed to three figures and to a degree.
-fn expect_true_readings(looks: [Look]) {
-  for look in looks {
-    (liters, celsius) = look.printed()
-    expect (liters - look.liquid).abs() <= 0.006 * look.liquid + 0.002
-    expect (celsius - look.celsius).abs() < 0.6
-  }
-}
-
-// No hour has more than six top-ups, apart from one at serving.
-fn expect_few_top_ups(printed: Str) {
-  served = minutes_of(printed, "serve")[0]
-  minutes = minutes_of(printed, "top up").filter(minute => minute < served)
-  for start in minutes {
-    expect minutes.count(minute => start <= minute < start + 60) <= 6
-  }
-}
-
-// Mother's pot is cold until she lights the flame, so mine has to be.
-fn expect_cold_soak(looks: [Look], rates: Rates) {
-  for look in looks {
-    if look.line.contains("heat") { break }
-    expect (look.celsius - F64(rates.room)).abs() < 0.001
-  }
-}
-
-// Only a wait on a high flame may differ from Mother's.
-fn expect_mothers_waits(mine: [Look], hers: [Look]) {
-  var is_high = false
-  for at in 1..hers.size {
-    if hers[at - 1].line.contains("heat") { is_high = hers[at - 1].line.contains("high") }
-    her_wait = hers[at].minute - hers[at - 1].minute
-    my_wait = mine[at].minute - mine[at - 1].minute
-    expect if is_high and her_wait > 0 { my_wait > 0 } else { my_wait == her_wait }
-  }
-}
-
-test "a cook who follows the printed plan gets Mother's broth, safely" (trial: Trial) {
-  _ = follow_any_plan(trial)
-  expect_good_plan(trial.plain())
-}
-
-test "the cook makes a broth with every kind of ingredient, at usual rates or their own" {
-  var trial =
-    Trial(22, 25, 1_500, 20, 30, [(5, :onion), (5, :sugar), (5, :oxtail), (9, :more_bones)])
-  trial.is_unstrained = each(false, true)
-  trial.own_rates = each(
-    OwnRates {},
-    OwnRates {
-      bones: 30,
-      oxtail: 600,
-      meat: 10,
-      onion: 200,
-      spice: 5,
-      salt: 90,
-      sugar: 40,
-      sauce: 0,
-    },
-  )
-  expect_good_plan(trial)
-}
-
-test "the cook follows a plan with every rate changed" {
-  trial = Trial(22, 25, 1_500, 20, 30, [(5, :onion), (15, :off), (15, :spice), (15, :high)])
-  rates = Rates {
-    room: 5,
-    simmer: 60,
-    halving: 25,
-    packing: 45,
-    bone: 7,
-    headroom: 4,
-    cover: 2,
-    drift: 30,
-  }
-
-  expect_good_plan(Trial { ..trial, rates, deciliters: each(15, 40, 60) })
-}
-
-test "the cook agrees when the rates leave no room, in her pot or in Mother's" {
-  rates = Rates { simmer: 100, packing: 40, headroom: 4, cover: 4 }
-  shallow = Trial { ..Trial(16, 12, 300, 12, 15, []), rates }
-  crowded = Trial { ..shallow, extras: List.filled(6, (0, :oxtail)) }
-  (trial, reason) = each((shallow, "No batch"), (crowded, "Mother's own pot"))
-  expect (answer(trial.notes(), none) catch refusal { refusal.message }).contains(reason)
-  expect not follow_any_plan(trial)
-}
-
-test "the cook follows a plan for heavy pots, whether or not Mother's was tested" {
-  expect_good_plan(Trial {
-    ..Trial(22, 25, 1_200, 45, 30, [(5, :cold_water), (9, :parboil), (0, :high), (15, :off)]),
-    metal: each(none, 500),
-    tap: each(none, 55),
-    hers: each(HerPot { diameter: 36, metal: 800 }, HerPot { is_tested: false }),
-  })
-}
-
-// The program takes such a pot for a lighter one in still air, whose notes would be the same. So
-// the strength can be off, and the usual headroom and cover have to take up the difference in
-// level.
-test "a heavy pot in a draft neither spills nor shows its bones" (
-  drawn: Trial,
-  metal: trials.Grams,
-) {
-  trial = drawn.plain()
-  pot = model.Pot { ..trial.my_pot(), metal: F64(metal) / 1_000.0 }
-  written = trial.notes_for(pot)
-  printed = answer(written, Batch { volume: trial.deciliters * 100_000 }) catch refusal {
-    answer(written, advised_batch(refusal.message))
-  }
-
-  mine = model.follow(pot, trial.rates, trial.pantry(), printed)
-  expect mine.least_cm_below_rim > 0.0 and mine.least_cm_over_bones > 0.0
-}
-
-test "the amount of meat settles even when it changes the time that a weak burner takes" {
-  expect_good_plan(Trial(20, 39, 301, 20, 26, [
-    (11, :salt),
-    (12, :off),
-    (1, :salt),
-    (7, :cold_water),
-    (7, :high),
-    (1, :parboil),
-  ]))
-}
-
-test "the amounts settle even when a minute on the flame sets how warm the next hour is" {
-  expect_good_plan(Trial(24, 35, 764, 16, 50, [
-    (13, :new_meat),
-    (6, :parboil),
-    (14, :sauce),
-    (8, :high),
-    (4, :off),
-  ]))
-}
-
-test "a quick pot still gives the bones their time, when Mother's steeped only as it warmed" {
-  expect_good_plan(Trial(16, 13, 821, 48, 45, [
-    (14, :high),
-    (14, :parboil),
-    (3, :sauce),
-    (1, :spice),
-    (14, :parboil),
-  ]))
-}
-
-test "the amounts settle when a spice steeps off the flame" {
-  expect_good_plan(Trial(17, 22, 1_885, 38, 37, [(4, :off), (12, :off), (15, :off), (9, :spice)]))
-}
-
-test "the amounts settle when the pot warms slowly on a low flame" {
-  expect_good_plan(Trial(26, 14, 558, 20, 30, [
-    (6, :new_meat),
-    (14, :parboil),
-    (7, :new_meat),
-    (13, :sauce),
-  ]))
-}
-
-test "a pot on a fierce burner cools as the cook finds that it does" {
-  expect_good_plan(Trial(18, 16, 2_480, 14, 16, [(0, :off), (9, :salt), (7, :skim)]))
-}
-
-test "the amounts settle when room opens up in a lukewarm pot" {
-  expect_good_plan(Trial(17, 37, 692, 12, 57, [(8, :parboil), (2, :new_meat)]))
-}
-
-test "a batch that barely covers the bones isn't refused for its taste" {
-  expect_good_plan(Trial(27, 24, 1_284, 32, 26, [(7, :hot_water)]))
-  expect_good_plan(Trial(28, 36, 472, 14, 28, [
-    (12, :salt),
-    (11, :high),
-    (15, :spice),
-    (9, :parboil),
-    (1, :salt),
-    (12, :salt),
-  ]))
-}
-
-test "a spice that's nearly spent is as strong as the cook finds it" {
-  trial = Trial(20, 30, 300, 23, 15, [(7, :onion), (1, :sauce), (11, :off), (11, :parboil)])
-  expect_good_plan(Trial { ..trial, own_rates: OwnRates { spice: 5 } })
-}
-
-test "a pot that warms by twenty degrees a minute steeps as the cook finds that it does" {
-  expect_good_plan(Trial {
-    ..Trial(16, 12, 1_978, 30, 15, [(15, :new_meat), (2, :parboil), (2, :oxtail), (3, :off)]),
-    rates: Rates {
-      room: 6,
-      simmer: 6,
-      halving: 8,
-      packing: 40,
-      bone: 0,
-      headroom: 4,
-      cover: 0,
-      drift: 3,
-    },
-    own_rates: OwnRates { bones: 10 },
-    is_unstrained: true,
-  })
-}
-
-test "a pot that suits just one batch gets a plan when that's asked for" {
-  expect_good_plan(Trial {
-    ..Trial(16, 12, 300, 17, 16, [(0, :parboil)]),
-    rates: Rates { room: 0, simmer: 8, halving: 8, packing: 40, headroom: 1, cover: 3, drift: 1 },
-    is_unstrained: true,
-  })
-}
-
-test "a pot that cools too fast for any amount of oxtail has no plan" {
-  trial = Trial {
-    ..Trial(21, 18, 480, 50, 60, [(15, :spice), (5, :off), (8, :oxtail)]),
-    rates: Rates { room: 6, simmer: 5, halving: 8, packing: 100, bone: 0, headroom: 4, cover: 3 },
-    is_unstrained: true,
-  }
-
-  expect not follow_any_plan(trial)
-  expect_good_plan(Trial { ..trial, loss: 12 })
-}
-
-test "a refusal for taste names the ingredient that couldn't be matched" {
-  // This pot gets so much hotter than hers that it needs between 4 and 5 mg of the spice.
-  trial = Trial {
-    ..Trial(16, 30, 1_158, 12, 15, [
-      (15, :more_bones),
-      (8, :sauce),
-      (15, :new_meat),
-      (3, :more_bones),
-      (15, :new_meat),
-      (9, :parboil),
-    ]),
-    rates: Rates {
-      room: 0,
-      simmer: 60,
-      halving: 8,
-      packing: 40,
-      headroom: 4,
-      cover: 2,
-      drift: 100,
-    },
-    own_rates: OwnRates { bones: 584, spice: 204 },
-  }
-
-  said = answer(trial.notes(), Batch { volume: 1_500_000 }) catch refusal { refusal.message }
-  expect said.contains("refused: the strength of the spice would be more than 5% from Mother's")
-}
-
-test "the amounts settle when a top-up for the bones comes and goes with them" {
-  trial = Trial {
-    ..Trial(28, 12, 2_500, 33, 34, [(8, :off), (15, :oxtail)]),
-    rates: Rates {
-      room: 0,
-      simmer: 58,
-      halving: 16,
-      packing: 40,
-      bone: 0,
-      headroom: 0,
-      cover: 0,
-      drift: 93,
-    },
-    own_rates: OwnRates { bones: 391, oxtail: 64, meat: 257 },
-    is_unstrained: true,
-  }
-
-  expect answer(trial.notes(), Batch { volume: 3_400_000 }).contains("serve")
-  expect_good_plan(trial)
-}
-
-test "the amounts settle when only an early round came near" {
-  trial = Trial {
-    ..Trial(24, 22, 1_474, 27, 60, [
-      (15, :new_bones),
-      (10, :off),
-      (0, :simmer),
-      (12, :more_bones),
-      (10, :salt),
-      (7, :new_bones),
-    ]),
-    rates: Rates {
-      room: 3,
-      simmer: 5,
-      halving: 8,
-      packing: 45,
-      bone: 8,
-      headroom: 1,
-      cover: 3,
-      drift: 92,
-    },
-    own_rates: OwnRates { bones: 217, spice: 204 },
-    is_unstrained: true,
-  }
-
-  expect answer(trial.notes(), Batch { volume: 6_000_000 }).contains("serve")
-  expect_good_plan(trial)
-}
-
-test "a pot in a freezing room isn't said to be at -0 C" {
-  expect_good_plan(Trial {
-    ..Trial(23, 13, 300, 12, 15, [(0, :off), (0, :parboil)]),
-    metal: 20,
-    hers: HerPot { diameter: 28, height: 28, is_tested: false },
-    rates: Rates {
-      room: 0,
-      simmer: 5,
-      halving: 8,
-      packing: 40,
-      bone: 0,
-      headroom: 0,
-      cover: 0,
-      drift: 1,
-    },
-  })
-}
-
-test "a broth that never boiled can need more bones than a shallow pot covers" {
-  trial = Trial {
-    ..Trial(21, 12, 303, 12, 30, []),
-    metal: 20,
-    hers: HerPot { diameter: 28, height: 28, steam_watts: 300, loss: 24 },
-    rates: Rates { room: 0, simmer: 5, halving: 8, packing: 40, bone: 0, headroom: 0, cover: 4 },
-  }
-
-  expect not follow_any_plan(trial)
-  expect_good_plan(Trial { ..trial, height: 18 })
 }
 
 test "a cold soak stays cold when the water goes in before the bones" {
@@ -698,10 +278,6 @@ test "a batch that needs a top-up every three minutes is refused" {
   expect said.ends_with("would work.")
 }
 
-test "the cook keeps up with a broth that's kept at a rolling boil" (drawn: Trial) {
-  _ = follow_any_plan(Trial { ..drawn.plain(), extras: [(0, :high)] })
-}
-
 test "the batch that's advised for a rolling boil has few enough top-ups" {
   asked = each("5.6l", "9l")
   advised = advised_batch(refusal_of(run_notes(rolling_boil, "--batch {asked}")))
@@ -760,11 +336,6 @@ test "a soak in water still has to cover the bones" {
   soak = wine_rub.replace("0:20 add 8 l water", "0:00 add 500 ml water\n0:20 add 7.5 l water")
   expect refusal_of(run_notes(soak, "--batch 3l"))
     .contains("Mother's own pot: at 0:00 the bones would be uncovered")
-}
-
-test "the cook follows a plan with a rub, whether or not the bones were rinsed" {
-  rub = trials.Rub { minutes: 15, is_rinsed: each(false, true) }
-  expect_good_plan(Trial { ..Trial(22, 25, 1_500, 20, 30, []), rub })
 }
 
 test "a recipe in US measures is converted" {
@@ -1034,144 +605,6 @@ fn after_pots(lines: Str) -> CommandResult {
   CommandResult { stdout: "{three_liters.utf8_lossy().cut_text("Time").0}{lines}\n" }
 }
 
-// What her ruler reads once she has followed these rows to the end of this minute.
-fn measure_at(
-  pot: model.Pot,
-  rates: Rates,
-  pantry: [model.Ingredient],
-  rows: [Row],
-  minute: Size,
-) -> Size {
-  taken = rows.filter(row => row.minute <= minute).map(row => "{row.text}\n").join("")
-  cook = model.follow(pot, rates, pantry, "{taken}{units.show_clock(minute)} serve")
-  (cook.depth_cm() * 10.0).round().to_int(0, 2_000) else panic("that's no pot's depth")
-}
-
-// The times of Mother's steps before serving, and the amounts of the ingredients.
-fn fixed_parts(rows: [Row]) -> List<Text> {
-  rows.filter_map(row => match row.text.words().list() {
-    [_, "+" | "=" | "serve", ..] => none
-    [time, "add", _, _, "water" | "boiling", ..] => "{time} water"
-    [time, "add", amount, unit, name, ..] => "{time} {amount} {unit} {name}"
-    words => words[..2].join(" ")
-  })
-}
-
-fn expect_true_depths(looks: [Look]) {
-  for look in looks {
-    match look.printed_depth() {
-      some(depth) => {
-        expect (depth - look.depth_cm).abs() < 0.15
-        expect look.liquid > 0.0 and look.depth_cm > look.heap_cm - 0.1
-      }
-      none => expect look.liquid == 0.0 or look.depth_cm < look.heap_cm + 0.1
-    }
-  }
-}
-
-// Gives a check for each surprise, and compares each corrected plan with the one before. Returns
-// how many there were.
-fn follow_checks(
-  trial: Trial,
-  surprises: trials.Surprises,
-  kitchen_scale: KitchenScale? = none,
-) -> Int {
-  batch = Batch { volume: trial.deciliters * 100_000 }
-  var earlier = answer(
-    trial.notes(),
-    batch,
-    has_ruler: true,
-    kitchen_scale: kitchen_scale,
-  ) catch _ {
-    return 0
-  }
-
-  hers = model.follow(trial.her_pot(), trial.rates, trial.pantry(), trial.steps())
-  expect_true_depths(cook_and_taste(trial, hers, batch, earlier).looks)
-
-  var checks = List<Check>()
-  for (percent, off_by) in surprises {
-    was = rows_of(earlier)
-    served = minutes_of(earlier, "serve")[0]
-    start = checks.last().map(last => last.minute + 1) else 0
-    if start == served { break }
-
-    minute = start + (served - 1 - start) * percent / 100
-    depth_mm = max(measure_at(trial.my_pot(), trial.rates, trial.pantry(), was, minute) + off_by, 0)
-    check = Check { minute, depth_mm }
-    printed = answer(
-      trial.notes(),
-      batch,
-      checks: checks + [check],
-      kitchen_scale: kitchen_scale,
-    ) catch refusal {
-      expect refusal.message.starts_with("the check at {units.show_clock(minute)} ")
-      continue
-    }
-
-    now = rows_of(printed)
-    done = was.count(row => row.minute <= minute)
-    expect now[..done] == was[..done] and now[done].text.contains("= check")
-    expect printed.cut_text("Time").0 == earlier.cut_text("Time").0
-    expect fixed_parts(now) == fixed_parts(was)
-    expect minutes_of(printed, "serve")[0] - served is 0..=120
-
-    mine = cook_and_taste(trial, hers, batch, printed)
-    expect_true_depths(mine.looks)
-    expect mine.worst_simmer_error < 1.0
-    checks.push(check)
-    earlier = printed
-  }
-
-  checks.size
-}
-
-test "a cook who follows a corrected plan gets Mother's broth, safely" (
-  trial: Trial,
-  surprises: trials.Surprises,
-) {
-  _ = follow_checks(trial, surprises)
-  _ = follow_checks(trial.plain(), surprises)
-}
-
-test "the cook gets a corrected plan, whether her pot is high or low" {
-  trial = Trial(22, 25, 1_500, 20, 30, [(5, :skim), (15, :cold_water)])
-  expect follow_checks(trial, [(each(10, 70), each(-30, 5)), (60, each(-20, 0, 4))]) == 2
-}
-
-// Her pot knows nothing of the checks, so this shows that they do what they're for.
-test "a cook whose simmer isn't the notes' gets Mother's broth by checking every 75 minutes" {
-  trial = Trial(24, 25, 1_630, 20, 30, [])
-  written = trial.notes().replace("2:45", "6:45").replace("2:50", "6:50")
-  steps = written.cut_text("[recipe]").1 else panic("the notes have a recipe")
-  hers = model.follow(trial.her_pot(), trial.rates, trial.pantry(), steps)
-  real = Rates { simmer: each(15, 32, 40) }
-
-  batch = Batch { volume: 3_000_000 }
-  var rows = rows_of(answer(written, batch)), checks = List<Check>()
-  unchecked =
-    model.follow(trial.my_pot(), real, trial.pantry(), rows.map(row => row.text).join("\n"))
-  expect not (0.8 < unchecked.liquid / 3.0 < 1.2)
-
-  for minute in [100, 175, 250, 325] {
-    checks.push(Check {
-      minute,
-      depth_mm: measure_at(trial.my_pot(), real, trial.pantry(), rows, minute),
-    })
-
-    rows = rows_of(answer(written, batch, checks: checks))
-      .filter(row => not row.text.contains("= check"))
-  }
-
-  mine = model.follow(trial.my_pot(), real, trial.pantry(), rows.map(row => row.text).join("\n"))
-  expect 0.97 < mine.liquid / 3.0 < 1.03 and mine.least_cm_over_bones > 0.0
-  expect 0.95 < (mine.salt / mine.liquid) / (hers.salt / hers.liquid) < 1.05
-}
-
-test "the cook takes a check that agrees as no change, though the ruler's liters round the same" {
-  expect follow_checks(Trial(19, 15, 908, 18, 15, [(0, :high)]), [(12, 2), (0, 2), (0, 0)]) == 3
-}
-
 test "--scale rounds each weight, and gives the taste of the rounded ones" {
   in_grams = """
     Time  Step                                 Broth   Temp
@@ -1332,77 +765,6 @@ test "a plan that rounding would spoil is refused, with advice for that scale" {
   )
 }
 
-// The report's timed lines, without their readings.
-fn instructions(printed: Str) -> List<Text> {
-  rows_of(printed).map(row => {
-    words = row.text.words().list()
-    words[..words.size - 4].join(" ")
-  })
-}
-
-// Whether she finds the pot or the taste at a limit or past it, allowing for her own error.
-fn is_spoiled(trial: Trial, hers: model.Cook, batch: Batch, steps: Str) -> Bool {
-  mine = model.follow(trial.my_pot(), trial.rates, trial.pantry(), steps)
-  dilution = mine.liquid / hers.liquid
-  var tastes: List<(F64, F64)> = [(mine.salt, hers.salt)]
-  for at, portion in hers.portions { tastes.push((mine.portions[at].flavor, portion.flavor)) }
-
-  tastes.any(((my, her)) => not (0.955 * her <= my / dilution <= 1.045 * her))
-    or not (0.955 < mine.liquid * 1_000_000.0 / F64(batch.volume) < 1.045)
-    or mine.least_cm_below_rim < F64(trial.rates.headroom) + 0.1
-    or min(mine.least_cm_over_bones, mine.least_cm_over_meat) < F64(trial.rates.cover) + 0.1
-    or mine.least_boiling_water / trial.my_pot().liters_per_cm() < F64(trial.rates.cover) + 0.1
-}
-
-// She rounds the usual plan herself. That has to be the plan for her scale, unless it would spoil
-// the broth. Returns whether there was one.
-fn follow_with_scale(trial: Trial, step: trials.ScaleStep) -> Bool {
-  batch = Batch { volume: trial.deciliters * 100_000 }
-  exact = answer(trial.notes(), batch) catch _ { return false }
-  by_hand = instructions(exact).map(line => model.weighed_on(line, step.grams))
-  hers = model.follow(trial.her_pot(), trial.rates, trial.pantry(), trial.steps())
-
-  kitchen_scale = KitchenScale.read("{step.grams}g")
-  printed = answer(trial.notes(), batch, kitchen_scale: kitchen_scale) catch refusal {
-    expect refusal.trouble is :refused and refusal.message.contains("rounded for your scale")
-    expect is_spoiled(trial, hers, batch, by_hand.join("\n"))
-    if not refusal.message.contains("No batch") {
-      advised = advised_batch(refusal.message)
-      _ = cook_and_taste(
-        trial,
-        hers,
-        advised,
-        answer(trial.notes(), advised, kitchen_scale: kitchen_scale),
-      )
-    }
-
-    return false
-  }
-
-  // Weights are whole milligrams, so this only writes the printed ones her own way.
-  expect instructions(printed).map(line => model.weighed_on(line, 0.001)) == by_hand
-  _ = cook_and_taste(trial, hers, batch, printed)
-  true
-}
-
-test "a cook with a scale gets the plan that she'd round herself, unless that would spoil it" (
-  trial: Trial,
-  step: trials.ScaleStep,
-  surprises: trials.Surprises,
-) {
-  for tried in [trial, trial.plain()] {
-    if follow_with_scale(tried, step) {
-      _ = follow_checks(tried, surprises, KitchenScale.read("{step.grams}g"))
-    }
-  }
-}
-
-test "the cook gets a plan for a fine scale, and corrects it, but none for a coarse one" {
-  trial = Trial(22, 25, 1_500, 20, 30, [(5, :skim), (15, :salt)])
-  expect follow_with_scale(trial, :tenth) and not follow_with_scale(trial, :ten)
-  expect follow_checks(trial, [(each(10, 70), each(-30, 5)), (60, -20)], :tenths) == 2
-}
-
 test "spices that steep in a pot that cools far too fast come with a warning" {
   off_the_flame = pho()
     .replace("water left: 1.35 l", "water left: 1.6 l")
@@ -1460,10 +822,6 @@ test "spices that steep in a pot that cools far too fast come with a warning" {
     Warning: this plan has 2.8 times Mother's cloves per liter.
     """
   expect run_notes(off_the_flame, "--batch 3l") == CommandResult { stdout: "{warned}\n" }
-}
-
-test "the cook is warned if what steeps off the flame takes over twice its share" (drawn: Trial) {
-  _ = follow_any_plan(Trial { ..drawn.plain(), extras: [(0, :off), (15, :onion), (15, :oxtail)] })
 }
 
 // The report of a run that has to have given a plan, from the first line that has this text.

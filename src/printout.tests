@@ -1,4 +1,5 @@
 // Reads back what the command printed.
+import ./main { Batch }
 import ./units
 
 // A timed line. Its text has single spaces, since a check can widen a column.
@@ -13,4 +14,9 @@ pub fn rows_of(printed: Str) -> List<Row> {
 
 pub fn minutes_of(printed: Str, step: Str) -> List<Size> {
   rows_of(printed).filter(row => row.text.contains(step)).map(row => row.minute)
+}
+
+pub fn advised_batch(refusal: Str) -> Batch {
+  advised = refusal.cut_text("A batch of ").1 else panic("there's no advice")
+  Batch.read(advised.trim_suffix(" would work.")) else panic("the advice is a volume")
 }
