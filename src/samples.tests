@@ -74,6 +74,23 @@ pub fn hen(water: Str, ending: Str) -> Text {
     """)
 }
 
+pub const plain_chicken = in_example_pots("""
+  [ingredients]
+  chicken: meat
+  onion: vegetable
+  salt: salt
+  [recipe]
+  0:00 add 2 kg chicken
+  0:00 add 5 l water
+  0:00 heat high
+  0:30 heat simmer
+  0:30 add 300 g onion
+  0:30 add 30 g salt
+  2:00 strain
+  2:00 heat off
+  2:05 serve
+  """)
+
 pub fn pho_goal(batch: recipe.Amount) -> Goal { goal_of_notes(pho(), batch) }
 
 pub fn goal_of_notes(written: Str, batch: recipe.Amount) -> Goal {
