@@ -97,6 +97,15 @@ test "with no --batch, a usual batch that has no plan gives way to the nearest t
   expect run_notes(pho(), "--scale 1g") == CommandResult { stdout: "{larger}\n" }
 }
 
+test "with no --batch, a scale that suits no batch gets the usual one's refusal" {
+  expect run_notes(pho(), "--scale 10g") == stopped(
+    1,
+    "a batch of 2.15 l is refused: the saltiness would be more than 5% from Mother's, once "
+      + "the weights are rounded for your scale. No batch was found that works in this pot with a"
+      + " 10 g scale.",
+  )
+}
+
 test "a check is of the batch that took the usual one's place" {
   note = "ml/h\nThe usual batch of 1.65 l has no plan, so this one is for 1.95 l.\n\n"
   unstrained = hen("8 l", "6:00 serve")

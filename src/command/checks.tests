@@ -276,9 +276,34 @@ test "a wait for the onion ends with the least water that gives a plan" {
     .replace("0:50", "0:30")
     .replace("diameter: 24 cm", "diameter: 26 cm")
     .replace("1.35 l", "1.5 l")
-  rest =
-    report_from(run_notes(late_onion, "--batch 2.3l --scale 0.1g --check 1:31=6.9cm"), "= check")
-  expect rest.lines()[2].starts_with("3:05  + top up with 34 ml boiling water")
+  printed = """
+    Pot        Holds  Boils away  Simmers away
+    Mother's  24.1 l     1.8 l/h      450 ml/h
+    Yours     8.49 l       2 l/h      500 ml/h
+
+    Time  Step                                Broth   Temp   Depth
+    0:00  add 1.35 kg chicken                  0 ml   20 C       -
+    0:00  add 2.4 l water                     2.4 l   20 C  6.9 cm
+    0:00  heat high                           2.4 l   20 C  6.9 cm
+    0:11  heat simmer                         2.4 l   90 C  6.9 cm
+    0:11  add 20 g salt                      2.41 l   90 C  6.9 cm
+    1:11  heat off                           1.97 l  100 C  6.1 cm
+    1:31  add 210 g onion                    1.97 l   53 C  6.5 cm
+    1:31  = check 6.9 cm, simmer 15%         2.17 l   53 C  6.9 cm
+    2:31  heat simmer                        2.17 l   24 C  6.9 cm
+    3:05  + top up with 34 ml boiling water   2.2 l   92 C  7.0 cm
+    3:05  serve                               2.2 l   92 C  7.0 cm
+
+    Ingredient  Mother's    Yours  Strength
+    chicken         3 kg  1.35 kg      105%
+    salt            50 g     20 g      105%
+    onion          300 g    210 g       97%
+
+    Saltiness    8.7 g/l  9.1 g/l      105%
+    Makes         5.78 l    2.2 l
+    """
+  expect run_notes(late_onion, "--batch 2.3l --scale 0.1g --check 1:31=6.9cm")
+    == CommandResult { stdout: "{printed}\n" }
 }
 
 test "a check that leaves no plan is refused, with no other batch advised" {
@@ -307,6 +332,8 @@ test "a mistake in a check ends with 2, and names its time" {
     == stopped(2, "the check at {message}")
   expect run_notes(pho(), "-b 3l --check 0:20=5cm")
     == stopped(2, "the check at 0:20 is at a time when the plan has no depth to measure")
+  expect run_notes(pho(), "--batch 3l --check 2:24=16.1cm")
+    == stopped(2, "the check at 2:24 is above the rim of the pot")
 }
 
 test "a malformed check is quoted" {
