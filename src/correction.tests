@@ -1,9 +1,9 @@
+import ./cook/trials
+import ./goal { Goal }
 import ./heat { Flame }
 import ./recipe { Action, Amount }
 import ./samples { anise, bones, gram, kilogram, liter, milliliter, salt }
 import ./stockpot { Hazard }
-import ./timeline { Goal }
-import ./cook/trials
 import ./weighing { KitchenScale }
 
 // A plan for the small pot, where a millimeter is 31 ml and the line is at 180 mm. It simmers from

@@ -2,6 +2,7 @@
 import cli
 import io
 import ./correction { Check, Misreading }
+import ./goal { Goal }
 import ./notes/notes
 import ./plan { Miss, Plan }
 import ./planner { RoundingFault }
@@ -9,7 +10,6 @@ import ./recipe { Amount }
 import ./report
 import ./simulation
 import ./stockpot { Hazard }
-import ./timeline { Goal }
 import ./units
 import ./weighing { KitchenScale }
 

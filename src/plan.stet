@@ -1,9 +1,9 @@
 // A plan is a timeline that has been cooked in simulation and found good. Only this module can make
 // one, so its rules hold of whatever is printed.
 import ./broth { Broth, Taste }
+import ./goal { Goal }
 import ./recipe { Recipe, Step, has_few_top_ups, has_too_many_top_ups, is_in_order, outline }
 import ./simulation { Run }
-import ./timeline { Goal }
 import ./weighing { can_weigh }
 
 pub const tolerance_percent = 5

@@ -1,11 +1,12 @@
 // Finds the amounts, as a cook would: make the broth, taste it, adjust, and make it again.
+import ./goal { Goal }
 import ./kitchen { Pot }
 import ./measure
 import ./plan { Miss, Plan }
 import ./recipe { Amount, Recipe, Step, is_in_order, outline, total_added }
 import ./simulation { Run }
 import ./stockpot { Hazard }
-import ./timeline { Goal, Pace, Scales }
+import ./timeline { Pace, Scales }
 
 pub const tolerance = F64(plan.tolerance_percent) / 100.0
 

@@ -1,13 +1,13 @@
 // Puts the results into words.
 import unicode
 import ./correction { Misreading }
+import ./goal { Goal }
 import ./kitchen { Kitchen }
 import ./notes/notes { Notes }
 import ./plan { Miss, Plan, tolerance_percent }
 import ./planner { RoundingFault }
 import ./recipe { Action, Ingredient, max_top_ups_per_hour, total_added }
 import ./stockpot { Hazard }
-import ./timeline { Goal }
 import ./units
 
 // An ingredient gets a warning above this many times Mother's amount for each liter.

@@ -1,10 +1,10 @@
 // Pots and ingredients that several modules' tests cook with.
+import ./goal { Goal }
 import ./heat { BoilTest }
 import ./kitchen { Kitchen, Pot, Rates }
 import ./notes/notes
 import ./recipe { Action, Ingredient, Kind, Recipe, Step }
 import ./simulation
-import ./timeline { Goal }
 
 pub const liter = 1_000_000
 pub const milliliter = 1_000

@@ -1,11 +1,10 @@
 // Drafts a timeline by cooking Mother's steps in the new pot, and adding water where it's needed.
+import ./goal { Goal }
 import ./heat { Flame, boiling_point }
-import ./kitchen { Kitchen }
 import ./measure
 import ./recipe { Action, Amount, Recipe, Step, Water, fixed_parts, is_in_order, outline }
 import ./simulation { Reading, Run }
 import ./stockpot { Hazard, Stockpot }
-import ./weighing { KitchenScale }
 
 // The cook looks at the level this often, unless meat, bones or the pot's floor are about to show.
 const minutes_between_looks = 5
@@ -19,18 +18,6 @@ const steeping_to_spare = 0.1
 // A mistyped boiling test can describe a pot that takes years to warm. No recipe is as long as
 // this.
 const max_warming_minutes = 100 * 60
-
-// Mother's recipe and how it went in her pot, and where and how much of it to make now.
-pub data Goal {
-  original: Recipe,
-  mothers: Run,
-  kitchen: Kitchen,
-  batch: Amount,
-  kitchen_scale: KitchenScale? = none,
-}
-
-// Whether this much broth is over 1% more than the batch.
-pub fn Goal.has_surplus(self, broth: Int) -> Bool { broth * 100 > @batch * 101 }
 
 // What to multiply Mother's water by, and her amount of each ingredient.
 pub data Scales { water: F64, ingredients: List<F64> }
