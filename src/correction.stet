@@ -73,7 +73,7 @@ pub fn correct(earlier: Plan, check: Check) -> Plan {
   prove fixed_parts(taken) + fixed_parts(steps[done..]) == fixed_parts(steps)
 
   if check.depth_mm == expected {
-    return plan.approve(earlier.goal, taken + steps[done..], earlier.water_scale, earlier.overtime)
+    return plan.approve(earlier.goal, taken + steps[done..], earlier.water_factor, earlier.overtime)
   }
 
   rework = Rework { earlier, taken, progress }
@@ -150,13 +150,13 @@ fn Rework.settle(self, pace: Pace) -> Attempt {
   claim if succeeds { @allows(result.steps) }
 
   goal = @earlier.goal
-  var scale = @earlier.water_scale, best: Attempt? = none
+  var factor = @earlier.water_factor, best: Attempt? = none
   for _ in 0..planner.max_rounds {
-    tried = @attempt(Terms { water_scale: scale, pace }) catch _ { break }
+    tried = @attempt(Terms { water_factor: factor, pace }) catch _ { break }
     is_better = tried.error < (best?.error else F64.infinity())
     if is_better and tried.error <= planner.tolerance { best = copy tried }
     if not goal.has_surplus(tried.run.served) { return best else tried }
-    scale *= F64(goal.batch) / F64(tried.run.served)
+    factor *= F64(goal.batch) / F64(tried.run.served)
   }
 
   best else @without_needless_water(pace)
@@ -177,11 +177,11 @@ fn Rework.without_needless_water(self, pace: Pace) -> Attempt {
 }
 
 fn Rework.sparing_terms(self, pace: Pace) -> Terms {
-  Terms { water_scale: @earlier.water_scale * token_share, pace, is_sparing: true }
+  Terms { water_factor: @earlier.water_factor * token_share, pace, is_sparing: true }
 }
 
 // How much water goes in between the check and serving: as much as `settle` leaves, as much as the
-// earlier plan's scale gives, or none that's needless while serving waits this many minutes.
+// earlier plan's factor gives, or none that's needless while serving waits this many minutes.
 type Watering = settled | uncut | sparing(wait: Size)
 
 // Aiming for the batch can just miss a plan, if the weights leave the taste little room to be off.
@@ -233,7 +233,7 @@ fn Rework.bare(self, watering: Watering) -> Attempt? {
   for pace in Pace.all {
     tried = match watering {
       :settled => rework.settle(pace)
-      :uncut => rework.attempt(Terms { water_scale: @earlier.water_scale, pace })
+      :uncut => rework.attempt(Terms { water_factor: @earlier.water_factor, pace })
       :sparing(wait) => rework.attempt(Terms { ..@sparing_terms(pace), wait })
     } catch _ {
       if pace is :as_asked { return none }
@@ -282,5 +282,5 @@ fn Rework.approve(self, best: Attempt) -> Plan {
   )
 
   waited = best.run.after_minutes.size - @earlier.served_at()
-  plan.approve(@earlier.goal, best.steps, @earlier.water_scale, @earlier.overtime + waited)
+  plan.approve(@earlier.goal, best.steps, @earlier.water_factor, @earlier.overtime + waited)
 }

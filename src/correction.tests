@@ -123,7 +123,7 @@ test "a low reading is made up to more than the batch, if the ingredients were w
   )
 
   // It makes 4% too much, and is 4% too salty even so.
-  earlier = plan.approve(goal, generous.steps, water_scale: 0.26)
+  earlier = plan.approve(goal, generous.steps, water_factor: 0.26)
   expect earlier.off_by(-10, 5).run.served > 3_100 * milliliter
 }
 
@@ -134,7 +134,7 @@ fn brine(water: Amount, salt_weight: Amount, batch: Amount) -> Plan {
     batch,
   )
   mine = samples.recipe_of([(0, :pour(:cold, water)), (0, :add(salt, salt_weight)), (10, :serve)])
-  plan.approve(goal, mine.steps, water_scale: 0.25)
+  plan.approve(goal, mine.steps, water_factor: 0.25)
 }
 
 test "of two top-ups that mend a check and come as near to the batch, the smaller is taken" {
@@ -327,7 +327,7 @@ test "no check is refused if some top-up at serving, or none, gives a plan" (
 ) {
   earlier = tight.plan()
   for check in earlier.refused_checks(earlier.served_at() - left) {
-    bare = earlier.bare_steps(check, Terms { water_scale: earlier.water_scale })
+    bare = earlier.bare_steps(check, Terms { water_factor: earlier.water_factor })
     expect with_each_top_up(earlier.goal, bare).size == 0
   }
 }
@@ -349,7 +349,7 @@ test "no check is refused if leaving the pot on the flame, with no needless wate
   left: MinutesLeft,
 ) {
   earlier = tight.plan()
-  sparing = Terms { water_scale: earlier.water_scale / 1_000.0, is_sparing: true }
+  sparing = Terms { water_factor: earlier.water_factor / 1_000.0, is_sparing: true }
   for check in earlier.refused_checks(earlier.served_at() - left) {
     expect least_wait(earlier.goal, earlier.bare_steps(check, sparing)) is none
   }
@@ -367,14 +367,14 @@ fn Plan.barely_flavored(self, ingredient: Size) -> Plan {
     else => step
   })
 
-  plan.approve(Goal { ..@goal, batch: 3_090 * milliliter }, steps, @water_scale)
+  plan.approve(Goal { ..@goal, batch: 3_090 * milliliter }, steps, @water_factor)
 }
 
 test "a broth that's too weak waits the fewest minutes that give a plan, up to two hours" {
   earlier = left_simmering().barely_flavored(salt).off_by(0, 179)
   check = Check { minute: 180, depth_mm: each(97..=130) }
   waited = some(correct(earlier, check).served_at() - 181) catch _ { none }
-  expect waited == least_wait(earlier.goal, earlier.bare_steps(check, Terms { water_scale: 0.0 }))
+  expect waited == least_wait(earlier.goal, earlier.bare_steps(check, Terms { water_factor: 0.0 }))
   expect (waited is none) == (check.depth_mm > 126)
 }
 

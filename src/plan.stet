@@ -19,8 +19,8 @@ pub type Plan {
   pub readonly goal: Goal,
   pub readonly recipe: Recipe,
   pub readonly run: Run,
-  pub readonly water_scale: F64,  // What Mother's water was multiplied by, before any check.
-  pub readonly overtime: Size,    // The minutes that checks have put off serving.
+  pub readonly water_factor: F64,  // What Mother's water was multiplied by, before any check.
+  pub readonly overtime: Size,     // The minutes that checks have put off serving.
 }
   // It has Mother's ingredients, and all her steps in her order.
   claim @recipe.ingredients == @goal.original.ingredients
@@ -83,7 +83,7 @@ pub fn would_do(goal: Goal, take broth: Broth, water: Size) -> Bool {
 }
 
 // Cooks the steps exactly as they'll be printed, and fails with a hazard or a miss if there is one.
-pub fn approve(goal: Goal, steps: [Step], water_scale: F64, overtime: Size = 0) -> Plan {
+pub fn approve(goal: Goal, steps: [Step], water_factor: F64, overtime: Size = 0) -> Plan {
   proved require outline(steps) == outline(goal.original.steps)
   proved require is_in_order(steps)
   proved require can_weigh(goal.kitchen_scale, steps, goal.original.ingredients)
@@ -93,7 +93,7 @@ pub fn approve(goal: Goal, steps: [Step], water_scale: F64, overtime: Size = 0) 
   run = simulation.cook(goal.kitchen, adapted)
   if miss(goal, run) is some(found) { fail found }
   if has_too_many_top_ups(steps) { fail Miss.top_ups }
-  Plan { goal: copy goal, recipe: adapted, run, water_scale, overtime }
+  Plan { goal: copy goal, recipe: adapted, run, water_factor, overtime }
 }
 
 spec fn adds(step: Step, ingredient: Size) -> Bool {

@@ -13,7 +13,7 @@ fn soak(bone_weight: Amount, water: Amount, salt_weight: Amount) -> List<(Size, 
 
 fn judge(bone_weight: Amount, water: Amount, salt_weight: Amount) -> Plan {
   goal = goal_for(soak(4 * kilogram, 12 * liter, 100 * gram), 3 * liter)
-  approve(goal, recipe_of(soak(bone_weight, water, salt_weight)).steps, water_scale: 0.25)
+  approve(goal, recipe_of(soak(bone_weight, water, salt_weight)).steps, water_factor: 0.25)
 }
 
 test "an exact quarter is approved, and so is one with 4% more salt" {

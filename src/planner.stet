@@ -6,7 +6,7 @@ import ./plan { Miss, Plan }
 import ./recipe { Amount, Recipe, Step, is_in_order, outline, total_added }
 import ./simulation { Run }
 import ./stockpot { Hazard }
-import ./timeline { Pace, Scales }
+import ./timeline { Pace, Factors }
 
 pub const tolerance = F64(plan.tolerance_percent) / 100.0
 
@@ -15,7 +15,7 @@ pub const max_rounds = 30
 
 // A few grams can move a step by a minute, or the water by a mark, and that can change the taste by
 // more than those grams did. So if the amounts haven't settled by this round, the times stop
-// moving, and each round makes only part of its correction.
+// moving, and each round makes only part of its adjustment.
 const first_careful_round = 8
 
 // A top-up that comes and goes from one round to the next can still keep the amounts from settling.
@@ -42,7 +42,7 @@ pub fn adapt(goal: Goal) -> Plan {
 
   kitchen_scale = goal.kitchen_scale else return search(goal)
   exact = search(Goal { ..goal, kitchen_scale: none })
-  plan.approve(goal, kitchen_scale.rounded(exact.recipe), exact.water_scale) catch fault {
+  plan.approve(goal, kitchen_scale.rounded(exact.recipe), exact.water_factor) catch fault {
     fail match fault {
       Hazard(hazard) => RoundingFault.hazard(hazard)
       Miss(miss) => RoundingFault.miss(miss)
@@ -71,14 +71,14 @@ fn settle(goal: Goal, pace: Pace) -> Plan {
   proved require goal.kitchen_scale is none
   claim if succeeds { identical(result.goal, goal) }
 
-  scale = F64(goal.batch) / F64(goal.mothers.served)
-  var scales = Scales {
-    water: scale,
-    ingredients: List.filled(goal.original.ingredients.size, scale),
+  factor = F64(goal.batch) / F64(goal.mothers.served)
+  var factors = Factors {
+    water: factor,
+    ingredients: List.filled(goal.original.ingredients.size, factor),
   }
 
-  var steps = timeline.draft(goal, scales, pace), best = steps, least_error = F64.infinity()
-  var fixed_times = List<Size>(), has_made_too_much = false, best_water = scale
+  var steps = timeline.draft(goal, factors, pace), best = steps, least_error = F64.infinity()
+  var fixed_times = List<Size>(), has_made_too_much = false, best_water = factor
   for round in 0..max_rounds {
     // Every round is a draft, which has all of Mother's steps.
     invariant outline(steps) == outline(goal.original.steps)
@@ -101,13 +101,13 @@ fn settle(goal: Goal, pace: Pace) -> Plan {
 
     if is_better {
       best = copy steps
-      best_water = scales.water
+      best_water = factors.water
       least_error = error
     }
 
     is_stuck = round >= first_stuck_round and least_error > tolerance and not is_too_much
     if is_stuck {
-      if reweighed(goal, steps) is some(found) { return plan.approve(goal, found, scales.water) }
+      if reweighed(goal, steps) is some(found) { return plan.approve(goal, found, factors.water) }
       if reweighed(goal, best) is some(found) { return plan.approve(goal, found, best_water) }
     }
 
@@ -116,15 +116,15 @@ fn settle(goal: Goal, pace: Pace) -> Plan {
     }
 
     weight = if round < first_careful_round { 1.0 } else { 0.3 }
-    tried = copy scales.ingredients
-    scales = adjusted(goal, scales, steps, run, weight)
-    next = timeline.draft(goal, scales, pace, fixed_times) catch hazard {
+    tried = copy factors.ingredients
+    factors = adjusted(goal, factors, steps, run, weight)
+    next = timeline.draft(goal, factors, pace, fixed_times) catch hazard {
       if least_error <= tolerance { break }
       if not is_too_much { fail hazard }
 
       // Those amounts were to flavor a surplus, so leave out the water and taste it again first.
-      scales.ingredients = tried
-      timeline.draft(goal, scales, pace, fixed_times)
+      factors.ingredients = tried
+      timeline.draft(goal, factors, pace, fixed_times)
     }
 
     // While the pot's size is what limits the water, a round can cut its scale and change nothing.
@@ -135,7 +135,7 @@ fn settle(goal: Goal, pace: Pace) -> Plan {
   plan.approve(goal, best, best_water)
 }
 
-// Corrects only the ingredients of these steps, if that makes them pass.
+// Adjusts only the ingredients of these steps, if that makes them pass.
 fn reweighed(goal: Goal, steps: [Step]) -> List<Step>? {
   proved require is_in_order(steps)
   claim if result is some(found) { outline(found) == outline(steps) and is_in_order(found) }
@@ -144,7 +144,7 @@ fn reweighed(goal: Goal, steps: [Step]) -> List<Step>? {
   for _ in 0..max_reweighings {
     run = simulation.cook(goal.kitchen, trial) catch _ { return none }
     if worst_error(goal, run) <= tolerance { return take trial.steps }
-    next = trial.steps.map(step => corrected(step, goal, run))
+    next = trial.steps.map(step => reweighed_step(step, goal, run))
     proof recipe.same_outline(next, trial.steps)
     trial.steps = next
   }
@@ -152,7 +152,7 @@ fn reweighed(goal: Goal, steps: [Step]) -> List<Step>? {
   none
 }
 
-fn corrected(step: Step, goal: Goal, run: Run) -> Step {
+fn reweighed_step(step: Step, goal: Goal, run: Run) -> Step {
   claim result.minute == step.minute and result.action.gist() == step.action.gist()
 
   :add(at, amount) = step.action else return step
@@ -176,9 +176,9 @@ pub fn worst_error(goal: Goal, run: Run) -> F64 {
   worst
 }
 
-fn adjusted(goal: Goal, take scales: Scales, steps: [Step], run: Run, weight: F64) -> Scales {
+fn adjusted(goal: Goal, take factors: Factors, steps: [Step], run: Run, weight: F64) -> Factors {
   // A short batch is made up by the last top-up, but a surplus has to be left out from the start.
-  if goal.has_surplus(run.served) { scales.water *= F64(goal.batch) / F64(run.served) }
+  if goal.has_surplus(run.served) { factors.water *= F64(goal.batch) / F64(run.served) }
 
   for at, flavor in run.taste.flavors {
     wanted = goal.mothers.taste.flavors[at]
@@ -187,10 +187,10 @@ fn adjusted(goal: Goal, take scales: Scales, steps: [Step], run: Run, weight: F6
     // Starting from the rounded amounts keeps their errors from building up.
     used = F64(total_added(steps, at)) / F64(total_added(goal.original.steps, at))
     needed = used * wanted / flavor
-    scales.ingredients[at] += weight * (needed - scales.ingredients[at])
+    factors.ingredients[at] += weight * (needed - factors.ingredients[at])
   }
 
-  scales
+  factors
 }
 
 // Tries batches from a full pot down to a hundredth of it, for the nearest one that has a plan.

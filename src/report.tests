@@ -14,7 +14,7 @@ fn warnings_for(salt_weight: Amount) -> Text {
     (0, :pour(:cold, 3 * liter)),
     (0, :serve),
   ])
-  warnings(plan.approve(goal, mine.steps, water_scale: 0.25))
+  warnings(plan.approve(goal, mine.steps, water_factor: 0.25))
 }
 
 test "just twice Mother's amount gets no warning, and a milligram more does" {

@@ -20,7 +20,7 @@ const steeping_to_spare = 0.1
 const max_warming_minutes = 100 * 60
 
 // What to multiply Mother's water by, and her amount of each ingredient.
-pub data Scales { water: F64, ingredients: List<F64> }
+pub data Factors { water: F64, ingredients: List<F64> }
 
 // How readily a draft tops up: whether it does so when the level has only drifted, and how many
 // minutes it tries to leave between top-ups.
@@ -94,7 +94,7 @@ pub type Finish = to_batch | made_up_to(Int) | topped_up_by(Size)
 
 // How a redraft may use water and time.
 pub data Terms {
-  water_scale: F64,
+  water_factor: F64,
   pace: Pace = :as_asked,
   finish: Finish = :to_batch,
   // Whether a top-up for the cover allows for a pot that isn't boiling yet.
@@ -105,7 +105,7 @@ pub data Terms {
 
 type Draft {
   goal: read Goal,
-  scales: read Scales,
+  factors: read Factors,
   pace: Pace,
   is_sparing: Bool = false,
   room_to_keep: List<Int>,  // Before each of Mother's steps.
@@ -123,7 +123,7 @@ type Draft {
 // each of Mother's steps in an earlier draft.
 pub fn draft(
   goal: Goal,
-  scales: Scales,
+  factors: Factors,
   pace: Pace = :as_asked,
   fixed_times: [Size] = [],
 ) -> List<Step> {
@@ -133,9 +133,9 @@ pub fn draft(
 
   var drafted = Draft {
     goal,
-    scales,
+    factors,
     pace,
-    room_to_keep: room_to_keep(goal.original, scales, weighed: []),
+    room_to_keep: room_to_keep(goal.original, factors, weighed: []),
     pot: Stockpot(goal.kitchen, goal.original.ingredients),
   }
 
@@ -158,13 +158,13 @@ pub fn redraft(goal: Goal, progress: Progress, terms: Terms) -> List<Step> {
     is_in_order(result) and every step in result { step.minute >= progress.pot.minute }
   }
 
-  scales = Scales { water: terms.water_scale, ingredients: [] }
+  factors = Factors { water: terms.water_factor, ingredients: [] }
   var drafted = Draft {
     goal,
-    scales,
+    factors,
     pace: terms.pace,
     is_sparing: terms.is_sparing,
-    room_to_keep: room_to_keep(goal.original, scales, weighed: progress.remaining),
+    room_to_keep: room_to_keep(goal.original, factors, weighed: progress.remaining),
     pot: progress.pot,
     start: progress.pot.minute,
     earlier_top_up: progress.topped_up_at,
@@ -189,27 +189,27 @@ pub fn redraft(goal: Goal, progress: Progress, terms: Terms) -> List<Step> {
 }
 
 // Mother's later water is still poured in a full pot, but most of it can wait for a top-up.
-fn least_pour(amount: Amount, scales: Scales) -> Amount {
-  measure.nearest(F64(amount) * scales.water / 10.0)
+fn least_pour(amount: Amount, factors: Factors) -> Amount {
+  measure.nearest(F64(amount) * factors.water / 10.0)
 }
 
 // For each step, the room that it and those after it need, until the pot is next drained or
 // strained. `weighed` is empty, or has the steps that remain after a check, with their amounts.
-fn room_to_keep(original: Recipe, scales: Scales, weighed: [Step]) -> List<Int> {
+fn room_to_keep(original: Recipe, factors: Factors, weighed: [Step]) -> List<Int> {
   var rooms = List.filled(original.steps.size + 1, 0)
   first = if weighed.is_empty() { 0 } else { original.steps.size - weighed.size }
   for at in reverse first..original.steps.size {
     rooms[at] = match original.steps[at].action {
       :add(ingredient, amount) => {
         kind = original.ingredients[ingredient].kind
-        scaled = match weighed.get(at - first)?.action {
+        multiplied = match weighed.get(at - first)?.action {
           some(:add(_, mine)) => mine
-          else => measure.nearest(F64(amount) * scales.ingredients[ingredient])
+          else => measure.nearest(F64(amount) * factors.ingredients[ingredient])
         }
 
-        rooms[at + 1] + (scaled * (kind.bulk + kind.water)).ceil_div(1_000)
+        rooms[at + 1] + (multiplied * (kind.bulk + kind.water)).ceil_div(1_000)
       }
-      :pour(_, amount) | :top_up(_, amount) => rooms[at + 1] + least_pour(amount, scales)
+      :pour(_, amount) | :top_up(_, amount) => rooms[at + 1] + least_pour(amount, factors)
       :drain | :strain => 0
       :check(_) | :heat(_) | :skim(_) | :remove(_) | :serve => rooms[at + 1]
     }
@@ -246,7 +246,7 @@ fn Draft.adapted(self, action: Action, at: Size) -> Action {
 
   match action {
     :add(ingredient, amount) =>
-      :add(ingredient, measure.nearest(F64(amount) * @scales.ingredients[ingredient]))
+      :add(ingredient, measure.nearest(F64(amount) * @factors.ingredients[ingredient]))
     :pour(water, amount) => :pour(water, @pour_for(amount, at))
     :top_up(water, amount) => :top_up(water, @pour_for(amount, at))
     :skim(_) => :skim(skim_for(@goal, at, @pot))
@@ -278,13 +278,13 @@ fn skim_for(goal: Goal, at: Size, pot: Stockpot) -> Amount {
   measure.down(exact.round().to_int_clamped(1, recipe.max_amount))
 }
 
-// Mother's water to scale, but less if the pot is too small, or more if meat or bones need it.
+// Mother's water in proportion, but less if the pot is too small, or more if meat or bones need it.
 fn Draft.pour_for(self, amount: Amount, at: Size) -> Amount {
-  scaled = measure.nearest(F64(amount) * @scales.water)
-  fitted = water_within(scaled, @room() - @room_to_keep[at + 1])
+  multiplied = measure.nearest(F64(amount) * @factors.water)
+  fitted = water_within(multiplied, @room() - @room_to_keep[at + 1])
   first_steam = @goal.kitchen.stove.steam(:high, 60.0)
   covering = water_within(@shortfall(@flame_after_pour(at)) + first_steam, @room())
-  max(max(fitted, covering), least_pour(amount, @scales))
+  max(max(fitted, covering), least_pour(amount, @factors))
 }
 
 // The flame that this pour has to cover the meat for. It's off if more water goes in, or meat comes
@@ -470,7 +470,7 @@ fn Draft.enlarge_last_top_up(edit self, water: Water, next: Size) -> Bool {
 fn Draft.top_up_for(self, next: Size, her_minute: Size) -> Int {
   if @pot.is_standing_dry() { return 0 }
 
-  level = measure.nearest(F64(@goal.mothers.after_minutes[her_minute].broth) * @scales.water)
+  level = measure.nearest(F64(@goal.mothers.after_minutes[her_minute].broth) * @factors.water)
   missing = level - @pot.broth.volume()
   is_urgent = @urgent_need() > 0
 

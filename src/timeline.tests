@@ -2,7 +2,7 @@ import ./samples { anise, bones, goal_for, gram, kilogram, liter, milliliter }
 import ./stockpot { Hazard }
 
 fn at_a_quarter(steps: [(Size, Action)], batch: Amount) -> List<Step> {
-  draft(goal_for(steps, batch), Scales { water: 0.25, ingredients: List.filled(4, 0.25) })
+  draft(goal_for(steps, batch), Factors { water: 0.25, ingredients: List.filled(4, 0.25) })
 }
 
 test "water that boils away is put back, and the batch is made up at the end" {
@@ -51,7 +51,7 @@ test "water is held back to leave room for what's still to go in" {
   expect steps[0].action == :pour(:boiling, 4_600 * milliliter)
 }
 
-test "bones get the water that covers them, even if that's more than the scale gives" {
+test "bones get the water that covers them, even if that's more than the factor gives" {
   steps = at_a_quarter(
     [(0, :add(bones, 400 * gram)), (0, :pour(:cold, 7_300 * milliliter)), (10, :serve)],
     1_850 * milliliter,
@@ -71,7 +71,7 @@ test "a top-up comes early if the bones would show" {
     1_700 * milliliter,
   )
   goal.kitchen.rates.drift_per_mille = 1_000
-  steps = draft(goal, Scales { water: 0.25, ingredients: List.filled(4, 0.25) })
+  steps = draft(goal, Factors { water: 0.25, ingredients: List.filled(4, 0.25) })
   run = simulation.cook(goal.kitchen, Recipe { ..goal.original, steps })
   expect run.after_minutes.map(reading => reading.broth - reading.broth_to_cover_bones).min()
     is some(0..=8_000)
@@ -100,7 +100,7 @@ test "a top-up is cold only if the flame is off and Mother's pot is cool" {
     [(0, :pour(hers, 6 * liter)), (0, :add(bones, 2 * kilogram)), (0, :heat(flame)), (5, :serve)],
     3 * liter,
   )
-  steps = draft(goal, Scales { water: 0.2, ingredients: List.filled(4, 0.25) })
+  steps = draft(goal, Factors { water: 0.2, ingredients: List.filled(4, 0.25) })
   expect top_up_waters(steps) == [mine, mine]
 }
 
@@ -112,13 +112,13 @@ test "off the flame, a top-up is cold just when her pot is nearer the room than 
   for hers in room..=100 {
     for edit reading in goal.mothers.after_minutes { reading.celsius = F64(hers) }
     for edit reading in goal.mothers.after_steps { reading.celsius = F64(hers) }
-    steps = draft(goal, Scales { water: 0.2, ingredients: List.filled(4, 0.25) })
+    steps = draft(goal, Factors { water: 0.2, ingredients: List.filled(4, 0.25) })
     mine: Water = if hers - room < 100 - hers { :cold } else { :boiling }
     expect top_up_waters(steps) == [mine, mine]
   }
 }
 
-const quarter = Scales { water: 0.25, ingredients: List.filled(4, 0.25) }
+const quarter = Factors { water: 0.25, ingredients: List.filled(4, 0.25) }
 
 // How far the draft at a quarter has got, after the steps of this minute.
 fn progress_at(goal: Goal, minute: Size) -> Progress {
@@ -145,7 +145,7 @@ test "a pot that's just as planned is redrafted as it was, from any minute" {
   steps = draft(goal, quarter)
   expect top_up_waters(steps).size > 2
   for minute in 0..steps[steps.size - 1].minute {
-    expect redraft(goal, progress_at(goal, minute), Terms { water_scale: 0.25 })
+    expect redraft(goal, progress_at(goal, minute), Terms { water_factor: 0.25 })
       == steps.filter(step => step.minute > minute)
   }
 }
@@ -162,7 +162,7 @@ test "a redraft keeps room for the amounts that were weighed" {
   )
   var progress = progress_at(goal, 5)
   progress.remaining[1].action = :add(anise, 1_250 * gram)
-  expect redraft(goal, progress, Terms { water_scale: 0.25 }).map(step => step.action)
+  expect redraft(goal, progress, Terms { water_factor: 0.25 }).map(step => step.action)
     == [:pour(:cold, 400 * milliliter), :add(anise, 1_250 * gram), :serve]
 }
 
@@ -171,6 +171,6 @@ test "a top-up for drift waits ten minutes after one that was made before the ch
   var progress = progress_at(goal, 55)
   expect progress.topped_up_at == 50
   progress.pot.apply(:check(40))
-  expect redraft(goal, progress, Terms { water_scale: 0.25 })[0].minute == 55
-  expect redraft(goal, progress, Terms { water_scale: 0.25, pace: :spaced })[0].minute == 60
+  expect redraft(goal, progress, Terms { water_factor: 0.25 })[0].minute == 55
+  expect redraft(goal, progress, Terms { water_factor: 0.25, pace: :spaced })[0].minute == 60
 }
