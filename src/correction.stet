@@ -1,11 +1,12 @@
 // Corrects a plan while it cooks, from the depths that the cook measures.
 import unicode
 import ./measure
+import ./pace { Pace, at_quickest_pace }
 import ./plan { Miss, Plan }
 import ./planner
 import ./recipe { Recipe, Step, fixed_parts, has_too_many_top_ups, is_in_order, outline }
 import ./simulation { Run }
-import ./timeline { Finish, Pace, Progress, Terms }
+import ./timeline { Finish, Progress, Terms }
 import ./units
 import ./weighing
 
@@ -111,23 +112,13 @@ spec fn Rework.is_sound(self) -> Bool {
     and fixed_parts(@taken) + fixed_parts(@progress.remaining) == fixed_parts(@earlier.recipe.steps)
 }
 
-// As in any plan, only too many top-ups call for a slower pace.
 fn replan(rework: Rework) -> Plan {
   proved require rework.is_sound()
   claim if succeeds {
     identical(result.goal, rework.earlier.goal) and rework.allows(result.recipe.steps)
   }
 
-  for pace in Pace.all {
-    found = rework.approve(rework.settle(pace)) catch refusal {
-      if pace is :as_asked and refusal is not Miss(:top_ups) { fail refusal }
-      continue
-    }
-
-    return found
-  }
-
-  fail Miss.top_ups
+  at_quickest_pace(pace => rework.approve(rework.settle(pace)))
 }
 
 // A whole timeline, and how it would turn out.
@@ -230,20 +221,18 @@ fn Rework.bare(self, watering: Watering) -> Attempt? {
   claim if result is some(found) { @allows(found.steps) }
 
   rework = Rework { ..self, finish: :topped_up_by(0), max_wait: 0 }
-  for pace in Pace.all {
+  at_quickest_pace(pace => {
     tried = match watering {
       :settled => rework.settle(pace)
       :uncut => rework.attempt(Terms { water_factor: @earlier.water_factor, pace })
       :sparing(wait) => rework.attempt(Terms { ..@sparing_terms(pace), wait })
-    } catch _ {
-      if pace is :as_asked { return none }
-      continue
     }
 
-    if not has_too_many_top_ups(tried.steps) { return tried }
+    if has_too_many_top_ups(tried.steps) { fail Miss.top_ups }
+    tried
+  }) catch _ {
+    none
   }
-
-  none
 }
 
 // The rounded top-ups at serving that would make this timeline a plan, with 0 for none.

@@ -2,11 +2,12 @@
 import ./goal { Goal }
 import ./kitchen { Pot }
 import ./measure
+import ./pace { Pace, at_quickest_pace }
 import ./plan { Miss, Plan }
 import ./recipe { Amount, Recipe, Step, is_in_order, outline, total_added }
 import ./simulation { Run }
 import ./stockpot { Hazard }
-import ./timeline { Pace, Factors }
+import ./timeline { Factors }
 
 pub const tolerance = F64(plan.tolerance_percent) / 100.0
 
@@ -54,17 +55,7 @@ fn search(goal: Goal) -> Plan {
   proved require goal.kitchen_scale is none
   claim if succeeds { identical(result.goal, goal) }
 
-  for pace in Pace.all {
-    found = settle(goal, pace) catch refusal {
-      // Only too many top-ups call for a slower pace, so they're the reason if that fails too.
-      if pace is :as_asked and refusal is not Miss(:top_ups) { fail refusal }
-      continue
-    }
-
-    return found
-  }
-
-  fail Miss.top_ups
+  at_quickest_pace(pace => settle(goal, pace))
 }
 
 fn settle(goal: Goal, pace: Pace) -> Plan {

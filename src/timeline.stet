@@ -2,15 +2,13 @@
 import ./goal { Goal }
 import ./heat { Flame, boiling_point }
 import ./measure
+import ./pace { Pace, minutes_of_cover }
 import ./recipe { Action, Amount, Recipe, Step, Water, fixed_parts, is_in_order, outline }
 import ./simulation { Reading, Run }
 import ./stockpot { Hazard, Stockpot }
 
 // The cook looks at the level this often, unless meat, bones or the pot's floor are about to show.
 const minutes_between_looks = 5
-
-// A top-up that's there to keep them covered lasts this long, if the pot has room.
-const minutes_of_cover = 30
 
 // A quicker warm-up may lose this share of the steeping, which larger amounts then make up.
 const steeping_to_spare = 0.1
@@ -21,14 +19,6 @@ const max_warming_minutes = 100 * 60
 
 // What to multiply Mother's water by, and her amount of each ingredient.
 pub data Factors { water: F64, ingredients: List<F64> }
-
-// How readily a draft tops up: whether it does so when the level has only drifted, and how many
-// minutes it tries to leave between top-ups.
-pub table Pace  | follows_drift: Bool | gap: Int {
-  as_asked      | true                | 0
-  spaced        | true                | 60 / recipe.max_top_ups_per_hour
-  only_to_cover | false               | minutes_of_cover
-}
 
 // A top-up's position in the steps, and the pot just before it.
 data TopUp { position: Size, pot: Stockpot }
