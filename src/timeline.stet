@@ -20,6 +20,14 @@ const max_warming_minutes = 100 * 60
 // What to multiply Mother's water by, and her amount of each ingredient.
 pub data Factors { water: F64, ingredients: List<F64> }
 
+// Mother's step, with my amount of any ingredient that it adds.
+fn Factors.weigh(self, step: Step) -> Step {
+  claim result.action.gist() == step.action.gist()
+
+  :add(at, amount) = step.action else return step
+  Step { ..step, action: :add(at, measure.nearest(F64(amount) * @ingredients[at])) }
+}
+
 // A top-up's position in the steps, and the pot just before it.
 data TopUp { position: Size, pot: Stockpot }
 
@@ -82,7 +90,7 @@ pub fn Progress.new(
 // How the top-up at serving is worked out. One that's given outright may be nothing.
 pub type Finish = to_batch | made_up_to(Int) | topped_up_by(Size)
 
-// How a redraft may use water and time.
+// How a draft may use water and time.
 pub data Terms {
   water_factor: F64,
   pace: Pace = :as_asked,
@@ -95,19 +103,30 @@ pub data Terms {
 
 type Draft {
   goal: read Goal,
-  factors: read Factors,
-  pace: Pace,
-  is_sparing: Bool = false,
+  terms: Terms,
   room_to_keep: List<Int>,  // Before each of Mother's steps.
   pot: Stockpot,
-  start: Size = 0,  // The minute that the draft begins at.
+  start: Size,  // The minute that the draft begins at.
   steps: List<Step> = [],
   last_top_up: TopUp? = none,
-  earlier_top_up: Size? = none,  // The minute of the last one before this draft, which can't grow.
+  earlier_top_up: Size?,  // The minute of the last one before this draft, which can't grow.
 }
   claim is_in_order(@steps)
   claim @start <= @pot.minute and every step in @steps { @start <= step.minute <= @pot.minute }
   claim if @last_top_up is some(last) { last.pot.minute <= @pot.minute }
+
+// A draft that goes on from this pot. `ahead` is the rest of Mother's steps, with my amounts of the
+// ingredients.
+fn Draft.new(
+  goal: Goal,
+  terms: Terms,
+  take pot: Stockpot,
+  ahead: [Step],
+  earlier_top_up: Size? = none,
+) -> Draft {
+  rooms = room_to_keep(goal.original, ahead, terms.water_factor)
+  Draft { goal, terms, room_to_keep: rooms, start: pot.minute, pot, earlier_top_up }
+}
 
 // Fails with a hazard if water alone can't avoid it. `fixed_times` is empty, or has the minute of
 // each of Mother's steps in an earlier draft.
@@ -121,18 +140,15 @@ pub fn draft(
   claim if succeeds { outline(result) == outline(goal.original.steps) }
   claim if succeeds { is_in_order(result) }
 
-  var drafted = Draft {
-    goal,
-    factors,
-    pace,
-    room_to_keep: room_to_keep(goal.original, factors, weighed: []),
-    pot: Stockpot(goal.kitchen, goal.original.ingredients),
-  }
+  weighed = goal.original.steps.map(step => factors.weigh(step))
+  proof recipe.same_outline(weighed, goal.original.steps)
 
-  for at, step in goal.original.steps {
+  terms = Terms { water_factor: factors.water, pace }
+  var drafted = Draft(goal, terms, Stockpot(goal.kitchen, goal.original.ingredients), weighed)
+  for at, step in weighed {
     drafted.wait_for(at, fixed_times.get(at))
-    if step.action is :serve { drafted.finish(at, :to_batch) }
-    drafted.perform(drafted.adapted(step.action, at))
+    if step.action is :serve { drafted.finish(at) }
+    drafted.perform(drafted.fitted(step.action, at))
   }
 
   take drafted.steps
@@ -148,18 +164,7 @@ pub fn redraft(goal: Goal, progress: Progress, terms: Terms) -> List<Step> {
     is_in_order(result) and every step in result { step.minute >= progress.pot.minute }
   }
 
-  factors = Factors { water: terms.water_factor, ingredients: [] }
-  var drafted = Draft {
-    goal,
-    factors,
-    pace: terms.pace,
-    is_sparing: terms.is_sparing,
-    room_to_keep: room_to_keep(goal.original, factors, weighed: progress.remaining),
-    pot: progress.pot,
-    start: progress.pot.minute,
-    earlier_top_up: progress.topped_up_at,
-  }
-
+  var drafted = Draft(goal, terms, progress.pot, progress.remaining, progress.topped_up_at)
   first = goal.original.steps.size - progress.remaining.size
   last = progress.remaining.size - 1
   for offset, planned in progress.remaining[..last] {
@@ -167,41 +172,41 @@ pub fn redraft(goal: Goal, progress: Progress, terms: Terms) -> List<Step> {
     invariant drafted.pot.minute <= progress.remaining[offset].minute
 
     drafted.wait_until(first + offset, planned.minute)
-    drafted.perform(drafted.refitted(planned.action, first + offset))
+    drafted.perform(drafted.fitted(planned.action, first + offset))
   }
 
   due = progress.remaining[last].minute
   drafted.wait_until(first + last, due - progress.overtime)
   drafted.boil_down(due + terms.wait, terms.max_wait)
-  drafted.finish(first + last, terms.finish)
+  drafted.finish(first + last)
   drafted.perform(:serve)
   take drafted.steps
 }
 
 // Mother's later water is still poured in a full pot, but most of it can wait for a top-up.
-fn least_pour(amount: Amount, factors: Factors) -> Amount {
-  measure.nearest(F64(amount) * factors.water / 10.0)
+fn least_pour(hers: Amount, water_factor: F64) -> Amount {
+  measure.nearest(F64(hers) * water_factor / 10.0)
 }
 
-// For each step, the room that it and those after it need, until the pot is next drained or
-// strained. `weighed` is empty, or has the steps that remain after a check, with their amounts.
-fn room_to_keep(original: Recipe, factors: Factors, weighed: [Step]) -> List<Int> {
+fn her_pour(original: Recipe, at: Size) -> Amount {
+  :pour(_, amount) = original.steps[at].action else panic("this step of hers is a pour")
+  amount
+}
+
+// For each step that's ahead, the room that it and those after it need, until the pot is next
+// drained or strained. The positions are those of Mother's steps.
+fn room_to_keep(original: Recipe, ahead: [Step], water_factor: F64) -> List<Int> {
   var rooms = List.filled(original.steps.size + 1, 0)
-  first = if weighed.is_empty() { 0 } else { original.steps.size - weighed.size }
+  first = original.steps.size - ahead.size
   for at in reverse first..original.steps.size {
-    rooms[at] = match original.steps[at].action {
+    rooms[at] = match ahead[at - first].action {
       :add(ingredient, amount) => {
         kind = original.ingredients[ingredient].kind
-        multiplied = match weighed.get(at - first)?.action {
-          some(:add(_, mine)) => mine
-          else => measure.nearest(F64(amount) * factors.ingredients[ingredient])
-        }
-
-        rooms[at + 1] + (multiplied * (kind.bulk + kind.water)).ceil_div(1_000)
+        rooms[at + 1] + (amount * (kind.bulk + kind.water)).ceil_div(1_000)
       }
-      :pour(_, amount) | :top_up(_, amount) => rooms[at + 1] + least_pour(amount, factors)
+      :pour(_, _) => rooms[at + 1] + least_pour(her_pour(original, at), water_factor)
       :drain | :strain => 0
-      :check(_) | :heat(_) | :skim(_) | :remove(_) | :serve => rooms[at + 1]
+      :top_up(_, _) | :check(_) | :heat(_) | :skim(_) | :remove(_) | :serve => rooms[at + 1]
     }
   }
 
@@ -230,30 +235,13 @@ fn Draft.perform(edit self, action: Action) {
 
 fn Draft.room(self) -> Int { @goal.kitchen.fill_limit() - @pot.fill() }
 
-// Mother's step at this position, with the amount for this pot.
-fn Draft.adapted(self, action: Action, at: Size) -> Action {
-  claim result.gist() == action.gist()
-
-  match action {
-    :add(ingredient, amount) =>
-      :add(ingredient, measure.nearest(F64(amount) * @factors.ingredients[ingredient]))
-    :pour(water, amount) => :pour(water, @pour_for(amount, at))
-    :top_up(water, amount) => :top_up(water, @pour_for(amount, at))
-    :skim(_) => :skim(skim_for(@goal, at, @pot))
-    :check(_) | :heat(_) | :remove(_) | :drain | :strain | :serve => action
-  }
-}
-
-// The plan's step at this position, with its water or its skim fitted to the pot as it is now.
-fn Draft.refitted(self, planned: Action, at: Size) -> Action {
+// The step at this position, with its water or its skim fitted to the pot as it is now.
+fn Draft.fitted(self, planned: Action, at: Size) -> Action {
   claim result.gist() == planned.gist()
   claim if planned is :add(_, _) { result == planned }
 
   match planned {
-    :pour(water, _) => {
-      :pour(_, hers) = @goal.original.steps[at].action else panic("this step of hers is a pour")
-      :pour(water, @pour_for(hers, at))
-    }
+    :pour(water, _) => :pour(water, @pour_for(at))
     :skim(_) => :skim(skim_for(@goal, at, @pot))
     :add(_, _) | :top_up(_, _) | :check(_) | :heat(_) | :remove(_) | :drain | :strain | :serve =>
       planned
@@ -269,12 +257,13 @@ fn skim_for(goal: Goal, at: Size, pot: Stockpot) -> Amount {
 }
 
 // Mother's water in proportion, but less if the pot is too small, or more if meat or bones need it.
-fn Draft.pour_for(self, amount: Amount, at: Size) -> Amount {
-  multiplied = measure.nearest(F64(amount) * @factors.water)
+fn Draft.pour_for(self, at: Size) -> Amount {
+  hers = her_pour(@goal.original, at)
+  multiplied = measure.nearest(F64(hers) * @terms.water_factor)
   fitted = water_within(multiplied, @room() - @room_to_keep[at + 1])
   first_steam = @goal.kitchen.stove.steam(:high, 60.0)
   covering = water_within(@shortfall(@flame_after_pour(at)) + first_steam, @room())
-  max(max(fitted, covering), least_pour(amount, @factors))
+  max(max(fitted, covering), least_pour(hers, @terms.water_factor))
 }
 
 // The flame that this pour has to cover the meat for. It's off if more water goes in, or meat comes
@@ -415,7 +404,7 @@ fn Draft.water_for(self, hers: Reading) -> Water {
 
 fn Draft.is_too_soon(self) -> Bool {
   latest = @last_top_up?.pot.minute else @earlier_top_up
-  latest is some(minute) and @pot.minute - minute < @pace.gap
+  latest is some(minute) and @pot.minute - minute < @terms.pace.gap
 }
 
 // The water that it takes to get through the next minute.
@@ -460,12 +449,12 @@ fn Draft.enlarge_last_top_up(edit self, water: Water, next: Size) -> Bool {
 fn Draft.top_up_for(self, next: Size, her_minute: Size) -> Int {
   if @pot.is_standing_dry() { return 0 }
 
-  level = measure.nearest(F64(@goal.mothers.after_minutes[her_minute].broth) * @factors.water)
+  level = measure.nearest(F64(@goal.mothers.after_minutes[her_minute].broth) * @terms.water_factor)
   missing = level - @pot.broth.volume()
   is_urgent = @urgent_need() > 0
 
   // Boiling water would heat a pot that's still warming up, or is meant to be cooling.
-  has_drifted = @pace.follows_drift
+  has_drifted = @terms.pace.follows_drift
     and not @is_too_soon()
     and @pot.flame is not :off
     and @pot.celsius >= boiling_point
@@ -483,16 +472,16 @@ fn Draft.top_up_for(self, next: Size, her_minute: Size) -> Int {
 // A top-up for the cover, when the next step is this many minutes away.
 fn Draft.cover_for(self, minutes: Int) -> Int {
   var boiling = min(minutes, minutes_of_cover)
-  if @is_sparing { boiling -= @pot.minutes_before_boiling(boiling - 1) }
+  if @terms.is_sparing { boiling -= @pot.minutes_before_boiling(boiling - 1) }
   water_within(@shortfall(@pot.flame) + @pot.stove().steam(@pot.flame, 60.0) * boiling, @room())
 }
 
 // Makes the top-up at serving. A batch that the pot can't hold overflows here.
-fn Draft.finish(edit self, serve_at: Size, finish: Finish) {
+fn Draft.finish(edit self, serve_at: Size) {
   claim outline(@steps) == outline(old @steps)
   claim fixed_parts(@steps) == fixed_parts(old @steps)
 
-  amount = match finish {
+  amount = match @terms.finish {
     :to_batch => @water_to_make(@goal.batch)
     :made_up_to(broth) => @water_to_make(broth)
     :topped_up_by(given) => given
