@@ -7,7 +7,7 @@ import ./plan { Miss, Plan }
 import ./recipe { Amount, Recipe, Step, is_in_order, outline, total_added }
 import ./simulation { Run }
 import ./stockpot { Hazard }
-import ./timeline { Factors }
+import ./timeline { Factors, Timing }
 
 pub const tolerance = F64(plan.tolerance_percent) / 100.0
 
@@ -69,7 +69,7 @@ fn settle(goal: Goal, pace: Pace) -> Plan {
   }
 
   var steps = timeline.draft(goal, factors, pace), best = steps, least_error = F64.infinity()
-  var fixed_times = List<Size>(), has_made_too_much = false, best_water = factor
+  var timing = Timing.by_warmth, has_made_too_much = false, best_water = factor
   for round in 0..max_rounds {
     // Every round is a draft, which has all of Mother's steps.
     invariant outline(steps) == outline(goal.original.steps)
@@ -102,20 +102,18 @@ fn settle(goal: Goal, pace: Pace) -> Plan {
       if reweighed(goal, best) is some(found) { return plan.approve(goal, found, best_water) }
     }
 
-    if round == first_careful_round {
-      fixed_times = steps.filter(step => step.action is not :top_up(_, _)).map(step => step.minute)
-    }
+    if round == first_careful_round { timing = Timing.of_draft(steps) }
 
     weight = if round < first_careful_round { 1.0 } else { 0.3 }
     tried = copy factors.ingredients
     factors = adjusted(goal, factors, steps, run, weight)
-    next = timeline.draft(goal, factors, pace, fixed_times) catch hazard {
+    next = timeline.draft(goal, factors, pace, timing) catch hazard {
       if least_error <= tolerance { break }
       if not is_too_much { fail hazard }
 
       // Those amounts were to flavor a surplus, so leave out the water and taste it again first.
       factors.ingredients = tried
-      timeline.draft(goal, factors, pace, fixed_times)
+      timeline.draft(goal, factors, pace, timing)
     }
 
     // While the pot's size is what limits the water, a round can cut its scale and change nothing.

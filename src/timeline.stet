@@ -28,6 +28,18 @@ fn Factors.weigh(self, step: Step) -> Step {
   Step { ..step, action: :add(at, measure.nearest(F64(amount) * @ingredients[at])) }
 }
 
+// When Mother's steps are taken: as this pot's warming allows, or at the minute that each had in an
+// earlier draft.
+pub type Timing = by_warmth | fixed(minutes: List<Size>)
+
+pub fn Timing.of_draft(steps: [Step]) -> Timing {
+  :fixed(mothers_steps(steps).map(step => step.minute))
+}
+
+// Mother's wait for her step at `next`, which is her minutes from `first` until `end`. If it has a
+// warm-up on a high flame, `first` is the last minute of that, and stands for all of mine.
+data Wait { next: Size, first: Size, end: Size, has_warm_up: Bool }
+
 // A top-up's position in the steps, and the pot just before it.
 data TopUp { position: Size, pot: Stockpot }
 
@@ -128,13 +140,12 @@ fn Draft.new(
   Draft { goal, terms, room_to_keep: rooms, start: pot.minute, pot, earlier_top_up }
 }
 
-// Fails with a hazard if water alone can't avoid it. `fixed_times` is empty, or has the minute of
-// each of Mother's steps in an earlier draft.
+// Fails with a hazard if water alone can't avoid it.
 pub fn draft(
   goal: Goal,
   factors: Factors,
   pace: Pace = :as_asked,
-  fixed_times: [Size] = [],
+  timing: Timing = :by_warmth,
 ) -> List<Step> {
   // Apart from top-ups, the timeline has exactly Mother's steps, in her order.
   claim if succeeds { outline(result) == outline(goal.original.steps) }
@@ -146,7 +157,13 @@ pub fn draft(
   terms = Terms { water_factor: factors.water, pace }
   var drafted = Draft(goal, terms, Stockpot(goal.kitchen, goal.original.ingredients), weighed)
   for at, step in weighed {
-    drafted.wait_for(at, fixed_times.get(at))
+    wait = drafted.her_wait(at)
+    due = match timing {
+      :by_warmth => drafted.warm_up(wait)
+      :fixed(minutes) => minutes[at]
+    }
+
+    drafted.cook_until(wait, due)
     if step.action is :serve { drafted.finish(at) }
     drafted.perform(drafted.fitted(step.action, at))
   }
@@ -171,12 +188,12 @@ pub fn redraft(goal: Goal, progress: Progress, terms: Terms) -> List<Step> {
     invariant fixed_parts(drafted.steps) == fixed_parts(progress.remaining[..offset])
     invariant drafted.pot.minute <= progress.remaining[offset].minute
 
-    drafted.wait_until(first + offset, planned.minute)
+    drafted.cook_until(drafted.her_wait(first + offset), planned.minute)
     drafted.perform(drafted.fitted(planned.action, first + offset))
   }
 
   due = progress.remaining[last].minute
-  drafted.wait_until(first + last, due - progress.overtime)
+  drafted.cook_until(drafted.her_wait(first + last), due - progress.overtime)
   drafted.boil_down(due + terms.wait, terms.max_wait)
   drafted.finish(first + last)
   drafted.perform(:serve)
@@ -299,46 +316,43 @@ fn Draft.shortfall(self, flame: Flame) -> Int {
   max(needed - @pot.broth.volume(), 1 - @pot.broth.water)
 }
 
-// Cooks until it's time for Mother's step at this position. On a high flame, warming up takes as
-// long as this pot needs, and then it boils for as long as hers did. Other waits are the same as
-// hers.
-fn Draft.wait_for(edit self, at: Size, fixed_time: Size?) {
+fn Draft.her_wait(self, next: Size) -> Wait {
+  start = if next == 0 { 0 } else { @goal.original.steps[next - 1].minute }
+  end = @goal.original.steps[next].minute
+  has_warm_up = @pot.flame is :high and start < end
+  first = if has_warm_up { last_minute_of_warming(@goal.mothers, start, end) } else { start }
+  Wait { next, first, end, has_warm_up }
+}
+
+// Cooks through any warm-up, for as long as this pot needs, and returns the minute that the step is
+// due. The rest of the wait is as long as Mother's.
+fn Draft.warm_up(edit self, wait: Wait) -> Size {
   claim outline(@steps) == outline(old @steps)
 
-  end = @goal.original.steps[at].minute
-  var start = if at == 0 { 0 } else { @goal.original.steps[at - 1].minute }
-  if @pot.flame is :high and start < end {
-    warmed = last_minute_of_warming(@goal.mothers, start, end)
-    start = warmed + 1
-    steeped = @pot.steeped + least_steeping(@goal, at, warmed)
-    give_up_at = @pot.minute + max_warming_minutes
-    loop {
-      @cook_minute(at, warmed)
-      is_warm = match fixed_time {
-        some(minute) => @pot.minute + (end - start) >= minute
-        none =>
-          @pot.celsius >= @goal.mothers.after_minutes[warmed].celsius and @pot.steeped >= steeped
-      }
+  if not wait.has_warm_up { return @pot.minute + (wait.end - wait.first) }
 
-      if is_warm { break }
-      if @pot.minute >= give_up_at { fail Hazard { minute: @pot.minute, danger: :never_warms } }
+  celsius = @goal.mothers.after_minutes[wait.first].celsius
+  steeped = @pot.steeped + least_steeping(@goal, wait.next, wait.first)
+  for _ in 0..max_warming_minutes {
+    @cook_minute(wait.next, wait.first)
+    if @pot.celsius >= celsius and @pot.steeped >= steeped {
+      return @pot.minute + (wait.end - wait.first - 1)
     }
   }
 
-  for her_minute in start..end { @cook_minute(at, her_minute) }
+  fail Hazard { minute: @pot.minute, danger: :never_warms }
 }
 
-// Cooks until the minute that was planned for Mother's step at this position, from anywhere in the
-// wait for it. The minutes stand for the same ones of hers as they did in `wait_for`.
-fn Draft.wait_until(edit self, at: Size, due: Size) {
+// Cooks from anywhere in the wait until its step is due. Each minute stands for the one of Mother's
+// that's as long before her step.
+fn Draft.cook_until(edit self, wait: Wait, due: Size) {
+  claim outline(@steps) == outline(old @steps)
   claim fixed_parts(@steps) == fixed_parts(old @steps)
   claim if succeeds { @pot.minute == max(due, old @pot.minute) }
 
-  if @pot.minute >= due { return }
-  end = @goal.original.steps[at].minute
-  var start = if at == 0 { 0 } else { @goal.original.steps[at - 1].minute }
-  if @pot.flame is :high { start = last_minute_of_warming(@goal.mothers, start, end) }
-  while @pot.minute < due { @cook_minute(at, max(end - (due - @pot.minute), start)) }
+  while @pot.minute < due {
+    @cook_minute(wait.next, max(wait.end - (due - @pot.minute), wait.first))
+  }
 }
 
 // Cooks on past the end of Mother's recipe, until it's due and then while there's a surplus. No

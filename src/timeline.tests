@@ -120,6 +120,20 @@ test "off the flame, a top-up is cold just when her pot is nearer the room than 
 
 const quarter = Factors { water: 0.25, ingredients: List.filled(4, 0.25) }
 
+test "a draft keeps the times of an earlier one, however much water it has to warm" {
+  goal = goal_for(
+    [(0, :pour(:cold, 8 * liter)), (0, :heat(:high)), (50, :heat(:simmer)), (170, :serve)],
+    1_600 * milliliter,
+  )
+  earlier = draft(goal, quarter)
+  timing = Timing.of_draft(earlier)
+  expect draft(goal, quarter, timing: timing) == earlier
+
+  other = Factors { ..quarter, water: each(0.15, 0.4) }
+  expect Timing.of_draft(draft(goal, other)) != timing
+  expect Timing.of_draft(draft(goal, other, timing: timing)) == timing
+}
+
 // How far the draft at a quarter has got, after the steps of this minute.
 fn progress_at(goal: Goal, minute: Size) -> Progress {
   steps = draft(goal, quarter)
