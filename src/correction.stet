@@ -9,6 +9,7 @@ import ./simulation { Run }
 import ./timeline { Finish, Progress, Terms }
 import ./units
 import ./weighing
+import ./goal
 
 // With no needless water, Mother's pours shrink to this share of their size. They can't be left
 // out.
@@ -186,7 +187,7 @@ fn with_other_top_up(rework: Rework) -> Plan? {
   for watering in [Watering.settled, :uncut, :sparing(0)] {
     bare = rework.bare(watering) else continue
     missing = rework.earlier.goal.batch - bare.run.served
-    amounts = rework.top_ups_that_work(bare)
+    amounts = top_ups_that_work(rework.earlier.goal, bare.run)
     amount = amounts.min_by(each => ((each - missing).abs(), each)) else continue
     return rework.topped_up(bare, amount)
   }
@@ -208,7 +209,7 @@ fn with_wait(rework: Rework) -> Plan? {
     bare = rework.bare(:sparing(wait)) else continue
 
     // Any more water than it takes is needless, and that's usually none.
-    amount = rework.top_ups_that_work(bare).min() else continue
+    amount = top_ups_that_work(rework.earlier.goal, bare.run).min() else continue
     return rework.topped_up(bare, amount)
   }
 
@@ -236,15 +237,11 @@ fn Rework.bare(self, watering: Watering) -> Attempt? {
 }
 
 // The rounded top-ups at serving that would make this timeline a plan, with 0 for none.
-fn Rework.top_ups_that_work(self, bare: Attempt) -> List<Size> {
-  proved require is_in_order(bare.steps)
-
-  goal = @earlier.goal
-  served_at = bare.steps[bare.steps.size - 1].minute
-  pot = Progress(goal, bare.steps, served_at, []).pot
+fn top_ups_that_work(goal: goal.Goal, bare: Run) -> List<Size> {
+  room = goal.kitchen.fill_limit() - bare.after_steps[bare.after_steps.size - 1].fill
   var amounts: List<Size> = [0]
-  for amount in measure.all_within(goal.kitchen.fill_limit() - pot.fill()) { amounts.push(amount) }
-  amounts.filter(amount => plan.would_do(goal, pot.broth, amount))
+  for amount in measure.all_within(room) { amounts.push(amount) }
+  amounts.filter(amount => plan.would_do(goal, bare.broth, amount))
 }
 
 fn Rework.topped_up(self, bare: Attempt, amount: Size) -> Plan {

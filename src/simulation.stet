@@ -1,5 +1,5 @@
 // Cooks a whole recipe, and keeps a record of the pot along the way.
-import ./broth { Taste }
+import ./broth { Broth, Taste }
 import ./kitchen { Kitchen }
 import ./recipe { Action, Recipe, is_in_order }
 import ./stockpot { Stockpot }
@@ -45,7 +45,8 @@ pub data Run {
   after_steps: List<Reading>,
   after_minutes: List<Reading>,
   depths: List<Int?>,  // After each step. Measuring every minute would slow the search for a plan.
-  served: Int,         // The microliters of finished broth.
+  broth: Broth,        // As it's served.
+  served: Int,         // Its microliters.
   taste: Taste,
 }
 
@@ -122,6 +123,7 @@ pub spec fn Run.is_of(self, kitchen: Kitchen, recipe: Recipe) -> Bool {
     and reads_depths(@depths, kitchen, recipe)
     and reads_minutes(@after_minutes, kitchen, recipe)
     and pot_at(kitchen, recipe, recipe.steps.size, end) is some(pot)
+    and @broth == pot.broth
     and @served == pot.liquid()
     and @taste.is_of(pot.broth)
 }
@@ -210,5 +212,13 @@ pub fn cook(kitchen: Kitchen, recipe: Recipe) -> Run {
     depths.push(pot.depth())
   }
 
-  Run { after_steps, after_minutes, depths, served: pot.broth.volume(), taste: pot.broth.taste() }
+  finished = pot.broth
+  Run {
+    after_steps,
+    after_minutes,
+    depths,
+    broth: finished,
+    served: finished.volume(),
+    taste: finished.taste(),
+  }
 }
