@@ -1,19 +1,15 @@
 // Corrects a plan while it cooks, from the depths that the cook measures.
 import unicode
+import ./goal { Goal }
 import ./measure
 import ./pace { Pace, at_quickest_pace }
 import ./plan { Miss, Plan }
 import ./planner
 import ./recipe { Recipe, Step, fixed_parts, has_too_many_top_ups, is_in_order, outline }
 import ./simulation { Run }
-import ./timeline { Finish, Progress, Terms }
+import ./timeline { Delay, Finish, Progress, Terms }
 import ./units
 import ./weighing
-import ./goal
-
-// With no needless water, Mother's pours shrink to this share of their size. They can't be left
-// out.
-const token_share = 0.001
 
 const max_wait_minutes = 120
 
@@ -78,25 +74,11 @@ pub fn correct(earlier: Plan, check: Check) -> Plan {
     return plan.approve(earlier.goal, taken + steps[done..], earlier.water_factor, earlier.overtime)
   }
 
-  rework = Rework { earlier, taken, progress }
-  replan(rework) catch refusal {
-    // A plan may serve a little more or less than the batch. That's what its ingredients were
-    // weighed for, and what's known to fit in the pot.
-    as_planned = Rework { ..rework, finish: :made_up_to(earlier.run.served), max_wait: 0 }
-    replan(as_planned) catch _ {
-      with_other_top_up(rework) else with_wait(rework) else fail refusal
-    }
-  }
+  Rework { earlier, taken, progress }.first_remedy()
 }
 
 // What a corrected plan is worked out from. The steps that were taken end with the check.
-data Rework {
-  earlier: read Plan,
-  taken: [Step],
-  progress: read Progress,
-  finish: Finish = :to_batch,
-  max_wait: Size = max_wait_minutes,
-}
+data Rework { earlier: read Plan, taken: [Step], progress: read Progress }
 
 // Whether these steps begin with those that were taken, and keep all that's fixed in the earlier
 // plan.
@@ -113,122 +95,147 @@ spec fn Rework.is_sound(self) -> Bool {
     and fixed_parts(@taken) + fixed_parts(@progress.remaining) == fixed_parts(@earlier.recipe.steps)
 }
 
-fn replan(rework: Rework) -> Plan {
-  proved require rework.is_sound()
-  claim if succeeds {
-    identical(result.goal, rework.earlier.goal) and rework.allows(result.recipe.steps)
+spec fn Rework.is_mended_by(self, mended: Plan) -> Bool {
+  identical(mended.goal, @earlier.goal) and @allows(mended.recipe.steps)
+}
+
+// How much water goes in between the check and serving.
+type Watering =
+  | uncut                 // The earlier plan's share of Mother's.
+  | cut                   // That share, made smaller until there's no surplus.
+  | none_needless(Delay)  // Only what the cover needs. Serving may wait only with this.
+
+// Every remedy, in the order that it's tried. Within a list, a watering gives way to the next if it
+// leaves too much broth. If there's no plan, the reason is the one that the first remedy met.
+fn Rework.first_remedy(self) -> Plan {
+  proved require @is_sound()
+  claim if succeeds { @is_mended_by(result) }
+
+  least = Watering.none_needless(:on_time)
+  boiled_down = Watering.none_needless(:for_surplus(max_wait_minutes))
+  @made_up_to(@earlier.goal.batch, [:cut, least, boiled_down]) catch refusal {
+    @made_up_as_before([:cut, least])
+      else @with_nearest_top_up([:cut, least])
+      else @with_nearest_top_up([:uncut])
+      else @with_nearest_top_up([least])
+      else @with_shortest_wait()
+      else fail refusal
+  }
+}
+
+fn Rework.made_up_to(self, broth: Int, waterings: [Watering]) -> Plan {
+  proved require @is_sound()
+  claim if succeeds { @is_mended_by(result) }
+
+  at_quickest_pace(pace => @approve(@first_to_fit(waterings, pace, :made_up_to(broth))))
+}
+
+// A plan may serve a little more or less than the batch. That's what its ingredients were weighed
+// for, and what's known to fit in the pot.
+fn Rework.made_up_as_before(self, waterings: [Watering]) -> Plan? {
+  proved require @is_sound()
+  claim if result is some(found) { @is_mended_by(found) }
+
+  @made_up_to(@earlier.run.served, waterings) catch _ { none }
+}
+
+// Aiming for the batch can just miss a plan, if the weights leave the taste little room to be off.
+// So this tries every top-up at serving, for the nearest to the batch and the smaller in a tie.
+fn Rework.with_nearest_top_up(self, waterings: [Watering]) -> Plan? {
+  proved require @is_sound()
+  claim if succeeds and result is some(found) { @is_mended_by(found) }
+
+  bare = try @bare(waterings)
+  missing = @earlier.goal.batch - bare.run.served
+  amounts = top_ups_that_work(@earlier.goal, bare.run)
+  @topped_up(bare, try amounts.min_by(each => ((each - missing).abs(), each)))
+}
+
+// The taste can need a wait that the surplus doesn't, and the cover can keep a surplus for good. So
+// this tries every wait, from the shortest.
+fn Rework.with_shortest_wait(self) -> Plan? {
+  proved require @is_sound()
+  claim if succeeds and result is some(found) { @is_mended_by(found) }
+
+  if @earlier.recipe.last_flame() is :off { return none }
+
+  for minutes in 1..=max_wait_minutes {
+    bare = @bare([:none_needless(:exactly(minutes))]) else continue
+
+    // Any more water than it takes is needless, and that's usually none.
+    amount = top_ups_that_work(@earlier.goal, bare.run).min() else continue
+    return @topped_up(bare, amount)
   }
 
-  at_quickest_pace(pace => rework.approve(rework.settle(pace)))
+  none
 }
 
 // A whole timeline, and how it would turn out.
 data Attempt { terms: Terms, steps: List<Step>, run: Run, error: F64 }
+
+// The timeline of the first watering that doesn't make too large a batch, or else of the last.
+fn Rework.first_to_fit(self, waterings: [Watering], pace: Pace, finish: Finish) -> Attempt {
+  proved require @is_sound()
+  claim if succeeds { @allows(result.steps) }
+
+  uncut = Terms { water_factor: @earlier.water_factor, pace, finish }
+  most = @earlier.goal.batch * (100 + plan.tolerance_percent) / 100
+  for at, watering in waterings {
+    tried = match watering {
+      :uncut => @attempt(uncut)
+      :cut => @with_water_cut(uncut) else continue
+      :none_needless(delay) => @attempt(without_needless_water(uncut, delay))
+    }
+
+    if tried.run.served <= most or at == waterings.size - 1 { return tried }
+  }
+
+  panic("only a cut can come to nothing, and no remedy ends with one")
+}
+
+// Mother's pours can't be left out, so they shrink to a token, and so does the level that a top-up
+// aims for. That leaves only those for the cover, which count no steam until the pot boils.
+fn without_needless_water(terms: Terms, delay: Delay) -> Terms {
+  token_share = 0.001
+  Terms { ..terms, water_factor: terms.water_factor * token_share, allows_for_warming: true, delay }
+}
+
+// Cuts the water until there's no surplus, and returns the attempt that came nearest. It's none if
+// no attempt was near enough, and a surplus remains or the water doesn't fit.
+fn Rework.with_water_cut(self, uncut: Terms) -> Attempt? {
+  proved require @is_sound()
+  claim if result is some(found) { @allows(found.steps) }
+
+  goal = @earlier.goal
+  var terms = uncut, best: Attempt? = none
+  for _ in 0..planner.max_rounds {
+    tried = @attempt(terms) catch _ { break }
+    is_better = tried.error < (best?.error else F64.infinity())
+    if is_better and tried.error <= planner.tolerance { best = copy tried }
+    if not goal.has_surplus(tried.run.served) { return best else tried }
+    terms.water_factor *= F64(goal.batch) / F64(tried.run.served)
+  }
+
+  best
+}
 
 fn Rework.attempt(self, terms: Terms) -> Attempt {
   proved require @is_sound()
   claim if succeeds { @allows(result.steps) }
 
   goal = @earlier.goal
-  steps = @taken + timeline.redraft(goal, @progress, Terms { ..terms, finish: @finish })
+  steps = @taken + timeline.redraft(goal, @progress, terms)
   run = simulation.cook(goal.kitchen, Recipe { ingredients: goal.original.ingredients, steps })
   Attempt { terms, error: planner.worst_error(goal, run), steps, run }
 }
 
-// Cuts the water until there's no surplus, and returns the attempt that came nearest. If that isn't
-// enough, or the water doesn't fit, it leaves out all that's needless.
-fn Rework.settle(self, pace: Pace) -> Attempt {
-  proved require @is_sound()
-  claim if succeeds { @allows(result.steps) }
-
-  goal = @earlier.goal
-  var factor = @earlier.water_factor, best: Attempt? = none
-  for _ in 0..planner.max_rounds {
-    tried = @attempt(Terms { water_factor: factor, pace }) catch _ { break }
-    is_better = tried.error < (best?.error else F64.infinity())
-    if is_better and tried.error <= planner.tolerance { best = copy tried }
-    if not goal.has_surplus(tried.run.served) { return best else tried }
-    factor *= F64(goal.batch) / F64(tried.run.served)
-  }
-
-  best else @without_needless_water(pace)
-}
-
-// Serving waits only if the batch would still be too large, and then until it has lost its surplus
-// or the time is up.
-fn Rework.without_needless_water(self, pace: Pace) -> Attempt {
-  proved require @is_sound()
-  claim if succeeds { @allows(result.steps) }
-
-  goal = @earlier.goal
-  terms = @sparing_terms(pace)
-  on_time = @attempt(terms)
-  if on_time.run.served * 100 <= goal.batch * (100 + plan.tolerance_percent) { return on_time }
-
-  @attempt(Terms { ..terms, max_wait: @max_wait })
-}
-
-fn Rework.sparing_terms(self, pace: Pace) -> Terms {
-  Terms { water_factor: @earlier.water_factor * token_share, pace, is_sparing: true }
-}
-
-// How much water goes in between the check and serving: as much as `settle` leaves, as much as the
-// earlier plan's factor gives, or none that's needless while serving waits this many minutes.
-type Watering = settled | uncut | sparing(wait: Size)
-
-// Aiming for the batch can just miss a plan, if the weights leave the taste little room to be off.
-// So this tries every top-up at serving, for the nearest to the batch and the smaller in a tie.
-fn with_other_top_up(rework: Rework) -> Plan? {
-  proved require rework.is_sound()
-  claim if succeeds and result is some(found) {
-    identical(found.goal, rework.earlier.goal) and rework.allows(found.recipe.steps)
-  }
-
-  for watering in [Watering.settled, :uncut, :sparing(0)] {
-    bare = rework.bare(watering) else continue
-    missing = rework.earlier.goal.batch - bare.run.served
-    amounts = top_ups_that_work(rework.earlier.goal, bare.run)
-    amount = amounts.min_by(each => ((each - missing).abs(), each)) else continue
-    return rework.topped_up(bare, amount)
-  }
-
-  none
-}
-
-// The taste can need a wait that the surplus doesn't, and the cover can keep a surplus for good. So
-// this tries every wait, from the shortest.
-fn with_wait(rework: Rework) -> Plan? {
-  proved require rework.is_sound()
-  claim if succeeds and result is some(found) {
-    identical(found.goal, rework.earlier.goal) and rework.allows(found.recipe.steps)
-  }
-
-  if rework.earlier.recipe.last_flame() is :off { return none }
-
-  for wait in 1..=max_wait_minutes {
-    bare = rework.bare(:sparing(wait)) else continue
-
-    // Any more water than it takes is needless, and that's usually none.
-    amount = top_ups_that_work(rework.earlier.goal, bare.run).min() else continue
-    return rework.topped_up(bare, amount)
-  }
-
-  none
-}
-
 // A timeline with no top-up at serving, at the quickest pace that a cook can keep up with.
-fn Rework.bare(self, watering: Watering) -> Attempt? {
+fn Rework.bare(self, waterings: [Watering]) -> Attempt? {
   proved require @is_sound()
   claim if result is some(found) { @allows(found.steps) }
 
-  rework = Rework { ..self, finish: :topped_up_by(0), max_wait: 0 }
   at_quickest_pace(pace => {
-    tried = match watering {
-      :settled => rework.settle(pace)
-      :uncut => rework.attempt(Terms { water_factor: @earlier.water_factor, pace })
-      :sparing(wait) => rework.attempt(Terms { ..@sparing_terms(pace), wait })
-    }
-
+    tried = @first_to_fit(waterings, pace, :topped_up_by(0))
     if has_too_many_top_ups(tried.steps) { fail Miss.top_ups }
     tried
   }) catch _ {
@@ -236,21 +243,19 @@ fn Rework.bare(self, watering: Watering) -> Attempt? {
   }
 }
 
-// The rounded top-ups at serving that would make this timeline a plan, with 0 for none.
-fn top_ups_that_work(goal: goal.Goal, bare: Run) -> List<Size> {
+// The rounded top-ups at serving that would make a bare timeline a plan, with 0 for none.
+fn top_ups_that_work(goal: Goal, bare: Run) -> List<Size> {
   room = goal.kitchen.fill_limit() - bare.after_steps[bare.after_steps.size - 1].fill
   var amounts: List<Size> = [0]
   for amount in measure.all_within(room) { amounts.push(amount) }
-  amounts.filter(amount => plan.would_do(goal, bare.broth, amount))
+  amounts.filter(amount => plan.would_do(goal, copy bare.broth, amount))
 }
 
 fn Rework.topped_up(self, bare: Attempt, amount: Size) -> Plan {
   proved require @is_sound()
-  claim if succeeds {
-    identical(result.goal, @earlier.goal) and @allows(result.recipe.steps)
-  }
+  claim if succeeds { @is_mended_by(result) }
 
-  @approve(Rework { ..self, finish: :topped_up_by(amount) }.attempt(bare.terms))
+  @approve(@attempt(Terms { ..bare.terms, finish: :topped_up_by(amount) }))
 }
 
 fn Rework.approve(self, best: Attempt) -> Plan {

@@ -1,5 +1,4 @@
 import ./cook/trials
-import ./goal { Goal }
 import ./heat { Flame }
 import ./recipe { Action, Amount }
 import ./samples { anise, bones, gram, kilogram, liter, milliliter, salt }
@@ -349,7 +348,7 @@ test "no check is refused if leaving the pot on the flame, with no needless wate
   left: MinutesLeft,
 ) {
   earlier = tight.plan()
-  sparing = Terms { water_factor: earlier.water_factor / 1_000.0, is_sparing: true }
+  sparing = Terms { water_factor: earlier.water_factor / 1_000.0, allows_for_warming: true }
   for check in earlier.refused_checks(earlier.served_at() - left) {
     expect least_wait(earlier.goal, earlier.bare_steps(check, sparing)) is none
   }

@@ -102,15 +102,17 @@ pub fn Progress.new(
 // How the top-up at serving is worked out. One that's given outright may be nothing.
 pub type Finish = to_batch | made_up_to(Int) | topped_up_by(Size)
 
+// How long serving is put off: by so many minutes, or while a surplus boils away.
+pub type Delay = on_time | exactly(minutes: Size) | for_surplus(max_minutes: Size)
+
 // How a draft may use water and time.
 pub data Terms {
   water_factor: F64,
   pace: Pace = :as_asked,
   finish: Finish = :to_batch,
   // Whether a top-up for the cover allows for a pot that isn't boiling yet.
-  is_sparing: Bool = false,
-  wait: Size = 0,      // The minutes that serving is put off, whatever is in the pot.
-  max_wait: Size = 0,  // The minutes that it may then wait for a surplus to boil away.
+  allows_for_warming: Bool = false,
+  delay: Delay = :on_time,
 }
 
 type Draft {
@@ -194,7 +196,7 @@ pub fn redraft(goal: Goal, progress: Progress, terms: Terms) -> List<Step> {
 
   due = progress.remaining[last].minute
   drafted.cook_until(drafted.her_wait(first + last), due - progress.overtime)
-  drafted.boil_down(due + terms.wait, terms.max_wait)
+  drafted.boil_down(due)
   drafted.finish(first + last)
   drafted.perform(:serve)
   take drafted.steps
@@ -355,12 +357,18 @@ fn Draft.cook_until(edit self, wait: Wait, due: Size) {
   }
 }
 
-// Cooks on past the end of Mother's recipe, until it's due and then while there's a surplus. No
+// Cooks on past the end of Mother's recipe, until serving was planned and then for any delay. No
 // minute of hers stands for these, so it tops up only for the cover.
-fn Draft.boil_down(edit self, due: Size, max_wait: Size) {
+fn Draft.boil_down(edit self, planned: Size) {
   claim fixed_parts(@steps) == fixed_parts(old @steps)
 
-  while @pot.minute < due + max_wait {
+  (due, latest) = match @terms.delay {
+    :on_time => (planned, planned)
+    :exactly(minutes) => (planned + minutes, planned + minutes)
+    :for_surplus(max_minutes) => (planned, planned + max_minutes)
+  }
+
+  while @pot.minute < latest {
     can_lose_surplus = @pot.flame is not :off and @goal.has_surplus(@pot.broth.volume())
     if @pot.minute >= due and not can_lose_surplus { break }
 
@@ -486,7 +494,7 @@ fn Draft.top_up_for(self, next: Size, her_minute: Size) -> Int {
 // A top-up for the cover, when the next step is this many minutes away.
 fn Draft.cover_for(self, minutes: Int) -> Int {
   var boiling = min(minutes, minutes_of_cover)
-  if @terms.is_sparing { boiling -= @pot.minutes_before_boiling(boiling - 1) }
+  if @terms.allows_for_warming { boiling -= @pot.minutes_before_boiling(boiling - 1) }
   water_within(@shortfall(@pot.flame) + @pot.stove().steam(@pot.flame, 60.0) * boiling, @room())
 }
 
