@@ -16,8 +16,9 @@ pub const max_rounds = 30
 
 // A few grams can move a step by a minute, or the water by a mark, and that can change the taste by
 // more than those grams did. So if the amounts haven't settled by this round, the times stop
-// moving, and each round makes only part of its adjustment.
+// moving, and each round makes only a share of its adjustment.
 const first_careful_round = 8
+const careful_share = 0.3
 
 // A top-up that comes and goes from one round to the next can still keep the amounts from settling.
 // So if nothing has passed by this round, the latest and the best are also reweighed.
@@ -55,73 +56,120 @@ fn search(goal: Goal) -> Plan {
   proved require goal.kitchen_scale is none
   claim if succeeds { identical(result.goal, goal) }
 
-  at_quickest_pace(pace => settle(goal, pace))
+  at_quickest_pace(pace => find_amounts(goal, pace))
 }
 
-fn settle(goal: Goal, pace: Pace) -> Plan {
+spec fn is_draft_for(goal: Goal, steps: [Step]) -> Bool {
+  outline(steps) == outline(goal.original.steps) and is_in_order(steps)
+}
+
+// A draft, and what it was made from.
+data Guess { factors: Factors, pace: Pace, timing: Timing, steps: List<Step> }
+
+fn Guess.new(goal: Goal, take factors: Factors, pace: Pace, take timing: Timing) -> Guess {
+  claim if succeeds { is_draft_for(goal, result.steps) }
+
+  steps = timeline.draft(goal, factors, pace, timing)
+  Guess { factors, pace, timing, steps }
+}
+
+// How a guess turned out. The defaults are for one that hasn't been cooked yet.
+data Round { guess: Guess, error: F64 = F64.infinity(), is_too_much: Bool = false }
+
+fn Round.passes(self) -> Bool { @error <= tolerance }
+
+// Until a round passes, the best is the latest that made too much, since that's the reason to give.
+fn Round.replaces(self, best: Round) -> Bool {
+  has_passed = @passes() or best.passes()
+  if not has_passed and (@is_too_much or best.is_too_much) { return @is_too_much }
+  @error < best.error
+}
+
+fn find_amounts(goal: Goal, pace: Pace) -> Plan {
   proved require goal.kitchen_scale is none
   claim if succeeds { identical(result.goal, goal) }
 
-  factor = F64(goal.batch) / F64(goal.mothers.served)
-  var factors = Factors {
-    water: factor,
-    ingredients: List.filled(goal.original.ingredients.size, factor),
-  }
-
-  var steps = timeline.draft(goal, factors, pace), best = steps, least_error = F64.infinity()
-  var timing = Timing.by_warmth, has_made_too_much = false, best_water = factor
+  var guess = Guess(goal, in_proportion(goal), pace, :by_warmth), best = Round { guess }
   for round in 0..max_rounds {
-    // Every round is a draft, which has all of Mother's steps.
-    invariant outline(steps) == outline(goal.original.steps)
+    // Every guess has all of Mother's steps, so whichever one wins has them too.
+    invariant is_draft_for(goal, guess.steps) and is_draft_for(goal, best.guess.steps)
 
-    // So whichever one wins has them too.
-    invariant outline(best) == outline(goal.original.steps)
-
-    trial = Recipe { ingredients: copy goal.original.ingredients, steps: copy steps }
+    trial = Recipe { ingredients: copy goal.original.ingredients, steps: copy guess.steps }
     run = simulation.cook(goal.kitchen, trial)
-    error = worst_error(goal, run)
-
-    // Until a round passes, keep the latest that made too much, since that's the reason to give.
-    is_too_much = batch_error(goal, run) > tolerance
-    has_made_too_much = has_made_too_much or is_too_much
-    is_better = if has_made_too_much and min(error, least_error) > tolerance {
-      is_too_much
-    } else {
-      error < least_error
+    latest = Round {
+      guess: copy guess,
+      error: worst_error(goal, run),
+      is_too_much: makes_too_much(goal, run),
     }
 
-    if is_better {
-      best = copy steps
-      best_water = factors.water
-      least_error = error
+    may_reweigh = round >= first_stuck_round and not latest.is_too_much
+    if latest.replaces(best) { best = latest }
+
+    if may_reweigh and not best.passes() {
+      if guess.reweighed_plan(goal) is some(found) { return found }
+      if best.guess.reweighed_plan(goal) is some(found) { return found }
     }
 
-    is_stuck = round >= first_stuck_round and least_error > tolerance and not is_too_much
-    if is_stuck {
-      if reweighed(goal, steps) is some(found) { return plan.approve(goal, found, factors.water) }
-      if reweighed(goal, best) is some(found) { return plan.approve(goal, found, best_water) }
-    }
-
-    if round == first_careful_round { timing = Timing.of_draft(steps) }
-
-    weight = if round < first_careful_round { 1.0 } else { 0.3 }
-    tried = copy factors.ingredients
-    factors = adjusted(goal, factors, steps, run, weight)
-    next = timeline.draft(goal, factors, pace, timing) catch hazard {
-      if least_error <= tolerance { break }
-      if not is_too_much { fail hazard }
-
-      // Those amounts were to flavor a surplus, so leave out the water and taste it again first.
-      factors.ingredients = tried
-      timeline.draft(goal, factors, pace, timing)
-    }
-
-    // While the pot's size is what limits the water, a round can cut its scale and change nothing.
-    if next == steps and error <= tolerance / 2.0 and not goal.has_surplus(run.served) { break }
-    steps = next
+    guess = guess.revised(goal, run, round, has_passed: best.passes()) else break
   }
 
-  plan.approve(goal, best, best_water)
+  plan.approve(goal, best.guess.steps, best.guess.factors.water)
+}
+
+fn in_proportion(goal: Goal) -> Factors {
+  share = F64(goal.batch) / F64(goal.mothers.served)
+  Factors { water: share, ingredients: List.filled(goal.original.ingredients.size, share) }
+}
+
+// The guess to try after this round's run. It's none if the amounts have settled, or if it meets a
+// hazard when a round has passed already.
+fn Guess.revised(self, goal: Goal, run: Run, round: Int, has_passed: Bool) -> Guess? {
+  claim if succeeds and result is some(found) { is_draft_for(goal, found.steps) }
+
+  timing = if round == first_careful_round { Timing.of_draft(@steps) } else { @timing }
+  share = if round < first_careful_round { 1.0 } else { careful_share }
+  water = @adjusted_water(goal, run)
+  factors = Factors { water, ingredients: @adjusted_ingredients(goal, run, share) }
+  next = Guess(goal, factors, @pace, copy timing) catch hazard {
+    if has_passed { return none }
+    if not makes_too_much(goal, run) { fail hazard }
+
+    // Those amounts were to flavor a surplus, so leave out the water and taste it again first.
+    Guess(goal, Factors { ..copy @factors, water }, @pace, copy timing)
+  }
+
+  // While the pot's size is what limits the water, a round can cut its factor and change nothing.
+  is_near = worst_error(goal, run) <= tolerance / 2.0 and not goal.has_surplus(run.served)
+  if next.steps == @steps and is_near { none } else { next }
+}
+
+// A short batch is made up by the last top-up, but a surplus has to be left out from the start.
+fn Guess.adjusted_water(self, goal: Goal, run: Run) -> F64 {
+  if not goal.has_surplus(run.served) { return @factors.water }
+  @factors.water * (F64(goal.batch) / F64(run.served))
+}
+
+// Moves each factor this share of the way to the one that would match Mother's taste.
+fn Guess.adjusted_ingredients(self, goal: Goal, run: Run, share: F64) -> List<F64> {
+  var factors = copy @factors.ingredients
+  for at, flavor in run.taste.flavors {
+    wanted = goal.mothers.taste.flavors[at]
+    if flavor == 0.0 or wanted == 0.0 { continue }  // It was drained away, or never steeped.
+
+    // Starting from the rounded amounts keeps their errors from building up.
+    used = F64(total_added(@steps, at)) / F64(total_added(goal.original.steps, at))
+    needed = used * wanted / flavor
+    factors[at] += share * (needed - factors[at])
+  }
+
+  factors
+}
+
+fn Guess.reweighed_plan(self, goal: Goal) -> Plan? {
+  proved require goal.kitchen_scale is none and is_draft_for(goal, @steps)
+  claim if succeeds and result is some(found) { identical(found.goal, goal) }
+
+  plan.approve(goal, try reweighed(goal, @steps), @factors.water)
 }
 
 // Adjusts only the ingredients of these steps, if that makes them pass.
@@ -153,6 +201,9 @@ fn reweighed_step(step: Step, goal: Goal, run: Run) -> Step {
 
 fn batch_error(goal: Goal, run: Run) -> F64 { (F64(run.served) / F64(goal.batch) - 1.0).abs() }
 
+// The last top-up makes up a batch that's short, so one that's this far off is too large.
+fn makes_too_much(goal: Goal, run: Run) -> Bool { batch_error(goal, run) > tolerance }
+
 // The largest share by which the batch or an ingredient's strength is off.
 pub fn worst_error(goal: Goal, run: Run) -> F64 {
   var worst = batch_error(goal, run)
@@ -163,23 +214,6 @@ pub fn worst_error(goal: Goal, run: Run) -> F64 {
   }
 
   worst
-}
-
-fn adjusted(goal: Goal, take factors: Factors, steps: [Step], run: Run, weight: F64) -> Factors {
-  // A short batch is made up by the last top-up, but a surplus has to be left out from the start.
-  if goal.has_surplus(run.served) { factors.water *= F64(goal.batch) / F64(run.served) }
-
-  for at, flavor in run.taste.flavors {
-    wanted = goal.mothers.taste.flavors[at]
-    if flavor == 0.0 or wanted == 0.0 { continue }  // It was drained away, or never steeped.
-
-    // Starting from the rounded amounts keeps their errors from building up.
-    used = F64(total_added(steps, at)) / F64(total_added(goal.original.steps, at))
-    needed = used * wanted / flavor
-    factors.ingredients[at] += weight * (needed - factors.ingredients[at])
-  }
-
-  factors
 }
 
 // Tries batches from a full pot down to a hundredth of it, for the nearest one that has a plan.

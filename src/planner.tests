@@ -114,7 +114,7 @@ fn busy_goal(action: recipe.Action, batch: Amount) -> Goal {
 test "a top-up lasts past Mother's next steps, if one for each would be too many" {
   action = each(recipe.Action.skim(40 * milliliter), recipe.Action.add(samples.salt, samples.gram))
   goal = busy_goal(action, 3 * liter)
-  expect settle(goal, :as_asked) fails Miss.top_ups
+  expect find_amounts(goal, :as_asked) fails Miss.top_ups
   expect adapt(goal) succeeds
 }
 
@@ -150,7 +150,7 @@ test "top-ups for drift give way to those that a short, hard boil needs" {
     3_360 * milliliter,
   )
   goal.kitchen.rates.drift_per_mille = 10
-  expect settle(goal, :spaced) fails Miss.top_ups
+  expect find_amounts(goal, :spaced) fails Miss.top_ups
   expect adapt(goal) succeeds
 }
 
