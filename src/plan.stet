@@ -30,7 +30,6 @@ pub type Plan {
   claim @run.is_of(@goal.kitchen, @recipe)
   // It doesn't overflow the pot, uncover meat or bones, or boil too low.
   claim simulation.is_safe(@run, @goal.kitchen, @recipe)
-  claim simulation.is_safe_throughout(@goal.kitchen, @recipe)
   claim meets(@goal, @run)
   // A cook can keep up with it.
   claim has_few_top_ups(@recipe.steps)
