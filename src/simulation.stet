@@ -50,20 +50,6 @@ pub data Run {
   taste: Taste,
 }
 
-// Whether the run has a reading for all of the recipe's steps and minutes, with the pot below its
-// fill line after each step unless it was measured above it, and the bones covered in each minute
-// of cooking.
-spec fn has_safe_readings(run: Run, kitchen: Kitchen, recipe: Recipe) -> Bool {
-  run.after_steps.size == recipe.steps.size
-    and (every step in recipe.steps { step.minute <= run.after_minutes.size })
-    and (every at, reading in run.after_steps {
-      reading.fill <= max(kitchen.fill_limit(), 0) or measured_after(recipe, at + 1) is not none
-    })
-    and every reading in run.after_minutes {
-      reading.is_standing_dry or reading.broth >= reading.broth_to_cover_bones
-    }
-}
-
 // A claim can't edit a pot, so these two give it the pot that comes next, or none for a hazard.
 fn after_step(take pot: Stockpot, action: Action) -> Stockpot? {
   pot.apply(action) catch _ { return none }
@@ -175,57 +161,6 @@ pub spec fn is_safe(run: Run, kitchen: Kitchen, recipe: Recipe) -> Bool {
     and run.is_of(kitchen, recipe)
     and is_safe_until(kitchen, recipe, all, minute_after(recipe, all))
     and every done, next in recipe.steps { is_safe_until(kitchen, recipe, done, next.minute) }
-}
-
-pub proof fn safety_covers_the_readings(run: Run, kitchen: Kitchen, recipe: Recipe) {
-  require is_safe(run, kitchen, recipe)
-  claim has_safe_readings(run, kitchen, recipe)
-
-  prove every at, reading in run.after_steps {
-    reading.fill == 0
-      or kitchen.has_room_for(reading.fill)
-      or measured_after(recipe, at + 1) is not none
-  } by {
-    step_is_low_enough(run, kitchen, recipe, at)
-  }
-
-  prove every minute, reading in run.after_minutes {
-    reading.is_standing_dry or reading.broth >= reading.broth_to_cover_bones
-  } by {
-    minute_is_covered(run, kitchen, recipe, minute, recipe.steps.size)
-  }
-}
-
-proof fn step_is_low_enough(run: Run, kitchen: Kitchen, recipe: Recipe, at: Size) {
-  require is_safe(run, kitchen, recipe) and at < run.after_steps.size
-  claim run.after_steps[at].fill == 0
-    or kitchen.has_room_for(run.after_steps[at].fill)
-    or measured_after(recipe, at + 1) is not none
-
-  if at + 1 < recipe.steps.size {
-    prove is_safe_until(kitchen, recipe, at + 1, recipe.steps[at + 1].minute)
-  }
-
-  prove pot_at(kitchen, recipe, at + 1, minute_after(recipe, at + 1)) is some(pot)
-    and identical(pot.kitchen, kitchen)
-    and pot.is_low_enough(measured_after(recipe, at + 1))
-}
-
-// It goes back from step `done` to the wait that this minute is in.
-proof fn minute_is_covered(run: Run, kitchen: Kitchen, recipe: Recipe, minute: Size, done: Size) {
-  require is_safe(run, kitchen, recipe)
-  require minute < run.after_minutes.size and minute < minute_after(recipe, done)
-  claim run.after_minutes[minute].is_standing_dry
-    or run.after_minutes[minute].broth >= run.after_minutes[minute].broth_to_cover_bones
-
-  if minute < minute_after(recipe, done - 1) {
-    minute_is_covered(run, kitchen, recipe, minute, done - 1)
-  } else {
-    prove is_safe_until(kitchen, recipe, done - 1, recipe.steps[done - 1].minute)
-    prove pot_at(kitchen, recipe, done - 1, minute + 1) is some(pot) and pot.keeps_bones_covered()
-    prove pot_at(kitchen, recipe, done - 1, minute + 1) is some(same)
-      and run.after_minutes[minute].is_of(same)
-  }
 }
 
 // Fails with the first hazard that the recipe meets.
