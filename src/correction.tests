@@ -1,3 +1,4 @@
+import ./batches
 import ./cook/trials
 import ./heat { Flame }
 import ./recipe { Action, Amount }
@@ -306,7 +307,7 @@ fn Tight.plan(self) -> Plan {
     :hen(false) => samples.goal_of_notes(samples.hen("8 l", "6:00 serve"), liter)
   }
 
-  planner.adapt(Goal { ..goal, batch: planner.nearest_batch(goal) else panic("it has a batch") })
+  batches.nearest_plan(goal) else panic("it has a batch")
 }
 
 type MinutesLeft = Int where 1 <= it <= 150

@@ -1,11 +1,11 @@
 // broth NOTES [--batch VOLUME] [--scale STEP] [--ruler] [--check TIME=DEPTH]...
 import cli
 import io
+import ./batches
 import ./correction { Check, Misreading }
 import ./goal { Goal }
 import ./notes/notes
 import ./plan { Miss, Plan }
-import ./planner { RoundingFault }
 import ./recipe { Amount }
 import ./report
 import ./simulation
@@ -86,39 +86,6 @@ fn correct_or_refuse(earlier: Plan, check: Check) -> Plan {
   }
 }
 
-// A batch that the cook didn't ask for gives way to the nearest that has a plan.
-fn plan_or_refuse(goal: Goal, is_asked_for: Bool) -> Plan {
-  claim if succeeds {
-    identical(result.goal, Goal { ..goal, batch: result.goal.batch })
-  }
-
-  claim if succeeds and is_asked_for { result.goal.batch == goal.batch }
-
-  planner.adapt(goal) catch refusal {
-    nearest = planner.nearest_batch(goal)
-    if nearest is some(batch) and not is_asked_for {
-      return planner.adapt(Goal { ..goal, batch }) catch _ { panic("that batch has a plan") }
-    }
-
-    reason = match refusal {
-      Hazard(hazard) => report.hazard(hazard)
-      Miss(miss) => report.miss(miss, goal.original.ingredients)
-      RoundingFault(fault) => report.rounding_fault(fault, goal.original.ingredients)
-    }
-
-    with_scale = goal.kitchen_scale.map(scale => " with a {scale} scale") else ""
-    advice = match nearest {
-      some(batch) => "A batch of {units.show(batch, :volume)} would work."
-      none => "No batch was found that works in this pot{with_scale}."
-    }
-
-    fail Failure(
-      :refused,
-      "a batch of {units.show(goal.batch, :volume)} is refused: {reason}. {advice}",
-    )
-  }
-}
-
 pub fn answer(
   text: Str,
   asked: Batch?,
@@ -150,11 +117,15 @@ pub fn answer(
     fail Failure(:refused, "the notes don't work in Mother's own pot: {report.hazard(hazard)}")
   }
 
-  batch = asked?.volume else planner.usual_batch(mothers.served, given.mothers.pot, given.mine.pot)
+  batch = asked?.volume else batches.usual_batch(mothers.served, given.mothers.pot, given.mine.pot)
   goal = Goal { original: given.recipe, mothers, kitchen: given.mine, batch, kitchen_scale }
-  var latest = plan_or_refuse(goal, is_asked_for: asked is not none)
+  chosen = batches.choose(goal, is_asked_for: asked is not none) catch refusal {
+    fail Failure(:refused, report.refusal(refusal, goal))
+  }
+
+  var latest = take chosen.plan
   for check in checks { latest = correct_or_refuse(latest, check) }
-  report.of_plan(given, latest, batch, has_ruler or not checks.is_empty())
+  report.of_plan(given, latest, chosen.choice, has_ruler or not checks.is_empty())
 }
 
 fn run(options: Options) {

@@ -1,10 +1,9 @@
 // Finds the amounts, as a cook would: make the broth, taste it, adjust, and make it again.
 import ./goal { Goal }
-import ./kitchen { Pot }
 import ./measure
 import ./pace { Pace, at_quickest_pace }
 import ./plan { Miss, Plan }
-import ./recipe { Amount, Recipe, Step, is_in_order, outline, total_added }
+import ./recipe { Recipe, Step, is_in_order, outline, total_added }
 import ./simulation { Run }
 import ./stockpot { Hazard }
 import ./timeline { Factors, Timing }
@@ -24,11 +23,6 @@ const careful_share = 0.3
 // So if nothing has passed by this round, the latest and the best are also reweighed.
 const first_stuck_round = 26
 const max_reweighings = 5
-
-// Mother's batch, scaled by the sizes of the two pots.
-pub fn usual_batch(mothers_batch: Int, mothers_pot: Pot, my_pot: Pot) -> Amount {
-  measure.nearest(F64(mothers_batch) * F64(my_pot.capacity()) / F64(mothers_pot.capacity()))
-}
 
 // Why a plan that was good isn't, once its weights are rounded for the kitchen scale.
 pub type RoundingFault = hazard(Hazard) | miss(Miss)
@@ -214,18 +208,4 @@ pub fn worst_error(goal: Goal, run: Run) -> F64 {
   }
 
   worst
-}
-
-// Tries batches from a full pot down to a hundredth of it, for the nearest one that has a plan.
-pub fn nearest_batch(goal: Goal) -> Amount? {
-  claim if result is some(batch) { adapt(Goal { ..goal, batch }) succeeds }
-
-  full = F64(goal.kitchen.fill_limit())
-  batches = List.filled_by(90, count => measure.nearest(full * F64(0.95).powi(count)))
-  for batch in batches.sorted_by(each => (each - goal.batch).abs()) {
-    _ = adapt(Goal { ..goal, batch }) catch _ { continue }
-    return batch
-  }
-
-  none
 }

@@ -1,6 +1,8 @@
+import ./batches { nearest_plan }
 import ./kitchen { Kitchen }
 import ./notes/notes
 import ./plan { Miss }
+import ./recipe { Amount }
 import ./samples { liter, milliliter, pho_goal }
 import ./weighing { KitchenScale }
 
@@ -34,8 +36,8 @@ test "too large or too small a batch is refused, and the nearest that works is f
   expect adapt(pho_goal(6 * liter)) fails Hazard { .. }
   expect adapt(pho_goal(5 * liter)) fails Miss.top_ups
   expect adapt(pho_goal(liter)) fails Miss.batch(_, false)
-  expect nearest_batch(pho_goal(6 * liter)) == 4_900 * milliliter
-  expect nearest_batch(pho_goal(liter)) is some(1_800_000..=2_400_000)
+  expect nearest_plan(pho_goal(6 * liter))?.goal.batch == 4_900 * milliliter
+  expect nearest_plan(pho_goal(liter))?.goal.batch is some(1_800_000..=2_400_000)
 }
 
 test "a broth that Mother boiled far down has a plan in a pot that loses little" {
@@ -78,7 +80,7 @@ test "a broth with no bones isn't boiled down to the bottom of the pot" {
 
 test "a batch that would barely wet the pot is refused" {
   expect adapt(boneless_goal(100 * milliliter)) fails Miss.batch(_, false)
-  expect nearest_batch(boneless_goal(100 * milliliter)) is some(300_000..=350_000)
+  expect nearest_plan(boneless_goal(100 * milliliter))?.goal.batch is some(300_000..=350_000)
 }
 
 // No claim limits such an amount, since any amount gives the same taste.
@@ -171,8 +173,8 @@ test "a plan's taste comes from its rounded weights" {
 test "a plan that rounding leaves over 5% off is refused, and a batch for that scale is found" {
   goal = weighed_goal([salted(each(64, 96))], :tens)
   expect adapt(goal) fails RoundingFault.miss(:salt)
-  batch = nearest_batch(goal) else panic("some batch takes 20 g")
-  expect total_added(adapt(Goal { ..goal, batch }).recipe.steps, samples.salt) == 20 * samples.gram
+  found = nearest_plan(goal) else panic("some batch takes 20 g")
+  expect total_added(found.recipe.steps, samples.salt) == 20 * samples.gram
 }
 
 test "a lot that would round to nothing is one step, if the taste allows" {
@@ -181,7 +183,7 @@ test "a lot that would round to nothing is one step, if the taste allows" {
 
   too_little = weighed_goal([salted(6)], :tens)
   expect adapt(too_little) fails RoundingFault.miss(:salt)
-  expect nearest_batch(too_little) is none
+  expect nearest_plan(too_little) is none
 }
 
 test "a plan that rounding would overflow is refused" {

@@ -1,5 +1,6 @@
 // Puts the results into words.
 import unicode
+import ./batches { Choice, Refusal }
 import ./correction { Misreading }
 import ./goal { Goal }
 import ./kitchen { Kitchen }
@@ -21,9 +22,8 @@ fn temperature(celsius: F64) -> Text {
   "{degrees} C"
 }
 
-// The batch that was tried first differs from the plan's only if it was the usual one.
-pub fn of_plan(notes: Notes, adapted: Plan, first_batch: Int, has_ruler: Bool) -> Text {
-  heading = pots(notes) + change_of_batch(first_batch, adapted.goal.batch)
+pub fn of_plan(notes: Notes, adapted: Plan, choice: Choice, has_ruler: Bool) -> Text {
+  heading = pots(notes) + change_of_batch(choice, adapted.goal.batch)
   [heading, timeline(adapted, has_ruler), comparison(adapted), warnings(adapted)]
     .filter(part => not part.is_empty())
     .join("\n")
@@ -53,8 +53,8 @@ fn pot_row(owner: Str, kitchen: Kitchen) -> List<Text> {
   ]
 }
 
-fn change_of_batch(usual: Int, batch: Int) -> Text {
-  if batch == usual { return "" }
+fn change_of_batch(choice: Choice, batch: Int) -> Text {
+  :in_place_of(usual) = choice else return ""
   "The usual batch of {units.show(usual, :volume)} has no plan, "
     + "so this one is for {units.show(batch, :volume)}.\n"
 }
@@ -145,6 +145,22 @@ fn warnings(adapted: Plan) -> Text {
   text
 }
 
+pub fn refusal(found: Refusal, goal: Goal) -> Text {
+  reason = match found.reason {
+    :hazard(met) => hazard(met)
+    :miss(missed) => miss(missed, goal.original.ingredients)
+    :rounding(fault) => rounding_fault(fault, goal.original.ingredients)
+  }
+
+  with_scale = goal.kitchen_scale.map(scale => " with a {scale} scale") else ""
+  advice = match found.advised {
+    some(batch) => "A batch of {units.show(batch, :volume)} would work."
+    none => "No batch was found that works in this pot{with_scale}."
+  }
+
+  "a batch of {units.show(goal.batch, :volume)} is refused: {reason}. {advice}"
+}
+
 table what_needs_water(is_for_meat: Bool, has_bones: Bool) -> Str {
   true  | true  => "the meat and bones covered and the pot wet"
   true  | false => "the meat covered and the pot wet"
@@ -152,7 +168,7 @@ table what_needs_water(is_for_meat: Bool, has_bones: Bool) -> Str {
   false | false => "the pot wet"
 }
 
-pub fn miss(found: Miss, ingredients: [Ingredient]) -> Text {
+fn miss(found: Miss, ingredients: [Ingredient]) -> Text {
   too_far = "would be more than {tolerance_percent}% from Mother's"
   match found {
     :batch(served, is_for_meat) => {
@@ -172,7 +188,7 @@ pub fn miss_after_check(found: Miss, goal: Goal) -> Text {
 }
 
 // A plan's water stays when it's rounded, so the cover isn't why its batch would be off.
-pub fn rounding_fault(found: RoundingFault, ingredients: [Ingredient]) -> Text {
+fn rounding_fault(found: RoundingFault, ingredients: [Ingredient]) -> Text {
   what = match found {
     :hazard(met) => hazard(met)
     :miss(:batch(served, _)) => "it would make {volume(served)}"

@@ -1,9 +1,9 @@
 // Which batch the command plans, and which it advises after a refusal.
 import server/scenarios { CommandResult }
+import /src/batches { usual_batch }
 import /src/cook/trials { Trial }
 import /src/main { Batch, answer, run_notes, stopped }
 import /src/notes/notes
-import /src/planner
 import /src/printout { advised_batch }
 import /src/samples { hen, pho }
 import /src/simulation
@@ -124,7 +124,7 @@ test "a cook who names no batch is refused only if none is found" (
   written = drawn.notes()
   given = notes.read(written)
   hers = simulation.cook(given.mothers, given.recipe) catch _ { return }
-  usual = Batch { volume: planner.usual_batch(hers.served, given.mothers.pot, given.mine.pot) }
+  usual = Batch { volume: usual_batch(hers.served, given.mothers.pot, given.mine.pot) }
   expected = answer(written, usual, kitchen_scale: kitchen_scale) catch refusal {
     if refusal.message.contains("No batch") {
       refusal.message
