@@ -1,11 +1,17 @@
 # Mother's Broth, Smaller Pot
 
-`broth` adapts a remembered broth recipe to your pot, your burner and your batch size. It simulates
-Mother's recipe in her pot, minute by minute, and then finds the amounts, times and top-ups that give
-the same strength and saltiness in yours.
+`broth` is a command for a cook who has her mother's broth recipe, but not her mother's pot. A smaller pot
+loses its water much faster, so halving every amount doesn't give the same soup. The command simulates
+Mother's recipe in her own pot, minute by minute. It then finds the amounts, the times and the top-ups of
+water that give the same strength and saltiness in yours.
 
-Build it with `stet release -o out/broth`, and try it:
+## Making a plan
 
+Build the command, and ask it for three liters of the phở in [examples/pho.txt](examples/pho.txt). In
+these examples, `...` stands for lines that are left out.
+
+    $ stet build -o out/broth
+    ...
     $ out/broth examples/pho.txt --batch 3l
     Pot        Holds  Boils away  Simmers away
     Mother's  24.1 l     1.8 l/h      450 ml/h
@@ -25,99 +31,15 @@ Build it with `stet release -o out/broth`, and try it:
     Saltiness       10.6 g/l  10.7 g/l      101%
     Makes             7.17 l    2.99 l
 
-    $ out/broth examples/pho.txt --batch 6l
-    broth: a batch of 6 l is refused: at 0:37 the meat would be uncovered, with 469 ml too little broth. A batch of 4.9 l would work.
-
-Without `--batch`, Mother's batch is scaled by the sizes of the pots. If that has no plan, you get the
-batch that would have been advised, for any checks too, and a line under the table of pots says so. A
-batch that you ask for is never changed.
-
-The file `-` is standard input. The exit code is 1 for a refusal, 2 for a mistake in the notes, options or
-checks, and 3 if output was lost.
-
-A plan has at most six top-ups in an hour, not counting the one at serving or Mother's own water. That
-outranks `top up after losing`, so you may get fewer, larger ones. If they don't fit, it's refused.
-
-## If there's a warning
-
-If a plan has over twice as much of an ingredient as Mother's, for each liter that's served, the report
-ends with a line for it:
-
-    Warning: this plan has 3.8 times Mother's cinnamon per liter.
-
-That's mostly for something that steeps off the boil. The plan takes your pot to be much cooler than hers
-then, or to warm up much sooner, and adds more to make up for it. If that's wrong, the broth will be far
-too strong, whatever the `Strength` column says.
-
-1. Look at the `Temp` column. A boiling test can imply far too fast a cooling, such as from 100 C to 22 C
-   in an hour. If yours does, repeat the test, with `starting at` if the water isn't at room temperature.
-2. If the warning stays, divide the amount by the number in it, which gives Mother's share. Start with
-   that, taste before you take it out, and add more or steep it longer if it's weak.
-
-## Weighing on your scale
-
-`--scale` gives the step that your scale counts in: 0.1, 0.5, 1, 2, 5 or 10 g. Each weight goes to the
-nearest step, a half goes up, and two lots of one ingredient are rounded separately. The times and the
-volumes stay. The readings and the taste are those of the rounded weights, and `--ruler` and `--check`
-use them too. Without the option, this plan has 15.5 g of salt:
-
-    $ out/broth examples/pho.txt --batch 2.5l --scale 1g
-    ...
-    0:48  add 16 g salt                       3.22 l   96 C
-    ...
-    Saltiness       10.6 g/l  10.8 g/l      101%
-    Makes             7.17 l     2.5 l
-
-No ingredient is left out, so a weight is at least one step. And a rounded plan has to be as safe and as
-close to Mother's as any other, so a scale that's too coarse for a spice gets a refusal:
-
-    $ out/broth examples/pho.txt --batch 3l --scale 1g
-    broth: a batch of 3 l is refused: the strength of the cloves would be more than 5% from Mother's, once the weights are rounded for your scale. A batch of 2.5 l would work.
-
-## Checking the pot with a ruler
-
-`--ruler` adds a `Depth` column, for the broth and the solids together. It shows `-` if there's no
-broth, or the heap of meat and bones stands out of it.
-
-While it cooks, measure the pot after a minute's steps, and give the time on the plan's clock and the
-depth in cm, mm or in. The plan expects 11.1 cm here:
-
-    $ out/broth examples/pho.txt --batch 3l --check 2:24=9.8cm
-    ...
-    Time  Step                                 Broth   Temp    Depth
-    ...
-    2:24  remove brisket                      3.48 l  100 C  11.1 cm
-    2:24  = check 9.8 cm, simmer 40%          2.89 l  100 C   9.8 cm
-    2:24  + top up with 820 ml boiling water  3.71 l  100 C  11.6 cm
-    3:04  + top up with 600 ml boiling water  3.62 l  100 C  11.4 cm
-    ...
-    5:59  serve                                  3 l  100 C   6.6 cm
-
-For the next check, repeat the command with another `--check` after this one.
-
-- A reading that's the plan's depth, to the millimeter, changes nothing. Any other is believed, and
-  the top-ups, skims and Mother's water that remain are worked out again. Your ingredients and the
-  times of her steps stay.
-- After 60 minutes at simmer since the start, the last drain or the last check, such a reading also
-  corrects your simmer.
-- If the batch would be over 5% too large even with no needless water, and the flame is on, `serve`
-  waits up to 120 minutes, until there's no more than 1% too much. If all 120 leave up to 5% too much,
-  that's served.
-- If all that leaves no plan, a different top-up at serving is tried, or none. Of the rounded amounts
-  that work, you get the one that comes nearest your batch, and the smaller in a tie.
-- If no top-up at serving mends it, and the flame is on, `serve` waits the fewest minutes, at most 120,
-  that give a plan with no needless water.
-- `serve` can't wait after `heat off`. If Mother turned the flame off only to serve, leave that step out.
-- A reading that's short of cover gets a top-up in that minute. One above the headroom is allowed, but
-  whatever goes in afterward must leave the headroom free.
-
-A check that leaves no plan is refused, with its time and the reason. It's a mistake to give one that's
-no later than the one before, not before serving, at a time when the depth is `-`, above the rim, or too
-shallow to leave any water.
+Follow the middle table from the top. Its times are hours and minutes from the start, and `Broth` and
+`Temp` are what you should find after each step. A step with a `+` is a top-up, which is water that
+Mother's recipe doesn't have. The last table says how much you need of each ingredient, and how strong it
+will taste beside hers.
 
 ## Writing the notes
 
-Start from [examples/pho.txt](examples/pho.txt). `#` starts a comment. The units are l, ml, qt, cup,
+To cook your own recipe, copy [examples/pho.txt](examples/pho.txt) and change the sections below. Give the
+command that file, or `-` to read standard input. A `#` starts a comment. The units are l, ml, qt, cup,
 tbsp, tsp, kg, g, lb, oz, cm, mm, in, h, min, s, C and %.
 
 **`[my pot]` and `[mother's pot]`** give the inside `diameter` and `height`, and a boiling test. Put
@@ -161,8 +83,93 @@ no top-up meanwhile. A soak in water has to cover them.
     cover: 1 cm               # How far your plan stays above the heap, or the pot's floor.
     top up after losing: 15%
 
-`simmer` sets both pots. So don't copy a check's simmer here: that would change Mother's broth, which
-your plan then matches.
+A plan has at most six top-ups in an hour, not counting the one at serving or Mother's own water. That
+outranks `top up after losing`, so you may get fewer, larger ones. If they don't fit, the batch is refused.
+
+## Choosing a batch
+
+`--batch` is the amount of broth that you want to end up with. A batch that you ask for is never changed.
+If it would overflow your pot, leave meat or bones uncovered or miss Mother's taste, it's refused, and
+you're told the nearest batch that was found to work:
+
+    $ out/broth examples/pho.txt --batch 6l
+    broth: a batch of 6 l is refused: at 0:37 the meat would be uncovered, with 469 ml too little broth. A batch of 4.9 l would work.
+
+Without `--batch`, Mother's batch is scaled by the sizes of the pots. If that has no plan, you get the
+batch that would have been advised, and a line under the table of pots says so.
+
+The exit code is 1 for a refusal, 2 for a mistake in the notes or the options, and 3 if output was lost.
+
+## If there's a warning
+
+If a plan has over twice as much of an ingredient as Mother's, for each liter that's served, the report
+ends with a line for it:
+
+    Warning: this plan has 3.8 times Mother's cinnamon per liter.
+
+That's mostly for something that steeps off the boil. The plan takes your pot to be much cooler than hers
+then, or to warm up much sooner, and adds more to make up for it. If that's wrong, the broth will be far
+too strong, whatever the `Strength` column says.
+
+1. Look at the `Temp` column. A boiling test can imply far too fast a cooling, such as from 100 C to 22 C
+   in an hour. If yours does, repeat the test, with `starting at` if the water isn't at room temperature.
+2. If the warning stays, divide the amount by the number in it, which gives Mother's share. Start with
+   that, taste before you take it out, and add more or steep it longer if it's weak.
+
+## Weighing on your scale
+
+`--scale` gives the step that your scale counts in: 0.1, 0.5, 1, 2, 5 or 10 g. Each weight goes to the
+nearest step, a half goes up, and two lots of one ingredient are rounded separately. The times and the
+volumes stay. The readings and the taste are those of the rounded weights, and `--ruler` and `--check`
+use them too. Without the option, this plan has 15.5 g of salt:
+
+    $ out/broth examples/pho.txt --batch 2.5l --scale 1g
+    ...
+    0:48  add 16 g salt                       3.22 l   96 C
+    ...
+    Saltiness       10.6 g/l  10.8 g/l      101%
+    Makes             7.17 l     2.5 l
+
+No ingredient is left out, so a weight is at least one step. And a rounded plan has to be as safe and as
+close to Mother's as any other, so a scale that's too coarse for a spice gets a refusal:
+
+    $ out/broth examples/pho.txt --batch 3l --scale 1g
+    broth: a batch of 3 l is refused: the strength of the cloves would be more than 5% from Mother's, once the weights are rounded for your scale. A batch of 2.5 l would work.
+
+## Checking the pot with a ruler
+
+`--ruler` adds a `Depth` column, for the broth and the solids together. It shows `-` if there's no
+broth, or the heap of meat and bones stands out of it.
+
+A *check* corrects the plan while it cooks. Measure the pot after a minute's steps, and repeat your command
+with `--check`, the time on the plan's clock and the depth in cm, mm or in. The plan expects 11.1 cm here:
+
+    $ out/broth examples/pho.txt --batch 3l --check 2:24=9.8cm
+    ...
+    Time  Step                                 Broth   Temp    Depth
+    ...
+    2:24  remove brisket                      3.48 l  100 C  11.1 cm
+    2:24  = check 9.8 cm, simmer 40%          2.89 l  100 C   9.8 cm
+    2:24  + top up with 820 ml boiling water  3.71 l  100 C  11.6 cm
+    3:04  + top up with 600 ml boiling water  3.62 l  100 C  11.4 cm
+    ...
+    5:59  serve                                  3 l  100 C   6.6 cm
+
+For the next check, repeat the command with another `--check` after this one.
+
+A reading that matches the plan to the millimeter changes nothing. Any other is believed, and the top-ups,
+the skims and Mother's water that remain are worked out again. Your ingredients and the times of her steps
+stay, except that `serve` may wait up to 120 minutes for the broth to boil down. It can't wait after
+`heat off`, so if Mother turned the flame off only to serve, leave that step out. [NOTES.md](NOTES.md) has
+the order in which the remedies are tried.
+
+After 60 minutes at simmer since the start, the last drain or the last check, a reading that differs also
+corrects your simmer. Don't copy that simmer into `[rates]`. It sets both pots there, so it would change
+Mother's broth, which your plan then matches.
+
+A check that leaves no plan is refused, with its time and the reason. It's a mistake to give one that's
+no later than the one before, not before serving, at a time when the depth is `-`, above the rim, or too
+shallow to leave any water.
 
 ## Limits
 
@@ -189,7 +196,7 @@ The rates are rough, so taste before you serve.
   pot's shorter warm-up, and can take several times its share: four times, for kombu in the example's
   pots.
 
-## How far to trust it
+## What is proved, and what is only tested
 
 The proofs are about the simulated pot, and the notes and options as they were read. They take its
 rough rates as given: how fast it warms, steams and draws flavor, and how much room each ingredient
@@ -199,7 +206,8 @@ They cover the plans that you're given, and don't show that a refusal is right. 
 heuristic, so a batch can be refused though it has a plan. So can a check, if only some other change to
 the water would mend it.
 
-**Proved.** What's said of a plan, here and in the next list, also holds after rounding and checks.
+**These rules are proved.** What's said of a plan, here and in the next list, also holds after rounding and
+after a check with a ruler.
 - Apart from top-ups and checks, a plan has exactly Mother's steps in her order, and adds some of every
   ingredient that she did. Its times never go backward.
 - Between steps, the broth loses only water, and only by boiling over a flame. It keeps its salt and
@@ -220,8 +228,8 @@ the water would mend it.
   cooking its own steps in your pot, and Mother's taste from cooking her recipe in hers.
 - A batch that's found for you after a refusal has a plan, with the same scale.
 
-**Checked on every run.** The finished timeline is cooked again with its rounded amounts, and refused
-if it breaks one of these. It's proved that no plan gets past that test unless it meets them all:
+**These rules are checked on every run.** The finished timeline is cooked again with its rounded amounts,
+and refused if it breaks one. It's proved that no plan gets past that unless it meets them all.
 - The pot is no fuller than its headroom allows. From a check until something next goes in, it may be as
   deep as you measured, but never above the rim.
 - Whenever time passes, the bones are covered, unless they're standing dry with the flame off.
@@ -231,34 +239,19 @@ if it breaks one of these. It's proved that no plan gets past that test unless i
 - The batch is within 5% of the one that you asked for. The saltiness and each ingredient's strength are
   within 5% of Mother's.
 
-**Only tested**
-- Reading the notes and options, finding mistakes in them, and the exit codes.
-- Putting a plan, a refusal or its advice into words and numbers, and when a depth is `-`.
-- The warnings.
-- The heat, the steam and the pace at which flavor comes out.
-- The usual batch and which takes its place, the length of each wait, the size of each skim, and the
-  amount of anything that gives no flavor.
-- Whether a top-up is cold or boiling, and that a rub gets none.
-- That the plan has each check that you gave, that one which agrees changes nothing, the corrected
-  simmer, and how long `serve` waits.
-- That a check isn't refused if another top-up at serving or a wait gives a plan, and which is taken.
-- Finding a plan, including one with fewer, larger top-ups, and that rounding is refused only if it
-  breaks a rule.
+**Everything else is only tested.**
+- Tests cover how the notes and the options are read, which mistakes are found, and the exit codes.
+- They cover the words and numbers of a plan, a refusal and a warning, and when a depth is `-`.
+- They cover the heat, the steam and the pace at which flavor comes out.
+- They cover whether a plan is found, including one with fewer, larger top-ups, and that rounding is
+  refused only if it breaks a rule.
+- They cover what a plan is free to choose. That's the batch if you name none, the length of each wait,
+  the size of each skim, the amount of anything that gives no flavor, whether a top-up is cold or boiling,
+  and that a rub gets none.
+- They cover that a plan has each check that you gave, that one which agrees changes nothing, and how the
+  simmer is corrected. They also cover which remedy a check gets, how long `serve` waits, and that a check
+  isn't refused if another top-up at serving or a wait gives a plan.
 
-A separate model of a cook follows printed plans second by second, and checks the levels, the taste,
-the printed readings, the warnings, the waits, the number of top-ups, and that a cold soak stays cold. Her
-generated trials all have meat, with or without bones. They have every kind of ingredient, rates of their
-own, several lots of bones, rubs, cold soaks, rolling boils, unstrained broth, heavy pots in still air,
-and different pots for Mother, tested or not. She insists on a plan for plain recipes at the usual rates,
-and for those that stay near the boil in a pot with room to spare.
-For a heavy pot in a draft, she checks only that it neither spills nor shows its bones.
-
-She also gives checks that are up to 4 cm off, works out the depths and the simmer for herself, and holds
-each corrected plan to the same levels and taste. There she accepts any refusal, apart from a few plain
-cases. In one test her real simmer is 15%, 32% or 40%, and four checks get her Mother's saltiness.
-
-Refusals of checks have tests of their own, on the example with a scale and on two chicken broths. For
-each refused reading, they try every top-up at serving and every wait, and expect no plan.
-
-With a scale, she rounds the usual plan herself, and expects just those steps. She accepts a refusal
-only if following them takes her pot or her broth to a limit.
+The tests in src/command compare what the command prints with known answers. Those in src/cook give the
+plans for generated recipes to a second simulation, which shares no code with the program and follows
+them second by second. Run `stet prove` for the proofs, and `stet test --scripts` for the tests.
