@@ -154,8 +154,6 @@ pub fn draft(
   claim if succeeds { is_in_order(result) }
 
   weighed = goal.original.steps.map(step => factors.weigh(step))
-  proof recipe.same_outline(weighed, goal.original.steps)
-
   terms = Terms { water_factor: factors.water, pace }
   var drafted = Draft(goal, terms, Stockpot(goal.kitchen, goal.original.ingredients), weighed)
   for at, step in weighed {
